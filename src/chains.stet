@@ -1,0 +1,41 @@
+// Follows a path one name at a time, as path_resolution(7) describes, to learn what realpath(3)
+// doesn't tell: which links it passes through, and where it stops if it's broken.
+import ./places { Place, Route }
+import ./view { Kind, View }
+
+const max_hops = 40  // Linux's MAXSYMLINKS. A path that needs more fails with ELOOP.
+
+// A link that was followed, and the names that were still to come after it.
+pub data Hop { place: Place, target: Text, rest: Route }
+
+pub type End = found(Place, Kind) | missing(Place, rest: Route) | looped
+
+pub data Chain { hops: List<Hop>, end: End }
+
+// Follows `route` from the root.
+pub fn follow(edit view: View, route: [Text]) -> Chain {
+  var hops = List<Hop>(), here = Place(), kind = Kind.folder
+  var pending = route.reversed()
+  while pending.pop() is some(name) {
+    if kind is :file {
+      return Chain { hops, end: :missing(places.child(here, name), pending.reversed()) }
+    }
+
+    if name == ".." { _ = here.pop() }
+    if name is "." | ".." { continue }
+
+    here.push(name)
+    match view.look(here) {
+      :absent => return Chain { hops, end: :missing(here, pending.reversed()) }
+      :present(found) => kind = found
+      :link(target) => {
+        if hops.size == max_hops { return Chain { hops, end: :looped } }
+        hops.push(Hop { place: here, target, rest: pending.reversed() })
+        here.truncate(if target.starts_with("/") { 0 } else { here.size - 1 })
+        pending.append(places.route_of(target).reversed())
+      }
+    }
+  }
+
+  Chain { hops, end: :found(here, kind) }
+}

@@ -1,0 +1,41 @@
+// Helpers that lay out installations on a test's disk.
+import io
+import system
+import unix { FileControl }
+import ./places { Place }
+
+pub fn at(path: Str) -> Place { places.route_of(path) }
+
+// Each line is an absolute path: "/a/" makes a folder, "/a -> b" a link, and "/a" a file.
+pub fn lay_out(lines: Str) {
+  for line in lines.lines() {
+    (path, target) = line.cut_text(" -> ")
+    (folder, some(name)) = path.cut_last('/') else panic("a path has no slash")
+    io.make_folders(system.any_path("{folder}/"), durable: false)
+    if target is some(text) {
+      point(path, text)
+    } else if not name.is_empty() {
+      io.save(system.any_path(path), "", durable: false)
+    }
+  }
+}
+
+// Makes or replaces a link.
+pub fn point(path: Str, target: Str) {
+  (parent, some(name)) = path.cut_last('/') else panic("a path has no slash")
+  remove(path)
+  folder = io.Folder.open_to_edit(system.any_path("{parent}/"))
+  expect FileControl.any_link_in(target, folder.handle, name) is :done
+}
+
+pub fn remove(path: Str) { io.remove(system.any_path(path), durable: false) }
+
+// Where the disk itself says that a path leads, or none if it dangles or loops.
+pub fn real_path(path: Str) -> Text? {
+  io.real_path(system.any_path(path)) catch io.Error {
+    reason: :missing | :not_folder | :invalid,
+    ..,
+  } {
+    return none
+  }
+}

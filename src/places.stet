@@ -1,0 +1,43 @@
+// Paths as lists of names, so that "1.0" is never taken for a prefix of "1.0.1".
+
+// The names to step through, as a link's target spells them. They may include "." and "..".
+pub type Route = List<Text>
+
+// Where something really is: the names from the root, with no ".", ".." or link before the last.
+pub type Place = List<Text>
+
+// A final slash becomes ".", because it demands a folder just as "/." does.
+pub fn route_of(path: Str) -> Route {
+  var route = Route()
+  for name in path.split('/') {
+    if not name.is_empty() { route.push(name) }
+  }
+
+  if path.ends_with("/") { route.push(".") }
+  route
+}
+
+pub fn absolute(place: [Text]) -> Text { "/" + place.join("/") }
+
+pub fn child(folder: [Text], name: Str) -> Place {
+  var place = copy folder
+  place.push(name)
+  place
+}
+
+// The root is its own parent.
+pub fn parent(place: [Text]) -> [Text] {
+  if place.is_empty() { place } else { place[..place.size - 1] }
+}
+
+// Whether `place` is `folder` or is somewhere below it.
+pub fn is_within(place: [Text], folder: [Text]) -> Bool {
+  claim result
+    == (folder.size <= place.size and every i in 0..folder.size { place[i] == folder[i] })
+
+  folder.size <= place.size and place[..folder.size] == folder
+}
+
+expect route_of("/a//../b") == ["a", "..", "b"]
+expect route_of("a/") == ["a", "."]
+expect not is_within(route_of("r/1.0.1/bin"), route_of("r/1.0"))
