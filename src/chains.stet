@@ -39,3 +39,13 @@ pub fn follow(edit view: View, route: [Text]) -> Chain {
 
   Chain { hops, end: :found(here, kind) }
 }
+
+// Where the route's last name is, without following a link there. None if its folder is missing.
+pub fn locate(edit view: View, route: [Text]) -> Place? {
+  :found(folder, :folder) = follow(edit view, places.parent(route)).end else return none
+  match route.last() else "." {
+    "." => folder
+    ".." => copy places.parent(folder)
+    name => places.child(folder, name)
+  }
+}

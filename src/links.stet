@@ -1,0 +1,45 @@
+// Finds the public links, and attributes each to the release where its chain ends.
+import ./chains { Chain, End }
+import ./places { Place }
+import ./releases { Releases }
+import ./view { View }
+
+pub type Attribution = release(Text) | outside | broken
+
+pub data Link { place: Place, chain: Chain, attribution: Attribution }
+
+// Examines each link that's at or below one of the `public` places, in order of their paths.
+pub fn examine_all(edit view: View, releases: Releases, public: [Place]) -> List<Link> {
+  find_public(edit view, releases, public).map(place => examine(edit view, releases, place))
+}
+
+pub fn attribute(releases: Releases, end: End) -> Attribution {
+  claim (result is :broken) == (end is not :found(_, _))
+  claim every name: Text {
+    (result == :release(name)) == (end is :found(place, _) and releases.holding(place) == name)
+  }
+
+  :found(place, _) = end else return :broken
+  :release(releases.holding(place) else return :outside)
+}
+
+fn examine(edit view: View, releases: Releases, place: Place) -> Link {
+  chain = chains.follow(edit view, place)
+  Link { place, attribution: attribute(releases, chain.end), chain }
+}
+
+// The search follows no link, and stays out of the releases, whose own links aren't public.
+fn find_public(edit view: View, releases: Releases, public: [Place]) -> List<Place> {
+  var found = Set<Place>(), pending = copy public
+  while pending.pop() is some(place) {
+    match view.look(place) {
+      :link(_) => found.add(place)
+      :present(:folder) => if place != releases.folder {
+        pending.append(view.list(place).map(name => places.child(place, name)))
+      }
+      :present(:file) | :absent => {}
+    }
+  }
+
+  found.keys().sorted()
+}

@@ -1,0 +1,51 @@
+// The installed releases, and which of them a place belongs to.
+import ./places { Place }
+import ./view { View }
+
+// Each name is that of a folder in `folder`. They're in order, oldest first.
+pub data Releases { folder: Place, names: List<Text> }
+
+// A link such as `current` isn't a release, and nor is a folder that the user named as public.
+pub fn find(edit view: View, folder: Place, public: [Place]) -> Releases {
+  names = view.list(folder).filter(name => {
+    place = places.child(folder, name)
+    name != "lost+found" and not public.has(place) and view.look(place) is :present(:folder)
+  })
+
+  Releases { folder, names: names.sorted_by(name => version_key(name)) }
+}
+
+// The release whose folder is `place`, or has it somewhere below.
+pub fn Releases.holding(self, place: [Text]) -> Text? {
+  claim every name: Text {
+    (result == name) == (@names.has(name) and is_below(place, @folder, name))
+  }
+
+  if not places.is_within(place, @folder) { return none }
+  name = try place.get(@folder.size)
+  if @names.has(name) { name } else { none }
+}
+
+spec fn is_below(place: [Text], folder: [Text], name: Text) -> Bool {
+  place.size > folder.size and place[..folder.size] == folder and place[folder.size] == name
+}
+
+// How a run of characters sorts against a different kind of run. A word comes before the end of a
+// name, so 2.0-rc1 is older than 2.0, which is older than 2.0.1.
+type Run = word | end | number
+
+// Numbers are compared by their length and then as text, so that none is too large.
+fn version_key(name: Str) -> List<(Int, Int, List<u8>)> {
+  var key = List<(Int, Int, List<u8>)>()
+  for run in name.bytes.chunks_by(byte => (byte.is_digit(), byte.is_letter())) {
+    if run[0].is_digit() {
+      digits = run[run.skip(0, "0")..]
+      key.push((Int(Run.number), digits.size, copy digits))
+    } else if run[0].is_letter() {
+      key.push((Int(Run.word), 0, copy run))
+    }
+  }
+
+  key.push((Int(Run.end), 0, []))
+  key
+}

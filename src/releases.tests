@@ -1,0 +1,23 @@
+import system { FakeDisk }
+import ./fixtures { at, lay_out }
+
+with Fs, Disk, FileInfo, FileControl = FakeDisk.new()
+
+test "only real folders are releases" {
+  lay_out("/r/1.10/\n/r/1.9/\n/r/current -> 1.9\n/r/notes\n/r/lost+found/\n/r/bin/")
+  var view = View()
+  expect find(edit view, at("/r"), [at("/r/bin")]).names == ["1.9", "1.10"]
+}
+
+test "versions sort as people number them" {
+  names = [
+    "1.09", "1.10", "2.0-beta", "2.0-rc2", "2.0-rc10", "2.0", "2.0.1", "99999999999999999999",
+  ]
+  for i in 1..names.size { expect version_key(names[i - 1]) < version_key(names[i]) }
+}
+
+test "a release holds only what's in its own folder" {
+  releases = Releases { folder: at("/r"), names: ["1.0"] }
+  expect releases.holding(at(each("/r/1.0", "/r/1.0/bin/tool"))) == "1.0"
+  expect releases.holding(at(each("/r", "/r/1.0.1/bin", "/s/1.0"))) is none
+}
