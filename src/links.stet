@@ -23,6 +23,16 @@ pub fn attribute(releases: Releases, end: End) -> Attribution {
   :release(releases.holding(place) else return :outside)
 }
 
+// For each link in any chain, the number of public links whose chains have it.
+pub fn count_users(links: [Link]) -> Map<Place, Int> {
+  var users = Map<Place, Int>()
+  for link in links {
+    for place in Set.of(link.chain.hops.map(hop => hop.place)) { users.increment(place) }
+  }
+
+  users
+}
+
 fn examine(edit view: View, releases: Releases, place: Place) -> Link {
   chain = chains.follow(edit view, place)
   Link { place, attribution: attribute(releases, chain.end), chain }
@@ -35,7 +45,7 @@ fn find_public(edit view: View, releases: Releases, public: [Place]) -> List<Pla
     match view.look(place) {
       :link(_) => found.add(place)
       :present(:folder) => if place != releases.folder {
-        pending.append(view.list(place).map(name => places.child(place, name)))
+        for name in view.list(place, :links_and_folders) { pending.push(places.child(place, name)) }
       }
       :present(:file) | :absent => {}
     }

@@ -4,7 +4,7 @@ import io
 import ./places { Route }
 import ./report
 import ./shell
-import ./survey { Scope, ScopeError }
+import ./survey { Attempts, Scope, ScopeError, Unsettled }
 
 // The survey changes nothing on the disk.
 claim never uses files except [files.read]
@@ -12,7 +12,8 @@ claim never uses files except [files.read]
 // Says which release is live behind each PUBLIC link, or each link below a PUBLIC folder.
 data Options {
   public: Operands,
-  releases: cli.File,  // the folder that has a folder for each release
+  releases: cli.File,       // the folder that has a folder for each release
+  attempts: Attempts = 20,  // give up if links change during this many surveys in a row
 }
 
 type Operands = List<cli.File> where it.size > 0
@@ -20,12 +21,17 @@ type Operands = List<cli.File> where it.size > 0
 Options is cli.Cli { public as "PUBLIC", releases as "--releases DIR" }
 
 const exit_trouble: u8 = 2
+const exit_unsettled: u8 = 4
 
 fn main() -> u8 {
   options = cli.read<Options>("which-release") catch e { return cli.report(e) }
   run(options) catch e {
     match e {
       ScopeError(error) => complain(exit_trouble, explain(error))
+      Unsettled(error) => {
+        changed = error.changed.map(place => shell.path(place)).join(", ")
+        complain(exit_unsettled, "the installation keeps changing, most recently at {changed}")
+      }
       io.Error(error) => complain(exit_trouble, "{error}")
     }
   }
@@ -37,8 +43,8 @@ fn run(options: Options) -> u8 {
     public: options.public.map(file => route_to(file)),
   }
 
-  findings = survey.run(scope)
-  io.with_stdout(print => print(report.render(findings)))
+  settled = survey.run(scope, options.attempts)
+  io.with_stdout(print => print(report.render(settled)))
   0
 }
 

@@ -1,6 +1,7 @@
 // These tests run the real main on a simulated machine.
+import sim
 import server/scenarios { CommandResult, main_host, run_command }
-import ./fixtures { lay_out }
+import ./fixtures { lay_out, point }
 
 // The programs have been switched to 2.0, and their templates haven't.
 const halfway = """
@@ -48,5 +49,84 @@ test "what can't be read isn't taken to be missing" with scenarios {
   with_installation(halfway, () => {
     main_host().edit_disk(disk => { disk.denied = ["/r/2.0/bin/tool"] })
     expect_refusal("--releases /r /pub", `"/r/2.0/bin/tool": access is denied`)
+  })
+}
+
+const through_current = """
+  /r/1.0/bin/a
+  /r/1.0/bin/b
+  /r/2.0/bin/a
+  /r/2.0/bin/b
+  /current -> r/1.0
+  /pub/a -> /current/bin/a
+  /pub/b -> /current/bin/b
+  """
+
+// Surveys /pub, and calls `meddle` just before the given file operation. Returns none if the
+// survey had ended by then.
+fn survey_during(operation: Int, options: Str, meddle: concurrent fn()) -> CommandResult? {
+  (result, meddled) = sim.pause_at_file_operation(
+    operation,
+    1m,
+    () => run_command("--releases /r /pub {options}"),
+    _ => meddle(),
+  )
+
+  if meddled is none { none } else { result }
+}
+
+// The different results of flipping /current before each file operation in turn.
+fn results_of_flips(options: Str) -> List<CommandResult> {
+  var results = List<CommandResult>()
+  while survey_during(results.size + 1, options, () => point("/current", "r/2.0")) is some(result) {
+    results.push(result)
+    point("/current", "r/1.0")
+  }
+
+  results.dedup()
+  results
+}
+
+test "what's reached through a link that flips is examined again" with scenarios {
+  with_installation(through_current, () => {
+    [early, midway, late] = results_of_flips("") else panic("expected three different results")
+    expect late == run_command("--releases /r /pub")
+    point("/current", "r/2.0")
+    expect early == run_command("--releases /r /pub")
+    expect midway.stdout == early.stdout + """
+
+      Changed during the survey, which was then repeated:
+        /current, in the chain of 2 public links
+
+      """
+  })
+}
+
+test "a survey that runs out of attempts reports nothing" with scenarios {
+  with_installation(through_current, () => {
+    expect results_of_flips("--attempts 1")[1] == CommandResult {
+      exit_code: 4,
+      stderr: "which-release: the installation keeps changing, most recently at /current\n",
+    }
+  })
+}
+
+fn point_directly(release: Str) {
+  for name in ["a", "b"] { point("/pub/{name}", "/r/{release}/bin/{name}") }
+}
+
+test "links that are all switched at once are never reported as a mixture" with scenarios {
+  with_installation(through_current, () => {
+    point_directly("2.0")
+    after = run_command("--releases /r /pub")
+    point_directly("1.0")
+    before = run_command("--releases /r /pub")
+
+    var operation = 1
+    while survey_during(operation, "", () => point_directly("2.0")) is some(result) {
+      expect result == before or result.stdout.starts_with(after.stdout)
+      point_directly("1.0")
+      operation += 1
+    }
   })
 }

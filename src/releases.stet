@@ -7,7 +7,7 @@ pub data Releases { folder: Place, names: List<Text> }
 
 // A link such as `current` isn't a release, and nor is a folder that the user named as public.
 pub fn find(edit view: View, folder: Place, public: [Place]) -> Releases {
-  names = view.list(folder).filter(name => {
+  names = view.list(folder, :links_and_folders).filter(name => {
     place = places.child(folder, name)
     name != "lost+found" and not public.has(place) and view.look(place) is :present(:folder)
   })

@@ -1,13 +1,21 @@
 // Words a survey for the person who ran it.
 import ./links { Link }
 import ./shell
-import ./survey { Survey }
+import ./survey { Settled }
 
-pub fn render(survey: Survey) -> Text {
-  section("Public links:", survey.links.map(link => describe_link(link)))
+pub fn render(settled: Settled) -> Text {
+  survey = settled.survey
+  sections = [
+    section("Public links:", survey.links.map(link => describe_link(link))),
+    section("Changed during the survey, which was then repeated:", describe_changed(settled)),
+  ]
+
+  sections.filter(text => not text.is_empty()).join("\n")
 }
 
+// It's empty if there are no lines.
 fn section(heading: Str, lines: [Text]) -> Text {
+  if lines.is_empty() { return "" }
   "{heading}\n" + lines.map(line => "  {line}\n").join("")
 }
 
@@ -22,4 +30,12 @@ fn describe_link(link: Link) -> Text {
   }
 
   "{shell.path(link.place)} {ending}"
+}
+
+fn describe_changed(settled: Settled) -> List<Text> {
+  users = links.count_users(settled.survey.links)
+  settled.changed.map(place => {
+    count = users.get(place) else return shell.path(place)
+    "{shell.path(place)}, in the chain of {count.with_noun("public link", "public links")}"
+  })
 }

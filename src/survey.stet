@@ -1,9 +1,14 @@
-// Puts the parts of a survey together.
+// Puts the parts of a survey together, and repeats it until the installation has held still.
+import tasks
 import ./chains
 import ./links { Link }
 import ./places { Place, Route }
 import ./releases { Releases }
 import ./view { View }
+
+const pause_between_attempts = 100ms
+
+pub type Attempts = Int where it >= 1
 
 // What the user asked for. The routes begin at the root.
 pub data Scope { releases: Route, public: List<Route> }
@@ -13,9 +18,41 @@ pub type ScopeError = no_releases(Route) | not_public(Route) | inside_release(Ro
 
 pub data Survey { releases: Releases, links: List<Link> }
 
-pub fn run(scope: Scope) -> Survey {
-  var view = View()
-  examine(edit view, scope)
+// A survey during which nothing changed, and the places whose changes spoiled the earlier ones.
+pub data Settled { survey: Survey, changed: List<Place> }
+
+// The installation changed during every attempt. `changed` is from the last one.
+pub data Unsettled { changed: List<Place> }
+
+type Attempt = surveyed(Survey) | misfit(ScopeError)
+
+// After a change, everything is examined again, and not just what was reached through it. Telling
+// that the rest still holds would take the same reads.
+pub fn run(scope: Scope, attempts: Attempts) -> Settled {
+  // A survey is only returned if the latest check for changes found none.
+  claim if succeeds { last View.changes returned changes and changes.is_empty() }
+
+  var changed = Set<Place>(), attempts_made = 0
+  loop {
+    var view = View()
+
+    // A flip can make the scope seem wrong for an instant, so that finding has to hold still too.
+    attempt = Attempt.surveyed(examine(edit view, scope)) catch ScopeError(e) { Attempt.misfit(e) }
+    latest = view.changes()
+    if latest.is_empty() {
+      match take attempt {
+        :surveyed(survey) => return Settled { survey, changed: changed.keys().sorted() }
+        :misfit(error) => fail error
+      }
+    }
+
+    attempts_made += 1
+    if attempts_made == attempts or tasks.sleep(pause_between_attempts) is not :woke {
+      fail Unsettled { changed: latest.keys().sorted() }
+    }
+
+    changed.add_all(latest)
+  }
 }
 
 fn examine(edit view: View, scope: Scope) -> Survey {

@@ -6,7 +6,7 @@ with Fs, Disk, FileInfo, FileControl = FakeDisk.new()
 
 fn attributions(public: [Str]) -> List<(Text, Attribution)> {
   scope = Scope { releases: at("/opt/r"), public: public.map(path => at(path)) }
-  run(scope).links.map(link => (places.absolute(link.place), link.attribution))
+  run(scope, attempts: 1).survey.links.map(link => (places.absolute(link.place), link.attribution))
 }
 
 test "a link is attributed to where its chain ends, and not to what it passes through" {

@@ -1,35 +1,94 @@
 // The survey's only window on the installation. It reads each thing once and remembers it, so all
-// the chains that pass through a shared link see the same target.
+// the chains that pass through a shared link see the same target, and so that it can tell afterward
+// whether what it saw still holds.
 import file_details
 import io
-import system
+import system { FileTime }
 import ./places { Place }
 
 pub type Kind = file | folder  // Pipes, sockets and devices count as files.
 pub type Node = absent | present(Kind) | link(target: Text)
 
-pub type View { nodes: Map<Place, Node> = Map(), listings: Map<Place, List<Text>> = Map() }
+// A link can't be edited, only replaced. So its identity shows a flip even if it has flipped back,
+// unless it got the same inode within one tick of the clock.
+data Sighting { node: Node, link_identity: Identity? = none }
+data Identity { device: Int, inode: Int, changed: FileTime }
+
+// Leave out files where they don't matter, so that a busy log folder doesn't count as a change.
+pub type Listing = everything | links_and_folders
+
+pub type View {
+  sightings: Map<Place, Sighting> = Map(),
+  listings: Map<(Place, Listing), List<Text>> = Map(),
+}
 
 pub fn View.new() -> View { View {} }
 
 // What's at `place`, without following a link there.
 pub fn View.look(edit self, place: Place) -> Node {
-  @nodes.get_or_insert_by(place, () => read_node(place))
+  @sightings.get_or_insert_by(place, () => read_sighting(place)).node
 }
 
 // The names in a folder, sorted.
-pub fn View.list(edit self, folder: Place) -> List<Text> {
-  @listings.get_or_insert_by(folder, () => io.list_names(path_of(folder)))
+pub fn View.list(edit self, folder: Place, listing: Listing) -> List<Text> {
+  @listings.get_or_insert_by((folder, listing), () => read_names(folder, listing))
+}
+
+// Reads everything again, and returns the places that differ. If none does, all that this view has
+// said was true at one instant: the one between the last first reading and the first second one.
+pub fn View.changes(self) -> Set<Place> {
+  var changed = Set<Place>()
+  for place, sighting in @sightings {
+    if read_sighting(place) != sighting { changed.add(place) }
+  }
+
+  for (folder, listing), names in @listings {
+    if read_names(folder, listing) != names { changed.add(folder) }
+  }
+
+  changed
 }
 
 // A link may lead anywhere, so its target has to be able to name any path.
 fn path_of(place: Place) -> Path { system.any_path(places.absolute(place)) }
 
-fn read_node(place: Place) -> Node {
-  metadata = file_details.metadata(path_of(place), follow: false) else return :absent
-  match metadata.kind {
-    :link => :link(system.decode_file_name(file_details.link_target(path_of(place))))
-    :folder => :present(:folder)
-    else => :present(:file)
+fn read_sighting(place: Place) -> Sighting {
+  path = path_of(place)
+  loop {
+    metadata = file_details.metadata(path, follow: false) else return Sighting { node: :absent }
+    if metadata.kind is :folder { return Sighting { node: :present(:folder) } }
+    if metadata.kind is not :link { return Sighting { node: :present(:file) } }
+
+    target = file_details.link_target(path) catch e {
+      if is_gone(e) { return Sighting { node: :absent } }
+      if e.reason is :invalid { continue }  // Something that isn't a link has just replaced it.
+      fail e
+    }
+
+    identity = Identity {
+      device: metadata.device,
+      inode: metadata.inode,
+      changed: metadata.changed,
+    }
+
+    return Sighting { node: :link(system.decode_file_name(target)), link_identity: identity }
   }
 }
+
+// A folder that has just gone has no names. Its own sighting will show that it changed.
+fn read_names(folder: Place, listing: Listing) -> List<Text> {
+  names = io.list_names(path_of(folder)) catch e {
+    if is_gone(e) { return [] }
+    fail e
+  }
+
+  match listing {
+    :everything => names
+    :links_and_folders => names.filter(name => {
+      metadata = file_details.metadata(path_of(places.child(folder, name)), follow: false)
+      metadata?.kind is some(:link | :folder)
+    })
+  }
+}
+
+fn is_gone(error: io.Error) -> Bool { error.reason is :missing | :not_folder }
