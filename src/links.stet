@@ -1,12 +1,16 @@
 // Finds the public links, and attributes each to the release where its chain ends.
 import ./chains { Chain, End }
-import ./places { Place }
+import ./places { Place, Route }
 import ./releases { Releases }
 import ./view { View }
 
 pub type Attribution = release(Text) | outside | broken
 
-pub data Link { place: Place, chain: Chain, attribution: Attribution }
+// What a chain asks of the first release that it enters, such as lib/libx.so. That's what it would
+// ask of another release, even if this one's own links go on to lib/libx.so.1.
+pub data Request { release: Text, item: Route }
+
+pub data Link { place: Place, chain: Chain, attribution: Attribution, request: Request? }
 
 // Examines each link that's at or below one of the `public` places, in order of their paths.
 pub fn examine_all(edit view: View, releases: Releases, public: [Place]) -> List<Link> {
@@ -35,7 +39,26 @@ pub fn count_users(links: [Link]) -> Map<Place, Int> {
 
 fn examine(edit view: View, releases: Releases, place: Place) -> Link {
   chain = chains.follow(edit view, place)
-  Link { place, attribution: attribute(releases, chain.end), chain }
+  request = request_of(releases, chain)
+  Link { place, attribution: attribute(releases, chain.end), request, chain }
+}
+
+fn request_of(releases: Releases, chain: Chain) -> Request? {
+  for hop in chain.hops {
+    if request_at(releases, hop.place, hop.rest) is some(request) { return request }
+  }
+
+  match chain.end {
+    :found(place, _) => request_at(releases, place, [])
+    :missing(place, rest) => request_at(releases, place, rest)
+    :looped => none
+  }
+}
+
+fn request_at(releases: Releases, place: Place, rest: [Text]) -> Request? {
+  release = try releases.holding(place)
+  item = place[releases.folder.size + 1..] + rest
+  Request { release, item: item.filter(name => name != ".") }
 }
 
 // The search follows no link, and stays out of the releases, whose own links aren't public.

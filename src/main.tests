@@ -23,6 +23,10 @@ fn with_installation(layout: Str, scene: fn()) {
 test "each link is listed with its release" with scenarios {
   with_installation(halfway, () => {
     expect run_command("--releases /r /pub").stdout.ends_with("""
+      Components:
+        bin              1 link  on 2.0
+        share/templates  1 link  on 1.0
+
       Public links:
         /pub/letter ends in 1.0, at /r/1.0/share/templates/letter
         /pub/tool ends in 2.0, at /r/2.0/bin/tool

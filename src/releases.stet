@@ -1,5 +1,5 @@
 // The installed releases, and which of them a place belongs to.
-import ./places { Place }
+import ./places { Place, Route }
 import ./view { View }
 
 // Each name is that of a folder in `folder`. They're in order, oldest first.
@@ -13,6 +13,11 @@ pub fn find(edit view: View, folder: Place, public: [Place]) -> Releases {
   })
 
   Releases { folder, names: names.sorted_by(name => version_key(name)) }
+}
+
+// The way to an item, such as bin/tool, in one release.
+pub fn Releases.route_to(self, release: Str, item: [Text]) -> Route {
+  places.child(@folder, release) + item
 }
 
 // The release whose folder is `place`, or has it somewhere below.

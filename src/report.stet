@@ -1,11 +1,13 @@
 // Words a survey for the person who ran it.
+import unicode
 import ./links { Link }
 import ./shell
-import ./survey { Settled }
+import ./survey { Settled, Survey }
 
 pub fn render(settled: Settled) -> Text {
   survey = settled.survey
   sections = [
+    section("Components:", describe_components(survey)),
     section("Public links:", survey.links.map(link => describe_link(link))),
     section("Changed during the survey, which was then repeated:", describe_changed(settled)),
   ]
@@ -17,6 +19,23 @@ pub fn render(settled: Settled) -> Text {
 fn section(heading: Str, lines: [Text]) -> Text {
   if lines.is_empty() { return "" }
   "{heading}\n" + lines.map(line => "  {line}\n").join("")
+}
+
+fn describe_components(survey: Survey) -> List<Text> {
+  var rows = List<List<Text>>()
+  for component in survey.components {
+    for release in survey.releases.names {
+      count = component.live.count(live => live == release)
+      if count == 0 { continue }
+      rows.push([
+        shell.item(component.name),
+        count.with_noun("link", "links"),
+        "on {shell.word(release)}",
+      ])
+    }
+  }
+
+  unicode.format_table(rows, []).lines().map(line => copy line)
 }
 
 fn describe_link(link: Link) -> Text {

@@ -19,6 +19,10 @@ pub fn word(name: Str) -> Text {
 
 pub fn path(place: [Text]) -> Text { word(places.absolute(place)) }
 
+pub fn item(route: [Text]) -> Text {
+  if route.is_empty() { "." } else { word(route.join("/")) }
+}
+
 test word {
   "bin/tool-1.0"                       => "bin/tool-1.0"
   "a $(b)"                             => "'a $(b)'"

@@ -1,6 +1,7 @@
 // Puts the parts of a survey together, and repeats it until the installation has held still.
 import tasks
 import ./chains
+import ./components { Component }
 import ./links { Link }
 import ./places { Place, Route }
 import ./releases { Releases }
@@ -16,7 +17,7 @@ pub data Scope { releases: Route, public: List<Route> }
 // Why the scope doesn't fit what's on the disk.
 pub type ScopeError = no_releases(Route) | not_public(Route) | inside_release(Route)
 
-pub data Survey { releases: Releases, links: List<Link> }
+pub data Survey { releases: Releases, links: List<Link>, components: List<Component> }
 
 // A survey during which nothing changed, and the places whose changes spoiled the earlier ones.
 pub data Settled { survey: Survey, changed: List<Place> }
@@ -63,7 +64,8 @@ fn examine(edit view: View, scope: Scope) -> Survey {
   installed = find_releases(edit view, scope.releases, named)
   public = named.map(place => starting_point(edit view, installed, place))
   found = links.examine_all(edit view, installed, public)
-  Survey { releases: installed, links: found }
+  grouped = components.infer(edit view, installed, found)
+  Survey { releases: installed, links: found, components: grouped }
 }
 
 fn find_releases(edit view: View, route: Route, public: [Place]) -> Releases {

@@ -1,0 +1,49 @@
+import system { FakeDisk }
+import ./fixtures { at, lay_out }
+
+with Fs, Disk, FileInfo, FileControl = FakeDisk.new()
+
+fn components_of(layout: Str) -> List<Text> {
+  lay_out(layout)
+  var view = View()
+  installed = releases.find(edit view, at("/r"), [])
+  public = links.examine_all(edit view, installed, [at("/pub")])
+  infer(edit view, installed, public).map(it => "{it.name.join("/")}: {it.live.join(" ")}")
+}
+
+test "links are grouped by the folder that supplies them, wherever they are themselves" {
+  expect components_of("""
+    /r/1/README
+    /r/1/share/templates/letter
+    /r/2/share/templates/mail/reply
+    /r/2/share/doc/guide
+    /r/2/share/icons/small/logo
+    /pub/a -> /r/1/share/templates/letter
+    /pub/b -> /r/2/share/doc/
+    /pub/c -> /r/2/share/icons
+    /pub/d -> /r/1/README
+    /pub/e -> /r/2
+    /pub/far/away -> /r/2/share/templates/mail/reply
+    """)
+    == [".: 1 2", "share/doc: 2", "share/icons: 2", "share/templates: 1 2"]
+}
+
+test "a file that any release supplies in a folder ties its subfolders together" {
+  expect components_of("""
+    /r/1/lib/a/x
+    /r/1/lib/b/y
+    /r/2/lib/index
+    /pub/x -> /r/1/lib/a/x
+    /pub/y -> /r/1/lib/b/y
+    """)
+    == ["lib: 1 1"]
+}
+
+test "a release's own links don't change a link's component" {
+  expect components_of("""
+    /r/1/libexec-1/run
+    /r/1/bin/tool -> ../libexec-1/run
+    /pub/tool -> /r/1/bin/tool
+    """)
+    == ["bin: 1"]
+}
