@@ -6,10 +6,12 @@ import ./releases { Releases }
 import ./view { View }
 
 // The component of the files at the top of a release, and of a link to a whole release.
-pub const top: Route = ["."]
+const top: Route = ["."]
 
 // `name` is a folder in the releases. `live` has the release that each of its links ends in.
 pub data Component { name: Route, live: List<Text> }
+
+pub fn Component.is_split(self) -> Bool { @live.any(release => release != @live[0]) }
 
 // Groups the links that end in a release, in order of the groups' names.
 pub fn infer(edit view: View, releases: Releases, links: [Link]) -> List<Component> {

@@ -1,10 +1,12 @@
-// which-release --releases DIR PUBLIC...
+// which-release --releases DIR [--table FILE] PUBLIC...
 import cli
 import io
+import ./compatibility { Table, TableError }
 import ./places { Route }
 import ./report
 import ./shell
 import ./survey { Attempts, Scope, ScopeError, Unsettled }
+import ./verdict { Verdict }
 
 // The survey changes nothing on the disk.
 claim never uses files except [files.read]
@@ -13,21 +15,33 @@ claim never uses files except [files.read]
 data Options {
   public: Operands,
   releases: cli.File,       // the folder that has a folder for each release
+  compatible: cli.File?,    // the table of compatible versions
+  links: Bool,              // list every public link, and where it ends
   attempts: Attempts = 20,  // give up if links change during this many surveys in a row
 }
 
 type Operands = List<cli.File> where it.size > 0
 
-Options is cli.Cli { public as "PUBLIC", releases as "--releases DIR" }
+Options is cli.Cli {
+  public as "PUBLIC", releases as "--releases DIR", compatible as "--table FILE"
+}
 
 const exit_trouble: u8 = 2
 const exit_unsettled: u8 = 4
+
+table exit_code_for(judged: Verdict) -> u8 {
+  :live(_)                                  => 0
+  :compatible(_)                            => 1
+  :incompatible(_) or :broken(_) or :unused => 3
+}
 
 fn main() -> u8 {
   options = cli.read<Options>("which-release") catch e { return cli.report(e) }
   run(options) catch e {
     match e {
       ScopeError(error) => complain(exit_trouble, explain(error))
+      TableError(error) =>
+        complain(exit_trouble, "line {error.line_number} of the table: {error.mistake.message}")
       Unsettled(error) => {
         changed = error.changed.map(place => shell.path(place)).join(", ")
         complain(exit_unsettled, "the installation keeps changing, most recently at {changed}")
@@ -38,14 +52,20 @@ fn main() -> u8 {
 }
 
 fn run(options: Options) -> u8 {
+  compatible = read_table(options.compatible)
   scope = Scope {
     releases: route_to(options.releases),
     public: options.public.map(file => route_to(file)),
   }
 
   settled = survey.run(scope, options.attempts)
-  io.with_stdout(print => print(report.render(settled)))
-  0
+  judged = verdict.judge(settled.survey.links, settled.survey.components, compatible)
+  io.with_stdout(print => print(report.render(settled, judged, lists_all: options.links)))
+  exit_code_for(judged)
+}
+
+fn read_table(file: cli.File?) -> Table {
+  if file is some(named) { compatibility.parse(io.read_text(named.path())) } else { Table {} }
 }
 
 fn route_to(file: cli.File) -> Route {

@@ -1,6 +1,6 @@
 // These tests run the real main on a simulated machine.
 import sim
-import server/scenarios { CommandResult, main_host, run_command }
+import server/scenarios { CommandResult, main_host, run_command, write_file }
 import ./fixtures { lay_out, point }
 
 // The programs have been switched to 2.0, and their templates haven't.
@@ -22,7 +22,7 @@ fn with_installation(layout: Str, scene: fn()) {
 
 test "each link is listed with its release" with scenarios {
   with_installation(halfway, () => {
-    expect run_command("--releases /r /pub").stdout.ends_with("""
+    expect run_command("--releases /r /pub --links").stdout.contains("""
       Components:
         bin              1 link  on 2.0
         share/templates  1 link  on 1.0
@@ -35,6 +35,34 @@ test "each link is listed with its release" with scenarios {
   })
 }
 
+fn expect_verdict(options: Str, exit_code: u8, headline: Str) {
+  result = run_command("--releases /r /pub {options}")
+  expect result.stdout.lines()[0] == headline
+  expect result.exit_code == exit_code
+}
+
+test "the first line and the exit code give the verdict" with scenarios {
+  with_installation(halfway, () => {
+    expect_verdict(
+      "",
+      3,
+      "Releases are mixed, and there's no table to say that they're compatible.",
+    )
+    write_file("table", "bin share/templates\n1.0 2.0\n")
+    expect_verdict(
+      "--table table",
+      3,
+      "Releases are mixed, and no row of the table allows the mixture.",
+    )
+    write_file("table", "bin share/templates\n2.0 1.0\n")
+    expect_verdict("--table table", 1, "Releases are mixed, as line 2 of the table allows.")
+    point("/pub/tool", "/r/1.0/bin/tool")
+    expect_verdict("", 0, "Release 1.0 is live.")
+    point("/pub/tool", "tool")
+    expect_verdict("", 3, "1 public link is broken.")
+  })
+}
+
 fn expect_refusal(arguments: Str, message: Str) {
   expect run_command(arguments)
     == CommandResult { exit_code: 2, stderr: "which-release: {message}\n" }
@@ -42,6 +70,11 @@ fn expect_refusal(arguments: Str, message: Str) {
 
 test "a command line that doesn't fit the disk is refused" with scenarios {
   with_installation(halfway, () => {
+    write_file("table", "bin lib\n1.0\n")
+    expect_refusal(
+      "--releases /r --table table /pub",
+      "line 2 of the table: a row needs one cell for each column",
+    )
     expect_refusal("--releases /x /pub", "/x isn't a folder with releases in it")
     expect_refusal("--releases /pub /pub", "/pub isn't a folder with releases in it")
     expect_refusal("--releases /r /x", "/x is neither a folder nor a link")

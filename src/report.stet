@@ -3,12 +3,19 @@ import unicode
 import ./links { Link }
 import ./shell
 import ./survey { Settled, Survey }
+import ./verdict { Objection, Verdict }
 
-pub fn render(settled: Settled) -> Text {
+// Only broken links are listed one by one, unless `lists_all` is set.
+pub fn render(settled: Settled, verdict: Verdict, lists_all: Bool) -> Text {
   survey = settled.survey
+  listed = survey.links.filter(link => lists_all or link.attribution is :broken)
   sections = [
+    "{headline(verdict)}\n",
     section("Components:", describe_components(survey)),
-    section("Public links:", survey.links.map(link => describe_link(link))),
+    section(
+      if lists_all { "Public links:" } else { "Broken links:" },
+      listed.map(link => describe_link(link)),
+    ),
     section("Changed during the survey, which was then repeated:", describe_changed(settled)),
   ]
 
@@ -19,6 +26,25 @@ pub fn render(settled: Settled) -> Text {
 fn section(heading: Str, lines: [Text]) -> Text {
   if lines.is_empty() { return "" }
   "{heading}\n" + lines.map(line => "  {line}\n").join("")
+}
+
+fn headline(verdict: Verdict) -> Text {
+  match verdict {
+    :live(release) => "Release {shell.word(release)} is live."
+    :compatible(line_number) => "Releases are mixed, as line {line_number} of the table allows."
+    :incompatible(objection) => "Releases are mixed, and {describe_objection(objection)}."
+    :broken(count) => "{count.with_noun("public link is", "public links are")} broken."
+    :unused => "No public link ends in a release."
+  }
+}
+
+fn describe_objection(objection: Objection) -> Text {
+  match objection {
+    :split(component) => "the component {shell.item(component)} is split between them"
+    :no_table => "there's no table to say that they're compatible"
+    :uncovered(component) => "the table has no column for {shell.item(component)}"
+    :no_row => "no row of the table allows the mixture"
+  }
 }
 
 fn describe_components(survey: Survey) -> List<Text> {

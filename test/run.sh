@@ -6,5 +6,5 @@ mkdir -p releases/1.0/bin public
 touch releases/1.0/bin/tool
 ln -s releases/1.0 current
 ln -s ../current/bin/tool public/tool
-"$PROGRAM" --releases releases public > out
+"$PROGRAM" --links --releases releases public > out
 grep -q 'public/tool ends in 1.0' out

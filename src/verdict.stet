@@ -1,0 +1,77 @@
+// Decides whether what's live is one release, a mixture that works or a mixture that may not.
+import ./compatibility { Row, Table }
+import ./components { Component }
+import ./links { Link }
+import ./places { Route }
+
+pub type Verdict =
+  | live(release: Text)
+  | compatible(line_number: Int)
+  | incompatible(Objection)
+  | broken(link_count: Int)
+  | unused  // No public link ends in a release.
+
+pub type Objection = split(component: Route) | no_table | uncovered(component: Route) | no_row
+
+pub fn judge(links: [Link], components: [Component], compatible: Table) -> Verdict {
+  // Nothing hides a broken link.
+  claim (result is :broken(_)) == any link in links { link.attribution is :broken }
+
+  // A release is called live exactly when it has a link, and no link is stranded or broken.
+  claim every release: Text {
+    (result == :live(release)) == is_only_release(links, release)
+  }
+
+  // A mixture is called compatible only if a row vouches for it, and incompatible only if none
+  // does.
+  claim if result is :compatible(line_number) {
+    any row in compatible.rows { row.line_number == line_number and vouches(row, components) }
+  }
+
+  claim if result is :incompatible(_) {
+    every row in compatible.rows { not vouches(row, components) }
+  }
+
+  broken = links.count(link => link.attribution is :broken)
+  if broken > 0 { return :broken(broken) }
+
+  first = links.first_where(link => link.attribution is :release(_)) else return :unused
+  if first.attribution is :release(release)
+      and links.all(link => link.attribution is :outside or link.attribution == first.attribution) {
+    return :live(release)
+  }
+
+  judge_mixture(components, compatible)
+}
+
+fn judge_mixture(components: [Component], compatible: Table) -> Verdict {
+  if components.first_where(component => component.is_split()) is some(component) {
+    return :incompatible(:split(component.name))
+  }
+
+  for row in compatible.rows {
+    if components.all(it => it.live.all(release => row.allows(it.name, release))) {
+      return :compatible(row.line_number)
+    }
+  }
+
+  if compatible.columns.is_empty() { return :incompatible(:no_table) }
+  uncovered = components.first_where(component => not compatible.covers(component.name))
+    else return :incompatible(:no_row)
+  :incompatible(:uncovered(uncovered.name))
+}
+
+spec fn is_only_release(links: [Link], release: Text) -> Bool {
+  (any link in links { link.attribution == :release(release) }) and every link in links {
+    link.attribution is :outside or link.attribution == :release(release)
+  }
+}
+
+// Each component is wholly on one release, which the row allows it.
+spec fn vouches(row: Row, components: [Component]) -> Bool {
+  every component in components {
+    every release in component.live {
+      release == component.live[0] and row.allows(component.name, release)
+    }
+  }
+}
