@@ -1,7 +1,7 @@
 // Follows a path one name at a time, as path_resolution(7) describes, to learn what realpath(3)
 // doesn't tell: which links it passes through, and where it stops if it's broken.
 import ./places { Place, Route }
-import ./view { Kind, View }
+import ./view { Kind, Node, View }
 
 const max_hops = 40  // Linux's MAXSYMLINKS. A path that needs more fails with ELOOP.
 
@@ -12,8 +12,14 @@ pub type End = found(Place, Kind) | missing(Place, rest: Route) | looped
 
 pub data Chain { hops: List<Hop>, end: End }
 
+pub type Change = point(target: Text) | remove
+pub type Changes = Map<Place, Change>
+
 // Follows `route` from the root.
-pub fn follow(edit view: View, route: [Text]) -> Chain {
+pub fn follow(edit view: View, route: [Text]) -> Chain { follow_after(edit view, Changes(), route) }
+
+// Follows `route` as if the changes had been made.
+pub fn follow_after(edit view: View, changes: Changes, route: [Text]) -> Chain {
   var hops = List<Hop>(), here = Place(), kind = Kind.folder
   var pending = route.reversed()
   while pending.pop() is some(name) {
@@ -25,7 +31,7 @@ pub fn follow(edit view: View, route: [Text]) -> Chain {
     if name is "." | ".." { continue }
 
     here.push(name)
-    match view.look(here) {
+    match look_after(edit view, changes, here) {
       :absent => return Chain { hops, end: :missing(here, pending.reversed()) }
       :present(found) => kind = found
       :link(target) => {
@@ -38,6 +44,14 @@ pub fn follow(edit view: View, route: [Text]) -> Chain {
   }
 
   Chain { hops, end: :found(here, kind) }
+}
+
+fn look_after(edit view: View, changes: Changes, place: Place) -> Node {
+  match changes.get(place) {
+    some(:point(target)) => :link(target)
+    some(:remove) => :absent
+    none => view.look(place)
+  }
 }
 
 // Where the route's last name is, without following a link there. None if its folder is missing.

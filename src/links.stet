@@ -43,7 +43,7 @@ fn examine(edit view: View, releases: Releases, place: Place) -> Link {
   Link { place, attribution: attribute(releases, chain.end), request, chain }
 }
 
-fn request_of(releases: Releases, chain: Chain) -> Request? {
+pub fn request_of(releases: Releases, chain: Chain) -> Request? {
   for hop in chain.hops {
     if request_at(releases, hop.place, hop.rest) is some(request) { return request }
   }

@@ -19,6 +19,14 @@ pub fn route_of(path: Str) -> Route {
 
 pub fn absolute(place: [Text]) -> Text { "/" + place.join("/") }
 
+// The target by which a link in `folder` reaches `place`.
+pub fn relative(folder: [Text], place: [Text]) -> Text {
+  var common = 0
+  while common < folder.size and place.get(common) == folder[common] { common += 1 }
+  steps = folder[common..].map(_ => copy "..") + place[common..]
+  if steps.is_empty() { "." } else { steps.join("/") }
+}
+
 pub fn child(folder: [Text], name: Str) -> Place {
   var place = copy folder
   place.push(name)
@@ -41,3 +49,5 @@ pub fn is_within(place: [Text], folder: [Text]) -> Bool {
 expect route_of("/a//../b") == ["a", "..", "b"]
 expect route_of("a/") == ["a", "."]
 expect not is_within(route_of("r/1.0.1/bin"), route_of("r/1.0"))
+expect relative(route_of("a/b/c"), route_of("a/d")) == "../../d"
+expect relative(route_of("a"), route_of("a")) == "."

@@ -1,0 +1,64 @@
+// Proposes the link changes that would move an installation to one release. Whether they'd work is
+// for the plans module to decide.
+import ./chains { Changes, Hop }
+import ./links { Link, Request }
+import ./places { Place, Route }
+import ./releases { Releases }
+import ./view { View }
+
+// A link in a chain that leads into the release by itself, and the item that it leads to.
+data Lever { hop: Hop, item: Route }
+
+pub fn propose(edit view: View, releases: Releases, public: [Link], destination: Text) -> Changes {
+  var changes = Changes()
+  users = links.count_users(public)
+  for link in public {
+    request = link.request else continue
+    if request.release == destination { continue }
+    lever = shared_lever(edit view, releases, link, request.release, users) else continue
+    point(edit changes, lever.hop, releases.route_to(destination, lever.item))
+  }
+
+  // Whatever the shared links don't carry along is repointed by itself.
+  for link in public {
+    request = link.request else continue
+    chain = chains.follow_after(edit view, changes, link.place)
+    if links.request_of(releases, chain) != Request { release: destination, item: request.item } {
+      point(edit changes, link.chain.hops[0], releases.route_to(destination, request.item))
+    }
+  }
+
+  changes
+}
+
+// The link that the vendor would have flipped to move this one, if that isn't the public link
+// alone. It's the one that most public links use, and of equals the first, so that with
+// current -> v1 -> 1.0 it's current.
+fn shared_lever(
+  edit view: View,
+  releases: Releases,
+  link: Link,
+  release: Text,
+  users: Map<Place, Int>,
+) -> Lever? {
+  var levers = List<Lever>()
+  for hop in link.chain.hops {
+    if releases.holding(hop.place) is not none { break }  // A release's own links are left alone.
+    if hop.place == link.place and users[hop.place] == 1 { continue }
+    request = links.request_of(releases, chains.follow(edit view, hop.place)) else continue
+    if request.release == release { levers.push(Lever { hop, item: request.item }) }
+  }
+
+  levers.min_by(lever => -users[lever.hop.place])
+}
+
+// A relative link stays relative, so that the installation can still be moved.
+fn point(edit changes: Changes, link: Hop, to: Route) {
+  changes[link.place] = :point(
+    if link.target.starts_with("/") {
+      places.absolute(to)
+    } else {
+      places.relative(places.parent(link.place), to)
+    }
+  )
+}

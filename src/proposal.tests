@@ -1,0 +1,62 @@
+import system { FakeDisk }
+import ./fixtures { at, lay_out }
+
+with Fs, Disk, FileInfo, FileControl = FakeDisk.new()
+
+// The changes that would move the links in /pub from release 1 to release 2.
+fn changes_for(layout: Str) -> List<Text> {
+  lay_out("/r/1/bin/a\n/r/1/bin/b\n/r/2/bin/a\n/r/2/bin/b\n{layout}")
+  var view = View()
+  installed = releases.find(edit view, at("/r"), [])
+  public = links.examine_all(edit view, installed, [at("/pub")])
+  propose(edit view, installed, public, "2").map((place, change) => match change {
+    :point(target) => "{places.absolute(place)} -> {target}"
+    :remove => "remove {places.absolute(place)}"
+  })
+}
+
+test "only stranded links change, and each stays absolute or relative" {
+  expect changes_for("""
+    /pub/a -> /r/1/bin/a
+    /pub/b -> ../r/1/bin/b
+    /pub/done -> /r/2/bin/a
+    /pub/other -> /tmp
+    """)
+    == ["/pub/a -> /r/2/bin/a", "/pub/b -> ../r/2/bin/b"]
+}
+
+test "a shared link is flipped once, and an alias behind it is left alone" {
+  expect changes_for("""
+    /r/v1 -> 1
+    /r/current -> v1
+    /alternatives/a -> /r/current/bin/a
+    /pub/a -> /alternatives/a
+    /pub/b -> /r/current/bin/b
+    """)
+    == ["/r/current -> 2"]
+}
+
+test "a link in between is repointed, and not bypassed" {
+  expect changes_for("""
+    /alternatives/a -> /r/1/bin/a
+    /pub/a -> /alternatives/a
+    /pub/alias -> b
+    /pub/b -> /r/1/bin/b
+    """)
+    == ["/alternatives/a -> /r/2/bin/a", "/pub/b -> /r/2/bin/b"]
+}
+
+test "a shared link that doesn't choose the release is left alone" {
+  expect changes_for("/opt -> r\n/pub/a -> /opt/1/bin/a\n/pub/b -> /opt/2/bin/b")
+    == ["/pub/a -> /r/2/bin/a"]
+}
+
+test "a link asks the new release for the same name, and not for the file behind it" {
+  expect changes_for("/r/1/lib/x.so.1\n/r/1/lib/x.so -> x.so.1\n/pub/x.so -> /r/1/lib/x.so")
+    == ["/pub/x.so -> /r/2/lib/x.so"]
+}
+
+test "a link that climbs back out of a shared one is repointed by itself" {
+  expect changes_for("/now -> r/1\n/pub/a -> /now/bin/a\n/pub/b -> /now/../1/bin/b")
+    == ["/now -> r/2", "/pub/b -> /r/2/bin/b"]
+}
