@@ -12,6 +12,9 @@ pub data Request { release: Text, item: Route }
 
 pub data Link { place: Place, chain: Chain, attribution: Attribution, request: Request? }
 
+// It's broken, and nothing says what it should lead to.
+pub fn Link.is_lost(self) -> Bool { @attribution is :broken and @request is none }
+
 // Examines each link that's at or below one of the `public` places, in order of their paths.
 pub fn examine_all(edit view: View, releases: Releases, public: [Place]) -> List<Link> {
   find_public(edit view, releases, public).map(place => examine(edit view, releases, place))
@@ -25,6 +28,13 @@ pub fn attribute(releases: Releases, end: End) -> Attribution {
 
   :found(place, _) = end else return :broken
   :release(releases.holding(place) else return :outside)
+}
+
+// The releases that any chain enters first or ends in, oldest first.
+pub fn releases_in_use(releases: Releases, links: [Link]) -> List<Text> {
+  releases.names.filter(name => {
+    links.any(link => link.attribution == :release(name) or link.request?.release == name)
+  })
 }
 
 // For each link in any chain, the number of public links whose chains have it.

@@ -1,0 +1,94 @@
+// Rehearses a move to one release in memory, and offers it only if it would work.
+import ./chains { Changes, End }
+import ./links { Link }
+import ./needs { Need }
+import ./places { Place }
+import ./proposal
+import ./releases { Releases }
+import ./view { View }
+
+// Where the destination's own copy of something leads, once the changes are made.
+pub data Supply { need: Need, end: End }
+
+pub type Offer =
+  | ready(Changes)
+  | incomplete(missing: List<Supply>)
+  | unsafe(misled: List<Place>)  // These links would end in the wrong place.
+
+// Where a public link should end once the changes are made, and where it would.
+data Outcome { link: Place, expected: End, actual: End }
+
+data Rehearsal { changes: Changes, supplies: List<Supply>, outcomes: List<Outcome> }
+
+pub fn offer(edit view: View, releases: Releases, public: [Link], destination: Text) -> Offer {
+  decide(releases, destination, rehearse(edit view, releases, public, destination))
+}
+
+fn rehearse(edit view: View, releases: Releases, public: [Link], destination: Text) -> Rehearsal {
+  changes = proposal.propose(edit view, releases, public, destination)
+
+  // A release's own links may lead through a shared link, so they're judged after the changes too.
+  supplies = needs.infer(edit view, releases, public).map(need => {
+    route = releases.route_to(destination, need.item)
+    Supply { need, end: chains.follow_after(edit view, changes, route).end }
+  })
+
+  var outcomes = List<Outcome>()
+  for link in public {
+    if link.is_lost() { continue }
+    expected = if link.request is some(request) {
+      chains.follow_after(edit view, changes, releases.route_to(destination, request.item)).end
+    } else {
+      link.chain.end
+    }
+
+    actual = chains.follow_after(edit view, changes, link.place).end
+    outcomes.push(Outcome { link: link.place, expected, actual })
+  }
+
+  Rehearsal { changes, supplies, outcomes }
+}
+
+fn decide(releases: Releases, destination: Text, rehearsal: Rehearsal) -> Offer {
+  claim (result is :ready(_))
+    == (rehearsal.supplies.all(supply => supply.is_met(releases, destination))
+      and rehearsal.outcomes.all(outcome => outcome.is_right(releases, destination)))
+
+  // What's offered is what was rehearsed. With it, no needed file is missing, and no link is broken
+  // or stranded on another release.
+  claim if result is :ready(changes) {
+    identical(changes, rehearsal.changes)
+      and (every supply in rehearsal.supplies { supply.end is :found(_, _) })
+      and every outcome in rehearsal.outcomes {
+        outcome.actual is :found(place, _)
+          and (releases.holding(place) else destination) == destination
+      }
+  }
+
+  missing = rehearsal.supplies.filter(supply => not supply.is_met(releases, destination))
+  if not missing.is_empty() { return :incomplete(missing) }
+
+  misled = rehearsal.outcomes.filter(outcome => not outcome.is_right(releases, destination))
+  if not misled.is_empty() { return :unsafe(misled.map(outcome => outcome.link)) }
+
+  :ready(rehearsal.changes)
+}
+
+fn Supply.is_met(self, releases: Releases, destination: Text) -> Bool {
+  :found(_, kind) = @end else return false
+  (@need.kind is none or @need.kind == kind) and suits(releases, destination, @end)
+}
+
+fn Outcome.is_right(self, releases: Releases, destination: Text) -> Bool {
+  @actual == @expected and suits(releases, destination, @actual)
+}
+
+// A release may pass a link on to something outside, such as a file in /etc. If it passes one on to
+// another release, that link is still stranded.
+fn suits(releases: Releases, destination: Text, end: End) -> Bool {
+  match links.attribute(releases, end) {
+    :release(name) => name == destination
+    :outside => true
+    :broken => false
+  }
+}

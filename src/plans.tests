@@ -1,0 +1,70 @@
+import system { FakeDisk }
+import ./fixtures { at, lay_out }
+
+with Fs, Disk, FileInfo, FileControl = FakeDisk.new()
+
+// Whether release 2 is offered to the links in /pub.
+fn offer_for(layout: Str) -> Text {
+  lay_out("/r/1/bin/a\n/r/2/\n{layout}")
+  var view = View()
+  installed = releases.find(edit view, at("/r"), [])
+  public = links.examine_all(edit view, installed, [at("/pub")])
+  match offer(edit view, installed, public, "2") {
+    :ready(_) => "ready"
+    :incomplete(missing) => "lacks " + missing.map(supply => supply.need.item.join("/")).join(" ")
+    :unsafe(misled) => "misleads " + misled.map(place => places.absolute(place)).join(" ")
+  }
+}
+
+test "a file is missing if it's absent, dangles, loops, is borrowed or is a folder" {
+  stand_in = each("b", "a -> gone", "a -> a", "a -> /r/1/bin/a", "a/")
+  expect offer_for("/pub/a -> /r/1/bin/a\n/r/2/bin/{stand_in}") == "lacks bin/a"
+}
+
+test "a file that a link already asks the destination for in vain is missing" {
+  expect offer_for("/pub/new -> /r/2/bin/new") == "lacks bin/new"
+}
+
+test "a linked folder has to be complete, whether or not its link has moved yet" {
+  expect offer_for("""
+    /r/1/share/forms/old/tax
+    /r/1/share/again -> .
+    /r/2/share/again -> .
+    /r/2/share/forms/old/
+    /r/2/bin/a
+    /pub/a -> /r/1/bin/a
+    /pub/share -> /r/{each(1, 2)}/share
+    """)
+    == "lacks share/forms/old/tax"
+}
+
+test "a release may supply a file from outside, or through the shared link" {
+  expect offer_for("""
+    /etc/a
+    /now -> r/1
+    /r/2/bin/real
+    /r/2/bin/a -> {each("/etc/a", "/now/bin/real")}
+    /pub/a -> /now/bin/a
+    """)
+    == "ready"
+}
+
+test "a file that's only there until the shared link flips is missing" {
+  expect offer_for("/now -> r/1\n/r/2/bin/a -> /now/bin/a\n/pub/a -> /now/bin/a") == "lacks bin/a"
+}
+
+test "changes that would break someone else's link aren't offered" {
+  expect offer_for("""
+    /data
+    /now -> r/1/bin
+    /r/2/deep/bin/a
+    /r/2/bin -> deep/bin
+    /pub/a -> /now/a
+    /pub/data -> /now/../../../data
+    """)
+    == "misleads /pub/data"
+}
+
+test "a broken link that has nothing to do with the releases doesn't block a move" {
+  expect offer_for("/r/2/bin/a\n/pub/a -> /r/1/bin/a\n/pub/other -> /tmp/gone") == "ready"
+}
