@@ -2,6 +2,7 @@
 import cli
 import io
 import ./compatibility { Table, TableError }
+import ./directions { Switch }
 import ./places { Route }
 import ./report
 import ./shell
@@ -16,14 +17,20 @@ data Options {
   public: Operands,
   releases: cli.File,       // the folder that has a folder for each release
   compatible: cli.File?,    // the table of compatible versions
+  from: Text?,              // the release to retreat to
+  to: Text?,                // the release to finish on, if it isn't the newest in use
   links: Bool,              // list every public link, and where it ends
   attempts: Attempts = 20,  // give up if links change during this many surveys in a row
-}
+} where from is none or from != to, "--from and --to name the same release"
 
 type Operands = List<cli.File> where it.size > 0
 
 Options is cli.Cli {
-  public as "PUBLIC", releases as "--releases DIR", compatible as "--table FILE"
+  public as "PUBLIC",
+  releases as "--releases DIR",
+  compatible as "--table FILE",
+  from as "--from RELEASE",
+  to as "--to RELEASE"
 }
 
 const exit_trouble: u8 = 2
@@ -56,6 +63,7 @@ fn run(options: Options) -> u8 {
   scope = Scope {
     releases: route_to(options.releases),
     public: options.public.map(file => route_to(file)),
+    switch: Switch { from: options.from, to: options.to },
   }
 
   settled = survey.run(scope, options.attempts)
@@ -78,6 +86,7 @@ fn explain(error: ScopeError) -> Text {
     :no_releases(route) => "{shell.path(route)} isn't a folder with releases in it"
     :not_public(route) => "{shell.path(route)} is neither a folder nor a link"
     :inside_release(route) => "{shell.path(route)} is inside a release, so it isn't public"
+    :not_installed(name) => "there's no release named {shell.word(name)}"
   }
 }
 

@@ -23,15 +23,58 @@ fn with_installation(layout: Str, scene: fn()) {
 test "each link is listed with its release" with scenarios {
   with_installation(halfway, () => {
     expect run_command("--releases /r /pub --links").stdout.contains("""
-      Components:
-        bin              1 link  on 2.0
-        share/templates  1 link  on 1.0
-
       Public links:
         /pub/letter ends in 1.0, at /r/1.0/share/templates/letter
         /pub/tool ends in 2.0, at /r/2.0/bin/tool
 
       """)
+  })
+}
+
+test "a switch that stopped halfway can be finished or undone" with scenarios {
+  with_installation(halfway, () => {
+    expect run_command("--releases /r /pub").stdout == """
+      Releases are mixed, and there's no table to say that they're compatible.
+
+      Components:
+        bin              1 link  on 2.0
+        share/templates  1 link  stranded on 1.0
+
+      To finish the switch to 2.0, change 1 link:
+        ln -sfn -- ../r/2.0/share/templates/letter /pub/letter
+
+      To retreat to 1.0, change 1 link:
+        ln -sfn -- /r/1.0/bin/tool /pub/tool
+
+      """
+    downgrade = run_command("--releases /r /pub {each("--to 1.0", "--from 2.0")}").stdout
+    expect downgrade.contains("To finish the switch to 1.0")
+      and downgrade.contains("To retreat to 2.0")
+  })
+}
+
+test "a switch that outran the unpacking can only be undone" with scenarios {
+  with_installation(through_current, () => {
+    point("/current", "r/2.0")
+    point("/pub/other", "/tmp/gone")
+    fixtures.remove("/r/2.0/bin/b")
+    expect run_command("--releases /r /pub").stdout == """
+      2 public links are broken.
+
+      Components:
+        bin  1 link  on 2.0
+
+      Broken links:
+        /pub/b dangles, as there's no /r/2.0/bin/b
+        /pub/other dangles, as there's no /tmp/gone (no plan covers it)
+
+      Can't finish the switch to 2.0, which has missing files:
+        bin/b
+
+      To retreat to 1.0, change 1 link:
+        ln -sfn -- r/1.0 /current
+
+      """
   })
 }
 
@@ -75,6 +118,8 @@ test "a command line that doesn't fit the disk is refused" with scenarios {
       "--releases /r --table table /pub",
       "line 2 of the table: a row needs one cell for each column",
     )
+    expect_refusal("--releases /r --to 3.0 /pub", "there's no release named 3.0")
+    expect run_command("--releases /r --from 1.0 --to 1.0 /pub").exit_code == 2
     expect_refusal("--releases /x /pub", "/x isn't a folder with releases in it")
     expect_refusal("--releases /pub /pub", "/pub isn't a folder with releases in it")
     expect_refusal("--releases /r /x", "/x is neither a folder nor a link")

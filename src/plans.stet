@@ -15,14 +15,19 @@ pub type Offer =
   | incomplete(missing: List<Supply>)
   | unsafe(misled: List<Place>)  // These links would end in the wrong place.
 
+pub type Plan { pub readonly destination: Text, pub readonly offer: Offer }
+
 // Where a public link should end once the changes are made, and where it would.
 data Outcome { link: Place, expected: End, actual: End }
 
 data Rehearsal { changes: Changes, supplies: List<Supply>, outcomes: List<Outcome> }
 
-pub fn offer(edit view: View, releases: Releases, public: [Link], destination: Text) -> Offer {
-  decide(releases, destination, rehearse(edit view, releases, public, destination))
+pub fn make(edit view: View, releases: Releases, public: [Link], destination: Text) -> Plan {
+  rehearsal = rehearse(edit view, releases, public, destination)
+  Plan { destination, offer: decide(releases, destination, rehearsal) }
 }
+
+pub fn Plan.is_done(self) -> Bool { @offer is :ready(changes) and changes.is_empty() }
 
 fn rehearse(edit view: View, releases: Releases, public: [Link], destination: Text) -> Rehearsal {
   changes = proposal.propose(edit view, releases, public, destination)

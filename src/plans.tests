@@ -9,7 +9,7 @@ fn offer_for(layout: Str) -> Text {
   var view = View()
   installed = releases.find(edit view, at("/r"), [])
   public = links.examine_all(edit view, installed, [at("/pub")])
-  match offer(edit view, installed, public, "2") {
+  match make(edit view, installed, public, "2").offer {
     :ready(_) => "ready"
     :incomplete(missing) => "lacks " + missing.map(supply => supply.need.item.join("/")).join(" ")
     :unsafe(misled) => "misleads " + misled.map(place => places.absolute(place)).join(" ")

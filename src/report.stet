@@ -1,6 +1,9 @@
 // Words a survey for the person who ran it.
 import unicode
+import ./chains { Change }
 import ./links { Link }
+import ./places { Place }
+import ./plans { Plan, Supply }
 import ./shell
 import ./survey { Settled, Survey }
 import ./verdict { Objection, Verdict }
@@ -9,15 +12,23 @@ import ./verdict { Objection, Verdict }
 pub fn render(settled: Settled, verdict: Verdict, lists_all: Bool) -> Text {
   survey = settled.survey
   listed = survey.links.filter(link => lists_all or link.attribution is :broken)
-  sections = [
+  var sections: List<Text> = [
     "{headline(verdict)}\n",
     section("Components:", describe_components(survey)),
     section(
       if lists_all { "Public links:" } else { "Broken links:" },
       listed.map(link => describe_link(link)),
     ),
-    section("Changed during the survey, which was then repeated:", describe_changed(settled)),
   ]
+
+  if survey.finish is some(plan) and not (verdict is :live(_) and plan.is_done()) {
+    sections.push(describe_plan(survey, "finish the switch to", plan))
+  }
+
+  for plan in survey.retreats { sections.push(describe_plan(survey, "retreat to", plan)) }
+  sections.push(
+    section("Changed during the survey, which was then repeated:", describe_changed(settled))
+  )
 
   sections.filter(text => not text.is_empty()).join("\n")
 }
@@ -53,10 +64,11 @@ fn describe_components(survey: Survey) -> List<Text> {
     for release in survey.releases.names {
       count = component.live.count(live => live == release)
       if count == 0 { continue }
+      is_stranded = survey.finish is some(plan) and plan.destination != release
       rows.push([
         shell.item(component.name),
         count.with_noun("link", "links"),
-        "on {shell.word(release)}",
+        if is_stranded { "stranded on {shell.word(release)}" } else { "on {shell.word(release)}" },
       ])
     }
   }
@@ -74,7 +86,44 @@ fn describe_link(link: Link) -> Text {
     :looped => "loops"
   }
 
-  "{shell.path(link.place)} {ending}"
+  caveat = if link.is_lost() { " (no plan covers it)" } else { "" }
+  "{shell.path(link.place)} {ending}{caveat}"
+}
+
+fn describe_plan(survey: Survey, action: Str, plan: Plan) -> Text {
+  goal = "{action} {shell.word(plan.destination)}"
+  match plan.offer {
+    :ready(changes) if changes.is_empty() => "No link has to change to {goal}.\n"
+    :ready(changes) => section(
+      "To {goal}, change {changes.size.with_noun("link", "links")}:",
+      changes.keys().sorted().map(place => command_for(place, changes[place])),
+    )
+    :incomplete(missing) => section(
+      "Can't {goal}, which has missing files:",
+      missing.map(supply => describe_missing(survey, plan, supply)).sorted(),
+    )
+    :unsafe(misled) => section(
+      "Can't {goal}, as these links would end in the wrong place:",
+      misled.map(place => shell.path(place)),
+    )
+  }
+}
+
+fn command_for(link: Place, change: Change) -> Text {
+  match change {
+    :point(target) => "ln -sfn -- {shell.word(target)} {shell.path(link)}"
+    :remove => "rm -- {shell.path(link)}"
+  }
+}
+
+fn describe_missing(survey: Survey, plan: Plan, supply: Supply) -> Text {
+  item = shell.item(supply.need.item)
+  :found(place, kind) = supply.end else return item
+  if survey.releases.holding(place) is some(owner) and owner != plan.destination {
+    "{item} (it leads into {shell.word(owner)})"
+  } else {
+    "{item} (a {kind.name} is in its place)"
+  }
 }
 
 fn describe_changed(settled: Settled) -> List<Text> {

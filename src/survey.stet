@@ -2,8 +2,10 @@
 import tasks
 import ./chains
 import ./components { Component }
+import ./directions { Switch }
 import ./links { Link }
 import ./places { Place, Route }
+import ./plans { Plan }
 import ./releases { Releases }
 import ./view { View }
 
@@ -12,12 +14,22 @@ const pause_between_attempts = 100ms
 pub type Attempts = Int where it >= 1
 
 // What the user asked for. The routes begin at the root.
-pub data Scope { releases: Route, public: List<Route> }
+pub data Scope { releases: Route, public: List<Route>, switch: Switch = Switch {} }
 
 // Why the scope doesn't fit what's on the disk.
-pub type ScopeError = no_releases(Route) | not_public(Route) | inside_release(Route)
+pub type ScopeError =
+  | no_releases(Route)
+  | not_public(Route)
+  | inside_release(Route)
+  | not_installed(Text)
 
-pub data Survey { releases: Releases, links: List<Link>, components: List<Component> }
+pub data Survey {
+  releases: Releases,
+  links: List<Link>,
+  components: List<Component>,
+  finish: Plan?,
+  retreats: List<Plan>,
+}
 
 // A survey during which nothing changed, and the places whose changes spoiled the earlier ones.
 pub data Settled { survey: Survey, changed: List<Place> }
@@ -62,10 +74,31 @@ fn examine(edit view: View, scope: Scope) -> Survey {
   })
 
   installed = find_releases(edit view, scope.releases, named)
+  for given in [scope.switch.from, scope.switch.to] {
+    if given is some(name) and not installed.names.has(name) { fail ScopeError.not_installed(name) }
+  }
+
   public = named.map(place => starting_point(edit view, installed, place))
   found = links.examine_all(edit view, installed, public)
   grouped = components.infer(edit view, installed, found)
-  Survey { releases: installed, links: found, components: grouped }
+  (finish, retreats) = plan_both_ways(edit view, installed, found, scope.switch)
+  Survey { releases: installed, links: found, components: grouped, finish, retreats }
+}
+
+fn plan_both_ways(
+  edit view: View,
+  installed: Releases,
+  found: [Link],
+  switch: Switch,
+) -> (Plan?, List<Plan>) {
+  if found.all(link => link.request is none) { return (none, []) }
+
+  in_use = links.releases_in_use(installed, found)
+  finish = switch.finish(installed.names, in_use)
+    .map(name => plans.make(edit view, installed, found, name))
+  is_blocked = finish is some(plan) and plan.offer is not :ready(_)
+  origins = switch.retreats(installed.names, in_use, is_blocked)
+  (finish, origins.map(name => plans.make(edit view, installed, found, name)))
 }
 
 fn find_releases(edit view: View, route: Route, public: [Place]) -> Releases {
