@@ -17,6 +17,7 @@ data Options {
   public: Operands,
   releases: cli.File,       // the folder that has a folder for each release
   compatible: cli.File?,    // the table of compatible versions
+  manifest: Text?,          // the file in each release that lists all that it ships
   from: Text?,              // the release to retreat to
   to: Text?,                // the release to finish on, if it isn't the newest in use
   links: Bool,              // list every public link, and where it ends
@@ -29,6 +30,7 @@ Options is cli.Cli {
   public as "PUBLIC",
   releases as "--releases DIR",
   compatible as "--table FILE",
+  manifest as "--manifest NAME",
   from as "--from RELEASE",
   to as "--to RELEASE"
 }
@@ -63,6 +65,7 @@ fn run(options: Options) -> u8 {
   scope = Scope {
     releases: route_to(options.releases),
     public: options.public.map(file => route_to(file)),
+    manifest: options.manifest.map(name => places.route_of(name)),
     switch: Switch { from: options.from, to: options.to },
   }
 

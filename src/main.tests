@@ -78,6 +78,19 @@ test "a switch that outran the unpacking can only be undone" with scenarios {
   })
 }
 
+test "with manifests, a retreat removes the link to a new program" with scenarios {
+  with_installation("{halfway}\n/r/2.0/bin/new\n/pub/new -> /r/2.0/bin/new", () => {
+    write_file("/r/1.0/FILES", "bin/tool\nshare/templates/letter\n")
+    write_file("/r/2.0/FILES", "bin/new\nbin/tool\nshare/templates/letter\n")
+    expect run_command("--releases /r --manifest FILES /pub").stdout.ends_with("""
+      To retreat to 1.0, change 2 links:
+        rm -- /pub/new
+        ln -sfn -- /r/1.0/bin/tool /pub/tool
+
+      """)
+  })
+}
+
 fn expect_verdict(options: Str, exit_code: u8, headline: Str) {
   result = run_command("--releases /r /pub {options}")
   expect result.stdout.lines()[0] == headline

@@ -1,6 +1,7 @@
 // What a release has to supply before it can be a destination.
 import ./chains
 import ./links { Link }
+import ./manifests { Manifest }
 import ./places { Place, Route }
 import ./releases { Releases }
 import ./view { Kind, View }
@@ -8,8 +9,53 @@ import ./view { Kind, View }
 // `kind` is none if either will do.
 pub data Need { item: Route, kind: Kind? = none }
 
+// `dropped` has the linked items that the release is known not to ship. Their links have to go.
+pub data Requirements { needs: List<Need>, dropped: Set<Route> = Set() }
+
+pub fn Requirements.drops(self, link: Link) -> Bool {
+  link.request is some(request) and @dropped.has(request.item)
+}
+
+// Returns none if the release should have a manifest, and has no whole one.
+pub fn of_release(
+  edit view: View,
+  releases: Releases,
+  public: [Link],
+  release: Text,
+) -> Requirements? {
+  match releases.manifest {
+    some(manifest_item) => from_manifests(edit view, releases, public, release, manifest_item)
+    none => Requirements { needs: infer(edit view, releases, public) }
+  }
+}
+
+// All that the release lists, and whatever else a public link asks for, unless it was dropped.
+fn from_manifests(
+  edit view: View,
+  releases: Releases,
+  public: [Link],
+  release: Text,
+  manifest_item: Route,
+) -> Requirements? {
+  own = try manifests.load(edit view, releases.route_to(release, manifest_item))
+  all: List<Manifest> = releases.names.filter_map(
+    name => manifests.load(edit view, releases.route_to(name, manifest_item))
+  )
+
+  var needs = Map.of(own.listed, item => (item, Need { item })), dropped = Set<Route>()
+  for need in asked_by(public) {
+    // An item that no release lists may be the site's own, so its link is never removed.
+    is_dropped = not own.ships(need.item)
+      and all.any(other => other.ships(need.item))
+      and chains.follow(edit view, releases.route_to(release, need.item)).end is :missing(_, _)
+    if is_dropped { dropped.add(need.item) } else { needs[need.item] = need }
+  }
+
+  Requirements { needs: needs.values(), dropped }
+}
+
 // Whatever a public link asks for, and in a linked folder, whatever any release in use has there.
-pub fn infer(edit view: View, releases: Releases, public: [Link]) -> List<Need> {
+fn infer(edit view: View, releases: Releases, public: [Link]) -> List<Need> {
   asked = asked_by(public)
   var needs = Set.of(asked)
   for release in links.releases_in_use(releases, public) {

@@ -1,7 +1,7 @@
 // Rehearses a move to one release in memory, and offers it only if it would work.
 import ./chains { Changes, End }
 import ./links { Link }
-import ./needs { Need }
+import ./needs { Need, Requirements }
 import ./places { Place }
 import ./proposal
 import ./releases { Releases }
@@ -13,6 +13,7 @@ pub data Supply { need: Need, end: End }
 pub type Offer =
   | ready(Changes)
   | incomplete(missing: List<Supply>)
+  | no_manifest
   | unsafe(misled: List<Place>)  // These links would end in the wrong place.
 
 pub type Plan { pub readonly destination: Text, pub readonly offer: Offer }
@@ -23,23 +24,35 @@ data Outcome { link: Place, expected: End, actual: End }
 data Rehearsal { changes: Changes, supplies: List<Supply>, outcomes: List<Outcome> }
 
 pub fn make(edit view: View, releases: Releases, public: [Link], destination: Text) -> Plan {
-  rehearsal = rehearse(edit view, releases, public, destination)
+  required = needs.of_release(edit view, releases, public, destination)
+    else return Plan { destination, offer: :no_manifest }
+  rehearsal = rehearse(edit view, releases, public, destination, required)
   Plan { destination, offer: decide(releases, destination, rehearsal) }
 }
 
 pub fn Plan.is_done(self) -> Bool { @offer is :ready(changes) and changes.is_empty() }
 
-fn rehearse(edit view: View, releases: Releases, public: [Link], destination: Text) -> Rehearsal {
-  changes = proposal.propose(edit view, releases, public, destination)
+fn rehearse(
+  edit view: View,
+  releases: Releases,
+  public: [Link],
+  destination: Text,
+  required: Requirements,
+) -> Rehearsal {
+  kept = public.filter(link => not required.drops(link))
+  var changes = proposal.propose(edit view, releases, kept, destination)
+  for link in public {
+    if required.drops(link) { changes[link.place] = :remove }
+  }
 
   // A release's own links may lead through a shared link, so they're judged after the changes too.
-  supplies = needs.infer(edit view, releases, public).map(need => {
+  supplies = required.needs.map(need => {
     route = releases.route_to(destination, need.item)
     Supply { need, end: chains.follow_after(edit view, changes, route).end }
   })
 
   var outcomes = List<Outcome>()
-  for link in public {
+  for link in kept {
     if link.is_lost() { continue }
     expected = if link.request is some(request) {
       chains.follow_after(edit view, changes, releases.route_to(destination, request.item)).end

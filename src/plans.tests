@@ -1,16 +1,21 @@
+import io
 import system { FakeDisk }
 import ./fixtures { at, lay_out }
 
 with Fs, Disk, FileInfo, FileControl = FakeDisk.new()
 
 // Whether release 2 is offered to the links in /pub.
-fn offer_for(layout: Str) -> Text {
+fn offer_for(layout: Str, manifest: Str? = none) -> Text {
   lay_out("/r/1/bin/a\n/r/2/\n{layout}")
   var view = View()
-  installed = releases.find(edit view, at("/r"), [])
+  installed = releases.find(edit view, at("/r"), [], manifest.map(name => at(name)))
   public = links.examine_all(edit view, installed, [at("/pub")])
   match make(edit view, installed, public, "2").offer {
-    :ready(_) => "ready"
+    :ready(changes) => {
+      removed = changes.keys().filter(place => changes[place] is :remove)
+      "ready" + removed.map(place => " without {places.absolute(place)}").join("")
+    }
+    :no_manifest => "no manifest"
     :incomplete(missing) => "lacks " + missing.map(supply => supply.need.item.join("/")).join(" ")
     :unsafe(misled) => "misleads " + misled.map(place => places.absolute(place)).join(" ")
   }
@@ -67,4 +72,21 @@ test "changes that would break someone else's link aren't offered" {
 
 test "a broken link that has nothing to do with the releases doesn't block a move" {
   expect offer_for("/r/2/bin/a\n/pub/a -> /r/1/bin/a\n/pub/other -> /tmp/gone") == "ready"
+}
+
+// Release 1 has bin/a and bin/old, and both are linked. Release 2 has only bin/a.
+fn offer_with_manifests(first: Str, second: Str?) -> Text {
+  lay_out("/r/1/bin/old\n/r/2/bin/a")
+  io.save("/r/1/FILES", first)
+  if second is some(text) { io.save("/r/2/FILES", text) }
+  offer_for("/pub/a -> /r/1/bin/a\n/pub/old -> /r/1/bin/old", manifest: "FILES")
+}
+
+test "manifests tell a file that was dropped from one that's missing" {
+  both = "bin/a\nbin/old\n"
+  expect offer_with_manifests(both, each(none, "bin/a")) == "no manifest"
+  expect offer_with_manifests(both, "bin/a\n") == "ready without /pub/old"
+  expect offer_with_manifests(both, both) == "lacks bin/old"
+  expect offer_with_manifests(both, "bin/a\nlib/private\n") == "lacks lib/private"
+  expect offer_with_manifests("bin/a\n", "bin/a\n") == "lacks bin/old"
 }

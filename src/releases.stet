@@ -2,17 +2,18 @@
 import ./places { Place, Route }
 import ./view { View }
 
-// Each name is that of a folder in `folder`. They're in order, oldest first.
-pub data Releases { folder: Place, names: List<Text> }
+// Each name is that of a folder in `folder`. They're in order, oldest first. `manifest` is where
+// each one lists its files, if they do.
+pub data Releases { folder: Place, names: List<Text>, manifest: Route? = none }
 
 // A link such as `current` isn't a release, and nor is a folder that the user named as public.
-pub fn find(edit view: View, folder: Place, public: [Place]) -> Releases {
+pub fn find(edit view: View, folder: Place, public: [Place], manifest: Route? = none) -> Releases {
   names = view.list(folder, :links_and_folders).filter(name => {
     place = places.child(folder, name)
     name != "lost+found" and not public.has(place) and view.look(place) is :present(:folder)
   })
 
-  Releases { folder, names: names.sorted_by(name => version_key(name)) }
+  Releases { folder, names: names.sorted_by(name => version_key(name)), manifest }
 }
 
 // The way to an item, such as bin/tool, in one release.

@@ -102,6 +102,7 @@ fn describe_plan(survey: Survey, action: Str, plan: Plan) -> Text {
       "Can't {goal}, which has missing files:",
       missing.map(supply => describe_missing(survey, plan, supply)).sorted(),
     )
+    :no_manifest => "Can't {goal}, whose manifest is missing or cut short.\n"
     :unsafe(misled) => section(
       "Can't {goal}, as these links would end in the wrong place:",
       misled.map(place => shell.path(place)),

@@ -14,7 +14,12 @@ const pause_between_attempts = 100ms
 pub type Attempts = Int where it >= 1
 
 // What the user asked for. The routes begin at the root.
-pub data Scope { releases: Route, public: List<Route>, switch: Switch = Switch {} }
+pub data Scope {
+  releases: Route,
+  public: List<Route>,
+  manifest: Route? = none,
+  switch: Switch = Switch {},
+}
 
 // Why the scope doesn't fit what's on the disk.
 pub type ScopeError =
@@ -73,7 +78,7 @@ fn examine(edit view: View, scope: Scope) -> Survey {
     chains.locate(edit view, route) else fail ScopeError.not_public(route)
   })
 
-  installed = find_releases(edit view, scope.releases, named)
+  installed = find_releases(edit view, scope, named)
   for given in [scope.switch.from, scope.switch.to] {
     if given is some(name) and not installed.names.has(name) { fail ScopeError.not_installed(name) }
   }
@@ -101,10 +106,11 @@ fn plan_both_ways(
   (finish, origins.map(name => plans.make(edit view, installed, found, name)))
 }
 
-fn find_releases(edit view: View, route: Route, public: [Place]) -> Releases {
+fn find_releases(edit view: View, scope: Scope, public: [Place]) -> Releases {
+  route = scope.releases
   :found(folder, :folder) =
     chains.follow(edit view, route).end else fail ScopeError.no_releases(route)
-  installed = releases.find(edit view, folder, public)
+  installed = releases.find(edit view, folder, public, scope.manifest)
   if installed.names.is_empty() { fail ScopeError.no_releases(route) }
   installed
 }

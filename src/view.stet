@@ -20,6 +20,7 @@ pub type Listing = everything | links_and_folders
 pub type View {
   sightings: Map<Place, Sighting> = Map(),
   listings: Map<(Place, Listing), List<Text>> = Map(),
+  contents: Map<Place, List<u8>> = Map(),
 }
 
 pub fn View.new() -> View { View {} }
@@ -34,6 +35,10 @@ pub fn View.list(edit self, folder: Place, listing: Listing) -> List<Text> {
   @listings.get_or_insert_by((folder, listing), () => read_names(folder, listing))
 }
 
+pub fn View.read(edit self, file: Place) -> List<u8> {
+  @contents.get_or_insert_by(file, () => read_contents(file))
+}
+
 // Reads everything again, and returns the places that differ. If none does, all that this view has
 // said was true at one instant: the one between the last first reading and the first second one.
 pub fn View.changes(self) -> Set<Place> {
@@ -44,6 +49,10 @@ pub fn View.changes(self) -> Set<Place> {
 
   for (folder, listing), names in @listings {
     if read_names(folder, listing) != names { changed.add(folder) }
+  }
+
+  for file, bytes in @contents {
+    if read_contents(file) != bytes { changed.add(file) }
   }
 
   changed
@@ -88,6 +97,15 @@ fn read_names(folder: Place, listing: Listing) -> List<Text> {
       metadata = file_details.metadata(path_of(places.child(folder, name)), follow: false)
       metadata?.kind is some(:link | :folder)
     })
+  }
+}
+
+// The same goes for a file that has just gone. A named pipe is refused, as it would hang the
+// survey.
+fn read_contents(file: Place) -> List<u8> {
+  file_details.open_regular_file(path_of(file)).read_all() catch e {
+    if is_gone(e) { return [] }
+    fail e
   }
 }
 

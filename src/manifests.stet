@@ -1,0 +1,37 @@
+// A release's own list of what it ships, with one path on each line, as `find .` prints them.
+import system
+import ./chains
+import ./places { Route }
+import ./view { View }
+
+// `shipped` has the listed items, and the folders above them.
+pub type Manifest { pub readonly listed: List<Route>, shipped: Set<Route> }
+
+// Returns none if the file is missing or unfinished.
+pub fn load(edit view: View, route: Route) -> Manifest? {
+  :found(place, :file) = chains.follow(edit view, route).end else return none
+  parse(system.decode_file_name(view.read(place)))
+}
+
+pub fn Manifest.ships(self, item: Route) -> Bool { @shipped.has(item) }
+
+// One with no final newline was cut short as it was unpacked.
+fn parse(text: Str) -> Manifest? {
+  if not text.ends_with("\n") { return none }
+
+  var manifest = Manifest { listed: [], shipped: Set() }
+  for line in text.lines() {
+    item = places.route_of(line).filter(name => name != ".")
+    for depth in 1..=item.size { manifest.shipped.add(item[..depth]) }
+    if not item.is_empty() { manifest.listed.push(item) }
+  }
+
+  manifest
+}
+
+test "a manifest ships what it lists, and the folders above that" {
+  manifest = parse(".\n./bin/a b\r\n\nshare/\n") else panic("it's finished")
+  expect manifest.listed.map(item => item.join("/")) == ["bin/a b", "share"]
+  expect manifest.ships(["bin"]) and not manifest.ships(["share", "x"])
+  expect parse(each("", "bin/a\nbin/")) is none
+}
