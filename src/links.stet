@@ -8,7 +8,8 @@ pub type Attribution = release(Text) | outside | broken
 
 // What a chain asks of the first release that it enters, such as lib/libx.so. That's what it would
 // ask of another release, even if this one's own links go on to lib/libx.so.1.
-pub data Request { release: Text, item: Route }
+// `release` is none if the chain stops where a release, or the link to one, used to be.
+pub data Request { release: Text?, item: Route }
 
 pub data Link { place: Place, chain: Chain, attribution: Attribution, request: Request? }
 
@@ -33,7 +34,10 @@ pub fn attribute(releases: Releases, end: End) -> Attribution {
 // The releases that any chain enters first or ends in, oldest first.
 pub fn releases_in_use(releases: Releases, links: [Link]) -> List<Text> {
   releases.names.filter(name => {
-    links.any(link => link.attribution == :release(name) or link.request?.release == name)
+    links.any(
+      link => link.attribution == :release(name)
+        or (link.request is some(request) and request.release == name)
+    )
   })
 }
 
@@ -60,6 +64,10 @@ pub fn request_of(releases: Releases, chain: Chain) -> Request? {
 
   match chain.end {
     :found(place, _) => request_at(releases, place, [])
+    :missing(place, rest) if releases.is_entrance(place) => Request {
+      release: none,
+      item: places.without_dots(rest),
+    }
     :missing(place, rest) => request_at(releases, place, rest)
     :looped => none
   }
@@ -68,7 +76,7 @@ pub fn request_of(releases: Releases, chain: Chain) -> Request? {
 fn request_at(releases: Releases, place: Place, rest: [Text]) -> Request? {
   release = try releases.holding(place)
   item = place[releases.folder.size + 1..] + rest
-  Request { release, item: item.filter(name => name != ".") }
+  Request { release, item: places.without_dots(item) }
 }
 
 // The search follows no link, and stays out of the releases, whose own links aren't public.

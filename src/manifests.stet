@@ -21,7 +21,7 @@ fn parse(text: Str) -> Manifest? {
 
   var manifest = Manifest { listed: [], shipped: Set() }
   for line in text.lines() {
-    item = places.route_of(line).filter(name => name != ".")
+    item = places.without_dots(places.route_of(line))
     for depth in 1..=item.size { manifest.shipped.add(item[..depth]) }
     if not item.is_empty() { manifest.listed.push(item) }
   }

@@ -17,6 +17,9 @@ pub fn route_of(path: Str) -> Route {
   route
 }
 
+// It keeps "..", whose meaning depends on the links before it.
+pub fn without_dots(route: [Text]) -> Route { route.filter(name => name != ".") }
+
 pub fn absolute(place: [Text]) -> Text { "/" + place.join("/") }
 
 // The target by which a link in `folder` reaches `place`.

@@ -13,6 +13,13 @@ pub fn propose(edit view: View, releases: Releases, public: [Link], destination:
   var changes = Changes()
   users = links.count_users(public)
   for link in public {
+    // A switch that removes `current` before it makes the new one can stop in between.
+    if link.chain.end is :missing(place, _) and releases.is_current(place) {
+      changes[place] =
+        :point(places.relative(places.parent(place), releases.route_to(destination, [])))
+      continue
+    }
+
     request = link.request else continue
     if request.release == destination { continue }
     lever = shared_lever(edit view, releases, link, request.release, users) else continue
@@ -38,7 +45,7 @@ fn shared_lever(
   edit view: View,
   releases: Releases,
   link: Link,
-  release: Text,
+  release: Text?,
   users: Map<Place, Int>,
 ) -> Lever? {
   var levers = List<Lever>()

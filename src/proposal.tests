@@ -60,3 +60,14 @@ test "a link that climbs back out of a shared one is repointed by itself" {
   expect changes_for("/now -> r/1\n/pub/a -> /now/bin/a\n/pub/b -> /now/../1/bin/b")
     == ["/now -> r/2", "/pub/b -> /r/2/bin/b"]
 }
+
+test "a missing link named current is made again" {
+  expect changes_for(
+    "/pub/a -> /current/bin/a\n/pub/b -> /r/current/bin/b\n/pub/c -> /tmp/current/bin/a"
+  ) == ["/current -> r/2", "/r/current -> 2"]
+}
+
+test "links into a release that has been deleted are moved too" {
+  expect changes_for("/now -> r/0\n/pub/a -> /now/bin/a\n/pub/b -> /r/0/bin/b")
+    == ["/now -> r/2", "/pub/b -> /r/2/bin/b"]
+}

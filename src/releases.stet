@@ -32,6 +32,17 @@ pub fn Releases.holding(self, place: [Text]) -> Text? {
   if @names.has(name) { name } else { none }
 }
 
+// Whether a name that's missing from `place` would have led to the top of a release.
+pub fn Releases.is_entrance(self, place: Place) -> Bool {
+  places.parent(place) == @folder or @is_current(place)
+}
+
+// Whether `place` is the customary one for the link to the live release, in or beside their folder.
+pub fn Releases.is_current(self, place: Place) -> Bool {
+  place == places.child(@folder, "current")
+    or place == places.child(places.parent(@folder), "current")
+}
+
 spec fn is_below(place: [Text], folder: [Text], name: Text) -> Bool {
   place.size > folder.size and place[..folder.size] == folder and place[folder.size] == name
 }
