@@ -49,11 +49,5 @@ fn name_for(
 }
 
 fn any_supplies_files(edit view: View, releases: Releases, item: Route) -> Bool {
-  releases.names.any(release => {
-    :found(folder, :folder) =
-      chains.follow(edit view, releases.route_to(release, item)).end else return false
-    view.list(folder, :everything).any(name => {
-      chains.follow(edit view, places.child(folder, name)).end is :found(_, :file)
-    })
-  })
+  releases.names.any(release => not releases.files_in(edit view, release, item).is_empty())
 }

@@ -91,6 +91,21 @@ test "with manifests, a retreat removes the link to a new program" with scenario
   })
 }
 
+test "a new program that never got its link is pointed out" with scenarios {
+  with_installation("{through_current}\n/r/1.0/bin/new", () => {
+    expect run_command("--releases /r /pub").stdout == """
+      Release 1.0 is live.
+
+      Components:
+        bin  2 links  on 1.0
+
+      In 1.0, these files have no public link, though their neighbors do:
+        bin/new
+
+      """
+  })
+}
+
 fn expect_verdict(options: Str, exit_code: u8, headline: Str) {
   result = run_command("--releases /r /pub {options}")
   expect result.stdout.lines()[0] == headline

@@ -2,9 +2,10 @@
 import ./chains { Changes, End }
 import ./links { Link }
 import ./needs { Need, Requirements }
-import ./places { Place }
+import ./places { Place, Route }
 import ./proposal
 import ./releases { Releases }
+import ./unlinked
 import ./view { View }
 
 // Where the destination's own copy of something leads, once the changes are made.
@@ -16,7 +17,11 @@ pub type Offer =
   | no_manifest
   | unsafe(misled: List<Place>)  // These links would end in the wrong place.
 
-pub type Plan { pub readonly destination: Text, pub readonly offer: Offer }
+pub type Plan {
+  pub readonly destination: Text,
+  pub readonly offer: Offer,
+  pub readonly unlinked: List<Route> = [],
+}
 
 // Where a public link should end once the changes are made, and where it would.
 data Outcome { link: Place, expected: End, actual: End }
@@ -27,7 +32,9 @@ pub fn make(edit view: View, releases: Releases, public: [Link], destination: Te
   required = needs.of_release(edit view, releases, public, destination)
     else return Plan { destination, offer: :no_manifest }
   rehearsal = rehearse(edit view, releases, public, destination, required)
-  Plan { destination, offer: decide(releases, destination, rehearsal) }
+  offer = decide(releases, destination, rehearsal)
+  if offer is not :ready(_) { return Plan { destination, offer } }
+  Plan { destination, offer, unlinked: unlinked.find(edit view, releases, public, destination) }
 }
 
 pub fn Plan.is_done(self) -> Bool { @offer is :ready(changes) and changes.is_empty() }

@@ -1,4 +1,5 @@
 // The installed releases, and which of them a place belongs to.
+import ./chains
 import ./places { Place, Route }
 import ./view { View }
 
@@ -19,6 +20,16 @@ pub fn find(edit view: View, folder: Place, public: [Place], manifest: Route? = 
 // The way to an item, such as bin/tool, in one release.
 pub fn Releases.route_to(self, release: Str, item: [Text]) -> Route {
   places.child(@folder, release) + item
+}
+
+// The files that a release supplies directly in one of its folders, if it has that folder.
+pub fn Releases.files_in(self, edit view: View, release: Str, item: Route) -> List<Route> {
+  :found(folder, :folder) = chains.follow(edit view, @route_to(release, item)).end else return []
+  names = view.list(folder, :everything).filter(name => {
+    chains.follow(edit view, places.child(folder, name)).end is :found(_, :file)
+  })
+
+  names.map(name => places.child(item, name))
 }
 
 // The release whose folder is `place`, or has it somewhere below.

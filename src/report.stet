@@ -21,11 +21,20 @@ pub fn render(settled: Settled, verdict: Verdict, lists_all: Bool) -> Text {
     ),
   ]
 
-  if survey.finish is some(plan) and not (verdict is :live(_) and plan.is_done()) {
-    sections.push(describe_plan(survey, "finish the switch to", plan))
+  if survey.finish is some(plan) {
+    is_finished = verdict is :live(_) and plan.is_done()
+    if not is_finished {
+      sections.push(describe_plan(survey, "finish the switch to", plan))
+    }
+
+    sections.push(describe_unlinked(plan))
   }
 
-  for plan in survey.retreats { sections.push(describe_plan(survey, "retreat to", plan)) }
+  for plan in survey.retreats {
+    sections.push(describe_plan(survey, "retreat to", plan))
+    sections.push(describe_unlinked(plan))
+  }
+
   sections.push(
     section("Changed during the survey, which was then repeated:", describe_changed(settled))
   )
@@ -108,6 +117,13 @@ fn describe_plan(survey: Survey, action: Str, plan: Plan) -> Text {
       misled.map(place => shell.path(place)),
     )
   }
+}
+
+fn describe_unlinked(plan: Plan) -> Text {
+  section(
+    "In {shell.word(plan.destination)}, these files have no public link, though their neighbors do:",
+    plan.unlinked.map(item => shell.item(item)),
+  )
 }
 
 fn command_for(link: Place, change: Change) -> Text {
