@@ -8,7 +8,7 @@ const max_hops = 40  // Linux's MAXSYMLINKS. A path that needs more fails with E
 // A link that was followed, and the names that were still to come after it.
 pub data Hop { place: Place, target: Text, rest: Route }
 
-pub type End = found(Place, Kind) | missing(Place, rest: Route) | looped
+pub type End = found(Place, Kind) | missing(Place, rest: Route) | looped | denied(Place)
 
 pub data Chain { hops: List<Hop>, end: End }
 
@@ -31,6 +31,10 @@ pub fn follow_after(edit view: View, changes: Changes, route: [Text]) -> Chain {
     if name is "." | ".." { continue }
 
     here.push(name)
+
+    // The links in /proc, as behind /dev/stdout, differ for each process, so a chain ends there.
+    if here is ["proc", _] { return Chain { hops, end: :found(here, :file) } }
+
     match look_after(edit view, changes, here) {
       :absent => return Chain { hops, end: :missing(here, pending.reversed()) }
       :present(found) => kind = found

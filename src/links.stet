@@ -52,7 +52,14 @@ pub fn count_users(links: [Link]) -> Map<Place, Int> {
 }
 
 fn examine(edit view: View, releases: Releases, place: Place) -> Link {
-  chain = chains.follow(edit view, place)
+  // Someone else's link into a private folder shouldn't stop the survey. The releases have to be
+  // readable, though.
+  chain = chains.follow(edit view, place) catch e {
+    barrier = places.route_of(e.path)
+    if e.reason is not :denied or places.is_within(barrier, releases.folder) { fail e }
+    Chain { hops: [], end: :denied(barrier) }
+  }
+
   request = request_of(releases, chain)
   Link { place, attribution: attribute(releases, chain.end), request, chain }
 }
@@ -69,7 +76,7 @@ pub fn request_of(releases: Releases, chain: Chain) -> Request? {
       item: places.without_dots(rest),
     }
     :missing(place, rest) => request_at(releases, place, rest)
-    :looped => none
+    :looped | :denied(_) => none
   }
 }
 

@@ -162,6 +162,17 @@ test "what can't be read isn't taken to be missing" with scenarios {
   })
 }
 
+test "someone else's link into a private folder is reported, and the survey goes on"
+    with scenarios {
+  with_installation("{halfway}\n/private/tool\n/pub/other -> /private/tool", () => {
+    main_host().edit_disk(disk => { disk.denied = ["/private/tool"] })
+    report = run_command("--releases /r /pub").stdout
+    expect report.starts_with("1 public link is broken.")
+    expect report.contains("/pub/other can't be followed, as access to /private/tool is denied")
+    expect report.contains("To finish the switch to 2.0")
+  })
+}
+
 const through_current = """
   /r/1.0/bin/a
   /r/1.0/bin/b

@@ -93,6 +93,7 @@ fn describe_link(link: Link) -> Text {
     }
     :missing(place, _) => "dangles, as there's no {shell.path(place)}"
     :looped => "loops"
+    :denied(place) => "can't be followed, as access to {shell.path(place)} is denied"
   }
 
   caveat = if link.is_lost() { " (no plan covers it)" } else { "" }

@@ -6,6 +6,8 @@ import io
 import system { FileTime }
 import ./places { Place }
 
+const max_name_bytes = 255  // Linux's NAME_MAX. A link can ask for a longer name, but none exists.
+
 pub type Kind = file | folder  // Pipes, sockets and devices count as files.
 pub type Node = absent | present(Kind) | link(target: Text)
 
@@ -62,6 +64,10 @@ pub fn View.changes(self) -> Set<Place> {
 fn path_of(place: Place) -> Path { system.any_path(places.absolute(place)) }
 
 fn read_sighting(place: Place) -> Sighting {
+  if place.last() is some(name) and system.raw_name_bytes(name).size > max_name_bytes {
+    return Sighting { node: :absent }
+  }
+
   path = path_of(place)
   loop {
     metadata = file_details.metadata(path, follow: false) else return Sighting { node: :absent }

@@ -1,10 +1,74 @@
-#!/bin/sh
-# Runs the built program on a real disk, with paths that are relative to the working folder.
+#!/bin/bash
+# Runs the commands that the built program lists, on a real disk, and asks the kernel where each
+# link then leads. Each file holds the name of its release.
 set -eu
 
-mkdir -p releases/1.0/bin public
-touch releases/1.0/bin/tool
-ln -s releases/1.0 current
-ln -s ../current/bin/tool public/tool
-"$PROGRAM" --links --releases releases public > out
-grep -q 'public/tool ends in 1.0' out
+fail() { echo "$1"; cat report; exit 1; }
+
+survey() {
+  expected=$1
+  shift
+  code=0
+  "$PROGRAM" --releases releases "$@" public > report || code=$?
+  [ "$code" = "$expected" ] || fail "expected exit code $expected, but got $code"
+}
+
+templates=(letter 'with space' "it's" '-rf' '$(touch injected)' $'two\nlines' $'\xff\x1b[2J' 'é\')
+
+stop_halfway() {
+  rm -rf releases public current
+  for release in 1.9 1.10; do
+    mkdir -p "releases/$release/bin" "releases/$release/share/templates"
+    echo "$release" > "releases/$release/bin/tool"
+    for name in "${templates[@]}"; do
+      echo "$release" > "releases/$release/share/templates/$name"
+    done
+  done
+
+  mkdir public
+  ln -s releases/1.10 current
+  ln -s "$PWD/current/bin/tool" public/tool
+  for name in "${templates[@]}"; do
+    ln -s "../releases/1.9/share/templates/$name" "public/$name"
+  done
+}
+
+# Runs the commands under the report's heading $1, and expects release $2 to be live afterward.
+follow_plan() {
+  sed -n "/^$1/,/^\$/{/^  /p}" report | bash -e
+  for name in tool "${templates[@]}"; do
+    [ "$(cat "public/$name")" = "$2" ] || fail "$name isn't on $2"
+  done
+
+  [ ! -e injected ] || fail "a name was run as a command"
+  survey 0
+  grep -qx "Release $2 is live." report || fail "$2 isn't live"
+}
+
+stop_halfway
+survey 3 --links
+if grep -q $'\x1b' report; then fail "a name's control character was printed"; fi
+follow_plan 'To finish the switch to 1.10' 1.10
+
+stop_halfway
+printf 'bin share/templates\n1.10 1.9\n' > table
+survey 1 --table table
+follow_plan 'To retreat to 1.9' 1.9
+
+stop_halfway
+rm releases/1.10/share/templates/letter
+survey 3
+if grep -q '^To finish' report; then fail "a release with a missing file was offered"; fi
+follow_plan 'To retreat to 1.9' 1.9
+
+# Other people's links may lead to anything.
+mkfifo pipe
+for target in /dev/null /proc/self/exe /proc/mounts /dev/stdin ../pipe /; do
+  ln -sfn "$target" public/other
+  survey 0
+done
+
+for target in other ../pipe/ "$(printf 'x%.0s' {1..300})"; do
+  ln -sfn "$target" public/other
+  survey 3
+done
