@@ -69,9 +69,7 @@ fn Table.add_line(edit self, line_number: Int, words: [Str]) {
 fn Table.add_column(edit self, word: Str) {
   if word.starts_with("/") { fail Mistake.bad_column }
   column = places.route_of(word.trim_suffix("/"))
-  if @covers(column) or @columns.any(other => places.is_within(other, column)) {
-    fail Mistake.overlapping_columns
-  }
+  if @columns.any(other => places.overlap(other, column)) { fail Mistake.overlapping_columns }
 
   @columns.push(column)
 }

@@ -56,7 +56,7 @@ fn examine(edit view: View, releases: Releases, place: Place) -> Link {
   // readable, though.
   chain = chains.follow(edit view, place) catch e {
     barrier = places.route_of(e.path)
-    if e.reason is not :denied or places.is_within(barrier, releases.folder) { fail e }
+    if e.reason is not :denied or releases.encloses(barrier) { fail e }
     Chain { hops: [], end: :denied(barrier) }
   }
 
@@ -71,7 +71,7 @@ pub fn request_of(releases: Releases, chain: Chain) -> Request? {
 
   match chain.end {
     :found(place, _) => request_at(releases, place, [])
-    :missing(place, rest) if releases.is_entrance(place) => Request {
+    :missing(place, rest) if releases.is_entrance(place, rest) => Request {
       release: none,
       item: places.without_dots(rest),
     }
@@ -81,9 +81,8 @@ pub fn request_of(releases: Releases, chain: Chain) -> Request? {
 }
 
 fn request_at(releases: Releases, place: Place, rest: [Text]) -> Request? {
-  release = try releases.holding(place)
-  item = place[releases.folder.size + 1..] + rest
-  Request { release, item: places.without_dots(item) }
+  (release, below) = try releases.split(place)
+  Request { release, item: places.without_dots(below + rest) }
 }
 
 // The search follows no link, and stays out of the releases, whose own links aren't public.
@@ -92,7 +91,7 @@ fn find_public(edit view: View, releases: Releases, public: [Place]) -> List<Pla
   while pending.pop() is some(place) {
     match view.look(place) {
       :link(_) => found.add(place)
-      :present(:folder) => if place != releases.folder {
+      :present(:folder) => if place != releases.folder and releases.holding(place) is none {
         for name in view.list(place, :links_and_folders) { pending.push(places.child(place, name)) }
       }
       :present(:file) | :absent => {}

@@ -148,6 +148,7 @@ test "a command line that doesn't fit the disk is refused" with scenarios {
     )
     expect_refusal("--releases /r --to 3.0 /pub", "there's no release named 3.0")
     expect run_command("--releases /r --from 1.0 --to 1.0 /pub").exit_code == 2
+    expect_refusal("--releases /r /pub /r/1.0", "/r/1.0 is inside a release, so it isn't public")
     expect_refusal("--releases /x /pub", "/x isn't a folder with releases in it")
     expect_refusal("--releases /pub /pub", "/pub isn't a folder with releases in it")
     expect_refusal("--releases /r /x", "/x is neither a folder nor a link")

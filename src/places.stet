@@ -49,6 +49,8 @@ pub fn is_within(place: [Text], folder: [Text]) -> Bool {
   folder.size <= place.size and place[..folder.size] == folder
 }
 
+pub fn overlap(a: [Text], b: [Text]) -> Bool { is_within(a, b) or is_within(b, a) }
+
 expect route_of("/a//../b") == ["a", "..", "b"]
 expect route_of("a/") == ["a", "."]
 expect not is_within(route_of("r/1.0.1/bin"), route_of("r/1.0"))

@@ -52,7 +52,10 @@ fn shared_lever(
   for hop in link.chain.hops {
     if releases.holding(hop.place) is not none { break }  // A release's own links are left alone.
     if hop.place == link.place and users[hop.place] == 1 { continue }
-    request = links.request_of(releases, chains.follow(edit view, hop.place)) else continue
+
+    // A missing name only passes for a deleted release when it's wanted as a folder.
+    route = if release is none { places.child(hop.place, ".") } else { hop.place }
+    request = links.request_of(releases, chains.follow(edit view, route)) else continue
     if request.release == release { levers.push(Lever { hop, item: request.item }) }
   }
 

@@ -71,3 +71,12 @@ test "links into a release that has been deleted are moved too" {
   expect changes_for("/now -> r/0\n/pub/a -> /now/bin/a\n/pub/b -> /r/0/bin/b")
     == ["/now -> r/2", "/pub/b -> /r/2/bin/b"]
 }
+
+test "a link to some other missing name among the releases is left alone" {
+  expect changes_for("/pub/log -> /r/logs/today\n/pub/settings -> /r/site2.conf").is_empty()
+}
+
+test "the link that stands for a release on another disk is never repointed" {
+  expect changes_for("/mnt/0/bin/a\n/r/0 -> /mnt/0\n/pub/a -> /r/0/bin/a\n/pub/b -> /mnt/0/bin/a")
+    == ["/pub/a -> /r/2/bin/a", "/pub/b -> /r/2/bin/a"]
+}

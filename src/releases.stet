@@ -1,20 +1,45 @@
 // The installed releases, and which of them a place belongs to.
-import ./chains
+import ./chains { Chain }
 import ./places { Place, Route }
 import ./view { View }
 
-// Each name is that of a folder in `folder`. They're in order, oldest first. `manifest` is where
-// each one lists its files, if they do.
-pub data Releases { folder: Place, names: List<Text>, manifest: Route? = none }
+pub data Releases {
+  folder: Place,
+  names: List<Text>,  // in `folder`, oldest first
+  relocated: List<Relocated> = [],
+  manifest: Route? = none,  // where each release lists its files, if they do
+}
 
-// A link such as `current` isn't a release, and nor is a folder that the user named as public.
+// A release that's kept elsewhere, as on another disk, and has a link in the place of its folder.
+pub data Relocated { name: Text, home: Place }
+
+// Every folder is a release, apart from a public one such as bin. A link is one only if it's named
+// like a version and leads to a folder of its own, unlike `current`, `logs` or `v2 -> 2.0`.
 pub fn find(edit view: View, folder: Place, public: [Place], manifest: Route? = none) -> Releases {
-  names = view.list(folder, :links_and_folders).filter(name => {
+  var found = Releases { folder, names: [], manifest }
+  for name in view.list(folder, :links_and_folders).sorted_by(name => version_key(name)) {
     place = places.child(folder, name)
-    name != "lost+found" and not public.has(place) and view.look(place) is :present(:folder)
-  })
+    if view.look(place) is :present(:folder) {
+      is_other = name == "lost+found" or (public.has(place) and not is_versioned(name))
+      if not is_other { found.names.push(name) }
+    } else if is_versioned(name) and found.separate_home(edit view, place) is some(home) {
+      found.names.push(name)
+      found.relocated.push(Relocated { name, home })
+    }
+  }
 
-  Releases { folder, names: names.sorted_by(name => version_key(name)), manifest }
+  found
+}
+
+fn is_versioned(name: Str) -> Bool { name.bytes.any(byte => byte.is_digit()) }
+
+// The folder that a link leads to, if it isn't an alias of another link, and overlaps no release.
+fn Releases.separate_home(self, edit view: View, link: Place) -> Place? {
+  chain = chains.follow(edit view, link)
+  :found(home, :folder) = chain.end else return none
+  is_alias = chain.hops.any(hop => hop.place != link and places.is_within(hop.place, @folder))
+  overlaps = places.overlap(home, @folder) or @relocated.any(it => places.overlap(home, it.home))
+  if is_alias or overlaps { none } else { home }
 }
 
 // The way to an item, such as bin/tool, in one release.
@@ -34,18 +59,37 @@ pub fn Releases.files_in(self, edit view: View, release: Str, item: Route) -> Li
 
 // The release whose folder is `place`, or has it somewhere below.
 pub fn Releases.holding(self, place: [Text]) -> Text? {
-  claim every name: Text {
-    (result == name) == (@names.has(name) and is_below(place, @folder, name))
+  claim if result is some(name) { @holds(name, place) }
+  claim if result is none {
+    every name: Text { not @holds(name, place) }
   }
 
-  if not places.is_within(place, @folder) { return none }
-  name = try place.get(@folder.size)
-  if @names.has(name) { name } else { none }
+  @split(place)?.0
 }
 
-// Whether a name that's missing from `place` would have led to the top of a release.
-pub fn Releases.is_entrance(self, place: Place) -> Bool {
-  places.parent(place) == @folder or @is_current(place)
+// That release, and the names that lead from its top to `place`.
+pub fn Releases.split(self, place: [Text]) -> (Text, Route)? {
+  if places.is_within(place, @folder)
+      and place.get(@folder.size) is some(name)
+      and @names.has(name) {
+    return (name, place[@folder.size + 1..])
+  }
+
+  release = try @relocated.first_where(it => places.is_within(place, it.home))
+  (release.name, place[release.home.size..])
+}
+
+// Whether `place` is in the releases' folder, or in a release that's kept elsewhere.
+pub fn Releases.encloses(self, place: Place) -> Bool {
+  places.is_within(place, @folder) or @holding(place) is not none
+}
+
+// Whether what's missing from `place` would have been the top of a release. `rest` is what a chain
+// wanted below it.
+pub fn Releases.is_entrance(self, place: Place, rest: Route) -> Bool {
+  name = place.last() else return false
+  @is_current(place)
+    or (places.parent(place) == @folder and is_versioned(name) and not rest.is_empty())
 }
 
 // Whether `place` is the customary one for the link to the live release, in or beside their folder.
@@ -54,8 +98,13 @@ pub fn Releases.is_current(self, place: Place) -> Bool {
     or place == places.child(places.parent(@folder), "current")
 }
 
-spec fn is_below(place: [Text], folder: [Text], name: Text) -> Bool {
-  place.size > folder.size and place[..folder.size] == folder and place[folder.size] == name
+spec fn Releases.holds(self, name: Text, place: [Text]) -> Bool {
+  (@names.has(name) and begins_with(place, @folder) and place.get(@folder.size) == name)
+    or any release in @relocated { release.name == name and begins_with(place, release.home) }
+}
+
+spec fn begins_with(place: [Text], folder: [Text]) -> Bool {
+  place.size >= folder.size and place[..folder.size] == folder
 }
 
 // How a run of characters sorts against a different kind of run. A word comes before the end of a

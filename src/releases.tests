@@ -21,3 +21,13 @@ test "a release holds only what's in its own folder" {
   expect releases.holding(at(each("/r/1.0", "/r/1.0/bin/tool"))) == "1.0"
   expect releases.holding(at(each("/r", "/r/1.0.1/bin", "/s/1.0"))) is none
 }
+
+test "a release may be kept on another disk" {
+  lay_out(
+    "/r/1/\n/mnt/new/\n/r/2.0 -> /mnt/new\n/r/2 -> 2.0\n/r/v1 -> 1\n/r/logs -> /tmp\n/r/3 -> /"
+  )
+  var view = View()
+  found = find(edit view, at("/r"), [])
+  expect found.names == ["1", "2.0"]
+  expect found.holding(at("/mnt/new/bin/tool")) == "2.0"
+}
