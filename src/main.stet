@@ -7,7 +7,7 @@ import ./places { Route }
 import ./report
 import ./shell
 import ./survey { Attempts, Scope, ScopeError, Unsettled }
-import ./verdict { Verdict }
+import ./verdict
 
 // The survey changes nothing on the disk.
 claim never uses files except [files.read]
@@ -35,14 +35,9 @@ Options is cli.Cli {
   to as "--to RELEASE"
 }
 
+// The other codes come from the verdict.
 const exit_trouble: u8 = 2
 const exit_unsettled: u8 = 4
-
-table exit_code_for(judged: Verdict) -> u8 {
-  :live(_)                                  => 0
-  :compatible(_)                            => 1
-  :incompatible(_) or :broken(_) or :unused => 3
-}
 
 fn main() -> u8 {
   options = cli.read<Options>("which-release") catch e { return cli.report(e) }
@@ -72,7 +67,7 @@ fn run(options: Options) -> u8 {
   settled = survey.run(scope, options.attempts)
   judged = verdict.judge(settled.survey.links, settled.survey.components, compatible)
   io.with_stdout(print => print(report.render(settled, judged, lists_all: options.links)))
-  exit_code_for(judged)
+  judged.exit_code()
 }
 
 fn read_table(file: cli.File?) -> Table {

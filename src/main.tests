@@ -59,7 +59,7 @@ test "a switch that outran the unpacking can only be undone" with scenarios {
     point("/pub/other", "/tmp/gone")
     fixtures.remove("/r/2.0/bin/b")
     expect run_command("--releases /r /pub").stdout == """
-      2 public links are broken.
+      2 public links are broken. Release 2.0 is live.
 
       Components:
         bin  1 link  on 2.0
@@ -130,7 +130,7 @@ test "the first line and the exit code give the verdict" with scenarios {
     point("/pub/tool", "/r/1.0/bin/tool")
     expect_verdict("", 0, "Release 1.0 is live.")
     point("/pub/tool", "tool")
-    expect_verdict("", 3, "1 public link is broken.")
+    expect_verdict("", 3, "1 public link is broken. Release 1.0 is live.")
   })
 }
 

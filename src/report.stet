@@ -6,7 +6,7 @@ import ./places { Place }
 import ./plans { Plan, Supply }
 import ./shell
 import ./survey { Settled, Survey }
-import ./verdict { Objection, Verdict }
+import ./verdict { Objection, State, Verdict }
 
 // Only broken links are listed one by one, unless `lists_all` is set.
 pub fn render(settled: Settled, verdict: Verdict, lists_all: Bool) -> Text {
@@ -22,7 +22,7 @@ pub fn render(settled: Settled, verdict: Verdict, lists_all: Bool) -> Text {
   ]
 
   if survey.finish is some(plan) {
-    is_finished = verdict is :live(_) and plan.is_done()
+    is_finished = verdict.state is :live(_) and plan.is_done()
     if not is_finished {
       sections.push(describe_plan(survey, "finish the switch to", plan))
     }
@@ -49,11 +49,16 @@ fn section(heading: Str, lines: [Text]) -> Text {
 }
 
 fn headline(verdict: Verdict) -> Text {
-  match verdict {
+  state = describe_state(verdict.state)
+  if verdict.broken_count == 0 { return state }
+  "{verdict.broken_count.with_noun("public link is", "public links are")} broken. {state}"
+}
+
+fn describe_state(state: State) -> Text {
+  match state {
     :live(release) => "Release {shell.word(release)} is live."
     :compatible(line_number) => "Releases are mixed, as line {line_number} of the table allows."
     :incompatible(objection) => "Releases are mixed, and {describe_objection(objection)}."
-    :broken(count) => "{count.with_noun("public link is", "public links are")} broken."
     :unused => "No public link ends in a release."
   }
 }

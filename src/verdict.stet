@@ -4,20 +4,44 @@ import ./components { Component }
 import ./links { Link }
 import ./places { Route }
 
-pub type Verdict =
+// What the links that aren't broken add up to.
+pub type State =
   | live(release: Text)
   | compatible(line_number: Int)
   | incompatible(Objection)
-  | broken(link_count: Int)
   | unused  // No public link ends in a release.
 
 pub type Objection = split(component: Route) | no_table | uncovered(component: Route) | no_row
 
-pub fn judge(links: [Link], components: [Component], compatible: Table) -> Verdict {
-  // Nothing hides a broken link.
-  claim (result is :broken(_)) == any link in links { link.attribution is :broken }
+pub data Verdict { state: State, broken_count: Int }
 
-  // A release is called live exactly when it has a link, and no link is stranded or broken.
+pub fn Verdict.exit_code(self) -> u8 {
+  match @state {
+    :live(_) if @broken_count == 0 => 0
+    :compatible(_) if @broken_count == 0 => 1
+    else => 3
+  }
+}
+
+pub fn judge(links: [Link], components: [Component], compatible: Table) -> Verdict {
+  // Nothing hides a broken link, and no mixture passes for a clean installation.
+  claim if any link in links { link.attribution is :broken } { result.exit_code() == 3 }
+  claim if result.exit_code() == 0 {
+    every one in links {
+      every other in links {
+        one.attribution is :outside
+          or other.attribution is :outside
+          or one.attribution == other.attribution
+      }
+    }
+  }
+
+  broken_count = links.count(link => link.attribution is :broken)
+  Verdict { state: state_of(links, components, compatible), broken_count }
+}
+
+fn state_of(links: [Link], components: [Component], compatible: Table) -> State {
+  // A release is called live exactly when a link ends in it, and none ends in another.
   claim every release: Text {
     (result == :live(release)) == is_only_release(links, release)
   }
@@ -32,19 +56,18 @@ pub fn judge(links: [Link], components: [Component], compatible: Table) -> Verdi
     every row in compatible.rows { not vouches(row, components) }
   }
 
-  broken = links.count(link => link.attribution is :broken)
-  if broken > 0 { return :broken(broken) }
-
   first = links.first_where(link => link.attribution is :release(_)) else return :unused
   if first.attribution is :release(release)
-      and links.all(link => link.attribution is :outside or link.attribution == first.attribution) {
+      and links.all(
+        link => link.attribution is not :release(_) or link.attribution == first.attribution
+      ) {
     return :live(release)
   }
 
   judge_mixture(components, compatible)
 }
 
-fn judge_mixture(components: [Component], compatible: Table) -> Verdict {
+fn judge_mixture(components: [Component], compatible: Table) -> State {
   if components.first_where(component => component.is_split()) is some(component) {
     return :incompatible(:split(component.name))
   }
@@ -63,7 +86,7 @@ fn judge_mixture(components: [Component], compatible: Table) -> Verdict {
 
 spec fn is_only_release(links: [Link], release: Text) -> Bool {
   (any link in links { link.attribution == :release(release) }) and every link in links {
-    link.attribution is :outside or link.attribution == :release(release)
+    if link.attribution is :release(name) { name == release }
   }
 }
 

@@ -22,18 +22,21 @@ fn verdict_of(mixture: Str, others: [Attribution] = [], table_text: Str = vendor
   judge(attributions.map(it => link_with(it)), grouped, compatibility.parse(table_text))
 }
 
-expect verdict_of("bin=1,1 templates=1", [:outside]) == :live("1")
-expect verdict_of("bin=1 templates=1", [:broken]) == :broken(1)
-expect verdict_of("") == :unused
-expect verdict_of("", [:outside]) == :unused
-expect verdict_of("bin=2 templates=1") == :compatible(2)
-expect verdict_of("bin=3 templates=2") == :compatible(3)
-expect verdict_of("bin=2 templates=1", table_text: "") == :incompatible(:no_table)
-expect verdict_of("bin=2 templates=1 lib=2") == :incompatible(:uncovered(["lib"]))
+expect verdict_of("bin=1,1 templates=1", [:outside]).state == :live("1")
+expect verdict_of("").state == :unused
+expect verdict_of("", [:outside]).state == :unused
+expect verdict_of("bin=2 templates=1").state == :compatible(2)
+expect verdict_of("bin=3 templates=2").state == :compatible(3)
+expect verdict_of("bin=2 templates=1", table_text: "").state == :incompatible(:no_table)
+expect verdict_of("bin=2 templates=1 lib=2").state == :incompatible(:uncovered(["lib"]))
 
 // Compatibility goes neither backward nor from row to row.
-expect verdict_of("bin=1 templates=2") == :incompatible(:no_row)
-expect verdict_of("bin=3 templates=1") == :incompatible(:no_row)
+expect verdict_of("bin=1 templates=2").state == :incompatible(:no_row)
+expect verdict_of("bin=3 templates=1").state == :incompatible(:no_row)
 
 // Either release's templates will do, but not some of each.
-expect verdict_of("bin=2 templates=1,2") == :incompatible(:split(["templates"]))
+expect verdict_of("bin=2 templates=1,2").state == :incompatible(:split(["templates"]))
+
+// A broken link doesn't stop the others from being judged.
+expect verdict_of("bin=1 templates=1", [:broken]) == Verdict { state: :live("1"), broken_count: 1 }
+expect verdict_of("bin=1 templates=2", [:broken]).state == :incompatible(:no_row)
