@@ -1,10 +1,15 @@
 # Notes
 
 ## Open questions
-- **How is a missing file told from one that a release never shipped?** The disk doesn't say. So a
-  release has to supply everything that the public links ask for.
+- **How is a missing file told from one that a release never shipped?** The disk doesn't say, unless
+  there are manifests. Without `--manifest`, a release has to supply all that the public links ask
+  for, and in a linked folder, all that any release in use has there. So a file that was added or
+  dropped on purpose can block a destination, and a missing private file goes unnoticed.
+- **Should a plan create links for a release's new files?** Nothing says where they'd belong, so it
+  doesn't. It points out unlinked files in folders where at least half are linked.
 - **Which way was the switch going?** It's taken to be an upgrade, unless the user says otherwise.
 - **What does the vendor's table look like?** SPEC.md gives no format, so this program has its own.
+  It can't name a release or a component with a space or `#` in it, or a release with a comma.
 
 ## Rules that always hold
 1. A link is counted under the release where its chain finally ends, as the kernel would follow it.
@@ -12,6 +17,33 @@
    the table doesn't allow.
 3. I'm never offered a release with missing files.
 4. If I make the listed changes, every link of the installation reaches its own file in that
-   release, and other public links still lead where they did.
+   release, unless the release has dropped it. Other public links still lead where they did.
 5. A report never mixes what was seen before a link flipped with what was seen after.
 6. The survey changes nothing on my disk.
+
+## Other rules
+- Each folder among the releases is one, except lost+found, and one that's named as public and has
+  no digit in its name. A link there is one if its name has a digit and it leads to a folder
+  elsewhere.
+- Releases are ordered by the numbers in their names: 1.9, 1.10, 2.0-rc1, 2.0, 2.0.1.
+- Every link below a public folder is public, even a bookmark such as `previous`. The search follows
+  no link and skips the releases. An operand that links to a folder outside them stands for it.
+- A link that ends outside the releases doesn't affect the verdict. A chain ends when it enters
+  /proc.
+- A link is broken if it dangles, needs over 40 hops, or leads somewhere private, whoever it belongs
+  to. If nothing says which file it wanted, the report says that no plan covers it.
+- What can't be read in a release or a public folder stops the survey.
+- A release's file counts as missing if it dangles, leads into another release, or is a folder where
+  a file is wanted, or the reverse.
+- A manifest that's absent, empty or without a final newline rules its release out. A link is removed
+  only if the destination neither lists nor has its file, and another release lists it.
+- The exit code is about the links. If the live release lacks a file that no link asks for, the
+  report says so, and the code is still 0.
+- A retreat is listed for each other release in use. If there's none and the finish is blocked, it's
+  to the release before. If every link into the releases has lost its release, the newest is the
+  finish.
+- A plan flips the most shared link that chooses the release, which also moves any links behind it
+  that weren't surveyed. It never changes a link inside a release. Relative links stay relative.
+- A missing `current`, in or beside the releases' folder, is made again. Links into a deleted release
+  are moved like any others.
+- After any change to what it read, the survey waits 100 ms and examines everything again.
