@@ -39,9 +39,9 @@
   only if the destination neither lists nor has its file, and another release lists it.
 - The exit code is about the links. If the live release lacks a file that no link asks for, the
   report says so, and the code is still 0.
-- A retreat is listed for each other release in use. If there's none and the finish is blocked, it's
-  to the release before. If every link into the releases has lost its release, the newest is the
-  finish.
+- A retreat is listed for each other release in use. If there's none, and the finish is blocked or a
+  link has lost its release, it's to the release before the finish.
+- If a link has lost its release and at most one is in use, the newest installed is the finish.
 - A plan flips the most shared link that chooses the release, which also moves any links behind it
   that weren't surveyed. It never changes a link inside a release. Relative links stay relative.
 - A missing `current`, in or beside the releases' folder, is made again. Links into a deleted release

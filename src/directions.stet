@@ -3,22 +3,29 @@
 // What the user knows of the switch.
 pub data Switch { from: Text? = none, to: Text? = none }
 
-// Unless the user says otherwise, the switch was an upgrade. Both lists have the oldest first.
-pub fn Switch.finish(self, installed: [Text], in_use: [Text]) -> Text? {
+// What the disk says of it. Both lists have the oldest release first. `is_adrift` means that some
+// link has lost its release, as when `current` is missing.
+pub data Evidence { installed: List<Text>, in_use: List<Text>, is_adrift: Bool }
+
+// Unless the user says otherwise, the switch was an upgrade. Links that are adrift may have been on
+// their way to a release that's not in use yet.
+pub fn Switch.finish(self, evidence: Evidence) -> Text? {
   if @to is not none { return @to }
-  candidates = if in_use.is_empty() { installed } else { in_use }
+  is_open = evidence.is_adrift and evidence.in_use.size < 2
+  candidates = if is_open { evidence.installed } else { evidence.in_use }
   candidates.last_where(name => @from != name)
 }
 
-// With several releases in use, any might be the one to go back to. With only one, there's nothing
-// to go back from unless the finish is blocked, as when a switch outran the unpacking.
-pub fn Switch.retreats(self, installed: [Text], in_use: [Text], is_blocked: Bool) -> List<Text> {
+// With several releases in use, any might be the one to go back to. Otherwise there's nothing to go
+// back from, unless links are adrift or the finish is blocked, as when it outran the unpacking.
+pub fn Switch.retreats(self, evidence: Evidence, is_blocked: Bool) -> List<Text> {
   if @from is some(origin) { return [origin] }
 
-  finish = @finish(installed, in_use) else return []
-  others = in_use.filter(name => name != finish)
-  if not others.is_empty() or not is_blocked { return others.reversed() }
+  finish = @finish(evidence) else return []
+  others = evidence.in_use.filter(name => name != finish)
+  if not others.is_empty() { return others.reversed() }
+  if not is_blocked and not evidence.is_adrift { return [] }
 
-  position = installed.find(finish) else panic("the finish is an installed release")
-  installed[..position].last_items(1)
+  position = evidence.installed.find(finish) else panic("the finish is an installed release")
+  evidence.installed[..position].last_items(1)
 }

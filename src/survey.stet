@@ -2,7 +2,7 @@
 import tasks
 import ./chains
 import ./components { Component }
-import ./directions { Switch }
+import ./directions { Evidence, Switch }
 import ./links { Link }
 import ./places { Place, Route }
 import ./plans { Plan }
@@ -98,11 +98,15 @@ fn plan_both_ways(
 ) -> (Plan?, List<Plan>) {
   if found.all(link => link.request is none) { return (none, []) }
 
-  in_use = links.releases_in_use(installed, found)
-  finish = switch.finish(installed.names, in_use)
-    .map(name => plans.make(edit view, installed, found, name))
+  evidence = Evidence {
+    installed: installed.names,
+    in_use: links.releases_in_use(installed, found),
+    is_adrift: found.any(link => link.request is some(request) and request.release is none),
+  }
+
+  finish = switch.finish(evidence).map(name => plans.make(edit view, installed, found, name))
   is_blocked = finish is some(plan) and plan.offer is not :ready(_)
-  origins = switch.retreats(installed.names, in_use, is_blocked)
+  origins = switch.retreats(evidence, is_blocked)
   (finish, origins.map(name => plans.make(edit view, installed, found, name)))
 }
 
