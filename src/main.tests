@@ -1,4 +1,5 @@
 // These tests run the real main on a simulated machine.
+import io
 import sim
 import server/scenarios { CommandResult, main_host, run_command, write_file }
 import ./fixtures { lay_out, point }
@@ -250,5 +251,84 @@ test "links that are all switched at once are never reported as a mixture" with 
       point_directly("1.0")
       operation += 1
     }
+  })
+}
+
+// Makes a change before each file operation in turn. Each survey has to describe the installation
+// as it was before the change or after it, and at least one has to have started again.
+fn expect_no_blend(options: Str, change: concurrent fn(), undo: fn()) {
+  change()
+  after = run_command("--releases /r /pub {options}")
+  undo()
+  before = run_command("--releases /r /pub {options}")
+  expect before != after
+
+  var operation = 1, was_repeated = false
+  while survey_during(operation, options, change) is some(result) {
+    (stdout, changed) = result.stdout.cut_text("\nChanged during the survey")
+    expect CommandResult { ..result, stdout } == after or result == before
+    if changed is not none { was_repeated = true }
+    undo()
+    operation += 1
+  }
+
+  expect was_repeated
+}
+
+fn with_manifests(scene: fn()) {
+  with_installation("{halfway}\n/r/2.0/lib/first", () => {
+    write_file("/r/1.0/FILES", "bin/tool\n")
+    write_file("/r/2.0/FILES", "lib/first\n")
+    scene()
+  })
+}
+
+test "a destination's file that's deleted during the survey is noticed" with scenarios {
+  with_manifests(
+    () => expect_no_blend(
+      "--manifest FILES",
+      () => fixtures.remove("/r/2.0/lib/first"),
+      () => lay_out("/r/2.0/lib/first"),
+    )
+  )
+}
+
+test "a release that's never whole isn't offered, though each file is there at some time"
+    with scenarios {
+  with_manifests(() => {
+    write_file("/r/2.0/FILES", "lib/first\nlib/other\n")
+    expect_no_blend(
+      "--manifest FILES",
+      () => io.rename("/r/2.0/lib/first", "/r/2.0/lib/other"),
+      () => io.rename("/r/2.0/lib/other", "/r/2.0/lib/first"),
+    )
+  })
+}
+
+test "a manifest that's rewritten during the survey is read again" with scenarios {
+  with_manifests(
+    () => expect_no_blend(
+      "--manifest FILES",
+      () => write_file("/r/2.0/FILES", "lib/other\n"),
+      () => write_file("/r/2.0/FILES", "lib/first\n"),
+    )
+  )
+}
+
+test "a file that appears in a linked folder during the survey is asked for" with scenarios {
+  with_installation("{halfway}\n/r/1.0/doc/\n/r/2.0/doc/\n/pub/doc -> /r/1.0/doc", () => {
+    expect_no_blend("", () => lay_out("/r/1.0/doc/new"), () => fixtures.remove("/r/1.0/doc/new"))
+  })
+}
+
+test "a shared link that's made again during the survey isn't reported as missing" with scenarios {
+  with_installation(through_current, () => {
+    expect_no_blend("", () => point("/current", "r/2.0"), () => fixtures.remove("/current"))
+  })
+}
+
+test "a refusal has to hold still too" with scenarios {
+  with_installation(through_current, () => {
+    expect_no_blend("--to 3.0", () => lay_out("/r/3.0/"), () => fixtures.remove("/r/3.0"))
   })
 }

@@ -1,6 +1,7 @@
+import io
 import system { FakeDisk }
 import tasks
-import ./fixtures { at, lay_out, point }
+import ./fixtures { at, lay_out, point, remove }
 
 with Fs, Disk, FileInfo, FileControl = FakeDisk.new()
 
@@ -30,4 +31,78 @@ test "a new link changes a public folder, and a new log doesn't" {
 
   lay_out("/pub/tool -> x")
   expect view.changes().keys() == [at("/pub")]
+}
+
+// What may be at /d/x.
+table Occupant | layout: Str {
+  nothing      | "/d/"
+  file         | "/d/x"
+  folder       | "/d/x/"
+  link         | "/d/x -> 1"
+  other_link   | "/d/x -> 2"
+}
+
+test "whatever a view saw, it notices anything else in its place" {
+  (first, second) = (each(Occupant.all), each(Occupant.all))
+  lay_out(first.layout)
+  var view = View()
+  seen = view.look(at("/d/x"))
+  if second != first {
+    remove("/d/x")
+    lay_out(second.layout)
+  }
+
+  expect view.look(at("/d/x")) == seen
+  expect view.changes().keys() == if second == first { [] } else { [at("/d/x")] }
+}
+
+test "a file that comes, goes or is renamed changes a folder that was listed in full" {
+  lay_out("/d/a")
+  var view = View()
+  expect view.list(at("/d"), :everything) == ["a"]
+  expect view.changes().is_empty()
+
+  remove("/d/a")
+  lay_out(each("/d/a\n/d/b", "/d/", "/d/b"))
+  expect view.list(at("/d"), :everything) == ["a"]
+  expect view.changes().keys() == [at("/d")]
+}
+
+test "a file that was read changes with its contents, even if its size doesn't" {
+  io.save("/FILES", "a\n")
+  var view = View()
+  expect view.read(at("/FILES")) == "a\n".bytes
+  expect view.changes().is_empty()
+
+  io.save("/FILES", each("b\n", "a\nb\n", ""))
+  expect view.read(at("/FILES")) == "a\n".bytes
+  expect view.changes().keys() == [at("/FILES")]
+}
+
+test "what has gone since it was read is a change, and not an error" {
+  lay_out("/d/")
+  io.save("/d/FILES", "a\n")
+  var view = View()
+  _ = view.list(at("/d"), :everything)
+  _ = view.read(at("/d/FILES"))
+
+  io.remove_tree("/d")
+  if each(false, true) { lay_out("/d") }
+  expect view.changes().keys() == [at("/d"), at("/d/FILES")]
+}
+
+test "what can't be read isn't taken to be empty" {
+  lay_out("/folder/a\n/file")
+  Fs.denied = ["/folder", "/file"]
+  var view = View()
+  expect view.list(at("/folder"), :everything) fails io.Error { reason: :denied, .. }
+  expect view.read(at("/file")) fails io.Error { reason: :denied, .. }
+}
+
+test "the longest name that Linux allows is found, and a longer one is absent" {
+  longest = "/" + "x".repeat(255)
+  lay_out(longest)
+  var view = View()
+  expect view.look(at(longest)) == :present(:file)
+  expect view.look(at("{longest}x")) == :absent
 }
