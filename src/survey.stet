@@ -50,6 +50,17 @@ pub fn run(scope: Scope, attempts: Attempts) -> Settled {
   // A survey is only returned if the latest check for changes found none.
   claim if succeeds { last View.changes returned changes and changes.is_empty() }
 
+  // It's the latest survey, and the check was of the view that it left.
+  claim if succeeds {
+    last examine returned survey and identical(survey, result.survey)
+  }
+
+  claim if succeeds {
+    last examine(used, _) returned _
+      and last View.changes(checked) returned _
+      and identical(checked, used)
+  }
+
   var changed = Set<Place>(), attempts_made = 0
   loop {
     var view = View()
@@ -74,6 +85,10 @@ pub fn run(scope: Scope, attempts: Attempts) -> Settled {
 }
 
 fn examine(edit view: View, scope: Scope) -> Survey {
+  // All that a survey reads goes through the one view, so that it's all checked for changes.
+  claim never uses files except [View.look, View.list, View.read]
+  claim never uses View.new
+
   named = scope.public.map(route => {
     chains.locate(edit view, route) else fail ScopeError.not_public(route)
   })

@@ -19,7 +19,8 @@ data Identity { device: Int, inode: Int, changed: FileTime }
 // Leave out files where they don't matter, so that a busy log folder doesn't count as a change.
 pub type Listing = everything | links_and_folders
 
-pub type View {
+// It can't be copied, as what a copy went on to read wouldn't be checked.
+pub unique type View {
   sightings: Map<Place, Sighting> = Map(),
   listings: Map<(Place, Listing), List<Text>> = Map(),
   contents: Map<Place, List<u8>> = Map(),
@@ -29,21 +30,46 @@ pub fn View.new() -> View { View {} }
 
 // What's at `place`, without following a link there.
 pub fn View.look(edit self, place: Place) -> Node {
+  claim if succeeds {
+    @sightings.get(place) is some(sighting) and sighting.node == result
+  }
+
+  claim @remembers(old self)
+
   @sightings.get_or_insert_by(place, () => read_sighting(place)).node
 }
 
 // The names in a folder, sorted.
 pub fn View.list(edit self, folder: Place, listing: Listing) -> List<Text> {
+  claim if succeeds { @listings.get((folder, listing)) == result }
+  claim @remembers(old self)
+
   @listings.get_or_insert_by((folder, listing), () => read_names(folder, listing))
 }
 
 pub fn View.read(edit self, file: Place) -> List<u8> {
+  claim if succeeds { @contents.get(file) == result }
+  claim @remembers(old self)
+
   @contents.get_or_insert_by(file, () => read_contents(file))
 }
 
 // Reads everything again, and returns the places that differ. If none does, all that this view has
 // said was true at one instant: the one between the last first reading and the first second one.
 pub fn View.changes(self) -> Set<Place> {
+  // Whatever isn't reported has been read again, and was the same.
+  claim if succeeds {
+    every place, seen in @sightings { result.has(place) or read_sighting(place) returned seen }
+  }
+
+  claim if succeeds {
+    every key, names in @listings { result.has(key.0) or read_names(key.0, key.1) returned names }
+  }
+
+  claim if succeeds {
+    every file, bytes in @contents { result.has(file) or read_contents(file) returned bytes }
+  }
+
   var changed = Set<Place>()
   for place, sighting in @sightings {
     if read_sighting(place) != sighting { changed.add(place) }
@@ -58,6 +84,13 @@ pub fn View.changes(self) -> Set<Place> {
   }
 
   changed
+}
+
+// Whether this view still has every answer that it had earlier.
+spec fn View.remembers(self, earlier: View) -> Bool {
+  (every place, seen in earlier.sightings { @sightings.get(place) == seen })
+    and (every key, names in earlier.listings { @listings.get(key) == names })
+    and every file, bytes in earlier.contents { @contents.get(file) == bytes }
 }
 
 // A link may lead anywhere, so its target has to be able to name any path.
