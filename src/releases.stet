@@ -3,15 +3,22 @@ import ./chains { Chain }
 import ./places { Place, Route }
 import ./view { View }
 
-pub data Releases {
-  folder: Place,
-  names: List<Text>,  // in `folder`, oldest first
+pub type Releases {
+  pub readonly folder: Place,
+  pub readonly names: List<Text>,  // in `folder`, oldest first
   relocated: List<Relocated> = [],
-  manifest: Route? = none,  // where each release lists its files, if they do
+  pub readonly manifest: Route? = none,  // where each release lists its files, if they do
 }
+  // No release is inside another, so no place is in two.
+  claim every release in @relocated { are_apart(release.home, @folder) }
+  claim every i, one in @relocated {
+    every j, other in @relocated { i == j or are_apart(one.home, other.home) }
+  }
+
+  claim every release in @relocated { @names.has(release.name) }
 
 // A release that's kept elsewhere, as on another disk, and has a link in the place of its folder.
-pub data Relocated { name: Text, home: Place }
+data Relocated { name: Text, home: Place }
 
 // Every folder is a release, apart from a public one such as bin. A link is one only if it's named
 // like a version and leads to a folder of its own, unlike `current`, `logs` or `v2 -> 2.0`.
@@ -59,9 +66,9 @@ pub fn Releases.files_in(self, edit view: View, release: Str, item: Route) -> Li
 
 // The release whose folder is `place`, or has it somewhere below.
 pub fn Releases.holding(self, place: [Text]) -> Text? {
-  claim if result is some(name) { @holds(name, place) }
-  claim if result is none {
-    every name: Text { not @holds(name, place) }
+  claim if result is some(name) { @holds(name, place) and @names.has(name) }
+  claim every name: Text {
+    if @holds(name, place) { result == name }
   }
 
   @split(place)?.0
@@ -102,6 +109,8 @@ spec fn Releases.holds(self, name: Text, place: [Text]) -> Bool {
   (@names.has(name) and begins_with(place, @folder) and place.get(@folder.size) == name)
     or any release in @relocated { release.name == name and begins_with(place, release.home) }
 }
+
+spec fn are_apart(a: [Text], b: [Text]) -> Bool { not begins_with(a, b) and not begins_with(b, a) }
 
 spec fn begins_with(place: [Text], folder: [Text]) -> Bool {
   place.size >= folder.size and place[..folder.size] == folder

@@ -31,3 +31,21 @@ test "a release may be kept on another disk" {
   expect found.names == ["1", "2.0"]
   expect found.holding(at("/mnt/new/bin/tool")) == "2.0"
 }
+
+test "a link whose folder overlaps an older release's isn't another release" {
+  lay_out("/mnt/one/inner/\n/r/1 -> /mnt/one\n/r/2 -> {each("/mnt", "/mnt/one", "/mnt/one/inner")}")
+  var view = View()
+  found = find(edit view, at("/r"), [])
+  expect found.names == ["1"]
+  expect found.holding(at("/mnt/one/inner/tool")) == "1"
+}
+
+test "releases that are side by side on another disk are told apart" {
+  lay_out("/mnt/a/\n/mnt/ab/\n/mnt/file\n/r/1 -> /mnt/a\n/r/2 -> /mnt/ab")
+  lay_out("/r/3 -> /mnt/file\n/r/4 -> /mnt/gone")
+  var view = View()
+  found = find(edit view, at("/r"), [])
+  expect found.names == ["1", "2"]
+  expect found.split(at("/mnt/ab/share/doc/guide")) == ("2", at("share/doc/guide"))
+  expect found.holding(at("/mnt/file")) is none
+}
