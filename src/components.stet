@@ -15,8 +15,34 @@ pub fn Component.is_split(self) -> Bool { @live.any(release => release != @live[
 
 // Groups the links that end in a release, in order of the groups' names.
 pub fn infer(edit view: View, releases: Releases, links: [Link]) -> List<Component> {
+  claim if succeeds { accounts_for(result, links) }
+
+  // Each link is in the component that was named for its own item.
+  claim if succeeds {
+    every link in links {
+      if link.attribution is :release(release) {
+        link.request is some(request) and any component in result {
+          component.live.has(release) and name_for(item: request.item) returned (component.name)
+        }
+      }
+    }
+  }
+
   var live = Map<Route, List<Text>>(), has_files = Map<Route, Bool>()
-  for link in links {
+  for at, link in links {
+    invariant every release: Text {
+      live.values().sum(group => group.count(it => it == release))
+        == links[..at].count(it => it.attribution == :release(release))
+    }
+
+    invariant every done in links[..at] {
+      if done.attribution is :release(release) {
+        done.request is some(request) and any name, group in live {
+          group.has(release) and name_for(item: request.item) returned name
+        }
+      }
+    }
+
     :release(release) = link.attribution else continue
     request = link.request else panic("a chain that ends in a release has entered one")
     name = name_for(edit view, releases, request.item, edit has_files)
@@ -24,6 +50,28 @@ pub fn infer(edit view: View, releases: Releases, links: [Link]) -> List<Compone
   }
 
   live.keys().sorted().map(name => Component { name, live: live[name] })
+}
+
+// Each link that ends in a release is counted once, under that release, and nothing else is. No two
+// components have one name, which could hide that it's split.
+pub spec fn accounts_for(components: [Component], links: [Link]) -> Bool {
+  (every release: Text {
+    components.sum(component => component.live.count(live => live == release))
+      == links.count(link => link.attribution == :release(release))
+  })
+    and every i, one in components {
+      every j, other in components { i == j or one.name != other.name }
+    }
+}
+
+// If the counts agree, each link's release is in some component.
+pub proof fn none_is_left_out(components: [Component], links: [Link], release: Text) {
+  require accounts_for(components, links)
+  require any link in links { link.attribution == :release(release) }
+  claim any component in components { component.live.has(release) }
+
+  prove links.count(link => link.attribution == :release(release)) > 0
+  prove components.sum(component => component.live.count(live => live == release)) > 0
 }
 
 // The topmost folder on the item's path in which some release supplies a file. A folder that only

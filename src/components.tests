@@ -47,3 +47,8 @@ test "a release's own links don't change a link's component" {
     """)
     == ["bin: 1"]
 }
+
+test "a link that one release passes on to another is counted under the other" {
+  expect components_of("/r/1/bin/tool\n/r/2/bin/tool -> /r/1/bin/tool\n/pub/tool -> /r/2/bin/tool")
+    == ["bin: 1"]
+}

@@ -18,6 +18,13 @@ pub fn Link.is_lost(self) -> Bool { @attribution is :broken and @request is none
 
 // Examines each link that's at or below one of the `public` places, in order of their paths.
 pub fn examine_all(edit view: View, releases: Releases, public: [Place]) -> List<Link> {
+  // No link that's found is left out.
+  claim if succeeds {
+    last find_public returned found and result.map(link => link.place) == found
+  }
+
+  claim if succeeds { are_attributed(result, releases) }
+
   find_public(edit view, releases, public).map(place => examine(edit view, releases, place))
 }
 
@@ -29,6 +36,11 @@ pub fn attribute(releases: Releases, end: End) -> Attribution {
 
   :found(place, _) = end else return :broken
   :release(releases.holding(place) else return :outside)
+}
+
+// Each link's attribution is that of its own chain's end.
+pub spec fn are_attributed(links: [Link], releases: Releases) -> Bool {
+  every link in links { link.attribution == attribute(releases, link.chain.end) }
 }
 
 // The releases that any chain enters first or ends in, oldest first.
@@ -52,6 +64,10 @@ pub fn count_users(links: [Link]) -> Map<Place, Int> {
 }
 
 fn examine(edit view: View, releases: Releases, place: Place) -> Link {
+  claim if succeeds {
+    result.chain.end is :denied(_) or chains.follow(route: place) returned (result.chain)
+  }
+
   // Someone else's link into a private folder shouldn't stop the survey. The releases have to be
   // readable, though.
   chain = chains.follow(edit view, place) catch e {

@@ -40,6 +40,10 @@ const exit_trouble: u8 = 2
 const exit_unsettled: u8 = 4
 
 fn main() -> u8 {
+  // A survey that fails never passes for a clean one.
+  claim if run failed _ { result is 2 | 4 }
+  claim every run returned exit_code { result == exit_code }
+
   options = cli.read<Options>("which-release") catch e { return cli.report(e) }
   run(options) catch e {
     match e {
@@ -56,6 +60,14 @@ fn main() -> u8 {
 }
 
 fn run(options: Options) -> u8 {
+  // The exit code is the verdict on all that the survey found, by the user's table.
+  claim if succeeds {
+    last survey.run returned settled
+      and last read_table returned compatible
+      and result
+        == verdict.judge(settled.survey.links, settled.survey.components, compatible).exit_code()
+  }
+
   compatible = read_table(options.compatible)
   scope = Scope {
     releases: route_to(options.releases),

@@ -28,13 +28,15 @@ pub type ScopeError =
   | inside_release(Route)
   | not_installed(Text)
 
-pub data Survey {
-  releases: Releases,
-  links: List<Link>,
-  components: List<Component>,
-  finish: Plan?,
-  retreats: List<Plan>,
+pub type Survey {
+  pub readonly releases: Releases,
+  pub readonly links: List<Link>,
+  pub readonly components: List<Component>,
+  pub readonly finish: Plan?,
+  pub readonly retreats: List<Plan>,
 }
+  claim links.are_attributed(@links, @releases)
+  claim components.accounts_for(@components, @links)
 
 // A survey during which nothing changed, and the places whose changes spoiled the earlier ones.
 pub data Settled { survey: Survey, changed: List<Place> }

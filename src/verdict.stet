@@ -1,6 +1,6 @@
 // Decides whether what's live is one release, a mixture that works or a mixture that may not.
 import ./compatibility { Row, Table }
-import ./components { Component }
+import ./components { Component, accounts_for, none_is_left_out }
 import ./links { Link }
 import ./places { Route }
 
@@ -16,6 +16,8 @@ pub type Objection = split(component: Route) | no_table | uncovered(component: R
 pub data Verdict { state: State, broken_count: Int }
 
 pub fn Verdict.exit_code(self) -> u8 {
+  claim result is 0 | 1 | 3
+
   match @state {
     :live(_) if @broken_count == 0 => 0
     :compatible(_) if @broken_count == 0 => 1
@@ -24,6 +26,19 @@ pub fn Verdict.exit_code(self) -> u8 {
 }
 
 pub fn judge(links: [Link], components: [Component], compatible: Table) -> Verdict {
+  proved require accounts_for(components, links)
+
+  // The exit codes are just those in README.md.
+  claim (result.exit_code() == 0) == (is_unbroken(links) and is_used(links) and not is_mixed(links))
+  claim (result.exit_code() == 1)
+    == (is_unbroken(links)
+      and is_mixed(links)
+      and any row in compatible.rows { vouches(row, components) })
+
+  claim if is_mixed(links) and every row in compatible.rows { not vouches(row, components) } {
+    result.exit_code() == 3
+  }
+
   // Nothing hides a broken link, and no mixture passes for a clean installation.
   claim if any link in links { link.attribution is :broken } { result.exit_code() == 3 }
   claim if result.exit_code() == 0 {
@@ -34,6 +49,19 @@ pub fn judge(links: [Link], components: [Component], compatible: Table) -> Verdi
           or one.attribution == other.attribution
       }
     }
+  }
+
+  // Nor does a mixture pass because some link was left out of the comparison with the table.
+  claim if is_mixed(links) and result.exit_code() != 3 {
+    any row in compatible.rows { allows_every_link(row, links, components) }
+  }
+
+  prove every link in links {
+    if link.attribution is :release(release) {
+      any component in components { component.live.has(release) }
+    }
+  } by {
+    if link.attribution is :release(release) { none_is_left_out(components, links, release) }
   }
 
   broken_count = links.count(link => link.attribution is :broken)
@@ -82,6 +110,32 @@ fn judge_mixture(components: [Component], compatible: Table) -> State {
   uncovered = components.first_where(component => not compatible.covers(component.name))
     else return :incompatible(:no_row)
   :incompatible(:uncovered(uncovered.name))
+}
+
+spec fn is_unbroken(links: [Link]) -> Bool {
+  every link in links { link.attribution is not :broken }
+}
+
+spec fn is_used(links: [Link]) -> Bool {
+  any link in links { link.attribution is :release(_) }
+}
+
+spec fn is_mixed(links: [Link]) -> Bool {
+  any one in links {
+    any other in links {
+      one.attribution is :release(a) and other.attribution is :release(b) and a != b
+    }
+  }
+}
+
+spec fn allows_every_link(row: Row, links: [Link], components: [Component]) -> Bool {
+  every link in links {
+    if link.attribution is :release(release) {
+      any component in components {
+        component.live.has(release) and row.allows(component.name, release)
+      }
+    }
+  }
 }
 
 spec fn is_only_release(links: [Link], release: Text) -> Bool {

@@ -40,3 +40,13 @@ expect verdict_of("bin=2 templates=1,2").state == :incompatible(:split(["templat
 // A broken link doesn't stop the others from being judged.
 expect verdict_of("bin=1 templates=1", [:broken]) == Verdict { state: :live("1"), broken_count: 1 }
 expect verdict_of("bin=1 templates=2", [:broken]).state == :incompatible(:no_row)
+
+// Only a mixture that a row allows gets 1, whatever the objection to the others.
+expect verdict_of("bin=1 templates=1").exit_code() == 0
+expect verdict_of("bin=2 templates=1").exit_code() == 1
+expect verdict_of("bin=2 templates=1", [:broken]).exit_code() == 3
+expect verdict_of("bin=2 templates=1", table_text: "").exit_code() == 3
+expect verdict_of("bin=2 templates=1 lib=2").exit_code() == 3
+expect verdict_of("bin=2 templates=1,2").exit_code() == 3
+expect verdict_of("bin=1 templates=2").exit_code() == 3
+expect verdict_of("", [:outside]).exit_code() == 3
