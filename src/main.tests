@@ -79,6 +79,25 @@ test "a switch that outran the unpacking can only be undone" with scenarios {
   })
 }
 
+test "each missing file is listed once, with what's in its place" with scenarios {
+  with_installation(halfway, () => {
+    for name in ["absent", "borrowed", "folder"] {
+      lay_out("/r/1.0/bin/{name}\n/pub/{name} -> /r/1.0/bin/{name}")
+    }
+
+    lay_out("/r/2.0/bin/borrowed -> /r/1.0/bin/tool\n/r/2.0/bin/folder/")
+    point("/pub/early", "/r/2.0/bin/absent")
+    expect run_command("--releases /r /pub").stdout.contains("""
+      Can't finish the switch to 2.0, which has missing files:
+        bin/absent
+        bin/borrowed (it leads into 1.0)
+        bin/folder (a folder is in its place)
+
+
+      """)
+  })
+}
+
 test "with manifests, a retreat removes the link to a new program" with scenarios {
   with_installation("{halfway}\n/r/2.0/bin/new\n/pub/new -> /r/2.0/bin/new", () => {
     write_file("/r/1.0/FILES", "bin/tool\nshare/templates/letter\n")

@@ -42,16 +42,19 @@ fn from_manifests(
     name => manifests.load(edit view, releases.route_to(name, manifest_item))
   )
 
-  var needs = Map.of(own.listed, item => (item, Need { item })), dropped = Set<Route>()
+  // Two links may want different kinds of one item, so neither need replaces the other.
+  var needs = List<Need>(), dropped = Set<Route>()
   for need in asked_by(public) {
     // An item that no release lists may be the site's own, so its link is never removed.
     is_dropped = not own.ships(need.item)
       and all.any(other => other.ships(need.item))
       and chains.follow(edit view, releases.route_to(release, need.item)).end is :missing(_, _)
-    if is_dropped { dropped.add(need.item) } else { needs[need.item] = need }
+    if is_dropped { dropped.add(need.item) } else { needs.push(need) }
   }
 
-  Requirements { needs: needs.values(), dropped }
+  linked = Set.of(needs.map(need => need.item))
+  needs.append(own.listed.filter(item => not linked.has(item)).map(item => Need { item }))
+  Requirements { needs, dropped }
 }
 
 // Whatever a public link asks for, and in a linked folder, whatever any release in use has there.

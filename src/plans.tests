@@ -90,3 +90,25 @@ test "manifests tell a file that was dropped from one that's missing" {
   expect offer_with_manifests(both, "bin/a\nlib/private\n") == "lacks lib/private"
   expect offer_with_manifests("bin/a\n", "bin/a\n") == "lacks bin/old"
 }
+
+test "a link is only removed if the destination really lacks its file" {
+  lay_out("/r/2/bin/old{each("", " -> a")}")
+  expect offer_with_manifests("bin/a\nbin/old\n", "bin/a\n") == "ready"
+}
+
+test "a stand-in that's no use doesn't make a file count as dropped" {
+  lay_out("/r/2/bin/old{each("/", " -> old", " -> /r/1/bin/old")}")
+  expect offer_with_manifests("bin/a\nbin/old\n", "bin/a\n") == "lacks bin/old"
+}
+
+test "a link that already dangles in the release that dropped its file is removed" {
+  lay_out("/pub/early -> /r/2/bin/old")
+  expect offer_with_manifests("bin/a\nbin/old\n", "bin/a\n")
+    == "ready without /pub/early without /pub/old"
+}
+
+test "a folder can't stand in for a file, even if another link has already moved to it" {
+  lay_out("/r/1/\n/r/2/bin/a/\n/pub/{each("_before", "later")} -> /r/2/bin/a")
+  for release in ["1", "2"] { io.save("/r/{release}/FILES", "bin/a\n") }
+  expect offer_for("/pub/a -> /r/1/bin/a", manifest: each(none, "FILES")) == "lacks bin/a"
+}

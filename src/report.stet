@@ -115,7 +115,7 @@ fn describe_plan(survey: Survey, action: Str, plan: Plan) -> Text {
     )
     :incomplete(missing) => section(
       "Can't {goal}, which has missing files:",
-      missing.map(supply => describe_missing(survey, plan, supply)).sorted(),
+      Set.of(missing.map(supply => describe_missing(survey, plan, supply))).keys().sorted(),
     )
     :no_manifest => "Can't {goal}, whose manifest is missing or cut short.\n"
     :unsafe(misled) => section(
