@@ -35,8 +35,9 @@
 - What can't be read in a release or a public folder stops the survey.
 - A release's file counts as missing if it dangles, leads into another release, or is a folder where
   a file is wanted, or the reverse.
-- A manifest that's absent, empty or without a final newline rules its release out. A link is removed
-  only if the destination neither lists nor has its file, and another release lists it.
+- A manifest that's absent, empty, without a final newline or a link into another release rules its
+  release out. A link is removed only if the destination neither lists nor has its file, and another
+  release lists it.
 - The exit code is about the links. If the live release lacks a file that no link asks for, the
   report says so, and the code is still 0.
 - A retreat is listed for each other release in use. If there's none, and the finish is blocked or a

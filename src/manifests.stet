@@ -2,14 +2,17 @@
 import system
 import ./chains
 import ./places { Route }
+import ./releases { Releases }
 import ./view { View }
 
 // `shipped` has the listed items, and the folders above them.
 pub type Manifest { pub readonly listed: List<Route>, shipped: Set<Route> }
 
-// Returns none if the file is missing or unfinished.
-pub fn load(edit view: View, route: Route) -> Manifest? {
-  :found(place, :file) = chains.follow(edit view, route).end else return none
+// Returns none if the file is missing or unfinished, or is really another release's.
+pub fn load(edit view: View, releases: Releases, release: Text, item: Route) -> Manifest? {
+  end = chains.follow(edit view, releases.route_to(release, item)).end
+  :found(place, :file) = end else return none
+  if releases.holding(place) is some(owner) and owner != release { return none }
   parse(system.decode_file_name(view.read(place)))
 }
 

@@ -37,10 +37,9 @@ fn from_manifests(
   release: Text,
   manifest_item: Route,
 ) -> Requirements? {
-  own = try manifests.load(edit view, releases.route_to(release, manifest_item))
-  all: List<Manifest> = releases.names.filter_map(
-    name => manifests.load(edit view, releases.route_to(name, manifest_item))
-  )
+  own = try manifests.load(edit view, releases, release, manifest_item)
+  all: List<Manifest> =
+    releases.names.filter_map(name => manifests.load(edit view, releases, name, manifest_item))
 
   // Two links may want different kinds of one item, so neither need replaces the other.
   var needs = List<Need>(), dropped = Set<Route>()

@@ -112,3 +112,9 @@ test "a folder can't stand in for a file, even if another link has already moved
   for release in ["1", "2"] { io.save("/r/{release}/FILES", "bin/a\n") }
   expect offer_for("/pub/a -> /r/1/bin/a", manifest: each(none, "FILES")) == "lacks bin/a"
 }
+
+test "a manifest that's borrowed from another release is no manifest" {
+  lay_out("/r/1/\n/now -> r/1\n/r/2/FILES -> {each("../1/FILES", "/now/FILES")}")
+  io.save("/r/1/FILES", "bin/a\n")
+  expect offer_for("/r/2/bin/a\n/pub/a -> /now/bin/a", manifest: "FILES") == "no manifest"
+}
