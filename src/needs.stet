@@ -25,7 +25,7 @@ pub fn of_release(
 ) -> Requirements? {
   match releases.manifest {
     some(manifest_item) => from_manifests(edit view, releases, public, release, manifest_item)
-    none => Requirements { needs: infer(edit view, releases, public) }
+    none => Requirements { needs: infer(edit view, releases, public, release) }
   }
 }
 
@@ -57,13 +57,13 @@ fn from_manifests(
 }
 
 // Whatever a public link asks for, and in a linked folder, whatever any release in use has there.
-fn infer(edit view: View, releases: Releases, public: [Link]) -> List<Need> {
+fn infer(edit view: View, releases: Releases, public: [Link], destination: Text) -> List<Need> {
   asked = asked_by(public)
   var needs = Set.of(asked)
   for release in links.releases_in_use(releases, public) {
     for need in asked {
       if need.kind is not some(:file) {
-        needs.extend(contents(edit view, releases, release, need.item))
+        needs.extend(contents(edit view, releases, release, need.item, destination))
       }
     }
   }
@@ -83,15 +83,26 @@ fn asked_by(public: [Link]) -> List<Need> {
 }
 
 // All that can be reached below one of a release's folders, without leaving the releases.
-fn contents(edit view: View, releases: Releases, release: Text, top: Route) -> List<Need> {
-  var found = List<Need>(), entered = Set<Place>(), pending: List<Route> = [top]
+fn contents(
+  edit view: View,
+  releases: Releases,
+  release: Text,
+  top: Route,
+  destination: Text,
+) -> List<Need> {
+  var found = List<Need>(), entered = Set<(Place, Place?)>(), pending: List<Route> = [top]
   while pending.pop() is some(item) {
     :found(place, kind) =
       chains.follow(edit view, releases.route_to(release, item)).end else continue
     if item != top { found.push(Need { item, kind }) }
-    if kind is :file or releases.holding(place) is none or entered.has(place) { continue }
+    if kind is :file or releases.holding(place) is none { continue }
 
-    entered.add(place)
+    // Two names for one folder may be two folders in the destination, and each has to be complete.
+    end = chains.follow(edit view, releases.route_to(destination, item)).end
+    counterpart: Place? = if end is :found(there, _) { there } else { none }
+    if entered.has((place, counterpart)) { continue }
+
+    entered.add((place, counterpart))
     for name in view.list(place, :everything) { pending.push(places.child(item, name)) }
   }
 

@@ -118,3 +118,39 @@ test "a manifest that's borrowed from another release is no manifest" {
   io.save("/r/1/FILES", "bin/a\n")
   expect offer_for("/r/2/bin/a\n/pub/a -> /now/bin/a", manifest: "FILES") == "no manifest"
 }
+
+test "a folder that a release has under two names has to be complete under both" {
+  (real, alias) = each(("en", "us"), ("us", "en"))
+  expect offer_for("""
+    /r/1/doc/{real}/guide
+    /r/1/doc/{alias} -> {real}
+    /r/2/doc/en/
+    /r/2/doc/us/guide
+    /pub/doc -> /r/1/doc
+    """)
+    == "lacks doc/en/guide"
+}
+
+test "what a linked folder has to hold comes from each release in use" {
+  expect offer_for("""
+    /r/1/doc/
+    /r/2/doc/
+    /r/2/bin/a
+    /r/3/doc/guide
+    /r/3/bin/a
+    /r/1/bin/b -> /r/3/bin/a
+    /r/2/bin/b
+    /pub/doc -> /r/{each(1, 0)}/doc
+    /pub/a -> {each("/r/3/bin/a", "/r/1/bin/b", "/r/3/bin/b")}
+    """)
+    == "lacks doc/guide"
+}
+
+test "in a linked folder too, a folder can't stand in for a file" {
+  expect offer_for("/r/1/doc/guide\n/r/2/doc/guide/\n/pub/doc -> /r/1/doc") == "lacks doc/guide"
+}
+
+test "what a linked folder leads to outside the releases isn't asked of the destination" {
+  expect offer_for("/var/cache/x\n/r/1/d/cache -> /var/cache\n/r/2/d/cache/\n/pub/d -> /r/1/d")
+    == "ready"
+}
