@@ -33,8 +33,8 @@
 - A link is broken if it dangles, needs over 40 hops, or leads somewhere private, whoever it belongs
   to. If nothing says which file it wanted, the report says that no plan covers it.
 - What can't be read in a release or a public folder stops the survey.
-- A release's file counts as missing if it dangles, leads into another release, or is a folder where
-  a file is wanted, or the reverse.
+- A release's file counts as missing if it dangles, leads into another release or somewhere private,
+  or is a folder where a file is wanted, or the reverse.
 - A manifest that's absent, empty, without a final newline or a link into another release rules its
   release out. A link is removed only if the destination neither lists nor has its file, and another
   release lists it.

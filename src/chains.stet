@@ -16,15 +16,19 @@ pub type Change = point(target: Text) | remove
 pub type Changes = Map<Place, Change>
 
 // Follows `route` from the root.
-pub fn follow(edit view: View, route: [Text]) -> Chain { follow_after(edit view, Changes(), route) }
+pub fn follow(edit view: View, route: [Text]) -> Chain {
+  var hops = List<Hop>()
+  end = walk(edit view, Changes(), route, edit hops)
+  Chain { hops, end }
+}
 
-// Follows `route` as if the changes had been made.
-pub fn follow_after(edit view: View, changes: Changes, route: [Text]) -> Chain {
-  var hops = List<Hop>(), here = Place(), kind = Kind.folder
+// Follows `route` as if the changes had been made. If it fails, `hops` shows how far it got.
+pub fn walk(edit view: View, changes: Changes, route: [Text], edit hops: List<Hop>) -> End {
+  var here = Place(), kind = Kind.folder
   var pending = route.reversed()
   while pending.pop() is some(name) {
     if kind is :file {
-      return Chain { hops, end: :missing(places.child(here, name), pending.reversed()) }
+      return :missing(places.child(here, name), pending.reversed())
     }
 
     if name == ".." { _ = here.pop() }
@@ -33,13 +37,13 @@ pub fn follow_after(edit view: View, changes: Changes, route: [Text]) -> Chain {
     here.push(name)
 
     // The links in /proc, as behind /dev/stdout, differ for each process, so a chain ends there.
-    if here is ["proc", _] { return Chain { hops, end: :found(here, :file) } }
+    if here is ["proc", _] { return :found(here, :file) }
 
     match look_after(edit view, changes, here) {
-      :absent => return Chain { hops, end: :missing(here, pending.reversed()) }
+      :absent => return :missing(here, pending.reversed())
       :present(found) => kind = found
       :link(target) => {
-        if hops.size == max_hops { return Chain { hops, end: :looped } }
+        if hops.size == max_hops { return :looped }
         hops.push(Hop { place: here, target, rest: pending.reversed() })
         here.truncate(if target.starts_with("/") { 0 } else { here.size - 1 })
         pending.append(places.route_of(target).reversed())
@@ -47,7 +51,7 @@ pub fn follow_after(edit view: View, changes: Changes, route: [Text]) -> Chain {
     }
   }
 
-  Chain { hops, end: :found(here, kind) }
+  :found(here, kind)
 }
 
 fn look_after(edit view: View, changes: Changes, place: Place) -> Node {

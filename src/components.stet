@@ -1,5 +1,4 @@
 // Infers which links belong together, from where the releases keep the files that they supply.
-import ./chains
 import ./links { Link }
 import ./places { Route }
 import ./releases { Releases }
@@ -90,7 +89,7 @@ fn name_for(
   }
 
   is_folder = releases.names.any(name => {
-    chains.follow(edit view, releases.route_to(name, item)).end is :found(_, :folder)
+    releases.follow(edit view, releases.route_to(name, item)).end is :found(_, :folder)
   })
 
   if is_folder and not item.is_empty() { item } else { top }

@@ -64,18 +64,9 @@ pub fn count_users(links: [Link]) -> Map<Place, Int> {
 }
 
 fn examine(edit view: View, releases: Releases, place: Place) -> Link {
-  claim if succeeds {
-    result.chain.end is :denied(_) or chains.follow(route: place) returned (result.chain)
-  }
+  claim if succeeds { Releases.follow(route: place) returned (result.chain) }
 
-  // Someone else's link into a private folder shouldn't stop the survey. The releases have to be
-  // readable, though.
-  chain = chains.follow(edit view, place) catch e {
-    barrier = places.route_of(e.path)
-    if e.reason is not :denied or releases.encloses(barrier) { fail e }
-    Chain { hops: [], end: :denied(barrier) }
-  }
-
+  chain = releases.follow(edit view, place)
   request = request_of(releases, chain)
   Link { place, attribution: attribute(releases, chain.end), request, chain }
 }

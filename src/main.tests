@@ -194,6 +194,28 @@ test "someone else's link into a private folder is reported, and the survey goes
   })
 }
 
+test "a release's file that leads somewhere private breaks its link, and doesn't pass for supplied"
+    with scenarios {
+  with_installation("{halfway}\n/private/key\n/r/2.0/bin/key\n/pub/key -> /r/1.0/bin/key", () => {
+    point("/r/1.0/bin/key", "/private/key")
+    main_host().edit_disk(disk => { disk.denied = ["/private/key"] })
+    result = run_command("--releases /r /pub")
+    expect result.exit_code == 3
+    expect result.stdout.ends_with("""
+      Broken links:
+        /pub/key can't be followed, as access to /private/key is denied
+
+      To finish the switch to 2.0, change 2 links:
+        ln -sfn -- /r/2.0/bin/key /pub/key
+        ln -sfn -- ../r/2.0/share/templates/letter /pub/letter
+
+      Can't retreat to 1.0, which has missing files:
+        bin/key (access to /private/key is denied)
+
+      """)
+  })
+}
+
 const through_current = """
   /r/1.0/bin/a
   /r/1.0/bin/b

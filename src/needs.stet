@@ -1,5 +1,4 @@
 // What a release has to supply before it can be a destination.
-import ./chains
 import ./links { Link }
 import ./manifests { Manifest }
 import ./places { Place, Route }
@@ -47,7 +46,7 @@ fn from_manifests(
     // An item that no release lists may be the site's own, so its link is never removed.
     is_dropped = not own.ships(need.item)
       and all.any(other => other.ships(need.item))
-      and chains.follow(edit view, releases.route_to(release, need.item)).end is :missing(_, _)
+      and releases.follow(edit view, releases.route_to(release, need.item)).end is :missing(_, _)
     if is_dropped { dropped.add(need.item) } else { needs.push(need) }
   }
 
@@ -92,13 +91,14 @@ fn contents(
 ) -> List<Need> {
   var found = List<Need>(), entered = Set<(Place, Place?)>(), pending: List<Route> = [top]
   while pending.pop() is some(item) {
-    :found(place, kind) =
-      chains.follow(edit view, releases.route_to(release, item)).end else continue
+    source = releases.follow(edit view, releases.route_to(release, item)).end
+    if source is :denied(_) { found.push(Need { item }) }
+    :found(place, kind) = source else continue
     if item != top { found.push(Need { item, kind }) }
     if kind is :file or releases.holding(place) is none { continue }
 
     // Two names for one folder may be two folders in the destination, and each has to be complete.
-    end = chains.follow(edit view, releases.route_to(destination, item)).end
+    end = releases.follow(edit view, releases.route_to(destination, item)).end
     counterpart: Place? = if end is :found(there, _) { there } else { none }
     if entered.has((place, counterpart)) { continue }
 

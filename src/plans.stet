@@ -55,19 +55,19 @@ fn rehearse(
   // A release's own links may lead through a shared link, so they're judged after the changes too.
   supplies = required.needs.map(need => {
     route = releases.route_to(destination, need.item)
-    Supply { need, end: chains.follow_after(edit view, changes, route).end }
+    Supply { need, end: releases.follow(edit view, route, changes).end }
   })
 
   var outcomes = List<Outcome>()
   for link in kept {
     if link.is_lost() { continue }
     expected = if link.request is some(request) {
-      chains.follow_after(edit view, changes, releases.route_to(destination, request.item)).end
+      releases.follow(edit view, releases.route_to(destination, request.item), changes).end
     } else {
       link.chain.end
     }
 
-    actual = chains.follow_after(edit view, changes, link.place).end
+    actual = releases.follow(edit view, link.place, changes).end
     outcomes.push(Outcome { link: link.place, expected, actual })
   }
 

@@ -154,3 +154,13 @@ test "what a linked folder leads to outside the releases isn't asked of the dest
   expect offer_for("/var/cache/x\n/r/1/d/cache -> /var/cache\n/r/2/d/cache/\n/pub/d -> /r/1/d")
     == "ready"
 }
+
+test "a link that passes through a release to somewhere private still needs its file" {
+  lay_out("/private/key\n/now -> r/1\n/r/1/etc/key -> /private/key\n/r/2/etc/")
+  (supplied, offer) =
+    each(("other", "lacks etc/key"), ("key -> /private/key", "lacks etc/key"), ("key", "ready"))
+  Fs.denied = ["/private/key"]
+  wanted = each("/now/etc/key", "/r/1/etc/key", "/now/etc")
+  expect offer_for("/r/2/etc/{supplied}\n/r/2/bin/a\n/pub/a -> /now/bin/a\n/pub/key -> {wanted}")
+    == offer
+}

@@ -29,7 +29,7 @@ pub fn propose(edit view: View, releases: Releases, public: [Link], destination:
   // Whatever the shared links don't carry along is repointed by itself.
   for link in public {
     request = link.request else continue
-    chain = chains.follow_after(edit view, changes, link.place)
+    chain = releases.follow(edit view, link.place, changes)
     if links.request_of(releases, chain) != Request { release: destination, item: request.item } {
       point(edit changes, link.chain.hops[0], releases.route_to(destination, request.item))
     }
@@ -55,7 +55,7 @@ fn shared_lever(
 
     // A missing name only passes for a deleted release when it's wanted as a folder.
     route = if release is none { places.child(hop.place, ".") } else { hop.place }
-    request = links.request_of(releases, chains.follow(edit view, route)) else continue
+    request = links.request_of(releases, releases.follow(edit view, route)) else continue
     if request.release == release { levers.push(Lever { hop, item: request.item }) }
   }
 

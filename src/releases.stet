@@ -1,5 +1,5 @@
 // The installed releases, and which of them a place belongs to.
-import ./chains { Chain }
+import ./chains { Chain, Changes, End, Hop }
 import ./places { Place, Route }
 import ./view { View }
 
@@ -54,11 +54,29 @@ pub fn Releases.route_to(self, release: Str, item: [Text]) -> Route {
   places.child(@folder, release) + item
 }
 
+// Follows `route` as if the changes had been made. A link into a private folder is just broken, and
+// shouldn't stop the survey. The releases have to be readable, though.
+pub fn Releases.follow(
+  self,
+  edit view: View,
+  route: [Text],
+  changes: Changes = Changes(),
+) -> Chain {
+  var hops = List<Hop>()
+  end = chains.walk(edit view, changes, route, edit hops) catch e {
+    barrier = places.route_of(e.path)
+    if e.reason is not :denied or @encloses(barrier) { fail e }
+    End.denied(barrier)
+  }
+
+  Chain { hops, end }
+}
+
 // The files that a release supplies directly in one of its folders, if it has that folder.
 pub fn Releases.files_in(self, edit view: View, release: Str, item: Route) -> List<Route> {
-  :found(folder, :folder) = chains.follow(edit view, @route_to(release, item)).end else return []
+  :found(folder, :folder) = @follow(edit view, @route_to(release, item)).end else return []
   names = view.list(folder, :everything).filter(name => {
-    chains.follow(edit view, places.child(folder, name)).end is :found(_, :file)
+    @follow(edit view, places.child(folder, name)).end is :found(_, :file)
   })
 
   names.map(name => places.child(item, name))
@@ -87,7 +105,7 @@ pub fn Releases.split(self, place: [Text]) -> (Text, Route)? {
 }
 
 // Whether `place` is in the releases' folder, or in a release that's kept elsewhere.
-pub fn Releases.encloses(self, place: Place) -> Bool {
+fn Releases.encloses(self, place: Place) -> Bool {
   places.is_within(place, @folder) or @holding(place) is not none
 }
 

@@ -141,6 +141,7 @@ fn command_for(link: Place, change: Change) -> Text {
 
 fn describe_missing(survey: Survey, plan: Plan, supply: Supply) -> Text {
   item = shell.item(supply.need.item)
+  if supply.end is :denied(place) { return "{item} (access to {shell.path(place)} is denied)" }
   :found(place, kind) = supply.end else return item
   if survey.releases.holding(place) is some(owner) and owner != plan.destination {
     "{item} (it leads into {shell.word(owner)})"
