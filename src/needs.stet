@@ -15,6 +15,15 @@ pub fn Requirements.drops(self, link: Link) -> Bool {
   link.request is some(request) and @dropped.has(request.item)
 }
 
+// What the link asks for is needed, as the kind of thing that the link has now.
+pub spec fn cover(needs: [Need], link: Link) -> Bool {
+  if link.request is some(request) {
+    any need in needs {
+      need.item == request.item and if link.chain.end is :found(_, kind) { need.kind == kind }
+    }
+  }
+}
+
 // Returns none if the release should have a manifest, and has no whole one.
 pub fn of_release(
   edit view: View,
@@ -22,6 +31,20 @@ pub fn of_release(
   public: [Link],
   release: Text,
 ) -> Requirements? {
+  claim if succeeds and result is some(required) {
+    every link in public { required.drops(link) or cover(required.needs, link) }
+  }
+
+  // Without manifests, nothing counts as dropped.
+  claim if succeeds and releases.manifest is none {
+    result is some(required) and required.dropped.is_empty()
+  }
+
+  claim if succeeds and releases.manifest is some(item) {
+    last from_manifests(release: release, manifest_item: item) returned required
+      and identical(result, required)
+  }
+
   match releases.manifest {
     some(manifest_item) => from_manifests(edit view, releases, public, release, manifest_item)
     none => Requirements { needs: infer(edit view, releases, public, release) }
@@ -36,17 +59,41 @@ fn from_manifests(
   release: Text,
   manifest_item: Route,
 ) -> Requirements? {
+  claim if succeeds and result is some(required) {
+    every link in public { required.drops(link) or cover(required.needs, link) }
+  }
+
+  // All that the release's own manifest lists is needed, and none of that counts as dropped.
+  claim if succeeds and result is some(required) {
+    any manifests.load(_, _, name, _) returned some(own) {
+      name == release
+        and (every item in own.listed {
+          any need in required.needs { need.item == item }
+        })
+        and every item in required.dropped { not own.ships(item) }
+    }
+  }
+
+  // Nor does anything that the release has.
+  claim if succeeds and result is some(required) {
+    every item in required.dropped { is_absent(release: release, item: item) returned true }
+  }
+
   own = try manifests.load(edit view, releases, release, manifest_item)
   all: List<Manifest> =
     releases.names.filter_map(name => manifests.load(edit view, releases, name, manifest_item))
 
   // Two links may want different kinds of one item, so neither need replaces the other.
   var needs = List<Need>(), dropped = Set<Route>()
-  for need in asked_by(public) {
+  asked = asked_by(public)
+  for at, need in asked {
+    invariant every done in asked[..at] { dropped.has(done.item) or needs.has(done) }
+    invariant every item in dropped { not own.ships(item) }
+
     // An item that no release lists may be the site's own, so its link is never removed.
     is_dropped = not own.ships(need.item)
       and all.any(other => other.ships(need.item))
-      and releases.follow(edit view, releases.route_to(release, need.item)).end is :missing(_, _)
+      and is_absent(edit view, releases, release, need.item)
     if is_dropped { dropped.add(need.item) } else { needs.push(need) }
   }
 
@@ -55,8 +102,21 @@ fn from_manifests(
   Requirements { needs, dropped }
 }
 
+fn is_absent(edit view: View, releases: Releases, release: Text, item: Route) -> Bool {
+  claim if succeeds and result {
+    last Releases.follow(route: releases.route_to(release, item)) returned chain
+      and chain.end is :missing(_, _)
+  }
+
+  releases.follow(edit view, releases.route_to(release, item)).end is :missing(_, _)
+}
+
 // Whatever a public link asks for, and in a linked folder, whatever any release in use has there.
 fn infer(edit view: View, releases: Releases, public: [Link], destination: Text) -> List<Need> {
+  claim if succeeds {
+    every link in public { cover(result, link) }
+  }
+
   asked = asked_by(public)
   var needs = Set.of(asked)
   for release in links.releases_in_use(releases, public) {
@@ -71,8 +131,12 @@ fn infer(edit view: View, releases: Releases, public: [Link], destination: Text)
 }
 
 fn asked_by(public: [Link]) -> List<Need> {
+  claim every link in public { cover(result, link) }
+
   var needs = Set<Need>()
-  for link in public {
+  for at, link in public {
+    invariant every done in public[..at] { cover(needs.keys(), done) }
+
     request = link.request else continue
     kind: Kind? = if link.chain.end is :found(_, found) { found } else { none }
     needs.add(Need { item: request.item, kind })
