@@ -29,6 +29,19 @@ data Outcome { link: Place, expected: End, actual: End }
 data Rehearsal { changes: Changes, supplies: List<Supply>, outcomes: List<Outcome> }
 
 pub fn make(edit view: View, releases: Releases, public: [Link], destination: Text) -> Plan {
+  claim if succeeds { result.destination == destination }
+
+  // With the very changes that are offered, the destination has each file that it needs, and each
+  // link reaches its own. Only a link to a dropped file is removed.
+  claim if succeeds and result.offer is :ready(changes) {
+    last needs.of_release(public: public, release: destination) returned some(required)
+      and (every need in required.needs { is_supplied(need, releases, destination, changes) })
+      and (every link in public {
+        required.drops(link) or link.is_lost() or arrives(link, releases, destination, changes)
+      })
+      and removes_just_dropped(changes, public, required)
+  }
+
   required = needs.of_release(edit view, releases, public, destination)
     else return Plan { destination, offer: :no_manifest }
   rehearsal = rehearse(edit view, releases, public, destination, required)
@@ -46,6 +59,24 @@ fn rehearse(
   destination: Text,
   required: Requirements,
 ) -> Rehearsal {
+  // Each need has a supply, and each link that's kept has an outcome.
+  claim if succeeds {
+    result.supplies.map(supply => supply.need) == required.needs
+      and every supply in result.supplies {
+        ends_at(releases.route_to(destination, supply.need.item), result.changes, supply.end)
+      }
+  }
+
+  claim if succeeds {
+    every link in public {
+      required.drops(link) or link.is_lost() or any outcome in result.outcomes {
+        is_outcome_of(link, outcome, releases, destination, result.changes)
+      }
+    }
+  }
+
+  claim if succeeds { removes_just_dropped(result.changes, public, required) }
+
   kept = public.filter(link => not required.drops(link))
   var changes = proposal.propose(edit view, releases, kept, destination)
   for link in public {
@@ -59,7 +90,12 @@ fn rehearse(
   })
 
   var outcomes = List<Outcome>()
-  for link in kept {
+  for at, link in kept {
+    invariant every done in kept[..at] {
+      done.is_lost()
+        or any outcome in outcomes { is_outcome_of(done, outcome, releases, destination, changes) }
+    }
+
     if link.is_lost() { continue }
     expected = if link.request is some(request) {
       releases.follow(edit view, releases.route_to(destination, request.item), changes).end
@@ -116,4 +152,70 @@ fn suits(releases: Releases, destination: Text, end: End) -> Bool {
     :outside => true
     :broken => false
   }
+}
+
+// Whether `route` has been followed as if the changes were made, and came to this end.
+spec fn ends_at(route: Route, changes: Changes, end: End) -> Bool {
+  any Releases.follow(_, _, followed, made) returned chain {
+    followed == route and identical(made, changes) and chain.end == end
+  }
+}
+
+// It's something that's there, and isn't in another release.
+spec fn is_sound(end: End, releases: Releases, destination: Text) -> Bool {
+  end is :found(place, _) and (releases.holding(place) else destination) == destination
+}
+
+spec fn is_supplied(need: Need, releases: Releases, destination: Text, changes: Changes) -> Bool {
+  any end: End {
+    ends_at(releases.route_to(destination, need.item), changes, end)
+      and is_sound(end, releases, destination)
+      and if need.kind is some(wanted) { end is :found(_, kind) and kind == wanted }
+  }
+}
+
+spec fn arrives(link: Link, releases: Releases, destination: Text, changes: Changes) -> Bool {
+  any end: End {
+    ends_at(link.place, changes, end)
+      and is_goal(link, end, releases, destination, changes)
+      and is_sound(end, releases, destination)
+  }
+}
+
+// A link of the installation belongs where the destination's copy of its item leads, and any other
+// where it led before.
+spec fn is_goal(
+  link: Link,
+  end: End,
+  releases: Releases,
+  destination: Text,
+  changes: Changes,
+) -> Bool {
+  if link.request is some(request) {
+    ends_at(releases.route_to(destination, request.item), changes, end)
+  } else {
+    end == link.chain.end
+  }
+}
+
+spec fn is_outcome_of(
+  link: Link,
+  outcome: Outcome,
+  releases: Releases,
+  destination: Text,
+  changes: Changes,
+) -> Bool {
+  ends_at(link.place, changes, outcome.actual)
+    and is_goal(link, outcome.expected, releases, destination, changes)
+}
+
+spec fn removes_just_dropped(changes: Changes, public: [Link], required: Requirements) -> Bool {
+  (every link in public {
+    if required.drops(link) { changes.get(link.place) is some(:remove) }
+  })
+    and every place, change in changes {
+      if change is :remove {
+        any link in public { link.place == place and required.drops(link) }
+      }
+    }
 }

@@ -164,3 +164,21 @@ test "a link that passes through a release to somewhere private still needs its 
   expect offer_for("/r/2/etc/{supplied}\n/r/2/bin/a\n/pub/a -> /now/bin/a\n/pub/key -> {wanted}")
     == offer
 }
+
+test "changes that would send someone else's link to another file aren't offered" {
+  expect offer_for("""
+    /data
+    /r/data
+    /now -> r/1/bin
+    /r/2/deep/bin/a
+    /r/2/bin -> deep/bin
+    /pub/a -> /now/a
+    /pub/data -> /now/../../../data
+    """)
+    == "misleads /pub/data"
+}
+
+test "a removal that would break someone else's link isn't offered" {
+  lay_out("/data\n/r/1/doc/\n/r/2/\n/pub/doc -> /r/1/doc\n/pub/data -> doc/../../../data")
+  expect offer_with_manifests("bin/a\nbin/old\ndoc\n", "bin/a\n") == "misleads /pub/data"
+}

@@ -10,6 +10,10 @@ import ./view { View }
 data Lever { hop: Hop, item: Route }
 
 pub fn propose(edit view: View, releases: Releases, public: [Link], destination: Text) -> Changes {
+  claim if succeeds {
+    every _, change in result { change is :point(_) }
+  }
+
   var changes = Changes()
   users = links.count_users(public)
   for link in public {

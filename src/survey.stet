@@ -91,6 +91,13 @@ fn examine(edit view: View, scope: Scope) -> Survey {
   claim never uses files except [View.look, View.list, View.read]
   claim never uses View.new
 
+  // Each plan, to finish or to retreat, is made for all the links.
+  claim if succeeds {
+    every plans.make(_, installed, planned_for, _) returned _ {
+      identical(planned_for, result.links) and identical(installed, result.releases)
+    }
+  }
+
   named = scope.public.map(route => {
     chains.locate(edit view, route) else fail ScopeError.not_public(route)
   })
