@@ -2,7 +2,8 @@
 import io
 import sim
 import server/scenarios { CommandResult, main_host, run_command, write_file }
-import ./fixtures { lay_out, point }
+import ./fixtures { lay_out, point, real_path }
+import ./installations { Installation, Link, Version }
 
 // The programs have been switched to 2.0, and their templates haven't.
 const halfway = """
@@ -371,5 +372,91 @@ test "a shared link that's made again during the survey isn't reported as missin
 test "a refusal has to hold still too" with scenarios {
   with_installation(through_current, () => {
     expect_no_blend("--to 3.0", () => lay_out("/r/3.0/"), () => fixtures.remove("/r/3.0"))
+  })
+}
+
+test "the verdict on a generated installation is the model's" (installation: Installation)
+    with scenarios {
+  with_installation("", () => {
+    installation.lay_out()
+    result = run_command("{installation.options()} --links")
+    expect result.exit_code == installation.exit_code()
+    for link in Link.all {
+      path = real_path("/pub/{link.name}") else continue
+      owner = installation.release_of(link)?.name else "no release"
+      expect result.stdout.contains("  /pub/{link.name} ends in {owner}, at {path}\n")
+    }
+  })
+}
+
+// What a report says about one destination. `commands` is none if it isn't offered.
+data PrintedPlan { destination: Version, commands: List<Text>? }
+
+fn plans_in(report: Str) -> List<PrintedPlan> {
+  report.split_text("\n\n").filter_map(section => {
+    lines = section.lines()
+    heading = lines[0]
+    if not heading.contains("finish the switch to") and not heading.contains("retreat to") {
+      return none
+    }
+
+    destination = try Version.all.first_where(version => heading.contains(version.name))
+    commands: List<Text> = lines[1..].map(line => copy line)
+    PrintedPlan {
+      destination,
+      commands: if heading.starts_with("Can't") { none } else { commands },
+    }
+  })
+}
+
+// The generated names need no quotes.
+fn carry_out(command: Str) {
+  words = command.words().list()
+  expect words.last() is some(path)
+    and (path == "/opt/current" or path.starts_with("/pub/") or path.starts_with("/alt/"))
+  match words {
+    ["ln", "-sfn", "--", target, link] => point(link, target)
+    ["rm", "--", link] => fixtures.remove(link)
+    else => panic("{command} isn't a command")
+  }
+}
+
+fn expect_live(installation: Installation, version: Version) {
+  expect real_path("/pub/other") == "/tmp"
+  for link in Link.all {
+    path = "/pub/{link.name}"
+    wanted = installation.unaliased(link) else continue
+    if installation.drops(version, wanted) {
+      expect not io.list_names("/pub").has(link.name)
+    } else {
+      expect real_path(path) == installation.own_file(version, wanted)
+    }
+  }
+}
+
+test "each way out of a generated installation is offered just if it's complete, and works" (
+  installation: Installation,
+  to: Version,
+) with scenarios {
+  with_installation("", () => {
+    installation.lay_out()
+    direction = if installation.installed().has(to) { "--to {to.name}" } else { "" }
+    printed = plans_in(run_command("{installation.options()} {direction}").stdout)
+
+    // A release in use only goes without a plan if there's nothing to do.
+    for version in installation.in_use() {
+      if not printed.any(plan => plan.destination == version) {
+        expect installation.is_complete(version)
+        expect_live(installation, version)
+      }
+    }
+
+    for plan in printed {
+      expect (plan.commands is not none) == installation.is_complete(plan.destination)
+      commands = plan.commands else continue
+      for command in commands { carry_out(command) }
+      expect_live(installation, plan.destination)
+      installation.lay_out_links()
+    }
   })
 }

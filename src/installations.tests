@@ -1,0 +1,196 @@
+// Generated installations, and a plain model of what should be said about each. The model shares no
+// code with the survey, and asks the disk where a link leads.
+import io
+import system
+import ./fixtures { lay_out, real_path }
+
+pub type Version = v1 | v2 | v3
+type Storage = here | other_disk | deleted
+
+table File | item: Str {
+  tool     | "bin/tool"
+  helper   | "bin/helper"
+  library  | "lib/x.so"
+  guide    | "share/doc/guide"
+  private  | "libexec/private"
+}
+
+// `doc` is a link to a folder.
+pub table Link | item: Str    | file: File | column: Size {
+  tool         | "bin/tool"   | :tool      | 0
+  helper       | "bin/helper" | :helper    | 0
+  library      | "lib/x.so"   | :library   | 1
+  doc          | "share/doc"  | :guide     | 2
+}
+
+// How a release has one of its files, and whether its manifest lists it.
+table Shipment | is_listed: Bool | is_supplied: Bool {
+  plain        | true            | true
+  inner_link   | true            | true
+  outside_link | true            | true
+  unlisted     | false           | true
+  borrowed     | true            | false
+  absent       | true            | false
+  dropped      | false           | false
+}
+
+// How a public link reaches its item.
+type Wiring = direct(Version) | relative(Version) | current | alternative(Version) | alias(Link)
+
+pub type Installation {
+  storage: [Storage; 3],
+  current: Version?,
+  wirings: [Wiring; 4],
+  oddities: Oddities,  // Any other file is plain.
+  has_manifests: Bool,
+  row: [Version?; 3],  // the table's one row, where none is *
+} where storage.any(it => it is not :deleted)
+
+type Oddities = List<(Version, File, Shipment)> where it.size <= 6
+
+pub fn Installation.options(self) -> Text {
+  "--releases /opt/r --table /table /pub" + if @has_manifests { " --manifest FILES" } else { "" }
+}
+
+pub fn Installation.installed(self) -> List<Version> {
+  Version.all.filter(version => @storage[Int(version)] is not :deleted)
+}
+
+pub fn Installation.lay_out(self) {
+  for version in @installed() { @unpack(version) }
+  @lay_out_links()
+  cells = @row[..].map(cell => cell?.name else "*")
+  io.save("/table", "bin lib share/doc\n{cells.join(" ")}\n", durable: false)
+}
+
+// Puts each link outside the releases as it was at first.
+pub fn Installation.lay_out_links(self) {
+  fixtures.remove("/opt/current")
+  if @current is some(version) { lay_out("/opt/current -> r/{version.name}") }
+  lay_out("/pub/other -> /tmp")
+  for link in Link.all {
+    name = link.name
+    lay_out(
+      "/pub/{name} -> " + match @wirings[Int(link)] {
+        :direct(version) => "/opt/r/{version.name}/{link.item}"
+        :relative(version) => "../opt/r/{version.name}/{link.item}"
+        :current => "/opt/current/{link.item}"
+        :alternative(version) => "/alt/{name}\n/alt/{name} -> /opt/r/{version.name}/{link.item}"
+        :alias(other) => "{other.name}"
+      }
+    )
+  }
+}
+
+fn Installation.unpack(self, version: Version) {
+  home = @home(version)
+  if @storage[Int(version)] is :other_disk { lay_out("/opt/r/{version.name} -> {home}") }
+
+  neighbor = Version.all[(Int(version) + 1) % 3]
+  var manifest = ".\n"
+  for file in File.all {
+    lay_out("{home}/real/{file.name}")
+    (path, shipment) = ("{home}/{file.item}", @shipment(version, file))
+    if shipment.is_listed { manifest.add("./{file.item}\n") }
+    match shipment {
+      :plain | :unlisted => lay_out(path)
+      :inner_link => lay_out("{path} -> {"../".repeat(file.item.count("/"))}real/{file.name}")
+      :outside_link => lay_out("/etc/{file.name}\n{path} -> /etc/{file.name}")
+      :borrowed => lay_out("{path} -> /opt/r/{neighbor.name}/real/{file.name}")
+      :absent => lay_out("{path.cut_last('/').0}/")
+      :dropped => {}
+    }
+  }
+
+  io.save(system.any_path("{home}/FILES"), manifest, durable: false)
+}
+
+fn Installation.home(self, version: Version) -> Text {
+  if @storage[Int(version)] is :other_disk {
+    "/mnt/{version.name}"
+  } else {
+    "/opt/r/{version.name}"
+  }
+}
+
+fn Installation.shipment(self, version: Version, file: File) -> Shipment {
+  @oddities.first_where(it => it.0 == version and it.1 == file)?.2 else :plain
+}
+
+// The release in which the disk says that a public link ends.
+pub fn Installation.release_of(self, link: Link) -> Version? {
+  path = try real_path("/pub/{link.name}")
+  Version.all.first_where(version => path.starts_with("{@home(version)}/"))
+}
+
+// The link that an alias stands for, or none if the aliases go around in a circle.
+pub fn Installation.unaliased(self, link: Link) -> Link? {
+  var next = link
+  for _ in Link.all {
+    :alias(other) = @wirings[Int(next)] else return next
+    next = other
+  }
+
+  none
+}
+
+pub fn Installation.exit_code(self) -> u8 {
+  if Link.all.any(link => real_path("/pub/{link.name}") is none) { return 3 }
+
+  ends = Link.all.filter_map(link => ((try @unaliased(link)).column, try @release_of(link)))
+  if ends.is_empty() { return 3 }
+  if ends.all(end => end.1 == ends[0].1) { return 0 }
+
+  is_allowed = ends.all(((column, version)) => {
+    (@row[column] else version) == version and ends.all(it => it.0 != column or it.1 == version)
+  })
+
+  if is_allowed { 1 } else { 3 }
+}
+
+// The releases that a link enters or ends in.
+pub fn Installation.in_use(self) -> List<Version> {
+  @installed().filter(version => Link.all.any(link => {
+    @release_of(link) == version or match @wirings[Int(link)] {
+      :direct(entered) | :relative(entered) | :alternative(entered) => entered == version
+      :current => @current == version
+      :alias(_) => false
+    }
+  }))
+}
+
+// Whether the manifests show that a release has dropped what a link asks for.
+pub fn Installation.drops(self, version: Version, link: Link) -> Bool {
+  @has_manifests
+    and @shipment(version, link.file) is :dropped
+    and @installed().any(other => @shipment(other, link.file).is_listed)
+}
+
+pub fn Installation.is_complete(self, version: Version) -> Bool {
+  asked = Link.all.filter_map(link => @unaliased(link))
+  supplies_links = asked.all(link => {
+    shipment = @shipment(version, link.file)
+    @drops(version, link)
+      or if link is :doc { shipment is not :dropped } else { shipment.is_supplied }
+  })
+
+  others = if @has_manifests {
+    File.all.filter(file => @shipment(version, file).is_listed)
+  } else if asked.has(:doc)
+      and @in_use().any(it => real_path("/opt/r/{it.name}/share/doc/guide") is not none) {
+    [File.guide]
+  } else {
+    []
+  }
+
+  supplies_links and others.all(file => @shipment(version, file).is_supplied)
+}
+
+// Where a link's item really is once a complete release is live.
+pub fn Installation.own_file(self, version: Version, link: Link) -> Text {
+  match if link is :doc { Shipment.plain } else { @shipment(version, link.file) } {
+    :inner_link => "{@home(version)}/real/{link.name}"
+    :outside_link => "/etc/{link.name}"
+    else => "{@home(version)}/{link.item}"
+  }
+}
