@@ -184,6 +184,23 @@ test "what can't be read isn't taken to be missing" with scenarios {
   })
 }
 
+test "a disk error at any step stops the survey, and never changes its answer" with scenarios {
+  with_manifests(() => {
+    lay_out("/etc/other\n/pub/other -> /etc/other")
+    expected = run_command("--releases /r --manifest FILES /pub")
+    var calls_before = 0
+    loop {
+      main_host().edit_disk(disk => { disk.failing_calls = [calls_before] })
+      result = run_command("--releases /r --manifest FILES /pub")
+      expect result == expected or (result.exit_code == 2 and result.stdout.is_empty())
+      if not main_host().edit_disk(disk => disk.failing_calls.is_empty()) { break }
+      calls_before += 1
+    }
+
+    expect calls_before > 20
+  })
+}
+
 test "someone else's link into a private folder is reported, and the survey goes on"
     with scenarios {
   with_installation("{halfway}\n/private/tool\n/pub/other -> /private/tool", () => {

@@ -182,3 +182,9 @@ test "a removal that would break someone else's link isn't offered" {
   lay_out("/data\n/r/1/doc/\n/r/2/\n/pub/doc -> /r/1/doc\n/pub/data -> doc/../../../data")
   expect offer_with_manifests("bin/a\nbin/old\ndoc\n", "bin/a\n") == "misleads /pub/data"
 }
+
+test "a dropped folder's link is removed, however its target is spelled" {
+  lay_out("/r/1/real/\n/r/1/doc -> real\n/pub/doc -> /r/1/doc{each("", "/", "/./")}")
+  expect offer_with_manifests("bin/a\nbin/old\ndoc\n", "bin/a\n")
+    == "ready without /pub/doc without /pub/old"
+}
