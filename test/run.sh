@@ -61,6 +61,17 @@ survey 3
 if grep -q '^To finish' report; then fail "a release with a missing file was offered"; fi
 follow_plan 'To retreat to 1.9' 1.9
 
+# A retreat removes the links to programs that are new, and nothing else, whatever they're named.
+stop_halfway
+for release in 1.9 1.10; do (cd "releases/$release" && find bin > FILES); done
+for name in 'new tool' '*' '$(touch injected)x'; do
+  echo 1.10 > "releases/1.10/bin/$name"
+  echo "bin/$name" >> releases/1.10/FILES
+  ln -s "../current/bin/$name" "public/$name"
+done
+survey 3 --manifest FILES
+follow_plan 'To retreat to 1.9' 1.9
+
 # Other people's links may lead to anything.
 mkfifo pipe
 for target in /dev/null /proc/self/exe /proc/mounts /dev/stdin ../pipe /; do
