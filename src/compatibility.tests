@@ -26,3 +26,9 @@ test "a mistake is reported with its line" {
     mistake: :bad_cell,
   }
 }
+
+test "only a lone * stands for any release" {
+  [row] =
+    parse("bin\n{each("2.*", "*.0", "2.0-rc1,2.0.1,12.0")}").rows else panic("expected one row")
+  expect not row.allows(["bin"], "2.0")
+}

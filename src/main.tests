@@ -112,6 +112,22 @@ test "with manifests, a retreat removes the link to a new program" with scenario
   })
 }
 
+test "a release that isn't offered is named, with the reason" with scenarios {
+  with_installation(halfway, () => {
+    write_file("/r/1.0/FILES", "bin/tool\n")
+    lay_out("/r/2.0/doc/\n/data\n/pub/doc -> /r/2.0/doc\n/pub/data -> doc/../../../data")
+    expect run_command("--releases /r --manifest FILES /pub").stdout
+      .contains("Can't finish the switch to 2.0, whose manifest is missing or cut short.\n")
+
+    write_file("/r/2.0/FILES", "doc\n")
+    expect run_command("--releases /r --manifest FILES /pub").stdout.ends_with("""
+      Can't retreat to 1.0, as these links would end in the wrong place:
+        /pub/data
+
+      """)
+  })
+}
+
 test "a new program that never got its link is pointed out" with scenarios {
   with_installation("{through_current}\n/r/1.0/bin/new", () => {
     expect run_command("--releases /r /pub").stdout == """
@@ -148,10 +164,28 @@ test "the first line and the exit code give the verdict" with scenarios {
     )
     write_file("table", "bin share/templates\n2.0 1.0\n")
     expect_verdict("--table table", 1, "Releases are mixed, as line 2 of the table allows.")
+    point("/pub/other", "gone")
+    expect_verdict(
+      "--table table",
+      3,
+      "1 public link is broken. Releases are mixed, as line 2 of the table allows.",
+    )
+    fixtures.remove("/pub/other")
     point("/pub/tool", "/r/1.0/bin/tool")
     expect_verdict("", 0, "Release 1.0 is live.")
     point("/pub/tool", "tool")
     expect_verdict("", 3, "1 public link is broken. Release 1.0 is live.")
+  })
+}
+
+test "a stranded link is found under whichever operand it is" with scenarios {
+  with_installation(through_current, () => {
+    lay_out("/first/\n/second/\n/third/\n/{each("first", "second", "third")}/a -> /r/2.0/bin/a")
+    expect_verdict(
+      "/first /second /third",
+      3,
+      "Releases are mixed, and the component bin is split between them.",
+    )
   })
 }
 

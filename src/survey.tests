@@ -1,3 +1,4 @@
+import io
 import system { FakeDisk }
 import ./fixtures { at, lay_out, point, real_path }
 import ./links { Attribution }
@@ -27,6 +28,24 @@ test "each link is found once, however its folder is named" {
   lay_out("/disk/r/1/tool\n/disk/r/1/own -> tool\n/opt -> disk\n/disk/bin/tool -> /opt/r/1/tool")
   expect attributions(["/opt", "/opt/bin/..", "/disk/bin/", "/opt/bin/tool"])
     == [("/disk/bin/tool", :release("1"))]
+}
+
+test "the search finds hidden links, and stays out of the releases wherever they're kept" {
+  lay_out("""
+    /opt/r/1/tool
+    /opt/r/current -> 1
+    /opt/r/2 -> /opt/elsewhere
+    /opt/elsewhere/own -> gone
+    /opt/.hidden/.tool -> /opt/r/1/tool
+    /opt/bin/
+    """)
+  expect attributions([each("/opt", "/opt/bin/..")]) == [("/opt/.hidden/.tool", :release("1"))]
+}
+
+test "a release on another disk has to be readable too" {
+  lay_out("/opt/r/2 -> /mnt/new\n/mnt/new/tool\n/pub/tool -> /opt/r/2/tool")
+  Fs.denied = ["/mnt/new/tool"]
+  expect attributions(["/pub"]) fails io.Error { reason: :denied, .. }
 }
 
 test "a named link that leads into a release is itself public" {
