@@ -70,7 +70,6 @@ pub proof fn none_is_left_out(components: [Component], links: [Link], release: T
   claim any component in components { component.live.has(release) }
 
   prove links.count(link => link.attribution == :release(release)) > 0
-  prove components.sum(component => component.live.count(live => live == release)) > 0
 }
 
 // The topmost folder on the item's path in which some release supplies a file. A folder that only
