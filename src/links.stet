@@ -14,7 +14,12 @@ pub data Request { release: Text?, item: Route }
 pub data Link { place: Place, chain: Chain, attribution: Attribution, request: Request? }
 
 // It's broken, and nothing says what it should lead to.
-pub fn Link.is_lost(self) -> Bool { @attribution is :broken and @request is none }
+pub fn Link.is_lost(self) -> Bool {
+  // The claims on a plan leave such a link out, so it can't be one that works or asks for a file.
+  claim if result { @attribution is :broken and @request is none }
+
+  @attribution is :broken and @request is none
+}
 
 // Examines each link that's at or below one of the `public` places, in order of their paths.
 pub fn examine_all(edit view: View, releases: Releases, public: [Place]) -> List<Link> {

@@ -41,6 +41,7 @@ const exit_unsettled: u8 = 4
 
 fn main() -> u8 {
   // A survey that fails never passes for a clean one.
+  claim run called or cli.read<Options> failed _
   claim if run failed _ { result is 2 | 4 }
   claim every run returned exit_code { result == exit_code }
 

@@ -12,6 +12,9 @@ pub data Need { item: Route, kind: Kind? = none }
 pub data Requirements { needs: List<Need>, dropped: Set<Route> = Set() }
 
 pub fn Requirements.drops(self, link: Link) -> Bool {
+  // The claims on a plan let such a link be removed.
+  claim if result { link.request is some(request) and @dropped.has(request.item) }
+
   link.request is some(request) and @dropped.has(request.item)
 }
 
