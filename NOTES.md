@@ -5,6 +5,8 @@
   there are manifests. Without `--manifest`, a release has to supply all that the public links ask
   for, and in a linked folder, all that any release in use has there. So a file that was added or
   dropped on purpose can block a destination, and a missing private file goes unnoticed.
+- **Does a file count as supplied if it leads somewhere that the survey may not look?** It can't be
+  shown to be there, so it counts as missing. Run the survey as a user who can reach it.
 - **Should a plan create links for a release's new files?** Nothing says where they'd belong, so it
   doesn't. It points out unlinked files in folders where at least half are linked.
 - **Which way was the switch going?** It's taken to be an upgrade, unless the user says otherwise.
@@ -24,7 +26,7 @@
 ## Other rules
 - Each folder among the releases is one, except lost+found, and one that's named as public and has
   no digit in its name. A link there is one if its name has a digit and it leads to a folder
-  elsewhere.
+  elsewhere, unless that folder overlaps an older release's.
 - Releases are ordered by the numbers in their names: 1.9, 1.10, 2.0-rc1, 2.0, 2.0.1.
 - Every link below a public folder is public, even a bookmark such as `previous`. The search follows
   no link and skips the releases. An operand that links to a folder outside them stands for it.
