@@ -188,3 +188,14 @@ test "a dropped folder's link is removed, however its target is spelled" {
   expect offer_with_manifests("bin/a\nbin/old\ndoc\n", "bin/a\n")
     == "ready without /pub/doc without /pub/old"
 }
+
+test "a library link that dangles in the destination's linked folder is missing" {
+  expect offer_for("""
+    /r/1/lib/
+    /r/2/lib/new.so -> new.so.2
+    /r/2/bin/a
+    /pub/a -> /r/2/bin/a
+    /pub/lib -> /r/1/lib
+    """)
+    == "lacks lib/new.so"
+}
