@@ -177,7 +177,8 @@ pub fn Installation.is_complete(self, version: Version) -> Bool {
   others = if @has_manifests {
     File.all.filter(file => @shipment(version, file).is_listed)
   } else if asked.has(:doc)
-      and @in_use().any(it => real_path("/opt/r/{it.name}/share/doc/guide") is not none) {
+      and (@shipment(version, :guide) is :borrowed
+        or @in_use().any(it => real_path("/opt/r/{it.name}/share/doc/guide") is not none)) {
     [File.guide]
   } else {
     []

@@ -199,3 +199,22 @@ test "a library link that dangles in the destination's linked folder is missing"
     """)
     == "lacks lib/new.so"
 }
+
+test "all that the destination has in a linked folder has to lead to something of its own" {
+  (entry, is_sound) = each(
+    ("", true),
+    ("/", true),
+    (" -> /r/2/bin/a", true),
+    (" -> /tmp", true),
+    (" -> gone", false),
+    (" -> new", false),
+    (" -> /r/1/bin/a", false),
+    (" -> /private/key", false),
+  )
+
+  item = each("lib/new", "lib/deep/new")
+  lay_out("/private/key\n/r/1/lib/\n/r/2/bin/a\n/r/2/{item}{entry}")
+  Fs.denied = ["/private/key"]
+  expect offer_for("/pub/a -> /r/{each(1, 2)}/bin/a\n/pub/lib -> /r/{each(1, 2)}/lib")
+    == if is_sound { "ready" } else { "lacks {item}" }
+}
