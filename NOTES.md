@@ -3,8 +3,9 @@
 ## Open questions
 - **How is a missing file told from one that a release never shipped?** The disk doesn't say, unless
   there are manifests. Without `--manifest`, a release has to supply all that the public links ask
-  for, and in a linked folder, all that any release in use has there. So a file that was added or
-  dropped on purpose can block a destination, and a missing private file goes unnoticed.
+  for, and in a linked folder, all that it or any release in use has there. So a file that was added
+  or dropped on purpose, or a link that's meant to dangle, can block a destination, and a missing
+  private file goes unnoticed.
 - **Does a file count as supplied if it leads somewhere that the survey may not look?** It can't be
   shown to be there, so it counts as missing. Run the survey as a user who can reach it.
 - **Should a plan create links for a release's new files?** Nothing says where they'd belong, so it

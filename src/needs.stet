@@ -114,7 +114,8 @@ fn is_absent(edit view: View, releases: Releases, release: Text, item: Route) ->
   releases.follow(edit view, releases.route_to(release, item)).end is :missing(_, _)
 }
 
-// Whatever a public link asks for, and in a linked folder, whatever any release in use has there.
+// Whatever a public link asks for, and in a linked folder, whatever the destination or any release
+// in use has there.
 fn infer(edit view: View, releases: Releases, public: [Link], destination: Text) -> List<Need> {
   claim if succeeds {
     every link in public { cover(result, link) }
@@ -122,7 +123,9 @@ fn infer(edit view: View, releases: Releases, public: [Link], destination: Text)
 
   asked = asked_by(public)
   var needs = Set.of(asked)
-  for release in links.releases_in_use(releases, public) {
+  var sources = links.releases_in_use(releases, public)
+  sources.push_unique(destination)
+  for release in sources {
     for need in asked {
       if need.kind is not some(:file) {
         needs.extend(contents(edit view, releases, release, need.item, destination))
@@ -148,7 +151,8 @@ fn asked_by(public: [Link]) -> List<Need> {
   needs.keys()
 }
 
-// All that can be reached below one of a release's folders, without leaving the releases.
+// All that can be reached below one of a release's folders, without leaving the releases. In the
+// destination itself, a link that leads nowhere counts too, as it shows that a file is missing.
 fn contents(
   edit view: View,
   releases: Releases,
@@ -159,8 +163,11 @@ fn contents(
   var found = List<Need>(), entered = Set<(Place, Place?)>(), pending: List<Route> = [top]
   while pending.pop() is some(item) {
     source = releases.follow(edit view, releases.route_to(release, item)).end
-    if source is :denied(_) { found.push(Need { item }) }
-    :found(place, kind) = source else continue
+    :found(place, kind) = source else {
+      if release == destination or source is :denied(_) { found.push(Need { item }) }
+      continue
+    }
+
     if item != top { found.push(Need { item, kind }) }
     if kind is :file or releases.holding(place) is none { continue }
 
