@@ -218,3 +218,10 @@ test "all that the destination has in a linked folder has to lead to something o
   expect offer_for("/pub/a -> /r/{each(1, 2)}/bin/a\n/pub/lib -> /r/{each(1, 2)}/lib")
     == if is_sound { "ready" } else { "lacks {item}" }
 }
+
+test "an empty release isn't offered because its manifest is a blank line" {
+  lay_out("/r/1/\n/r/2/")
+  io.save("/r/1/FILES", "bin/a\n")
+  io.save("/r/2/FILES", each("\n", ".\n"))
+  expect offer_for("/pub/a -> /r/1/bin/a", manifest: "FILES") == "no manifest"
+}
