@@ -7,6 +7,8 @@ import ./view { View }
 
 // `shipped` has the listed items, and the folders above them.
 pub type Manifest { pub readonly listed: List<Route>, shipped: Set<Route> }
+  // One that listed nothing would pass an empty folder for a release that has dropped every file.
+  claim not @listed.is_empty()
 
 // Returns none if the file is missing or unfinished, or is really another release's.
 pub fn load(edit view: View, releases: Releases, release: Text, item: Route) -> Manifest? {
