@@ -38,7 +38,7 @@
 - What can't be read in a release or a public folder stops the survey.
 - A release's file counts as missing if it dangles, leads into another release or somewhere private,
   or is a folder where a file is wanted, or the reverse.
-- A manifest that's absent, empty, without a final newline or a link into another release rules its
+- A manifest that's absent, blank, without a final newline or a link into another release rules its
   release out. A link is removed only if the destination neither lists nor has its file, and another
   release lists it.
 - The exit code is about the links. If the live release lacks a file that no link asks for, the

@@ -167,6 +167,10 @@ pub fn Installation.drops(self, version: Version, link: Link) -> Bool {
 }
 
 pub fn Installation.is_complete(self, version: Version) -> Bool {
+  if @has_manifests and not File.all.any(file => @shipment(version, file).is_listed) {
+    return false
+  }
+
   asked = Link.all.filter_map(link => @unaliased(link))
   supplies_links = asked.all(link => {
     shipment = @shipment(version, link.file)

@@ -10,7 +10,7 @@ pub type Manifest { pub readonly listed: List<Route>, shipped: Set<Route> }
   // One that listed nothing would pass an empty folder for a release that has dropped every file.
   claim not @listed.is_empty()
 
-// Returns none if the file is missing or unfinished, or is really another release's.
+// Returns none if the file is missing, blank or unfinished, or is really another release's.
 pub fn load(edit view: View, releases: Releases, release: Text, item: Route) -> Manifest? {
   end = chains.follow(edit view, releases.route_to(release, item)).end
   :found(place, :file) = end else return none
@@ -24,14 +24,14 @@ pub fn Manifest.ships(self, item: Route) -> Bool { @shipped.has(item) }
 fn parse(text: Str) -> Manifest? {
   if not text.ends_with("\n") { return none }
 
-  var manifest = Manifest { listed: [], shipped: Set() }
+  var listed = List<Route>(), shipped = Set<Route>()
   for line in text.lines() {
     item = places.without_dots(places.route_of(line))
-    for depth in 1..=item.size { manifest.shipped.add(item[..depth]) }
-    if not item.is_empty() { manifest.listed.push(item) }
+    for depth in 1..=item.size { shipped.add(item[..depth]) }
+    if not item.is_empty() { listed.push(item) }
   }
 
-  manifest
+  if listed.is_empty() { none } else { Manifest { listed, shipped } }
 }
 
 test "a manifest ships what it lists, and the folders above that" {
