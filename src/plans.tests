@@ -225,3 +225,14 @@ test "an empty release isn't offered because its manifest is a blank line" {
   io.save("/r/2/FILES", each("\n", ".\n"))
   expect offer_for("/pub/a -> /r/1/bin/a", manifest: "FILES") == "no manifest"
 }
+
+test "a switch that moved the public links, and stopped before current, can be finished" {
+  expect offer_for("""
+    /current -> r/1
+    /r/1/libexec/a
+    /r/2/libexec/a
+    /r/2/bin/a -> /current/libexec/a
+    /pub/a -> /r/2/bin/a
+    """)
+    == "ready"
+}
