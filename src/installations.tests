@@ -28,6 +28,7 @@ table Shipment | is_listed: Bool | is_supplied: Bool {
   plain        | true            | true
   inner_link   | true            | true
   outside_link | true            | true
+  via_current  | true            | true
   unlisted     | false           | true
   borrowed     | true            | false
   absent       | true            | false
@@ -96,6 +97,7 @@ fn Installation.unpack(self, version: Version) {
       :plain | :unlisted => lay_out(path)
       :inner_link => lay_out("{path} -> {"../".repeat(file.item.count("/"))}real/{file.name}")
       :outside_link => lay_out("/etc/{file.name}\n{path} -> /etc/{file.name}")
+      :via_current => lay_out("{path} -> /opt/current/real/{file.name}")
       :borrowed => lay_out("{path} -> /opt/r/{neighbor.name}/real/{file.name}")
       :absent => lay_out("{path.cut_last('/').0}/")
       :dropped => {}
@@ -194,7 +196,7 @@ pub fn Installation.is_complete(self, version: Version) -> Bool {
 // Where a link's item really is once a complete release is live.
 pub fn Installation.own_file(self, version: Version, link: Link) -> Text {
   match if link is :doc { Shipment.plain } else { @shipment(version, link.file) } {
-    :inner_link => "{@home(version)}/real/{link.name}"
+    :inner_link | :via_current => "{@home(version)}/real/{link.name}"
     :outside_link => "/etc/{link.name}"
     else => "{@home(version)}/{link.item}"
   }

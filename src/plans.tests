@@ -236,3 +236,11 @@ test "a switch that moved the public links, and stopped before current, can be f
     """)
     == "ready"
 }
+
+test "a release whose own files lead through current is offered, wherever current is now" {
+  lay_out("/r/1/real/x\n/r/1/lib/x\n/r/2/real/x\n/r/2/bin/a\n/r/2/lib/x -> /current/real/x")
+  lay_out(each("", "/current -> r/0", "/current -> r/1", "/current -> r/2"))
+  io.save("/r/2/FILES", "lib/x\n")
+  link = "/pub/a -> /r/{each(1, 2)}/{each("lib/x", "lib", "bin/a")}"
+  expect offer_for(link, manifest: each(none, "FILES")) == "ready"
+}
