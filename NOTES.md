@@ -48,6 +48,9 @@
 - If a link has lost its release and at most one is in use, the newest installed is the finish.
 - A plan flips the most shared link that chooses the release, which also moves any links behind it
   that weren't surveyed. It never changes a link inside a release. Relative links stay relative.
+- If a file that the destination needs leads through `current`, the plan moves that too. A file that
+  leads into another release through any other link, such as `previous`, counts as missing, unless
+  the plan flips that link anyway.
 - A missing `current`, in or beside the releases' folder, is made again. Links into a deleted release
   are moved like any others.
 - After any change to what it read, the survey waits 100 ms and examines everything again.

@@ -78,7 +78,8 @@ fn rehearse(
   claim if succeeds { removes_just_dropped(result.changes, public, required) }
 
   kept = public.filter(link => not required.drops(link))
-  var changes = proposal.propose(edit view, releases, kept, destination)
+  needed = required.needs.map(need => need.item)
+  var changes = proposal.propose(edit view, releases, kept, destination, needed)
   for link in public {
     if required.drops(link) { changes[link.place] = :remove }
   }

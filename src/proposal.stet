@@ -1,6 +1,6 @@
 // Proposes the link changes that would move an installation to one release. Whether they'd work is
 // for the plans module to decide.
-import ./chains { Changes, Hop }
+import ./chains { Chain, Changes, Hop }
 import ./links { Link, Request }
 import ./places { Place, Route }
 import ./releases { Releases }
@@ -9,7 +9,14 @@ import ./view { View }
 // A link in a chain that leads into the release by itself, and the item that it leads to.
 data Lever { hop: Hop, item: Route }
 
-pub fn propose(edit view: View, releases: Releases, public: [Link], destination: Text) -> Changes {
+// `needed` has the items that the destination has to supply.
+pub fn propose(
+  edit view: View,
+  releases: Releases,
+  public: [Link],
+  destination: Text,
+  needed: [Route],
+) -> Changes {
   claim if succeeds {
     every _, change in result { change is :point(_) }
   }
@@ -17,10 +24,8 @@ pub fn propose(edit view: View, releases: Releases, public: [Link], destination:
   var changes = Changes()
   users = links.count_users(public)
   for link in public {
-    // A switch that removes `current` before it makes the new one can stop in between.
-    if link.chain.end is :missing(place, _) and releases.is_current(place) {
-      changes[place] =
-        :point(places.relative(places.parent(place), releases.route_to(destination, [])))
+    if missing_current(releases, link.chain) is some(place) {
+      make_again(edit changes, place, releases.route_to(destination, []))
       continue
     }
 
@@ -28,6 +33,19 @@ pub fn propose(edit view: View, releases: Releases, public: [Link], destination:
     if request.release == destination { continue }
     lever = shared_lever(edit view, releases, link, request.release, users) else continue
     point(edit changes, lever.hop, releases.route_to(destination, lever.item))
+  }
+
+  // The destination's own links may lead through `current`, even if no public link does.
+  for item in needed {
+    chain = releases.follow(edit view, releases.route_to(destination, item), changes)
+    if missing_current(releases, chain) is some(place) {
+      make_again(edit changes, place, releases.route_to(destination, []))
+    } else if chain.hops.first_where(hop => releases.is_current(hop.place)) is some(current) {
+      behind = releases.follow(edit view, places.child(current.place, "."), changes)
+      if links.request_of(releases, behind) is some(request) and request.release != destination {
+        point(edit changes, current, releases.route_to(destination, request.item))
+      }
+    }
   }
 
   // Whatever the shared links don't carry along is repointed by itself.
@@ -64,6 +82,15 @@ fn shared_lever(
   }
 
   levers.min_by(lever => -users[lever.hop.place])
+}
+
+// A switch that removes `current` before it makes the new one can stop in between.
+fn missing_current(releases: Releases, chain: Chain) -> Place? {
+  if chain.end is :missing(place, _) and releases.is_current(place) { place } else { none }
+}
+
+fn make_again(edit changes: Changes, link: Place, to: Route) {
+  changes[link] = :point(places.relative(places.parent(link), to))
 }
 
 // A relative link stays relative, so that the installation can still be moved.

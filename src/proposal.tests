@@ -9,7 +9,7 @@ fn changes_for(layout: Str) -> List<Text> {
   var view = View()
   installed = releases.find(edit view, at("/r"), [])
   public = links.examine_all(edit view, installed, [at("/pub")])
-  propose(edit view, installed, public, "2").map((place, change) => match change {
+  propose(edit view, installed, public, "2", needed: []).map((place, change) => match change {
     :point(target) => "{places.absolute(place)} -> {target}"
     :remove => "remove {places.absolute(place)}"
   })
