@@ -244,3 +244,10 @@ test "a release whose own files lead through current is offered, wherever curren
   link = "/pub/a -> /r/{each(1, 2)}/{each("lib/x", "lib", "bin/a")}"
   expect offer_for(link, manifest: each(none, "FILES")) == "ready"
 }
+
+test "a link isn't removed because its file only appears once current has flipped" {
+  lay_out("/current -> r/1\n/r/1/lib/x\n/r/2/lib64/x\n/r/2/lib -> /current/lib64")
+  io.save("/r/1/FILES", "lib/x\n")
+  io.save("/r/2/FILES", "lib\nlib64/x\n")
+  expect offer_for("/pub/x -> /current/lib/x", manifest: "FILES") == "ready"
+}
