@@ -24,15 +24,16 @@ pub table Link | item: Str    | file: File | column: Size {
 }
 
 // How a release has one of its files, and whether its manifest lists it.
-table Shipment | is_listed: Bool | is_supplied: Bool {
-  plain        | true            | true
-  inner_link   | true            | true
-  outside_link | true            | true
-  via_current  | true            | true
-  unlisted     | false           | true
-  borrowed     | true            | false
-  absent       | true            | false
-  dropped      | false           | false
+table Shipment         | is_listed: Bool | is_supplied: Bool {
+  plain                | true            | true
+  inner_link           | true            | true
+  outside_link         | true            | true
+  via_current          | true            | true
+  unlisted             | false           | true
+  unlisted_via_current | false           | true
+  borrowed             | true            | false
+  absent               | true            | false
+  dropped              | false           | false
 }
 
 // How a public link reaches its item.
@@ -97,7 +98,7 @@ fn Installation.unpack(self, version: Version) {
       :plain | :unlisted => lay_out(path)
       :inner_link => lay_out("{path} -> {"../".repeat(file.item.count("/"))}real/{file.name}")
       :outside_link => lay_out("/etc/{file.name}\n{path} -> /etc/{file.name}")
-      :via_current => lay_out("{path} -> /opt/current/real/{file.name}")
+      :via_current | :unlisted_via_current => lay_out("{path} -> /opt/current/real/{file.name}")
       :borrowed => lay_out("{path} -> /opt/r/{neighbor.name}/real/{file.name}")
       :absent => lay_out("{path.cut_last('/').0}/")
       :dropped => {}
@@ -196,7 +197,7 @@ pub fn Installation.is_complete(self, version: Version) -> Bool {
 // Where a link's item really is once a complete release is live.
 pub fn Installation.own_file(self, version: Version, link: Link) -> Text {
   match if link is :doc { Shipment.plain } else { @shipment(version, link.file) } {
-    :inner_link | :via_current => "{@home(version)}/real/{link.name}"
+    :inner_link | :via_current | :unlisted_via_current => "{@home(version)}/real/{link.name}"
     :outside_link => "/etc/{link.name}"
     else => "{@home(version)}/{link.item}"
   }

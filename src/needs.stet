@@ -106,9 +106,11 @@ fn from_manifests(
 }
 
 fn is_absent(edit view: View, releases: Releases, release: Text, item: Route) -> Bool {
+  // A gap anywhere else says nothing about this release, and may close when a shared link flips.
   claim if succeeds and result {
     last Releases.follow(route: releases.route_to(release, item)) returned chain
-      and chain.end is :missing(_, _)
+      and chain.end is :missing(place, _)
+      and releases.holding(place) == release
   }
 
   releases.follow(edit view, releases.route_to(release, item)).end is :missing(_, _)
