@@ -40,7 +40,7 @@
   or is a folder where a file is wanted, or the reverse.
 - A manifest that's absent, blank, without a final newline or a link into another release rules its
   release out. A link is removed only if the destination neither lists nor has its file, and another
-  release lists it.
+  release lists it. A file that dangles outside the destination is missing, and not dropped.
 - The exit code is about the links. If the live release lacks a file that no link asks for, the
   report says so, and the code is still 0.
 - A retreat is listed for each other release in use. If there's none, and the finish is blocked or a

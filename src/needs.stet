@@ -113,7 +113,8 @@ fn is_absent(edit view: View, releases: Releases, release: Text, item: Route) ->
       and releases.holding(place) == release
   }
 
-  releases.follow(edit view, releases.route_to(release, item)).end is :missing(_, _)
+  end = releases.follow(edit view, releases.route_to(release, item)).end
+  end is :missing(place, _) and releases.holding(place) == release
 }
 
 // Whatever a public link asks for, and in a linked folder, whatever the destination or any release
