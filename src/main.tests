@@ -511,3 +511,15 @@ test "each way out of a generated installation is offered just if it's complete,
     }
   })
 }
+
+test "two dots in a target don't hide that a component is split" with scenarios {
+  with_installation("{halfway}\n/mnt/bin/helper\n/mnt/lib/x\n/r/3.0 -> /mnt", () => {
+    point("/pub/helper", "/r/3.0/lib/../bin/helper")
+    write_file("table", "bin lib share\n2.0 3.0 1.0\n")
+    expect_verdict(
+      "--table table",
+      3,
+      "Releases are mixed, and the component bin is split between them.",
+    )
+  })
+}
