@@ -52,3 +52,29 @@ test "a link that one release passes on to another is counted under the other" {
   expect components_of("/r/1/bin/tool\n/r/2/bin/tool -> /r/1/bin/tool\n/pub/tool -> /r/2/bin/tool")
     == ["bin: 1"]
 }
+
+table Detour    | text: Str {
+  stay          | "./"
+  folder        | "lib/../"
+  inner_link    | "lib64/../"
+  deep_link     | "plugins/../../"
+  other_release | "../2/"
+}
+
+type Detours = List<Detour> where it.size <= 3
+
+test "a link's component doesn't depend on the way that it takes to its file" (
+  detours: Detours,
+  is_relocated: Bool,
+) {
+  home = if is_relocated { "/mnt/2" } else { "/r/2" }
+  if is_relocated { lay_out("/r/2 -> {home}") }
+  expect components_of("""
+    {home}/bin/tool
+    {home}/lib/plugins/x
+    {home}/lib64 -> lib
+    {home}/plugins -> lib/plugins
+    /pub/tool -> /r/2/{detours.map(detour => detour.text).join("")}bin/tool
+    """)
+    == ["bin: 2"]
+}
