@@ -76,12 +76,16 @@ fn examine(edit view: View, releases: Releases, place: Place) -> Link {
   Link { place, attribution: attribute(releases, chain.end), request, chain }
 }
 
+// A chain that's about to climb back out of a link, as in lib64/../bin/tool, has yet to show which
+// item it wants.
 pub fn request_of(releases: Releases, chain: Chain) -> Request? {
-  for hop in chain.hops {
-    if request_at(releases, hop.place, hop.rest) is some(request) { return request }
-  }
+  var requests = chain.hops.filter_map(hop => request_at(releases, hop.place, hop.rest))
+  if request_at_end(releases, chain.end) is some(request) { requests.push(request) }
+  requests.first_where(request => not request.item.has("..")) else requests.first()
+}
 
-  match chain.end {
+fn request_at_end(releases: Releases, end: End) -> Request? {
+  match end {
     :found(place, _) => request_at(releases, place, [])
     :missing(place, rest) if releases.is_entrance(place, rest) => Request {
       release: none,
