@@ -523,3 +523,14 @@ test "two dots in a target don't hide that a component is split" with scenarios 
     )
   })
 }
+
+test "a linked folder doesn't hide that a component below it is split" with scenarios {
+  with_installation("{halfway}\n/pub/share -> /r/2.0/share", () => {
+    write_file("table", "bin share\n2.0 1.0,2.0\n")
+    expect_verdict(
+      "--table table",
+      3,
+      "Releases are mixed, and the component share is split between them.",
+    )
+  })
+}
