@@ -78,3 +78,15 @@ test "a link's component doesn't depend on the way that it takes to its file" (
     """)
     == ["bin: 2"]
 }
+
+test "two links that serve the same file are in the same component" {
+  path = ["share", "templates", "mail", "reply"]
+  for release in 1..=2 { lay_out("/r/{release}/{path.join("/")}") }
+  lay_out(each("", "/r/2/share/index", "/r/2/share/templates/index"))
+  [only] = components_of("""
+    /pub/a -> /r/1/{path[..each(1..=4)].join("/")}
+    /pub/b -> /r/2/{path[..each(1..=4)].join("/")}
+    """)
+    else panic("expected one component")
+  expect only.ends_with(": 1 2")
+}
