@@ -27,7 +27,7 @@ pub fn infer(edit view: View, releases: Releases, links: [Link]) -> List<Compone
     }
   }
 
-  var live = Map<Route, List<Text>>(), has_files = Map<Route, Bool>()
+  var live = Map<Route, List<Text>>(), is_component = linked_folders(links)
   for at, link in links {
     invariant every release: Text {
       live.values().sum(group => group.count(it => it == release))
@@ -44,7 +44,7 @@ pub fn infer(edit view: View, releases: Releases, links: [Link]) -> List<Compone
 
     :release(release) = link.attribution else continue
     request = link.request else panic("a chain that ends in a release has entered one")
-    name = name_for(edit view, releases, request.item, edit has_files)
+    name = name_for(edit view, releases, request.item, edit is_component)
     live.get_or_insert(name, []).push(release)
   }
 
@@ -72,26 +72,39 @@ pub proof fn none_is_left_out(components: [Component], links: [Link], release: T
   prove links.count(link => link.attribution == :release(release)) > 0
 }
 
-// The topmost folder on the item's path in which some release supplies a file. A folder that only
-// has other folders, as share/ often does, just keeps components apart. `has_files` is a cache.
+// A link to a folder serves all that's below it, so that's one component.
+fn linked_folders(links: [Link]) -> Map<Route, Bool> {
+  var linked = Map<Route, Bool>()
+  for link in links {
+    request = link.request else continue
+    if link.attribution is :release(_) and link.chain.end is :found(_, :folder) {
+      linked[request.item] = true
+    }
+  }
+
+  linked
+}
+
+// The topmost folder on the item's path that's linked, or in which some release supplies a file.
+// Any other just keeps components apart, as share/ often does. `is_component` has the answers so
+// far.
 fn name_for(
   edit view: View,
   releases: Releases,
   item: Route,
-  edit has_files: Map<Route, Bool>,
+  edit is_component: Map<Route, Bool>,
 ) -> Route {
   for depth in 1..=item.size {
     folder: Route = item[..depth]
-    if has_files.get_or_insert_by(folder, () => any_supplies_files(edit view, releases, folder)) {
+    if is_component.get_or_insert_by(
+      folder,
+      () => any_supplies_files(edit view, releases, folder),
+    ) {
       return folder
     }
   }
 
-  is_folder = releases.names.any(name => {
-    releases.follow(edit view, releases.route_to(name, item)).end is :found(_, :folder)
-  })
-
-  if is_folder and not item.is_empty() { item } else { top }
+  top
 }
 
 fn any_supplies_files(edit view: View, releases: Releases, item: Route) -> Bool {
