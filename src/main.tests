@@ -534,3 +534,15 @@ test "a linked folder doesn't hide that a component below it is split" with scen
     )
   })
 }
+
+test "releases that are behind links don't pass for one" with scenarios {
+  (layout, exit_code) = each(
+    ("/mnt/a\n/mnt/new/b\n/r/1 -> /mnt\n/r/2 -> /mnt/new", u8(2)),
+    ("/r/store/1/a\n/r/store/2/b\n/r/1 -> store/1\n/r/2 -> store/2", u8(2)),
+    ("/r/1/a\n/mnt/2/b\n/r/disk -> /mnt\n/r/2 -> disk/2", u8(3)),
+  )
+
+  with_installation("{layout}\n/pub/a -> /r/1/a\n/pub/b -> /r/2/b", () => {
+    expect run_command("--releases /r /pub").exit_code == exit_code
+  })
+}
