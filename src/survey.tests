@@ -136,3 +136,29 @@ test "a release is offered just if it's complete, and its changes make it live" 
   expect real_path("/pub/other") == "/tmp"
   expect run(scope, attempts: 1).survey.finish is some(again) and again.is_done()
 }
+
+// Where a link among the releases may lead.
+table Home | target: Str  | folder: Str {
+  disk     | "/mnt"       | "/mnt"
+  first    | "/mnt/a"     | "/mnt/a"
+  second   | "/mnt/b"     | "/mnt/b"
+  inner    | "/mnt/a/new" | "/mnt/a/new"
+  by_link  | "disk/c"     | "/mnt/c"
+  stored   | "store/a"    | "/opt/r/store/a"
+}
+
+test "links into two releases are each attributed to their own, or the survey says why not" {
+  (one, two) = (each(Home.all), each(Home.all))
+  if one == two { return }
+  lay_out("/opt/r/disk -> /mnt")
+  for (name, home) in [("1", one), ("2", two)] {
+    lay_out("{home.folder}/tool\n/opt/r/{name} -> {home.target}\n/pub/{name} -> /opt/r/{name}/tool")
+  }
+
+  is_nested = one.folder.starts_with(two.folder) or two.folder.starts_with(one.folder)
+  if is_nested or one is :stored or two is :stored {
+    expect attributions(["/pub"]) fails ScopeError(_)
+  } else {
+    expect attributions(["/pub"]) == [("/pub/1", :release("1")), ("/pub/2", :release("2"))]
+  }
+}
