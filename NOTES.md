@@ -27,7 +27,9 @@
 ## Other rules
 - Each folder among the releases is one, except lost+found, and one that's named as public and has
   no digit in its name. A link there is one if its name has a digit and it leads to a folder
-  elsewhere, unless that folder overlaps an older release's.
+  elsewhere, unless that's an older release's folder.
+- The survey is refused if one such link's folder is inside another's, or inside a release that has
+  no digit in its name, as with `2.0 -> store/2.0`.
 - Releases are ordered by the numbers in their names: 1.9, 1.10, 2.0-rc1, 2.0, 2.0.1.
 - Every link below a public folder is public, even a bookmark such as `previous`. The search follows
   no link and skips the releases. An operand that links to a folder outside them stands for it.

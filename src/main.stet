@@ -98,6 +98,8 @@ fn explain(error: ScopeError) -> Text {
     :not_public(route) => "{shell.path(route)} is neither a folder nor a link"
     :inside_release(route) => "{shell.path(route)} is inside a release, so it isn't public"
     :not_installed(name) => "there's no release named {shell.word(name)}"
+    :nested(pair) =>
+      "can't tell {shell.word(pair.one)} from {shell.word(pair.other)}, as one is inside the other"
   }
 }
 

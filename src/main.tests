@@ -208,6 +208,8 @@ test "a command line that doesn't fit the disk is refused" with scenarios {
     expect_refusal("--releases /pub /pub", "/pub isn't a folder with releases in it")
     expect_refusal("--releases /r /x", "/x is neither a folder nor a link")
     expect_refusal("--releases /r /r/1.0/bin", "/r/1.0/bin is inside a release, so it isn't public")
+    lay_out("/r/store/3.0/\n/r/3.0 -> store/3.0")
+    expect_refusal("--releases /r /pub", "can't tell 3.0 from store, as one is inside the other")
   })
 }
 

@@ -20,19 +20,31 @@ pub type Releases {
 // A release that's kept elsewhere, as on another disk, and has a link in the place of its folder.
 data Relocated { name: Text, home: Place }
 
+// One of two would-be releases is inside the other, so links into both would pass for one
+// release's.
+pub data Nested { one: Text, other: Text }
+
 // Every folder is a release, apart from a public one such as bin. A link is one only if it's named
 // like a version and leads to a folder of its own, unlike `current`, `logs` or `v2 -> 2.0`.
 pub fn find(edit view: View, folder: Place, public: [Place], manifest: Route? = none) -> Releases {
-  var found = Releases { folder, names: [], manifest }
+  var found = Releases { folder, names: [], manifest }, overlapping = List<Relocated>()
   for name in view.list(folder, :links_and_folders).sorted_by(name => version_key(name)) {
     place = places.child(folder, name)
     if view.look(place) is :present(:folder) {
       is_other = name == "lost+found" or (public.has(place) and not is_versioned(name))
       if not is_other { found.names.push(name) }
-    } else if is_versioned(name) and found.separate_home(edit view, place) is some(home) {
-      found.names.push(name)
-      found.relocated.push(Relocated { name, home })
+    } else if is_versioned(name) and found.home_of(edit view, place) is some(home) {
+      if found.overlaps(home) {
+        overlapping.push(Relocated { name, home })
+      } else {
+        found.names.push(name)
+        found.relocated.push(Relocated { name, home })
+      }
     }
+  }
+
+  for link in overlapping {
+    if found.nested_with(link.home) is some(other) { fail Nested { one: link.name, other } }
   }
 
   found
@@ -40,13 +52,38 @@ pub fn find(edit view: View, folder: Place, public: [Place], manifest: Route? = 
 
 fn is_versioned(name: Str) -> Bool { name.bytes.any(byte => byte.is_digit()) }
 
-// The folder that a link leads to, if it isn't an alias of another link, and overlaps no release.
-fn Releases.separate_home(self, edit view: View, link: Place) -> Place? {
+// The folder that a link leads to, if it isn't an alias of another link.
+fn Releases.home_of(self, edit view: View, link: Place) -> Place? {
   chain = chains.follow(edit view, link)
   :found(home, :folder) = chain.end else return none
-  is_alias = chain.hops.any(hop => hop.place != link and places.is_within(hop.place, @folder))
-  overlaps = places.overlap(home, @folder) or @relocated.any(it => places.overlap(home, it.home))
-  if is_alias or overlaps { none } else { home }
+  is_alias = chain.hops.any(hop => {
+    hop.place != link and places.is_within(hop.place, @folder) and not @is_gateway(hop)
+  })
+
+  if is_alias { none } else { home }
+}
+
+// A link among the releases that only leads to where some are kept, as `disk` does in disk/2.0.
+fn Releases.is_gateway(self, hop: Hop) -> Bool {
+  hop.place.size == @folder.size + 1
+    and not is_versioned(hop.place[@folder.size])
+    and not @is_current(hop.place)
+    and not places.without_dots(hop.rest).is_empty()
+}
+
+fn Releases.overlaps(self, home: Place) -> Bool {
+  places.overlap(home, @folder) or @relocated.any(it => places.overlap(home, it.home))
+}
+
+// The release that has `home` inside it, or the reverse. A second name for a release does no harm,
+// and nor does a shortcut into a numbered folder, such as `lib64 -> 1.0/lib64`.
+fn Releases.nested_with(self, home: Place) -> Text? {
+  if places.overlap(home, @folder) {
+    (owner, below) = try @split(home)
+    return if below.is_empty() or is_versioned(owner) { none } else { owner }
+  }
+
+  @relocated.first_where(it => it.home != home and places.overlap(home, it.home))?.name
 }
 
 // The way to an item, such as bin/tool, in one release.

@@ -32,8 +32,21 @@ test "a release may be kept on another disk" {
   expect found.holding(at("/mnt/new/bin/tool")) == "2.0"
 }
 
-test "a link whose folder overlaps an older release's isn't another release" {
-  lay_out("/mnt/one/inner/\n/r/1 -> /mnt/one\n/r/2 -> {each("/mnt", "/mnt/one", "/mnt/one/inner")}")
+test "a link whose folder is inside another release's, or around it, is refused" {
+  lay_out("/mnt/one/inner/\n/r/1 -> /mnt/one\n/r/2 -> {each("/mnt", "/mnt/one/inner")}")
+  var view = View()
+  expect find(edit view, at("/r"), []) fails Nested { one: "2", other: "1" }
+}
+
+test "a shortcut into a release isn't another release" {
+  lay_out(each("/r/1/lib/", "/mnt/one/lib/\n/r/1 -> /mnt/one"))
+  lay_out("/r/current -> 1\n/r/lib64 -> {each("1", "current")}/lib")
+  var view = View()
+  expect find(edit view, at("/r"), []).names == ["1"]
+}
+
+test "a second link to an older release's folder isn't another release" {
+  lay_out("/mnt/one/inner/\n/r/1 -> /mnt/one\n/r/2 -> /mnt/one")
   var view = View()
   found = find(edit view, at("/r"), [])
   expect found.names == ["1"]

@@ -6,7 +6,7 @@ import ./directions { Evidence, Switch }
 import ./links { Link }
 import ./places { Place, Route }
 import ./plans { Plan }
-import ./releases { Releases }
+import ./releases { Nested, Releases }
 import ./view { View }
 
 const pause_between_attempts = 100ms
@@ -27,6 +27,7 @@ pub type ScopeError =
   | not_public(Route)
   | inside_release(Route)
   | not_installed(Text)
+  | nested(Nested)
 
 pub type Survey {
   pub readonly releases: Releases,
@@ -138,7 +139,10 @@ fn find_releases(edit view: View, scope: Scope, public: [Place]) -> Releases {
   route = scope.releases
   :found(folder, :folder) =
     chains.follow(edit view, route).end else fail ScopeError.no_releases(route)
-  installed = releases.find(edit view, folder, public, scope.manifest)
+  installed = releases.find(edit view, folder, public, scope.manifest) catch Nested(pair) {
+    fail ScopeError.nested(pair)
+  }
+
   if installed.names.is_empty() { fail ScopeError.no_releases(route) }
   installed
 }
