@@ -162,3 +162,8 @@ test "links into two releases are each attributed to their own, or the survey sa
     expect attributions(["/pub"]) == [("/pub/1", :release("1")), ("/pub/2", :release("2"))]
   }
 }
+
+test "a named link is public even if its release passes it on to a folder outside" {
+  lay_out("/etc/acme-1/\n/opt/r/1/etc -> /etc/acme-1\n/pub/etc -> /opt/r/1/etc")
+  expect attributions(["/pub/etc"]) == [("/pub/etc", :outside)]
+}
