@@ -167,3 +167,12 @@ test "a named link is public even if its release passes it on to a folder outsid
   lay_out("/etc/acme-1/\n/opt/r/1/etc -> /etc/acme-1\n/pub/etc -> /opt/r/1/etc")
   expect attributions(["/pub/etc"]) == [("/pub/etc", :outside)]
 }
+
+test "a link that enters a release is surveyed alike, whether it's named or found" {
+  lay_out("/etc/file\n/private/key\n/opt/r/1/real/\n/opt/r/2/x\n/opt/current -> r/1")
+  entry = each("", "/", " -> real", " -> ../2", " -> /etc", " -> /etc/file", " -> gone", " -> x")
+  lay_out("/opt/r/1/x{entry}\n/opt/r/1/key -> /private/key")
+  lay_out("/pub/x -> /opt/{each("r/1", "current")}/{each("x", "key")}")
+  Fs.denied = ["/private/key"]
+  expect attributions(["/pub/x"]) == attributions(["/pub"])
+}
