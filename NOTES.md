@@ -32,7 +32,8 @@
   no digit in its name, as with `2.0 -> store/2.0`.
 - Releases are ordered by the numbers in their names: 1.9, 1.10, 2.0-rc1, 2.0, 2.0.1.
 - Every link below a public folder is public, even a bookmark such as `previous`. The search follows
-  no link and skips the releases. An operand that links to a folder outside them stands for it.
+  no link and skips the releases. An operand that links to a folder stands for it, unless its chain
+  enters a release.
 - A link that ends outside the releases doesn't affect the verdict. A chain ends when it enters
   /proc.
 - A link is broken if it dangles, needs over 40 hops, or leads somewhere private, whoever it belongs

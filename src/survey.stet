@@ -147,12 +147,14 @@ fn find_releases(edit view: View, scope: Scope, public: [Place]) -> Releases {
   installed
 }
 
-// A link to an ordinary folder, such as /bin, stands for that folder. Any other is a public link.
+// A link that reaches a folder without entering a release, as /bin does, stands for that folder.
+// Any other is a public link.
 fn starting_point(edit view: View, installed: Releases, named: Place) -> Place {
   if installed.holding(named) is not none { fail ScopeError.inside_release(named) }
 
-  end = chains.follow(edit view, named).end
-  if end is :found(folder, :folder) and installed.holding(folder) is none { return folder }
+  chain = installed.follow(edit view, named)
+  enters_release = links.request_of(installed, chain) is not none
+  if chain.end is :found(folder, :folder) and not enters_release { return folder }
   if view.look(named) is not :link(_) { fail ScopeError.not_public(named) }
   named
 }
