@@ -548,3 +548,23 @@ test "releases that are behind links don't pass for one" with scenarios {
     expect run_command("--releases /r /pub").exit_code == exit_code
   })
 }
+
+// The programs are behind /current, and so is the table, which each release ships.
+fn with_shipped_tables(scene: fn()) {
+  with_installation("{halfway}\n/current -> r/1.0", () => {
+    point("/pub/tool", "/current/bin/tool")
+    write_file("/r/1.0/table", "bin share\n* *\n")
+    write_file("/r/2.0/table", "bin share\n2.0 2.0\n")
+    scene()
+  })
+}
+
+test "a table that's reached through a link that flips is read again" with scenarios {
+  with_shipped_tables(
+    () => expect_no_blend(
+      "--table /current/table",
+      () => point("/current", "r/2.0"),
+      () => point("/current", "r/1.0"),
+    )
+  )
+}
