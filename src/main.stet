@@ -61,6 +61,9 @@ fn main() -> u8 {
 }
 
 fn run(options: Options) -> u8 {
+  // What's read outside the survey isn't checked for changes.
+  claim never uses files except [survey.run, route_to]
+
   // The exit code is the verdict on all that the survey found, by the user's table.
   claim if succeeds {
     last survey.run returned settled
