@@ -56,4 +56,5 @@
   the plan flips that link anyway.
 - A missing `current`, in or beside the releases' folder, is made again. Links into a deleted release
   are moved like any others.
-- After any change to what it read, the survey waits 100 ms and examines everything again.
+- After any change to what it read, the survey waits 100 ms and examines everything again. That
+  includes the table, unless it comes from a pipe.

@@ -1,12 +1,13 @@
 // which-release --releases DIR [--table FILE] PUBLIC...
 import cli
 import io
-import ./compatibility { Table, TableError }
+import system
+import ./compatibility { TableError }
 import ./directions { Switch }
 import ./places { Route }
 import ./report
 import ./shell
-import ./survey { Attempts, Scope, ScopeError, Unsettled }
+import ./survey { Attempts, Scope, ScopeError, TableSource, Unsettled }
 import ./verdict
 
 // The survey changes nothing on the disk.
@@ -62,32 +63,44 @@ fn main() -> u8 {
 
 fn run(options: Options) -> u8 {
   // What's read outside the survey isn't checked for changes.
-  claim never uses files except [survey.run, route_to]
+  claim never uses files except [survey.run, route_to, table_source]
 
   // The exit code is the verdict on all that the survey found, by the user's table.
   claim if succeeds {
     last survey.run returned settled
-      and last read_table returned compatible
+      and last compatibility.parse(text) returned compatible
+      and text == settled.survey.table
       and result
         == verdict.judge(settled.survey.links, settled.survey.components, compatible).exit_code()
   }
 
-  compatible = read_table(options.compatible)
   scope = Scope {
     releases: route_to(options.releases),
     public: options.public.map(file => route_to(file)),
+    table: table_source(options.compatible),
     manifest: options.manifest.map(name => places.route_of(name)),
     switch: Switch { from: options.from, to: options.to },
   }
 
   settled = survey.run(scope, options.attempts)
+  compatible = compatibility.parse(settled.survey.table)
   judged = verdict.judge(settled.survey.links, settled.survey.components, compatible)
   io.with_stdout(print => print(report.render(settled, judged, lists_all: options.links)))
   judged.exit_code()
 }
 
-fn read_table(file: cli.File?) -> Table {
-  if file is some(named) { compatibility.parse(io.read_text(named.path())) } else { Table {} }
+// A pipe can only be read once, so that's done here. A file is left to the survey.
+fn table_source(file: cli.File?) -> TableSource {
+  claim if succeeds and file is not none and result is :given(_) {
+    last io.stat returned some(stat) and stat.kind is not :file
+  }
+
+  named = file else return :given("")
+  if io.stat(named.path()) is some(stat) and stat.kind is not :file {
+    return :given(system.decode_file_name(io.read(named.path())))
+  }
+
+  :file(route_to(named))
 }
 
 fn route_to(file: cli.File) -> Route {
@@ -101,6 +114,7 @@ fn explain(error: ScopeError) -> Text {
     :not_public(route) => "{shell.path(route)} is neither a folder nor a link"
     :inside_release(route) => "{shell.path(route)} is inside a release, so it isn't public"
     :not_installed(name) => "there's no release named {shell.word(name)}"
+    :no_table(route) => "there's no table at {shell.path(route)}"
     :nested(pair) =>
       "can't tell {shell.word(pair.one)} from {shell.word(pair.other)}, as one is inside the other"
   }

@@ -201,6 +201,7 @@ test "a command line that doesn't fit the disk is refused" with scenarios {
       "--releases /r --table table /pub",
       "line 2 of the table: a row needs one cell for each column",
     )
+    expect_refusal("--releases /r --table /gone /pub", "there's no table at /gone")
     expect_refusal("--releases /r --to 3.0 /pub", "there's no release named 3.0")
     expect run_command("--releases /r --from 1.0 --to 1.0 /pub").exit_code == 2
     expect_refusal("--releases /r /pub /r/1.0", "/r/1.0 is inside a release, so it isn't public")
@@ -565,6 +566,22 @@ test "a table that's reached through a link that flips is read again" with scena
       "--table /current/table",
       () => point("/current", "r/2.0"),
       () => point("/current", "r/1.0"),
+    )
+  )
+}
+
+test "a table that's rewritten during the survey is read again" with scenarios {
+  with_shipped_tables(
+    () => expect_no_blend(
+      "--table /current/table",
+      () => {
+        point("/pub/tool", "/r/2.0/bin/tool")
+        write_file("/r/1.0/table", "bin share\n1.0 1.0\n")
+      },
+      () => {
+        point("/pub/tool", "/r/1.0/bin/tool")
+        write_file("/r/1.0/table", "bin share\n* *\n")
+      },
     )
   )
 }

@@ -1,4 +1,5 @@
 // Puts the parts of a survey together, and repeats it until the installation has held still.
+import system
 import tasks
 import ./chains
 import ./components { Component }
@@ -17,9 +18,13 @@ pub type Attempts = Int where it >= 1
 pub data Scope {
   releases: Route,
   public: List<Route>,
+  table: TableSource = :given(""),
   manifest: Route? = none,
   switch: Switch = Switch {},
 }
+
+// The table of compatible versions may be behind a shared link too, if the releases ship it.
+pub type TableSource = given(Text) | file(Route)
 
 // Why the scope doesn't fit what's on the disk.
 pub type ScopeError =
@@ -27,6 +32,7 @@ pub type ScopeError =
   | not_public(Route)
   | inside_release(Route)
   | not_installed(Text)
+  | no_table(Route)
   | nested(Nested)
 
 pub type Survey {
@@ -35,6 +41,7 @@ pub type Survey {
   pub readonly components: List<Component>,
   pub readonly finish: Plan?,
   pub readonly retreats: List<Plan>,
+  pub readonly table: Text,
 }
   claim links.are_attributed(@links, @releases)
   claim components.accounts_for(@components, @links)
@@ -99,6 +106,7 @@ fn examine(edit view: View, scope: Scope) -> Survey {
     }
   }
 
+  table = read_table(edit view, scope.table)
   named = scope.public.map(route => {
     chains.locate(edit view, route) else fail ScopeError.not_public(route)
   })
@@ -112,7 +120,19 @@ fn examine(edit view: View, scope: Scope) -> Survey {
   found = links.examine_all(edit view, installed, public)
   grouped = components.infer(edit view, installed, found)
   (finish, retreats) = plan_both_ways(edit view, installed, found, scope.switch)
-  Survey { releases: installed, links: found, components: grouped, finish, retreats }
+  Survey { releases: installed, links: found, components: grouped, finish, retreats, table }
+}
+
+fn read_table(edit view: View, source: TableSource) -> Text {
+  match source {
+    :given(text) => text
+    :file(route) => {
+      if chains.follow(edit view, route).end is not :found(_, _) { fail ScopeError.no_table(route) }
+
+      // It's opened by its route, as the chain of /dev/stdin ends in /proc and not at the file.
+      system.decode_file_name(view.read(route))
+    }
+  }
 }
 
 fn plan_both_ways(

@@ -4,7 +4,7 @@
 import file_details
 import io
 import system { FileTime }
-import ./places { Place }
+import ./places { Place, Route }
 
 const max_name_bytes = 255  // Linux's NAME_MAX. A link can ask for a longer name, but none exists.
 
@@ -23,7 +23,7 @@ pub type Listing = everything | links_and_folders
 pub unique type View {
   sightings: Map<Place, Sighting> = Map(),
   listings: Map<(Place, Listing), List<Text>> = Map(),
-  contents: Map<Place, List<u8>> = Map(),
+  contents: Map<Route, List<u8>> = Map(),
 }
 
 pub fn View.new() -> View { View {} }
@@ -47,7 +47,8 @@ pub fn View.list(edit self, folder: Place, listing: Listing) -> List<Text> {
   @listings.get_or_insert_by((folder, listing), () => read_names(folder, listing))
 }
 
-pub fn View.read(edit self, file: Place) -> List<u8> {
+// Unlike the others, this follows any links on the way to `file`.
+pub fn View.read(edit self, file: Route) -> List<u8> {
   claim if succeeds { @contents.get(file) == result }
   claim @remembers(old self)
 
@@ -141,7 +142,7 @@ fn read_names(folder: Place, listing: Listing) -> List<Text> {
 
 // The same goes for a file that has just gone. A named pipe is refused, as it would hang the
 // survey.
-fn read_contents(file: Place) -> List<u8> {
+fn read_contents(file: Route) -> List<u8> {
   file_details.open_regular_file(path_of(file)).read_all() catch e {
     if is_gone(e) { return [] }
     fail e

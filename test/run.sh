@@ -53,6 +53,9 @@ follow_plan 'To finish the switch to 1.10' 1.10
 stop_halfway
 printf 'bin share/templates\n1.10 1.9\n' > table
 survey 1 --table table
+survey 1 --table <(cat table)
+survey 1 --table /dev/stdin < table
+survey 1 --table /dev/stdin <<< $'\xef\xbb\xbf'"$(cat table)"
 follow_plan 'To retreat to 1.9' 1.9
 
 stop_halfway
