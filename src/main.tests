@@ -585,3 +585,16 @@ test "a table that's rewritten during the survey is read again" with scenarios {
     )
   )
 }
+
+test "a private folder that's opened during the survey is looked at again" with scenarios {
+  with_installation(
+    "{through_current}\n/private/key\n/pub/_key -> /private/key\n/pub/z -> /private/key",
+    () => {
+      expect_no_blend(
+        "",
+        () => main_host().edit_disk(disk => { disk.denied = [] }),
+        () => main_host().edit_disk(disk => { disk.denied = ["/private/key"] }),
+      )
+    },
+  )
+}
