@@ -34,6 +34,8 @@ pub fn View.look(edit self, place: Place) -> Node {
     @sightings.get(place) is some(sighting) and sighting.node == result
   }
 
+  // A survey may go on after a denial, so that has to be checked for changes too.
+  claim if fails io.Error { reason: :denied, .. } { @sightings.has(place) }
   claim @remembers(old self)
 
   @sightings.get_or_insert_by(place, () => read_sighting(place)).node
