@@ -12,8 +12,8 @@ pub type Kind = file | folder  // Pipes, sockets and devices count as files.
 pub type Node = absent | present(Kind) | link(target: Text)
 
 // A link can't be edited, only replaced. So its identity shows a flip even if it has flipped back,
-// unless it got the same inode within one tick of the clock.
-data Sighting { node: Node, link_identity: Identity? = none }
+// unless it got the same inode within one tick of the clock. `node` is none if access was denied.
+data Sighting { node: Node?, link_identity: Identity? = none }
 data Identity { device: Int, inode: Int, changed: FileTime }
 
 // Leave out files where they don't matter, so that a busy log folder doesn't count as a change.
@@ -39,6 +39,7 @@ pub fn View.look(edit self, place: Place) -> Node {
   claim @remembers(old self)
 
   @sightings.get_or_insert_by(place, () => read_sighting(place)).node
+    else fail io.error(path_of(place), :denied)
 }
 
 // The names in a folder, sorted.
@@ -100,6 +101,10 @@ spec fn View.remembers(self, earlier: View) -> Bool {
 fn path_of(place: Place) -> Path { system.any_path(places.absolute(place)) }
 
 fn read_sighting(place: Place) -> Sighting {
+  inspect(place) catch io.Error { reason: :denied, .. } { Sighting { node: none } }
+}
+
+fn inspect(place: Place) -> Sighting {
   if place.last() is some(name) and system.raw_name_bytes(name).size > max_name_bytes {
     return Sighting { node: :absent }
   }
