@@ -1,4 +1,5 @@
 // These tests run the real main on a simulated machine.
+import file_details
 import io
 import sim
 import server/scenarios { CommandResult, main_host, run_command, write_file }
@@ -597,4 +598,11 @@ test "a private folder that's opened during the survey is looked at again" with 
       )
     },
   )
+}
+
+test "a link that climbs back out of a private folder is broken" with scenarios {
+  with_installation("{through_current}\n/private/\n/pub/c -> /private/../r/1.0/bin/a", () => {
+    file_details.chmod("/private", 0)
+    expect_verdict("", 3, "1 public link is broken. Release 1.0 is live.")
+  })
 }
