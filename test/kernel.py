@@ -3,6 +3,8 @@
 
 The tests in src/ ask a simulated disk, which could share a mistake with the program.
 """
+import ctypes
+import itertools
 import os
 import random
 import re
@@ -15,6 +17,14 @@ LINKS = ["x", "y", "z"]
 STEPS = LINKS + ["f", "d", "..", ".", ""]
 
 
+def give_up_capabilities():
+    """Makes a folder's mode apply to this script and the survey, even if they run as root."""
+    libc = ctypes.CDLL(None)
+    no_new_privileges, version_3 = 38, 0x20080522
+    assert libc.prctl(no_new_privileges, *map(ctypes.c_ulong, [1, 0, 0, 0])) == 0
+    assert libc.capset((ctypes.c_uint32 * 2)(version_3, 0), (ctypes.c_uint32 * 6)()) == 0
+
+
 def kernel_end(link):
     try:
         handle = os.open(link, os.O_PATH)
@@ -25,8 +35,17 @@ def kernel_end(link):
     return end
 
 
+def is_denied(link):
+    try:
+        os.stat(link)
+    except OSError as error:
+        return isinstance(error, PermissionError)
+    return False
+
+
 def snapshot(top):
     paths = [f"{folder}/{name}" for folder, a, b in os.walk(top) for name in a + b]
+    paths = filter(os.path.lexists, paths)  # A private folder may show its names and no more.
     return {path: (os.lstat(path).st_ino, os.lstat(path).st_ctime_ns) for path in paths}
 
 
@@ -46,7 +65,7 @@ def compare(top):
             continue
         end = kernel_end(link)
         if end is None:
-            expected = "(dangles|loops)"
+            expected = "can't be followed" if is_denied(link) else "(dangles|loops)"
         else:
             owners = [name for name in RELEASES if f"{end}/".startswith(f"{top}/releases/{name}/")]
             expected = f"ends in {owners[0] if owners else 'no release'}, at {re.escape(end)}$"
@@ -61,6 +80,8 @@ def lay_out(name):
         open(f"{top}/{folder}/f", "w").close()
     return top
 
+
+give_up_capabilities()
 
 for seed in range(SEEDS):
     rng = random.Random(seed)
@@ -79,3 +100,19 @@ os.symlink("../releases/1/f", f"{top}/public/1")
 for hops in range(2, 43):
     os.symlink(str(hops - 1), f"{top}/public/{hops}")
 compare(top)
+
+# Every way to pass a folder, with each mode that matters.
+for mode in [0o000, 0o400, 0o100]:
+    top = lay_out(f"private-{mode}")
+    os.makedirs(f"{top}/private/d")
+    os.symlink("../releases/1", f"{top}/private/out")
+    os.symlink("private", f"{top}/door")
+    ways = ["../releases/1", "./../releases/1", "d/../../releases/1", "out", "out/../2"]
+    for n, (entrance, way) in enumerate(itertools.product(["private", "door"], ways)):
+        os.symlink(f"../{entrance}/{way}/f", f"{top}/public/{n}")
+    os.chmod(f"{top}/private", mode)
+    try:
+        assert (kernel_end(f"{top}/public/0") is None) == (mode != 0o100), "the mode doesn't apply"
+        compare(top)
+    finally:
+        os.chmod(f"{top}/private", 0o700)
