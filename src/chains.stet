@@ -31,7 +31,11 @@ pub fn walk(edit view: View, changes: Changes, route: [Text], edit hops: List<Ho
       return :missing(places.child(here, name), pending.reversed())
     }
 
-    if name == ".." { _ = here.pop() }
+    if name == ".." {
+      _ = view.look(places.child(here, name))  // It's denied if the folder may not be searched.
+      _ = here.pop()
+    }
+
     if name is "." | ".." { continue }
 
     here.push(name)
