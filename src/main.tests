@@ -606,3 +606,17 @@ test "a link that climbs back out of a private folder is broken" with scenarios 
     expect_verdict("", 3, "1 public link is broken. Release 1.0 is live.")
   })
 }
+
+test "current is moved if its release has been deleted, even as the only public link"
+    with scenarios {
+  with_installation("/r/1.0/bin/a\n/current -> r/2.0", () => {
+    expect run_command("--releases /r /current").stdout.ends_with("""
+      Broken links:
+        /current dangles, as there's no /r/2.0
+
+      To finish the switch to 1.0, change 1 link:
+        ln -sfn -- r/1.0 /current
+
+      """)
+  })
+}
