@@ -80,3 +80,10 @@ test "the link that stands for a release on another disk is never repointed" {
   expect changes_for("/mnt/0/bin/a\n/r/0 -> /mnt/0\n/pub/a -> /r/0/bin/a\n/pub/b -> /mnt/0/bin/a")
     == ["/pub/a -> /r/2/bin/a", "/pub/b -> /r/2/bin/a"]
 }
+
+test "whatever is asked of current, it's moved on from any release, even a deleted one" {
+  (current, prefix) = each(("/current", "r/"), ("/r/current", ""))
+  lay_out("{current} -> {prefix}{each(0, 1)}{each("", "/")}")
+  expect changes_for("/pub/a -> {current}{each("", "/", "/bin", "/bin/a")}")
+    == ["{current} -> {prefix}2"]
+}
