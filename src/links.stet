@@ -80,17 +80,20 @@ fn examine(edit view: View, releases: Releases, place: Place) -> Link {
 // item it wants.
 pub fn request_of(releases: Releases, chain: Chain) -> Request? {
   var requests = chain.hops.filter_map(hop => request_at(releases, hop.place, hop.rest))
-  if request_at_end(releases, chain.end) is some(request) { requests.push(request) }
+  if request_at_end(releases, chain) is some(request) { requests.push(request) }
   requests.first_where(request => not request.item.has("..")) else requests.first()
 }
 
-fn request_at_end(releases: Releases, end: End) -> Request? {
-  match end {
+fn request_at_end(releases: Releases, chain: Chain) -> Request? {
+  // Whatever `current` leads to is meant to be a folder.
+  is_of_current = chain.hops.any(hop => releases.is_current(hop.place) and hop.rest.is_empty())
+  match chain.end {
     :found(place, _) => request_at(releases, place, [])
-    :missing(place, rest) if releases.is_entrance(place, rest) => Request {
-      release: none,
-      item: places.without_dots(rest),
-    }
+    :missing(place, rest)
+      if releases.is_entrance(place, is_of_current or not rest.is_empty()) => Request {
+        release: none,
+        item: places.without_dots(rest),
+      }
     :missing(place, rest) => request_at(releases, place, rest)
     :looped | :denied(_) => none
   }

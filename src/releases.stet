@@ -146,12 +146,11 @@ fn Releases.encloses(self, place: Place) -> Bool {
   places.is_within(place, @folder) or @holding(place) is not none
 }
 
-// Whether what's missing from `place` would have been the top of a release. `rest` is what a chain
-// wanted below it.
-pub fn Releases.is_entrance(self, place: Place, rest: Route) -> Bool {
+// Whether what's missing from `place` would have been the top of a release.
+pub fn Releases.is_entrance(self, place: Place, is_wanted_as_folder: Bool) -> Bool {
   name = place.last() else return false
   @is_current(place)
-    or (places.parent(place) == @folder and is_versioned(name) and not rest.is_empty())
+    or (places.parent(place) == @folder and is_versioned(name) and is_wanted_as_folder)
 }
 
 // Whether `place` is the customary one for the link to the live release, in or beside their folder.
