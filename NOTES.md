@@ -1,6 +1,20 @@
 # Notes
 
 ## Open questions
+- **Can a folder with no digit in its name be a release?** It can, so that `blue` and `green` work.
+  But if `--releases` is one level too high, or the operand is a link to `bin` among the releases,
+  that one folder is called live, and a mixture inside it exits with 0. Asking for a digit would
+  catch both, and would rule out such names.
+- **Should a change that's undone at once be noticed?** For anything but a link it isn't, so a file
+  that's renamed back and forth without pause can pass for two, against rule 3. Comparing folders'
+  change times would notice it, but a survey might then never settle beside a busy log folder.
+- **Is a link to a whole release a bookmark, or a way in?** It's the component `.`, so the table may
+  allow it on another release than `bin`, though it serves `bin` too. A plan moves it like any other
+  link, even `previous`, and may flip a shared alias such as `v1 -> 1.0`.
+- **Should a chain be followed through /proc?** It isn't, as those links differ for each process.
+  So a link by way of /proc/self/root is never stranded, and one to a missing name there isn't broken.
+- **Should a plan move links off a release whose own link dangles,** as when its disk isn't mounted?
+  They're reported as broken, and no plan covers them. They could be moved, as a deleted release's are.
 - **How is a missing file told from one that a release never shipped?** The disk doesn't say, unless
   there are manifests. Without `--manifest`, a release has to supply all that the public links ask
   for, and in a linked folder, all that it or any release in use has there. So a file that was added
@@ -38,7 +52,8 @@
   /proc.
 - A link is broken if it dangles, needs over 40 hops, or leads somewhere private, whoever it belongs
   to. If nothing says which file it wanted, the report says that no plan covers it.
-- What can't be read in a release or a public folder stops the survey.
+- What can't be read in a release or a public folder stops the survey. So does a place whose real
+  path is longer than Linux allows, even if a chain reaches it by shorter steps.
 - A release's file counts as missing if it dangles, leads into another release or somewhere private,
   or is a folder where a file is wanted, or the reverse.
 - A manifest that's absent, blank, without a final newline or a link into another release rules its
@@ -55,6 +70,7 @@
   leads into another release through any other link, such as `previous`, counts as missing, unless
   the plan flips that link anyway.
 - A missing `current`, in or beside the releases' folder, is made again. Links into a deleted release
-  are moved like any others.
+  are moved like any others. A link to just its name, with no final slash, is only moved if it is or
+  uses `current`.
 - After any change to what it read, the survey waits 100 ms and examines everything again. That
   includes the table, unless it comes from a pipe.

@@ -58,8 +58,8 @@ pub fn View.read(edit self, file: Route) -> List<u8> {
   @contents.get_or_insert_by(file, () => read_contents(file))
 }
 
-// Reads everything again, and returns the places that differ. If none does, all that this view has
-// said was true at one instant: the one between the last first reading and the first second one.
+// Reads everything again, and returns the places that differ. If none does, and no change was
+// undone in between, all that this view has said was true when this call began.
 pub fn View.changes(self) -> Set<Place> {
   // Whatever isn't reported has been read again, and was the same.
   claim if succeeds {
