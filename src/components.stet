@@ -86,20 +86,16 @@ fn linked_folders(links: [Link]) -> Map<Route, Bool> {
 }
 
 // The topmost folder on the item's path that's linked, or in which some release supplies a file.
-// Any other just keeps components apart, as share/ often does. `is_component` has the answers so
-// far.
+// Any other just keeps components apart, as share/ often does. `known` has the answers so far.
 fn name_for(
   edit view: View,
   releases: Releases,
   item: Route,
-  edit is_component: Map<Route, Bool>,
+  edit known: Map<Route, Bool>,
 ) -> Route {
   for depth in 1..=item.size {
     folder: Route = item[..depth]
-    if is_component.get_or_insert_by(
-      folder,
-      () => any_supplies_files(edit view, releases, folder),
-    ) {
+    if known.get_or_insert_by(folder, () => any_supplies_files(edit view, releases, folder)) {
       return folder
     }
   }

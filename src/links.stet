@@ -89,12 +89,13 @@ fn request_at_end(releases: Releases, chain: Chain) -> Request? {
   is_of_current = chain.hops.any(hop => releases.is_current(hop.place) and hop.rest.is_empty())
   match chain.end {
     :found(place, _) => request_at(releases, place, [])
-    :missing(place, rest)
-      if releases.is_entrance(place, is_of_current or not rest.is_empty()) => Request {
-        release: none,
-        item: places.without_dots(rest),
+    :missing(place, rest) => {
+      if releases.is_entrance(place, is_wanted_as_folder: is_of_current or not rest.is_empty()) {
+        return Request { release: none, item: places.without_dots(rest) }
       }
-    :missing(place, rest) => request_at(releases, place, rest)
+
+      request_at(releases, place, rest)
+    }
     :looped | :denied(_) => none
   }
 }

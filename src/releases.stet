@@ -20,8 +20,7 @@ pub type Releases {
 // A release that's kept elsewhere, as on another disk, and has a link in the place of its folder.
 data Relocated { name: Text, home: Place }
 
-// One of two would-be releases is inside the other, so links into both would pass for one
-// release's.
+// One would-be release is inside the other, so a mixture of the two would pass for one release.
 pub data Nested { one: Text, other: Text }
 
 // Every folder is a release, apart from a public one such as bin. A link is one only if it's named
