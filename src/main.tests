@@ -620,3 +620,101 @@ test "current is moved if its release has been deleted, even as the only public 
       """)
   })
 }
+
+const two_releases = """
+  /top/releases/1.0/bin/a
+  /top/releases/1.0/bin/b
+  /top/releases/2.0/bin/a
+  /top/releases/2.0/bin/b
+  """
+
+// Lays out the two releases, and links whose paths begin at /top.
+fn with_links(links: [Str], scene: fn()) {
+  with_installation(two_releases + links.map(link => "\n/top/{link}").join(""), scene)
+}
+
+fn survey_top(options: Str = "") -> CommandResult {
+  run_command("--releases /top/releases /top/public {options}")
+}
+
+test "the releases' own folder doesn't pass for a release" with scenarios {
+  with_links(["public/a -> ../releases/2.0/bin/a", "public/b -> ../releases/1.0/bin/b"], () => {
+    expect_refusal("--releases /top /top/public", "/top isn't a folder with releases in it")
+  })
+}
+
+test "a public folder among the releases doesn't pass for one when it's named by a link"
+    with scenarios {
+  split = [
+    "releases/bin/a -> ../2.0/bin/a",
+    "releases/bin/b -> ../1.0/bin/b",
+    "way -> releases/bin",
+  ]
+  with_links(split, () => {
+    result = run_command("--releases /top/releases /top/way")
+    expect result == run_command("--releases /top/releases /top/releases/bin")
+    expect result.exit_code == 3
+  })
+}
+
+fn expect_unexplained(arguments: Str, folder: Str) {
+  expect_refusal(
+    arguments,
+    "a public link ends in {folder}, which has no digit in its name. If it's a release, name it "
+      + "with --from or --to. If it's a public folder, give it as an operand.",
+  )
+}
+
+test "releases with no digit have to be named" with scenarios {
+  layout = two_releases.replace("1.0", "blue").replace("2.0", "green")
+  with_installation(layout, () => {
+    lay_out("/top/public/a -> ../releases/green/bin/a\n/top/public/b -> ../releases/blue/bin/b")
+    expect_unexplained("--releases /top/releases --to green /top/public", "/top/releases/blue")
+    result = survey_top("--from blue --to green")
+    expect result.exit_code == 3
+    expect result.stdout.ends_with("""
+      To finish the switch to green, change 1 link:
+        ln -sfn -- ../releases/green/bin/b /top/public/b
+
+      To retreat to blue, change 1 link:
+        ln -sfn -- ../releases/blue/bin/a /top/public/a
+
+      """)
+  })
+}
+
+test "a shared folder among the releases has to be named just if a link ends in it" with scenarios {
+  links = [
+    "public/a -> ../releases/2.0/bin/a",
+    "public/b -> ../releases/2.0/bin/b",
+    "public/conf -> ../releases/2.0/etc/conf",
+    "releases/1.0/etc/conf -> ../../shared/conf",
+    "releases/2.0/etc/conf -> ../../shared/conf",
+    "releases/shared/conf",
+  ]
+
+  with_links(links, () => {
+    expect_unexplained("--releases /top/releases /top/public", "/top/releases/shared")
+    expect survey_top("/top/releases/shared").exit_code == 0
+    fixtures.remove("/top/public/conf")
+    expect survey_top().exit_code == 0
+  })
+}
+
+test "with no public links, there still has to be a release" with scenarios {
+  with_links(["public/README", "releases/shared/conf", "named/blue/a", "named/green/a"], () => {
+    unused = CommandResult { exit_code: 3, stdout: "No public link ends in a release.\n" }
+    expect survey_top() == unused
+    expect run_command("--releases /top/named --from blue --to green /top/public") == unused
+    expect_refusal("--releases /top /top/public", "/top isn't a folder with releases in it")
+  })
+}
+
+test "a release inside a folder with no digit is refused, however that's named" with scenarios {
+  with_links(["public/", "releases/store/3.0/", "releases/3.0 -> store/3.0"], () => {
+    expect_refusal(
+      "--releases /top/releases /top/public {each("", "/top/releases/store", "--to store")}",
+      "can't tell 3.0 from store, as one is inside the other",
+    )
+  })
+}
