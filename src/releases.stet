@@ -49,7 +49,7 @@ pub fn find(edit view: View, folder: Place, public: [Place], manifest: Route? = 
   found
 }
 
-fn is_versioned(name: Str) -> Bool { name.bytes.any(byte => byte.is_digit()) }
+pub fn is_versioned(name: Str) -> Bool { name.bytes.any(byte => byte.is_digit()) }
 
 // The folder that a link leads to, if it isn't an alias of another link.
 fn Releases.home_of(self, edit view: View, link: Place) -> Place? {

@@ -99,6 +99,13 @@ fn examine(edit view: View, scope: Scope) -> Survey {
   claim never uses files except [View.look, View.list, View.read]
   claim never uses View.new
 
+  // Only the user can say that a name with no digit is a release's.
+  claim if succeeds {
+    every name in result.releases.names {
+      releases.is_versioned(name) or scope.switch.from == name or scope.switch.to == name
+    }
+  }
+
   // Each plan, to finish or to retreat, is made for all the links.
   claim if succeeds {
     every plans.make(_, installed, planned_for, _) returned _ {

@@ -176,3 +176,44 @@ test "a link that enters a release is surveyed alike, whether it's named or foun
   Fs.denied = ["/private/key"]
   expect attributions(["/pub/x"]) == attributions(["/pub"])
 }
+
+// What the command line says of a folder that has no digit in its name.
+type Naming = unnamed | from | to | operand | linked_operand
+
+test "a link into a folder with no digit counts as the command line says, or is refused" {
+  naming = each(Naming.all)
+  lay_out("/opt/r/1/tool\n/opt/r/odd/doc/guide\n/way -> opt/r/odd\n/pub/tool -> /opt/r/1/tool")
+  item = each("doc", "doc/guide")
+  lay_out("/opt/r/1/passed -> ../odd/{item}\n/opt/current -> r/odd")
+  lay_out("/pub/x -> /opt/{each("r/odd/{item}", "current/{item}", "r/1/passed")}")
+
+  var public = each("/pub", "/pub/tool /pub/x").words().map(path => at(path))
+  var switch = Switch {}
+  match naming {
+    :unnamed => {}
+    :from => switch.from = "odd"
+    :to => switch.to = "odd"
+    :operand => public.push(at("/opt/r/odd"))
+    :linked_operand => public.push(at("/way"))
+  }
+
+  scope = Scope { releases: at("/opt/r"), public, switch }
+  if naming is :unnamed {
+    expect run(scope, attempts: 1) fails ScopeError(_)
+    return
+  }
+
+  surveyed = run(scope, attempts: 1).survey
+  is_release = naming is :from | :to
+  expect surveyed.releases.names.has("odd") == is_release
+  expect surveyed.links.map(link => link.attribution)
+    == [:release("1"), if is_release { :release("odd") } else { :outside }]
+}
+
+test "a folder with no digit that nothing names is never a destination" {
+  lay_out(
+    "/opt/r/{each("odd", "zed")}/tool\n/opt/r/v1/\n/pub/tool -> /opt/r/{each("v0", "v1")}/tool"
+  )
+  surveyed = run(Scope { releases: at("/opt/r"), public: [at("/pub")] }, attempts: 1).survey
+  expect surveyed.finish?.destination == "v1" and surveyed.retreats.is_empty()
+}
