@@ -1,10 +1,6 @@
 # Notes
 
 ## Open questions
-- **Can a folder with no digit in its name be a release?** It can, so that `blue` and `green` work.
-  But if `--releases` is one level too high, or the operand is a link to `bin` among the releases,
-  that one folder is called live, and a mixture inside it exits with 0. Asking for a digit would
-  catch both, and would rule out such names.
 - **Should a change that's undone at once be noticed?** For anything but a link it isn't, so a file
   that's renamed back and forth without pause can pass for two, against rule 3. Comparing folders'
   change times would notice it, but a survey might then never settle beside a busy log folder.
@@ -39,15 +35,17 @@
 6. The survey changes nothing on my disk.
 
 ## Other rules
-- Each folder among the releases is one, except lost+found, and one that's named as public and has
-  no digit in its name. A link there is one if its name has a digit and it leads to a folder
-  elsewhere, unless that's an older release's folder.
-- The survey is refused if one such link's folder is inside another's, or inside a release that has
-  no digit in its name, as with `2.0 -> store/2.0`.
+- A folder that `--from` or `--to` names is a release even if an operand names it or links to it.
+  lost+found never is.
+- A link among the releases is one if its name has a digit and it leads to a folder elsewhere,
+  unless that's an older release's folder.
+- The survey is refused if one such link's folder is inside another's, or inside a folder among the
+  releases that has no digit in its name, as with `2.0 -> store/2.0`, even if `store` is an operand.
+- A link that dangles in a folder with no digit is just broken, and doesn't get the survey refused.
 - Releases are ordered by the numbers in their names: 1.9, 1.10, 2.0-rc1, 2.0, 2.0.1.
 - Every link below a public folder is public, even a bookmark such as `previous`. The search follows
   no link and skips the releases. An operand that links to a folder stands for it, unless its chain
-  enters a release.
+  enters a release, or ends below the top of a folder among the releases that has no digit.
 - A link that ends outside the releases doesn't affect the verdict. A chain ends when it enters
   /proc.
 - A link is broken if it dangles, needs over 40 hops, or leads somewhere private, whoever it belongs

@@ -114,6 +114,9 @@ fn explain(error: ScopeError) -> Text {
     :not_public(route) => "{shell.path(route)} is neither a folder nor a link"
     :inside_release(route) => "{shell.path(route)} is inside a release, so it isn't public"
     :not_installed(name) => "there's no release named {shell.word(name)}"
+    :unexplained(folder) =>
+      "a public link ends in {shell.path(folder)}, which has no digit in its name. If it's a "
+        + "release, name it with --from or --to. If it's a public folder, give it as an operand."
     :no_table(route) => "there's no table at {shell.path(route)}"
     :nested(pair) =>
       "can't tell {shell.word(pair.one)} from {shell.word(pair.other)}, as one is inside the other"

@@ -7,6 +7,7 @@ pub type Releases {
   pub readonly folder: Place,
   pub readonly names: List<Text>,  // in `folder`, oldest first
   relocated: List<Relocated> = [],
+  others: List<Place> = [],              // the folders in `folder` that aren't releases
   pub readonly manifest: Route? = none,  // where each release lists its files, if they do
 }
   // No release is inside another, so no place is in two.
@@ -23,15 +24,16 @@ data Relocated { name: Text, home: Place }
 // One would-be release is inside the other, so a mixture of the two would pass for one release.
 pub data Nested { one: Text, other: Text }
 
-// Every folder is a release, apart from a public one such as bin. A link is one only if it's named
-// like a version and leads to a folder of its own, unlike `current`, `logs` or `v2 -> 2.0`.
-pub fn find(edit view: View, folder: Place, public: [Place], manifest: Route? = none) -> Releases {
+// A folder is a release if it's named like a version, or the user has `chosen` it. A link is one
+// only if it's named like a version and leads to a folder of its own, unlike `current`, `logs` or
+// `v2 -> 2.0`.
+pub fn find(edit view: View, folder: Place, chosen: [Text], manifest: Route? = none) -> Releases {
   var found = Releases { folder, names: [], manifest }, overlapping = List<Relocated>()
   for name in view.list(folder, :links_and_folders).sorted_by(name => version_key(name)) {
     place = places.child(folder, name)
     if view.look(place) is :present(:folder) {
-      is_other = name == "lost+found" or (public.has(place) and not is_versioned(name))
-      if not is_other { found.names.push(name) }
+      is_release = is_versioned(name) or (chosen.has(name) and name != "lost+found")
+      if is_release { found.names.push(name) } else { found.others.push(place) }
     } else if is_versioned(name) and found.home_of(edit view, place) is some(home) {
       if found.overlaps(home) {
         overlapping.push(Relocated { name, home })
@@ -74,12 +76,12 @@ fn Releases.overlaps(self, home: Place) -> Bool {
   places.overlap(home, @folder) or @relocated.any(it => places.overlap(home, it.home))
 }
 
-// The release that has `home` inside it, or the reverse. A second name for a release does no harm,
+// The folder that has `home` inside it, or the reverse. A second name for a release does no harm,
 // and nor does a shortcut into a numbered folder, such as `lib64 -> 1.0/lib64`.
 fn Releases.nested_with(self, home: Place) -> Text? {
   if places.overlap(home, @folder) {
-    (owner, below) = try @split(home)
-    return if below.is_empty() or is_versioned(owner) { none } else { owner }
+    owner = try home.get(@folder.size)
+    return if home.size == @folder.size + 1 or is_versioned(owner) { none } else { owner }
   }
 
   @relocated.first_where(it => it.home != home and places.overlap(home, it.home))?.name
@@ -138,6 +140,11 @@ pub fn Releases.split(self, place: [Text]) -> (Text, Route)? {
 
   release = try @relocated.first_where(it => places.is_within(place, it.home))
   (release.name, place[release.home.size..])
+}
+
+// The folder among the releases that isn't one, and is `place` or has it somewhere below.
+pub fn Releases.other_holding(self, place: Place) -> Place? {
+  @others.first_where(other => places.is_within(place, other))
 }
 
 // Whether `place` is in the releases' folder, or in a release that's kept elsewhere.

@@ -6,7 +6,9 @@ with Fs, Disk, FileInfo, FileControl = FakeDisk.new()
 test "only real folders are releases" {
   lay_out("/r/1.10/\n/r/1.9/\n/r/current -> 1.9\n/r/notes\n/r/lost+found/\n/r/bin/")
   var view = View()
-  expect find(edit view, at("/r"), [at("/r/bin")]).names == ["1.9", "1.10"]
+  expect find(edit view, at("/r"), []).names == ["1.9", "1.10"]
+  chosen: List<Text> = ["bin", "current", "lost+found", "notes"]
+  expect find(edit view, at("/r"), chosen).names == ["bin", "1.9", "1.10"]
 }
 
 test "versions sort as people number them" {

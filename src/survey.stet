@@ -32,6 +32,7 @@ pub type ScopeError =
   | not_public(Route)
   | inside_release(Route)
   | not_installed(Text)
+  | unexplained(Place)
   | no_table(Route)
   | nested(Nested)
 
@@ -118,13 +119,10 @@ fn examine(edit view: View, scope: Scope) -> Survey {
     chains.locate(edit view, route) else fail ScopeError.not_public(route)
   })
 
-  installed = find_releases(edit view, scope, named)
-  for given in [scope.switch.from, scope.switch.to] {
-    if given is some(name) and not installed.names.has(name) { fail ScopeError.not_installed(name) }
-  }
-
+  installed = find_releases(edit view, scope)
   public = named.map(place => starting_point(edit view, installed, place))
   found = links.examine_all(edit view, installed, public)
+  refuse_unexplained(installed, found, public)
   grouped = components.infer(edit view, installed, found)
   (finish, retreats) = plan_both_ways(edit view, installed, found, scope.switch)
   Survey { releases: installed, links: found, components: grouped, finish, retreats, table }
@@ -162,26 +160,46 @@ fn plan_both_ways(
   (finish, origins.map(name => plans.make(edit view, installed, found, name)))
 }
 
-fn find_releases(edit view: View, scope: Scope, public: [Place]) -> Releases {
+fn find_releases(edit view: View, scope: Scope) -> Releases {
   route = scope.releases
   :found(folder, :folder) =
     chains.follow(edit view, route).end else fail ScopeError.no_releases(route)
-  installed = releases.find(edit view, folder, public, scope.manifest) catch Nested(pair) {
+  chosen = [scope.switch.from, scope.switch.to][..].filter_map(name => name)
+  installed = releases.find(edit view, folder, chosen, scope.manifest) catch Nested(pair) {
     fail ScopeError.nested(pair)
   }
 
   if installed.names.is_empty() { fail ScopeError.no_releases(route) }
+  for name in chosen {
+    if not installed.names.has(name) { fail ScopeError.not_installed(name) }
+  }
+
   installed
 }
 
+// A folder with no digit in its name may be a release, hold several, or be shared by all. Any guess
+// could pass a mixture for one release, so the user has to say.
+fn refuse_unexplained(installed: Releases, found: [Link], public: [Place]) {
+  for link in found {
+    :found(place, _) = link.chain.end else continue
+    if installed.other_holding(place) is some(folder) and not public.has(folder) {
+      fail ScopeError.unexplained(folder)
+    }
+  }
+}
+
 // A link that reaches a folder without entering a release, as /bin does, stands for that folder.
-// Any other is a public link.
+// Any other is a public link, and so is one that ends deep in what may be an unnamed release.
 fn starting_point(edit view: View, installed: Releases, named: Place) -> Place {
   if installed.holding(named) is not none { fail ScopeError.inside_release(named) }
 
   chain = installed.follow(edit view, named)
   enters_release = links.request_of(installed, chain) is not none
-  if chain.end is :found(folder, :folder) and not enters_release { return folder }
+  if chain.end is :found(folder, :folder) and not enters_release {
+    is_deep = installed.other_holding(folder) is some(other) and other != folder
+    if folder == named or not is_deep { return folder }
+  }
+
   if view.look(named) is not :link(_) { fail ScopeError.not_public(named) }
   named
 }

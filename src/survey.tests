@@ -217,3 +217,19 @@ test "a folder with no digit that nothing names is never a destination" {
   surveyed = run(Scope { releases: at("/opt/r"), public: [at("/pub")] }, attempts: 1).survey
   expect surveyed.finish?.destination == "v1" and surveyed.retreats.is_empty()
 }
+
+test "a folder that --to names is a release, even if an operand links to it" {
+  lay_out("/opt/r/green/tool\n/opt/current -> r/green")
+  scope = Scope {
+    releases: at("/opt/r"),
+    public: [at("/opt/current")],
+    switch: Switch { to: "green" },
+  }
+
+  expect run(scope, attempts: 1).survey.links.map(link => link.attribution) == [:release("green")]
+}
+
+test "a public folder may be deep in a folder with no digit" {
+  lay_out("/opt/r/1/tool\n/opt/r/usr/bin/tool -> ../../1/tool")
+  expect attributions(["/opt/r/usr/bin"]) == [("/opt/r/usr/bin/tool", :release("1"))]
+}
