@@ -718,3 +718,65 @@ test "a release inside a folder with no digit is refused, however that's named" 
     )
   })
 }
+
+const on_new = ["public/a -> ../releases/2.0/bin/a", "public/b -> ../releases/2.0/bin/b"]
+
+test "all isn't well while the live release lacks a file that its manifest lists" with scenarios {
+  with_links(on_new, () => {
+    lay_out("/top/releases/1.0/lib/core.so")
+    for release in ["1.0", "2.0"] {
+      write_file("/top/releases/{release}/FILES", "bin/a\nbin/b\nlib/core.so\n")
+    }
+
+    expect survey_top("--manifest FILES") == CommandResult {
+      exit_code: 3,
+      stdout: """
+        Release 2.0 is live, but it has missing files.
+
+        Components:
+          bin  2 links  on 2.0
+
+        Missing files:
+          lib/core.so
+
+        Can't finish the switch to 2.0, which has missing files:
+          lib/core.so
+
+        To retreat to 1.0, change 2 links:
+          ln -sfn -- ../releases/1.0/bin/a /top/public/a
+          ln -sfn -- ../releases/1.0/bin/b /top/public/b
+
+        """,
+    }
+
+    mistyped = survey_top("--manifest FILE")
+    expect mistyped.exit_code == 3
+    expect mistyped.stdout.starts_with(
+      "Release 2.0 is live, but its manifest is missing or cut short.\n"
+    )
+  })
+}
+
+test "all isn't well while a linked folder of the live release leads into another" with scenarios {
+  with_links(on_new, () => {
+    lay_out("/top/current -> releases/1.0\n/top/public/tpl -> ../releases/2.0/share/tpl")
+    for release in ["1.0", "2.0"] {
+      lay_out("/top/releases/{release}/data/t")
+      lay_out("/top/releases/{release}/share/tpl/t -> ../../../../current/data/t")
+    }
+
+    result = survey_top()
+    expect result.exit_code == 3
+    expect result.stdout.starts_with("Release 2.0 is live, but it has missing files.\n")
+    expect result.stdout.ends_with("""
+      Missing files:
+        share/tpl/t (it leads into 1.0)
+
+      To finish the switch to 2.0, change 1 link:
+        ln -sfn -- releases/2.0 /top/current
+
+      """)
+    point("/top/current", "releases/2.0")
+    expect survey_top().exit_code == 0
+  })
+}
