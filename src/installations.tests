@@ -50,6 +50,11 @@ pub type Installation {
 
 type Oddities = List<(Version, File, Shipment)> where it.size <= 6
 
+// The same releases, with each public link leading straight into one of them.
+pub fn Installation.switched_to(self, version: Version) -> Installation {
+  Installation { ..self, wirings: [Wiring.direct(version); 4] }
+}
+
 pub fn Installation.options(self) -> Text {
   "--releases /opt/r --table /table /pub" + if @has_manifests { " --manifest FILES" } else { "" }
 }
@@ -142,7 +147,9 @@ pub fn Installation.exit_code(self) -> u8 {
 
   ends = Link.all.filter_map(link => ((try @unaliased(link)).column, try @release_of(link)))
   if ends.is_empty() { return 3 }
-  if ends.all(end => end.1 == ends[0].1) { return 0 }
+  if ends.all(end => end.1 == ends[0].1) {
+    return if @is_whole_now(ends[0].1) { 0 } else { 3 }
+  }
 
   is_allowed = ends.all(((column, version)) => {
     (@row[column] else version) == version and ends.all(it => it.0 != column or it.1 == version)
@@ -169,7 +176,20 @@ pub fn Installation.drops(self, version: Version, link: Link) -> Bool {
     and @installed().any(other => @shipment(other, link.file).is_listed)
 }
 
+// Whether a release would have all its files once it was switched to.
 pub fn Installation.is_complete(self, version: Version) -> Bool {
+  @has_all(version, file => @shipment(version, file).is_supplied)
+}
+
+// Whether the disk says that it has them as the links stand.
+fn Installation.is_whole_now(self, version: Version) -> Bool {
+  @has_all(version, file => {
+    path = real_path("/opt/r/{version.name}/{file.item}") else return false
+    path.starts_with("{@home(version)}/") or path.starts_with("/etc/")
+  })
+}
+
+fn Installation.has_all(self, version: Version, is_supplied: fn(File) -> Bool) -> Bool {
   if @has_manifests and not File.all.any(file => @shipment(version, file).is_listed) {
     return false
   }
@@ -178,20 +198,20 @@ pub fn Installation.is_complete(self, version: Version) -> Bool {
   supplies_links = asked.all(link => {
     shipment = @shipment(version, link.file)
     @drops(version, link)
-      or if link is :doc { shipment is not :dropped } else { shipment.is_supplied }
+      or if link is :doc { shipment is not :dropped } else { is_supplied(link.file) }
   })
 
   others = if @has_manifests {
     File.all.filter(file => @shipment(version, file).is_listed)
   } else if asked.has(:doc)
-      and (@shipment(version, :guide) is :borrowed
+      and (@shipment(version, :guide) is not :absent | :dropped
         or @in_use().any(it => real_path("/opt/r/{it.name}/share/doc/guide") is not none)) {
     [File.guide]
   } else {
     []
   }
 
-  supplies_links and others.all(file => @shipment(version, file).is_supplied)
+  supplies_links and others.all(file => is_supplied(file))
 }
 
 // Where a link's item really is once a complete release is live.

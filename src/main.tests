@@ -444,6 +444,28 @@ test "the verdict on a generated installation is the model's" (installation: Ins
   })
 }
 
+test "with all the links on one release, the verdict is the model's, whichever way I'm going" (
+  generated: Installation,
+  live: Version,
+  from: Version?,
+  to: Version?,
+) with scenarios {
+  with_installation("", () => {
+    installation = generated.switched_to(live)
+    installation.lay_out()
+    var options = installation.options()
+    for version in installation.installed() {
+      if version == from {
+        options.add(" --from {version.name}")
+      } else if version == to {
+        options.add(" --to {version.name}")
+      }
+    }
+
+    expect run_command(options).exit_code == installation.exit_code()
+  })
+}
+
 // What a report says about one destination. `commands` is none if it isn't offered.
 data PrintedPlan { destination: Version, commands: List<Text>? }
 
