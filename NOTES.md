@@ -33,6 +33,7 @@
    release, unless the release has dropped it. Other public links still lead where they did.
 5. A report never mixes what was seen before a link flipped with what was seen after.
 6. The survey changes nothing on my disk.
+7. I never get exit 0 while the survey can see that the live release has missing files.
 
 ## Other rules
 - A folder that `--from` or `--to` names is a release even if an operand names it or links to it.
@@ -57,8 +58,8 @@
 - A manifest that's absent, blank, without a final newline or a link into another release rules its
   release out. A link is removed only if the destination neither lists nor has its file, and another
   release lists it. A file that dangles outside the destination is missing, and not dropped.
-- The exit code is about the links. If the live release lacks a file that no link asks for, the
-  report says so, and the code is still 0.
+- The live release's files are only judged where the exit code would otherwise be 0. A mixture that
+  the table allows exits with 1 even if one of its releases lacks a file that no link asks for.
 - A retreat is listed for each other release in use. If there's none, and the finish is blocked or a
   link has lost its release, it's to the release before the finish.
 - If a link has lost its release and at most one is in use, the newest installed is the finish.

@@ -48,6 +48,25 @@ pub spec fn are_attributed(links: [Link], releases: Releases) -> Bool {
   every link in links { link.attribution == attribute(releases, link.chain.end) }
 }
 
+// A release is live exactly when a link ends in it, and none ends in another.
+pub fn live_release(links: [Link]) -> Text? {
+  claim every release: Text { (result == release) == is_only_release(links, release) }
+
+  first = try links.first_where(link => link.attribution is :release(_))
+  :release(release) = first.attribution else return none
+  is_alone = links.all(link => {
+    link.attribution is not :release(_) or link.attribution == first.attribution
+  })
+
+  if is_alone { release } else { none }
+}
+
+pub spec fn is_only_release(links: [Link], release: Text) -> Bool {
+  (any link in links { link.attribution == :release(release) }) and every link in links {
+    if link.attribution is :release(name) { name == release }
+  }
+}
+
 // The releases that any chain enters first or ends in, oldest first.
 pub fn releases_in_use(releases: Releases, links: [Link]) -> List<Text> {
   releases.names.filter(name => {

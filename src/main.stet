@@ -71,7 +71,9 @@ fn run(options: Options) -> u8 {
       and last compatibility.parse(text) returned compatible
       and text == settled.survey.table
       and result
-        == verdict.judge(settled.survey.links, settled.survey.components, compatible).exit_code()
+        == verdict.judge(
+          settled.survey.links, settled.survey.components, compatible, settled.survey.shortfall,
+        ).exit_code()
   }
 
   scope = Scope {
@@ -83,8 +85,9 @@ fn run(options: Options) -> u8 {
   }
 
   settled = survey.run(scope, options.attempts)
-  compatible = compatibility.parse(settled.survey.table)
-  judged = verdict.judge(settled.survey.links, settled.survey.components, compatible)
+  found = settled.survey
+  compatible = compatibility.parse(found.table)
+  judged = verdict.judge(found.links, found.components, compatible, found.shortfall)
   io.with_stdout(print => print(report.render(settled, judged, lists_all: options.links)))
   judged.exit_code()
 }

@@ -802,3 +802,15 @@ test "all isn't well while a linked folder of the live release leads into anothe
     expect survey_top().exit_code == 0
   })
 }
+
+test "a live release's file that's deleted during the survey is noticed, with no plan to it"
+    with scenarios {
+  with_installation("{through_current}\n/r/1.0/lib/x\n/r/3.0/", () => {
+    write_file("/r/1.0/FILES", "lib/x\n")
+    expect_no_blend(
+      "--manifest FILES --from 2.0 --to 3.0",
+      () => fixtures.remove("/r/1.0/lib/x"),
+      () => lay_out("/r/1.0/lib/x"),
+    )
+  })
+}

@@ -1,4 +1,5 @@
-// Rehearses a move to one release in memory, and offers it only if it would work.
+// Rehearses a move to one release in memory, and offers it only if it would work. The live
+// release's files are held to the same standard as a destination's.
 import ./chains { Changes, End }
 import ./links { Link }
 import ./needs { Need, Requirements }
@@ -22,6 +23,9 @@ pub type Plan {
   pub readonly offer: Offer,
   pub readonly unlinked: List<Route> = [],
 }
+
+// What a release lacks.
+pub type Shortfall = files(List<Supply>) | manifest
 
 // Where a public link should end once the changes are made, and where it would.
 data Outcome { link: Place, expected: End, actual: End }
@@ -51,6 +55,19 @@ pub fn make(edit view: View, releases: Releases, public: [Link], destination: Te
 }
 
 pub fn Plan.is_done(self) -> Bool { @offer is :ready(changes) and changes.is_empty() }
+
+// Judges a release's files as a destination's, but with no link changed.
+pub fn shortfall(edit view: View, releases: Releases, public: [Link], release: Text) -> Shortfall? {
+  claim if succeeds and result is none {
+    last needs.of_release(public: public, release: release) returned some(required)
+      and every need in required.needs { is_supplied(need, releases, release, Changes()) }
+  }
+
+  required = needs.of_release(edit view, releases, public, release) else return :manifest
+  supplies = follow_needs(edit view, releases, release, required.needs, Changes())
+  missing = supplies.filter(supply => not supply.is_met(releases, release))
+  if missing.is_empty() { none } else { :files(missing) }
+}
 
 fn rehearse(
   edit view: View,
@@ -85,10 +102,7 @@ fn rehearse(
   }
 
   // A release's own links may lead through a shared link, so they're judged after the changes too.
-  supplies = required.needs.map(need => {
-    route = releases.route_to(destination, need.item)
-    Supply { need, end: releases.follow(edit view, route, changes).end }
-  })
+  supplies = follow_needs(edit view, releases, destination, required.needs, changes)
 
   var outcomes = List<Outcome>()
   for at, link in kept {
@@ -109,6 +123,25 @@ fn rehearse(
   }
 
   Rehearsal { changes, supplies, outcomes }
+}
+
+fn follow_needs(
+  edit view: View,
+  releases: Releases,
+  release: Text,
+  needed: [Need],
+  changes: Changes,
+) -> List<Supply> {
+  claim if succeeds {
+    result.map(supply => supply.need) == needed and every supply in result {
+      ends_at(releases.route_to(release, supply.need.item), changes, supply.end)
+    }
+  }
+
+  needed.map(need => {
+    route = releases.route_to(release, need.item)
+    Supply { need, end: releases.follow(edit view, route, changes).end }
+  })
 }
 
 fn decide(releases: Releases, destination: Text, rehearsal: Rehearsal) -> Offer {

@@ -6,7 +6,7 @@ import ./places { Place }
 import ./plans { Plan, Supply }
 import ./shell
 import ./survey { Settled, Survey }
-import ./verdict { Objection, State, Verdict }
+import ./verdict { Objection, Verdict }
 
 // Only broken links are listed one by one, unless `lists_all` is set.
 pub fn render(settled: Settled, verdict: Verdict, lists_all: Bool) -> Text {
@@ -20,6 +20,10 @@ pub fn render(settled: Settled, verdict: Verdict, lists_all: Bool) -> Text {
       listed.map(link => describe_link(link)),
     ),
   ]
+
+  if verdict.state is :live(release) and verdict.shortfall is some(:files(missing)) {
+    sections.push(section("Missing files:", list_missing(survey, release, missing)))
+  }
 
   if survey.finish is some(plan) {
     is_finished = verdict.state is :live(_) and plan.is_done()
@@ -49,14 +53,18 @@ fn section(heading: Str, lines: [Text]) -> Text {
 }
 
 fn headline(verdict: Verdict) -> Text {
-  state = describe_state(verdict.state)
+  state = describe_state(verdict)
   if verdict.broken_count == 0 { return state }
   "{verdict.broken_count.with_noun("public link is", "public links are")} broken. {state}"
 }
 
-fn describe_state(state: State) -> Text {
-  match state {
-    :live(release) => "Release {shell.word(release)} is live."
+fn describe_state(verdict: Verdict) -> Text {
+  match verdict.state {
+    :live(release) => "Release {shell.word(release)} is live" + match verdict.shortfall {
+      none => "."
+      some(:files(_)) => ", but it has missing files."
+      some(:manifest) => ", but its manifest is missing or cut short."
+    }
     :compatible(line_number) => "Releases are mixed, as line {line_number} of the table allows."
     :incompatible(objection) => "Releases are mixed, and {describe_objection(objection)}."
     :unused => "No public link ends in a release."
@@ -115,7 +123,7 @@ fn describe_plan(survey: Survey, action: Str, plan: Plan) -> Text {
     )
     :incomplete(missing) => section(
       "Can't {goal}, which has missing files:",
-      Set.of(missing.map(supply => describe_missing(survey, plan, supply))).keys().sorted(),
+      list_missing(survey, plan.destination, missing),
     )
     :no_manifest => "Can't {goal}, whose manifest is missing or cut short.\n"
     :unsafe(misled) => section(
@@ -139,11 +147,15 @@ fn command_for(link: Place, change: Change) -> Text {
   }
 }
 
-fn describe_missing(survey: Survey, plan: Plan, supply: Supply) -> Text {
+fn list_missing(survey: Survey, release: Text, missing: [Supply]) -> List<Text> {
+  Set.of(missing.map(supply => describe_missing(survey, release, supply))).keys().sorted()
+}
+
+fn describe_missing(survey: Survey, release: Text, supply: Supply) -> Text {
   item = shell.item(supply.need.item)
   if supply.end is :denied(place) { return "{item} (access to {shell.path(place)} is denied)" }
   :found(place, kind) = supply.end else return item
-  if survey.releases.holding(place) is some(owner) and owner != plan.destination {
+  if survey.releases.holding(place) is some(owner) and owner != release {
     "{item} (it leads into {shell.word(owner)})"
   } else {
     "{item} (a {kind.name} is in its place)"

@@ -6,7 +6,7 @@ import ./components { Component }
 import ./directions { Evidence, Switch }
 import ./links { Link }
 import ./places { Place, Route }
-import ./plans { Plan }
+import ./plans { Plan, Shortfall }
 import ./releases { Nested, Releases }
 import ./view { View }
 
@@ -40,6 +40,7 @@ pub type Survey {
   pub readonly releases: Releases,
   pub readonly links: List<Link>,
   pub readonly components: List<Component>,
+  pub readonly shortfall: Shortfall?,  // of the live release, if the links are otherwise in order
   pub readonly finish: Plan?,
   pub readonly retreats: List<Plan>,
   pub readonly table: Text,
@@ -107,6 +108,18 @@ fn examine(edit view: View, scope: Scope) -> Survey {
     }
   }
 
+  // If the links give no cause for alarm, the live release's files have been judged.
+  claim if succeeds and every link in result.links { link.attribution is not :broken } {
+    every live: Text {
+      if links.is_only_release(result.links, live) {
+        last plans.shortfall(_, installed, public, release) returned (result.shortfall)
+          and identical(installed, result.releases)
+          and identical(public, result.links)
+          and release == live
+      }
+    }
+  }
+
   // Each plan, to finish or to retreat, is made for all the links.
   claim if succeeds {
     every plans.make(_, installed, planned_for, _) returned _ {
@@ -124,8 +137,17 @@ fn examine(edit view: View, scope: Scope) -> Survey {
   found = links.examine_all(edit view, installed, public)
   refuse_unexplained(installed, found, public)
   grouped = components.infer(edit view, installed, found)
+  shortfall = live_shortfall(edit view, installed, found)
   (finish, retreats) = plan_both_ways(edit view, installed, found, scope.switch)
-  Survey { releases: installed, links: found, components: grouped, finish, retreats, table }
+  Survey {
+    releases: installed,
+    links: found,
+    components: grouped,
+    shortfall,
+    finish,
+    retreats,
+    table,
+  }
 }
 
 fn read_table(edit view: View, source: TableSource) -> Text {
@@ -138,6 +160,11 @@ fn read_table(edit view: View, source: TableSource) -> Text {
       system.decode_file_name(view.read(route))
     }
   }
+}
+
+fn live_shortfall(edit view: View, installed: Releases, found: [Link]) -> Shortfall? {
+  if found.any(link => link.attribution is :broken) { return none }
+  plans.shortfall(edit view, installed, found, try links.live_release(found))
 }
 
 fn plan_both_ways(

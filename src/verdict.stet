@@ -1,8 +1,9 @@
 // Decides whether what's live is one release, a mixture that works or a mixture that may not.
 import ./compatibility { Row, Table }
 import ./components { Component, accounts_for, none_is_left_out }
-import ./links { Link }
+import ./links { Link, is_only_release, live_release }
 import ./places { Route }
+import ./plans { Shortfall }
 
 // What the links that aren't broken add up to.
 pub type State =
@@ -13,23 +14,30 @@ pub type State =
 
 pub type Objection = split(component: Route) | no_table | uncovered(component: Route) | no_row
 
-pub data Verdict { state: State, broken_count: Int }
+pub data Verdict { state: State, broken_count: Int, shortfall: Shortfall? = none }
 
 pub fn Verdict.exit_code(self) -> u8 {
   claim result is 0 | 1 | 3
 
   match @state {
-    :live(_) if @broken_count == 0 => 0
+    :live(_) if @broken_count == 0 and @shortfall is none => 0
     :compatible(_) if @broken_count == 0 => 1
     else => 3
   }
 }
 
-pub fn judge(links: [Link], components: [Component], compatible: Table) -> Verdict {
+// `shortfall` is what the live release lacks.
+pub fn judge(
+  links: [Link],
+  components: [Component],
+  compatible: Table,
+  shortfall: Shortfall?,
+) -> Verdict {
   proved require accounts_for(components, links)
 
   // The exit codes are just those in README.md.
-  claim (result.exit_code() == 0) == (is_unbroken(links) and is_used(links) and not is_mixed(links))
+  claim (result.exit_code() == 0)
+    == (is_unbroken(links) and is_used(links) and not is_mixed(links) and shortfall is none)
   claim (result.exit_code() == 1)
     == (is_unbroken(links)
       and is_mixed(links)
@@ -65,7 +73,7 @@ pub fn judge(links: [Link], components: [Component], compatible: Table) -> Verdi
   }
 
   broken_count = links.count(link => link.attribution is :broken)
-  Verdict { state: state_of(links, components, compatible), broken_count }
+  Verdict { state: state_of(links, components, compatible), broken_count, shortfall }
 }
 
 fn state_of(links: [Link], components: [Component], compatible: Table) -> State {
@@ -84,14 +92,8 @@ fn state_of(links: [Link], components: [Component], compatible: Table) -> State 
     every row in compatible.rows { not vouches(row, components) }
   }
 
-  first = links.first_where(link => link.attribution is :release(_)) else return :unused
-  if first.attribution is :release(release)
-      and links.all(
-        link => link.attribution is not :release(_) or link.attribution == first.attribution
-      ) {
-    return :live(release)
-  }
-
+  if live_release(links) is some(release) { return :live(release) }
+  if not links.any(link => link.attribution is :release(_)) { return :unused }
   judge_mixture(components, compatible)
 }
 
@@ -135,12 +137,6 @@ spec fn allows_every_link(row: Row, links: [Link], components: [Component]) -> B
         component.live.has(release) and row.allows(component.name, release)
       }
     }
-  }
-}
-
-spec fn is_only_release(links: [Link], release: Text) -> Bool {
-  (any link in links { link.attribution == :release(release) }) and every link in links {
-    if link.attribution is :release(name) { name == release }
   }
 }
 
