@@ -814,3 +814,70 @@ test "a live release's file that's deleted during the survey is noticed, with no
     )
   })
 }
+
+// The commands under the heading that begins with `goal`.
+fn commands_to(goal: Str, report: Str) -> List<Text> {
+  section = report.split_text("\n\n").first_where(it => it.starts_with("To {goal}")) else return []
+  section.lines()[1..].map(line => copy line.trim())
+}
+
+const with_bookmark = [
+  "current -> releases/2.0",
+  "previous -> releases/1.0",
+  "public/a -> ../current/bin/a",
+  "public/b -> ../current/bin/b",
+]
+
+test "a bookmark isn't a stranded link, and a link through it is moved without it" with scenarios {
+  with_links(with_bookmark, () => {
+    expect run_command("--releases /top/releases /top").exit_code == 0
+    point("/top/public/b", "../previous/bin/b")
+    result = run_command("--releases /top/releases /top")
+    expect result.exit_code == 3
+    expect commands_to("finish", result.stdout)
+      == ["ln -sfn -- ../releases/2.0/bin/b /top/public/b"]
+  })
+}
+
+test "a numbered alias isn't pointed at a release with other numbers" with scenarios {
+  links = [
+    "releases/v1 -> 1.0",
+    "releases/v2 -> 2.0",
+    "public/a -> ../releases/v2/bin/a",
+    "public/b -> ../releases/v1/bin/b",
+  ]
+
+  with_links(links, () => {
+    report = survey_top().stdout
+    expect commands_to("finish", report) == ["ln -sfn -- ../releases/2.0/bin/b /top/public/b"]
+    expect commands_to("retreat", report) == ["ln -sfn -- ../releases/1.0/bin/a /top/public/a"]
+  })
+}
+
+test "a numbered alias moves within its own series" with scenarios {
+  with_installation(two_releases.replace("1.0", "1.4").replace("2.0", "1.5"), () => {
+    lay_out("/top/releases/v1 -> 1.4")
+    lay_out("/top/public/a -> ../releases/1.5/bin/a\n/top/public/b -> ../releases/v1/bin/b")
+    expect commands_to("finish", survey_top().stdout) == ["ln -sfn -- 1.5 /top/releases/v1"]
+  })
+}
+
+test "a bookmark or an alias that's an operand is moved like any public link" with scenarios {
+  (name, prefix) = each(("previous", "releases/"), ("releases/previous", ""), ("releases/v1", ""))
+  with_links(on_new, () => {
+    lay_out("/top/{name} -> {prefix}1.0\n/top/public/b -> ../{name}/bin/b")
+    result = survey_top("/top/{name}")
+    expect result.exit_code == 3
+    expect commands_to("finish", result.stdout) == ["ln -sfn -- {prefix}2.0 /top/{name}"]
+  })
+}
+
+test "previous is only a bookmark if it's a link, in or beside the releases' folder"
+    with scenarios {
+  name = each("public/previous", "previous/root", "stable")
+  with_links(on_new, () => {
+    lay_out("/top/{name} -> /top/releases/1.0")
+    expect commands_to("finish", run_command("--releases /top/releases /top").stdout)
+      == ["ln -sfn -- /top/releases/2.0 /top/{name}"]
+  })
+}
