@@ -37,11 +37,19 @@ table Shipment         | is_listed: Bool | is_supplied: Bool {
 }
 
 // How a public link reaches its item.
-type Wiring = direct(Version) | relative(Version) | current | alternative(Version) | alias(Link)
+type Wiring =
+  | direct(Version)
+  | relative(Version)
+  | current
+  | alternative(Version)
+  | alias(Link)
+  | previous
+  | series(Version)  // by a numbered link among the releases, such as v1.x
 
 pub type Installation {
   storage: [Storage; 3],
   current: Version?,
+  previous: Version,
   wirings: [Wiring; 4],
   oddities: Oddities,  // Any other file is plain.
   has_manifests: Bool,
@@ -74,7 +82,8 @@ pub fn Installation.lay_out(self) {
 pub fn Installation.lay_out_links(self) {
   fixtures.remove("/opt/current")
   if @current is some(version) { lay_out("/opt/current -> r/{version.name}") }
-  lay_out("/pub/other -> /tmp")
+  lay_out("/opt/previous -> r/{@previous.name}\n/pub/other -> /tmp")
+  for version in Version.all { lay_out("/opt/r/{version.name}.x -> {version.name}") }
   for link in Link.all {
     name = link.name
     lay_out(
@@ -84,6 +93,8 @@ pub fn Installation.lay_out_links(self) {
         :current => "/opt/current/{link.item}"
         :alternative(version) => "/alt/{name}\n/alt/{name} -> /opt/r/{version.name}/{link.item}"
         :alias(other) => "{other.name}"
+        :previous => "/opt/previous/{link.item}"
+        :series(version) => "/opt/r/{version.name}.x/{link.item}"
       }
     )
   }
@@ -162,8 +173,10 @@ pub fn Installation.exit_code(self) -> u8 {
 pub fn Installation.in_use(self) -> List<Version> {
   @installed().filter(version => Link.all.any(link => {
     @release_of(link) == version or match @wirings[Int(link)] {
-      :direct(entered) | :relative(entered) | :alternative(entered) => entered == version
+      :direct(entered) | :relative(entered) | :alternative(entered) | :series(entered) =>
+        entered == version
       :current => @current == version
+      :previous => @previous == version
       :alias(_) => false
     }
   }))

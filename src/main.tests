@@ -486,7 +486,8 @@ fn plans_in(report: Str) -> List<PrintedPlan> {
   })
 }
 
-// The generated names need no quotes.
+// The generated names need no quotes. Of the links that aren't public, only current and the
+// alternatives are a plan's to change.
 fn carry_out(command: Str) {
   words = command.words().list()
   expect words.last() is some(path)

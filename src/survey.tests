@@ -233,3 +233,22 @@ test "a public folder may be deep in a folder with no digit" {
   lay_out("/opt/r/1/tool\n/opt/r/usr/bin/tool -> ../../1/tool")
   expect attributions(["/opt/r/usr/bin"]) == [("/opt/r/usr/bin/tool", :release("1"))]
 }
+
+test "after any plan, previous and a numbered alias still lead where they did" {
+  lay_out("/opt/r/1.0/a\n/opt/r/1.0/b\n/opt/r/2.0/a\n/opt/r/2.0/b\n/opt/stable -> r/1.0")
+  name = each("/opt/previous", "/opt/r/previous", "/opt/r/v1")
+  lay_out("{name} -> {each("/opt/r/1.0", "/opt/stable")}\n/opt/current -> {name}")
+  ways = [name, "/opt/current", "/opt/r/2.0"]
+  lay_out("/pub/a -> {ways[each(0..3)]}/a\n/pub/b -> {ways[each(0..3)]}/b")
+  if name.ends_with("previous") and each(false, true) { point("/pub/b", "/opt/stable/b") }
+
+  scope = Scope { releases: at("/opt/r"), public: [at("/pub")], switch: Switch { to: "2.0" } }
+  some(:ready(changes)) = run(scope, attempts: 1).survey.finish?.offer else panic("2.0 is complete")
+  for place, change in changes {
+    :point(target) = change else panic("nothing is removed without a manifest")
+    point(places.absolute(place), target)
+  }
+
+  expect real_path(name) == "/opt/r/1.0"
+  expect real_path("/pub/a") == "/opt/r/2.0/a" and real_path("/pub/b") == "/opt/r/2.0/b"
+}
