@@ -4,9 +4,6 @@
 - **Should a change that's undone at once be noticed?** For anything but a link it isn't, so a file
   that's renamed back and forth without pause can pass for two, against rule 3. Comparing folders'
   change times would notice it, but a survey might then never settle beside a busy log folder.
-- **Is a link to a whole release a bookmark, or a way in?** It's the component `.`, so the table may
-  allow it on another release than `bin`, though it serves `bin` too. A plan moves it like any other
-  link, even `previous`, and may flip a shared alias such as `v1 -> 1.0`.
 - **Should a chain be followed through /proc?** It isn't, as those links differ for each process.
   So a link by way of /proc/self/root is never stranded, and one to a missing name there isn't broken.
 - **Should a plan move links off a release whose own link dangles,** as when its disk isn't mounted?
@@ -34,6 +31,7 @@
 5. A report never mixes what was seen before a link flipped with what was seen after.
 6. The survey changes nothing on my disk.
 7. I never get exit 0 while the survey can see that the live release has missing files.
+8. A plan never changes my `previous`, unless I gave it as an operand.
 
 ## Other rules
 - A folder that `--from` or `--to` names is a release even if an operand names it or links to it.
@@ -44,9 +42,10 @@
   releases that has no digit in its name, as with `2.0 -> store/2.0`, even if `store` is an operand.
 - A link that dangles in a folder with no digit is just broken, and doesn't get the survey refused.
 - Releases are ordered by the numbers in their names: 1.9, 1.10, 2.0-rc1, 2.0, 2.0.1.
-- Every link below a public folder is public, even a bookmark such as `previous`. The search follows
-  no link and skips the releases. An operand that links to a folder stands for it, unless its chain
-  enters a release, or ends below the top of a folder among the releases that has no digit.
+- Every link below a public folder is public, except a bookmark. The search follows no link and
+  skips the releases. An operand that links to a folder stands for it, unless its chain enters a
+  release, or ends below the top of a folder among the releases that has no digit.
+- If `--releases` names a link, `previous` is a bookmark beside that link too.
 - A link that ends outside the releases doesn't affect the verdict. A chain ends when it enters
   /proc.
 - A link is broken if it dangles, needs over 40 hops, or leads somewhere private, whoever it belongs
@@ -65,8 +64,10 @@
 - If a link has lost its release and at most one is in use, the newest installed is the finish.
 - A plan flips the most shared link that chooses the release, which also moves any links behind it
   that weren't surveyed. It never changes a link inside a release. Relative links stay relative.
+- A link that a bookmark goes through isn't flipped, unless it's `current` or is itself public. Then
+  the bookmark follows it.
 - If a file that the destination needs leads through `current`, the plan moves that too. A file that
-  leads into another release through any other link, such as `previous`, counts as missing, unless
+  leads into another release through any other link, such as `stable`, counts as missing, unless
   the plan flips that link anyway.
 - A missing `current`, in or beside the releases' folder, is made again. Links into a deleted release
   are moved like any others. A link to just its name, with no final slash, is only moved if it is or

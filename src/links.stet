@@ -30,6 +30,13 @@ pub fn examine_all(edit view: View, releases: Releases, public: [Place]) -> List
 
   claim if succeeds { are_attributed(result, releases) }
 
+  // A bookmark is only public if the user named it.
+  claim if succeeds {
+    every link in result {
+      if releases.bookmarks.has(link.place) { public.has(link.place) }
+    }
+  }
+
   find_public(edit view, releases, public).map(place => examine(edit view, releases, place))
 }
 
@@ -124,12 +131,13 @@ fn request_at(releases: Releases, place: Place, rest: [Text]) -> Request? {
   Request { release, item: places.without_dots(below + rest) }
 }
 
-// The search follows no link, and stays out of the releases, whose own links aren't public.
+// The search follows no link, and stays out of the releases, whose own links aren't public. It
+// skips a bookmark, which is meant to be on another release.
 fn find_public(edit view: View, releases: Releases, public: [Place]) -> List<Place> {
   var found = Set<Place>(), pending = copy public
   while pending.pop() is some(place) {
     match view.look(place) {
-      :link(_) => found.add(place)
+      :link(_) => if not releases.bookmarks.has(place) or public.has(place) { found.add(place) }
       :present(:folder) => if place != releases.folder and releases.holding(place) is none {
         for name in view.list(place, :links_and_folders) { pending.push(places.child(place, name)) }
       }

@@ -882,3 +882,10 @@ test "previous is only a bookmark if it's a link, in or beside the releases' fol
       == ["ln -sfn -- /top/releases/2.0 /top/{name}"]
   })
 }
+
+test "previous is a bookmark beside a link to the releases' folder too" with scenarios {
+  with_links(["public/a -> ../releases/2.0/bin/a"], () => {
+    lay_out("/opt/releases -> /top/releases\n/opt/previous -> releases/1.0")
+    expect run_command("--releases /opt/releases{each("", "/")} /opt /top").exit_code == 0
+  })
+}

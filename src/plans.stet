@@ -46,6 +46,10 @@ pub fn make(edit view: View, releases: Releases, public: [Link], destination: Te
       and removes_just_dropped(changes, public, required)
   }
 
+  claim if succeeds and result.offer is :ready(changes) {
+    proposal.spares_bookmarks(changes, releases, public)
+  }
+
   required = needs.of_release(edit view, releases, public, destination)
     else return Plan { destination, offer: :no_manifest }
   rehearsal = rehearse(edit view, releases, public, destination, required)
@@ -93,6 +97,7 @@ fn rehearse(
   }
 
   claim if succeeds { removes_just_dropped(result.changes, public, required) }
+  claim if succeeds { proposal.spares_bookmarks(result.changes, releases, public) }
 
   kept = public.filter(link => not required.drops(link))
   needed = required.needs.map(need => need.item)

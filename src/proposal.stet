@@ -21,9 +21,15 @@ pub fn propose(
     every _, change in result { change is :point(_) }
   }
 
+  claim if succeeds { spares_bookmarks(result, releases, public) }
+
   var changes = Changes()
   users = links.count_users(public)
+  surveyed = Set.of(public.map(link => link.place))
+  way_back = links_behind_bookmarks(edit view, releases, surveyed)
   for link in public {
+    invariant spares_bookmarks(changes, releases, public)
+
     if missing_current(releases, link.chain) is some(place) {
       make_again(edit changes, place, releases.route_to(destination, []))
       continue
@@ -31,12 +37,17 @@ pub fn propose(
 
     request = link.request else continue
     if request.release == destination { continue }
-    lever = shared_lever(edit view, releases, link, request.release, users) else continue
+    lever = shared_lever(edit view, releases, link, request.release, users, place => {
+      surveyed.has(place) or (releases.may_point(place, destination) and not way_back.has(place))
+    }) else continue
+
     point(edit changes, lever.hop, releases.route_to(destination, lever.item))
   }
 
   // The destination's own links may lead through `current`, even if no public link does.
   for item in needed {
+    invariant spares_bookmarks(changes, releases, public)
+
     chain = releases.follow(edit view, releases.route_to(destination, item), changes)
     if missing_current(releases, chain) is some(place) {
       make_again(edit changes, place, releases.route_to(destination, []))
@@ -50,14 +61,38 @@ pub fn propose(
 
   // Whatever the shared links don't carry along is repointed by itself.
   for link in public {
+    invariant spares_bookmarks(changes, releases, public)
+
     request = link.request else continue
     chain = releases.follow(edit view, link.place, changes)
     if links.request_of(releases, chain) != Request { release: destination, item: request.item } {
-      point(edit changes, link.chain.hops[0], releases.route_to(destination, request.item))
+      own = Hop { place: link.place, target: link.chain.hops[0].target, rest: [] }
+      point(edit changes, own, releases.route_to(destination, request.item))
     }
   }
 
   changes
+}
+
+// No bookmark is changed, unless it's a public link.
+pub spec fn spares_bookmarks(changes: Changes, releases: Releases, public: [Link]) -> Bool {
+  every place, _ in changes {
+    if releases.bookmarks.has(place) {
+      any link in public { link.place == place }
+    }
+  }
+}
+
+// To flip one of these would lose the way back as surely as to change the bookmark itself. But
+// `current` is there to be flipped.
+fn links_behind_bookmarks(
+  edit view: View,
+  releases: Releases,
+  surveyed: Set<Place>,
+) -> List<Place> {
+  spared = releases.bookmarks.filter(place => not surveyed.has(place))
+  hops = spared.flat_map(place => releases.follow(edit view, place).hops)
+  hops.map(hop => hop.place).filter(place => not releases.is_current(place))
 }
 
 // The link that the vendor would have flipped to move this one, if that isn't the public link
@@ -69,7 +104,10 @@ fn shared_lever(
   link: Link,
   release: Text?,
   users: Map<Place, Int>,
+  may_flip: fn(Place) -> Bool,
 ) -> Lever? {
+  claim if succeeds and result is some(lever) { may_flip(lever.hop.place) }
+
   var levers = List<Lever>()
   for hop in link.chain.hops {
     if releases.holding(hop.place) is not none { break }  // A release's own links are left alone.
@@ -78,7 +116,11 @@ fn shared_lever(
     // A missing name only passes for a deleted release when it's wanted as a folder.
     route = if release is none { places.child(hop.place, ".") } else { hop.place }
     request = links.request_of(releases, releases.follow(edit view, route)) else continue
-    if request.release == release { levers.push(Lever { hop, item: request.item }) }
+    if request.release != release { continue }
+
+    // Flipping a later link would change where this one leads too.
+    if not may_flip(hop.place) { break }
+    levers.push(Lever { hop, item: request.item })
   }
 
   levers.min_by(lever => -users[lever.hop.place])

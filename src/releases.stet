@@ -7,8 +7,9 @@ pub type Releases {
   pub readonly folder: Place,
   pub readonly names: List<Text>,  // in `folder`, oldest first
   relocated: List<Relocated> = [],
-  others: List<Place> = [],              // the folders in `folder` that aren't releases
-  pub readonly manifest: Route? = none,  // where each release lists its files, if they do
+  others: List<Place> = [],                  // the folders in `folder` that aren't releases
+  pub readonly bookmarks: List<Place> = [],  // where a link named `previous` is the user's way back
+  pub readonly manifest: Route? = none,      // where each release lists its files, if they do
 }
   // No release is inside another, so no place is in two.
   claim every release in @relocated { are_apart(release.home, @folder) }
@@ -17,6 +18,7 @@ pub type Releases {
   }
 
   claim every release in @relocated { @names.has(release.name) }
+  claim every place in @bookmarks { place.last() == "previous" }
 
 // A release that's kept elsewhere, as on another disk, and has a link in the place of its folder.
 data Relocated { name: Text, home: Place }
@@ -26,9 +28,21 @@ pub data Nested { one: Text, other: Text }
 
 // A folder is a release if it's named like a version, or the user has `chosen` it. A link is one
 // only if it's named like a version and leads to a folder of its own, unlike `current`, `logs` or
-// `v2 -> 2.0`.
-pub fn find(edit view: View, folder: Place, chosen: [Text], manifest: Route? = none) -> Releases {
-  var found = Releases { folder, names: [], manifest }, overlapping = List<Relocated>()
+// `v2 -> 2.0`. `named_as` is where the user sees the folder, which may be a link to it.
+pub fn find(
+  edit view: View,
+  folder: Place,
+  chosen: [Text],
+  manifest: Route? = none,
+  named_as: Place? = none,
+) -> Releases {
+  bookmarks: List<Place> = [
+    places.child(folder, "previous"),
+    places.child(places.parent(folder), "previous"),
+    places.child(places.parent(named_as else folder), "previous"),
+  ]
+
+  var found = Releases { folder, names: [], bookmarks, manifest }, overlapping = List<Relocated>()
   for name in view.list(folder, :links_and_folders).sorted_by(name => version_key(name)) {
     place = places.child(folder, name)
     if view.look(place) is :present(:folder) {
@@ -165,6 +179,17 @@ pub fn Releases.is_current(self, place: Place) -> Bool {
     or place == places.child(places.parent(@folder), "current")
 }
 
+// Whether the link at `place` would still be what its name says if it led into `release`. A
+// bookmark wouldn't, and among the releases, nor would v1 if it led to 2.0 or 10.0.
+pub fn Releases.may_point(self, place: Place, release: Text) -> Bool {
+  claim if @bookmarks.has(place) { not result }
+
+  if @bookmarks.has(place) { return false }
+  if place.size != @folder.size + 1 or not places.is_within(place, @folder) { return true }
+  series = numbers_in(place[@folder.size])
+  numbers_in(release).first_items(series.size) == series
+}
+
 spec fn Releases.holds(self, name: Text, place: [Text]) -> Bool {
   (@names.has(name) and begins_with(place, @folder) and place.get(@folder.size) == name)
     or any release in @relocated { release.name == name and begins_with(place, release.home) }
@@ -179,6 +204,11 @@ spec fn begins_with(place: [Text], folder: [Text]) -> Bool {
 // How a run of characters sorts against a different kind of run. A word comes before the end of a
 // name, so 2.0-rc1 is older than 2.0, which is older than 2.0.1.
 type Run = word | end | number
+
+// They have no leading zeros.
+fn numbers_in(name: Str) -> List<List<u8>> {
+  version_key(name).filter(run => run.0 == Int(Run.number)).map(run => run.2)
+}
 
 // Numbers are compared by their length and then as text, so that none is too large.
 fn version_key(name: Str) -> List<(Int, Int, List<u8>)> {

@@ -64,3 +64,12 @@ test "releases that are side by side on another disk are told apart" {
   expect found.split(at("/mnt/ab/share/doc/guide")) == ("2", at("share/doc/guide"))
   expect found.holding(at("/mnt/file")) is none
 }
+
+test "a numbered link among the releases may only lead to one whose numbers begin with its own" {
+  releases = Releases { folder: at("/r"), names: [] }
+  expect releases.may_point(at("/r/v1"), each("1", "1.5", "01.5", "acme-1.0-rc2"))
+  expect not releases.may_point(at("/r/v1"), each("2.0", "10.0", "2.1", "0.1", "blue"))
+  expect releases.may_point(at("/r/1.4.x"), each("1.4", "1.4.2"))
+  expect not releases.may_point(at("/r/1.4.x"), each("1", "1.40", "1.5", "14"))
+  expect releases.may_point(at(each("/r/stable", "/v1", "/s/v1", "/r/bin/v1")), "2.0")
+}

@@ -192,7 +192,14 @@ fn find_releases(edit view: View, scope: Scope) -> Releases {
   :found(folder, :folder) =
     chains.follow(edit view, route).end else fail ScopeError.no_releases(route)
   chosen = [scope.switch.from, scope.switch.to][..].filter_map(name => name)
-  installed = releases.find(edit view, folder, chosen, scope.manifest) catch Nested(pair) {
+  named_as = chains.locate(edit view, places.without_dots(route))
+  installed = releases.find(
+    edit view,
+    folder,
+    chosen,
+    scope.manifest,
+    named_as,
+  ) catch Nested(pair) {
     fail ScopeError.nested(pair)
   }
 
