@@ -889,3 +889,34 @@ test "previous is a bookmark beside a link to the releases' folder too" with sce
     expect run_command("--releases /opt/releases{each("", "/")} /opt /top").exit_code == 0
   })
 }
+
+fn with_unmounted(links: [Str], scene: fn()) {
+  with_installation("/top/releases/1.0/bin/a\n/top/releases/1.0/bin/b", () => {
+    lay_out("/top/releases/2.0 -> ../mnt/2.0")
+    for link in links { lay_out("/top/{link}") }
+    scene()
+  })
+}
+
+test "a link into a release whose disk isn't mounted can retreat" with scenarios {
+  with_unmounted(["public/a -> ../releases/2.0/bin/a", "public/b -> ../releases/1.0/bin/b"], () => {
+    result = survey_top("--from 1.0")
+    expect result.exit_code == 3 and not result.stdout.contains("no plan covers it")
+    expect commands_to("retreat", result.stdout)
+      == ["ln -sfn -- ../releases/1.0/bin/a /top/public/a"]
+  })
+}
+
+test "current is moved off a release whose disk isn't mounted" with scenarios {
+  links = [
+    "current -> releases/2.0",
+    "public/a -> ../current/bin/a",
+    "public/b -> ../current/bin/b",
+  ]
+  with_unmounted(links, () => {
+    result = survey_top()
+    expect result.exit_code == 3 and not result.stdout.contains("no plan covers it")
+    expect commands_to("finish the switch to 1.0", result.stdout)
+      == ["ln -sfn -- releases/1.0 /top/current"]
+  })
+}
