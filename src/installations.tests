@@ -5,7 +5,7 @@ import system
 import ./fixtures { lay_out, real_path }
 
 pub type Version = v1 | v2 | v3
-type Storage = here | other_disk | deleted
+type Storage = here | other_disk | deleted | unmounted
 
 table File | item: Str {
   tool     | "bin/tool"
@@ -54,7 +54,7 @@ pub type Installation {
   oddities: Oddities,  // Any other file is plain.
   has_manifests: Bool,
   row: [Version?; 3],  // the table's one row, where none is *
-} where storage.any(it => it is not :deleted)
+} where storage.any(it => it is :here | :other_disk)
 
 type Oddities = List<(Version, File, Shipment)> where it.size <= 6
 
@@ -68,11 +68,17 @@ pub fn Installation.options(self) -> Text {
 }
 
 pub fn Installation.installed(self) -> List<Version> {
-  Version.all.filter(version => @storage[Int(version)] is not :deleted)
+  Version.all.filter(version => @storage[Int(version)] is :here | :other_disk)
 }
 
 pub fn Installation.lay_out(self) {
   for version in @installed() { @unpack(version) }
+  for version in Version.all {
+    if @storage[Int(version)] is :unmounted {
+      lay_out("/opt/r/{version.name} -> /mnt/{version.name}")
+    }
+  }
+
   @lay_out_links()
   cells = @row[..].map(cell => cell?.name else "*")
   io.save("/table", "bin lib share/doc\n{cells.join(" ")}\n", durable: false)

@@ -87,3 +87,19 @@ test "whatever is asked of current, it's moved on from any release, even a delet
   expect changes_for("/pub/a -> {current}{each("", "/", "/bin", "/bin/a")}")
     == ["{current} -> {prefix}2"]
 }
+
+test "links into an unmounted release are moved just as a deleted release's are" {
+  lay_out("/current -> r/0\n/now -> r/0\n/r/v0 -> 0\n/r/disk -> /mnt\n/pub/b -> /r/1/bin/b")
+  link = "/pub/a -> {each("/r/0", "/current", "/now", "/r/v0")}{each("/", "/bin", "/bin/a")}"
+  if_deleted = changes_for(link)
+  lay_out(each("", "/mnt/"))
+  lay_out("/r/0 -> {each("/mnt/0", "../mnt/deep/0/", "disk/0")}")
+  expect changes_for(link) == if_deleted and if_deleted.size == 2
+}
+
+test "an unmounted release's own link is never changed, even to a release of its series" {
+  lay_out("/r/release-2 -> /mnt/two")
+  expect changes_for(
+    "/pub/a -> /r/release-2/bin/a\n/pub/b -> /mnt/two/bin/b\n/pub/c -> /mnt/other/c"
+  ) == ["/pub/a -> /r/2/bin/a", "/pub/b -> /r/2/bin/b"]
+}
