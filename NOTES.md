@@ -6,8 +6,6 @@
   change times would notice it, but a survey might then never settle beside a busy log folder.
 - **Should a chain be followed through /proc?** It isn't, as those links differ for each process.
   So a link by way of /proc/self/root is never stranded, and one to a missing name there isn't broken.
-- **Should a plan move links off a release whose own link dangles,** as when its disk isn't mounted?
-  They're reported as broken, and no plan covers them. They could be moved, as a deleted release's are.
 - **How is a missing file told from one that a release never shipped?** The disk doesn't say, unless
   there are manifests. Without `--manifest`, a release has to supply all that the public links ask
   for, and in a linked folder, all that it or any release in use has there. So a file that was added
@@ -72,5 +70,8 @@
 - A missing `current`, in or beside the releases' folder, is made again. Links into a deleted release
   are moved like any others. A link to just its name, with no final slash, is only moved if it is or
   uses `current`.
+- A numbered link among the releases is an unmounted release if it dangles, unless it's an alias or
+  a shortcut into another release. Links that lead straight to its disk are moved too. Its own link
+  isn't changed even if it's an operand, and `--from` and `--to` can't name it.
 - After any change to what it read, the survey waits 100 ms and examines everything again. That
   includes the table, unless it comes from a pipe.

@@ -8,7 +8,8 @@ pub type Attribution = release(Text) | outside | broken
 
 // What a chain asks of the first release that it enters, such as lib/libx.so. That's what it would
 // ask of another release, even if this one's own links go on to lib/libx.so.1.
-// `release` is none if the chain stops where a release, or the link to one, used to be.
+// `release` is none if the chain stops where a release, or the link to one, used to be, or on the
+// way to one whose disk isn't mounted.
 pub data Request { release: Text?, item: Route }
 
 pub data Link { place: Place, chain: Chain, attribution: Attribution, request: Request? }
@@ -98,7 +99,9 @@ fn examine(edit view: View, releases: Releases, place: Place) -> Link {
   claim if succeeds { Releases.follow(route: place) returned (result.chain) }
 
   chain = releases.follow(edit view, place)
-  request = request_of(releases, chain)
+
+  // No plan may move an unmounted release's own link, even if the user named it.
+  request = if releases.is_unmounted(place) { none } else { request_of(releases, chain) }
   Link { place, attribution: attribute(releases, chain.end), request, chain }
 }
 
@@ -118,6 +121,11 @@ fn request_at_end(releases: Releases, chain: Chain) -> Request? {
     :missing(place, rest) => {
       if releases.is_entrance(place, is_wanted_as_folder: is_of_current or not rest.is_empty()) {
         return Request { release: none, item: places.without_dots(rest) }
+      }
+
+      if releases.unmounted_item(place + rest) is some(item)
+          and (is_of_current or not item.is_empty() or rest.last() == ".") {
+        return Request { release: none, item }
       }
 
       request_at(releases, place, rest)

@@ -920,3 +920,11 @@ test "current is moved off a release whose disk isn't mounted" with scenarios {
       == ["ln -sfn -- releases/1.0 /top/current"]
   })
 }
+
+test "an unmounted release's own link isn't changed even as an operand" with scenarios {
+  with_unmounted(["public/a -> ../releases/2.0/bin/a", "releases/2.0.1/bin/a"], () => {
+    point("/top/releases/2.0", "../mnt/2.0{each("", "/")}")
+    expect commands_to("finish", survey_top(each("", "/top/releases/2.0")).stdout)
+      == ["ln -sfn -- ../releases/2.0.1/bin/a /top/public/a"]
+  })
+}

@@ -38,6 +38,7 @@ pub fn propose(
     request = link.request else continue
     if request.release == destination { continue }
     lever = shared_lever(edit view, releases, link, request.release, users, place => {
+      if releases.is_unmounted(place) { return false }  // Its disk may come back.
       surveyed.has(place) or (releases.may_point(place, destination) and not way_back.has(place))
     }) else continue
 

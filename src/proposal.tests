@@ -103,3 +103,8 @@ test "an unmounted release's own link is never changed, even to a release of its
     "/pub/a -> /r/release-2/bin/a\n/pub/b -> /mnt/two/bin/b\n/pub/c -> /mnt/other/c"
   ) == ["/pub/a -> /r/2/bin/a", "/pub/b -> /r/2/bin/b"]
 }
+
+test "a numbered link that dangles as an alias or a shortcut isn't an unmounted release" {
+  (target, item) = each(("0", ""), ("0/bin", "/bin"), ("1/gone", "/gone"))
+  expect changes_for("/r/v2 -> {target}\n/pub/a -> /r/v2/a") == ["/r/v2 -> 2{item}"]
+}

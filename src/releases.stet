@@ -7,6 +7,7 @@ pub type Releases {
   pub readonly folder: Place,
   pub readonly names: List<Text>,  // in `folder`, oldest first
   relocated: List<Relocated> = [],
+  unmounted: List<Relocated> = [],           // Their links dangle, so they aren't in `names`.
   others: List<Place> = [],                  // the folders in `folder` that aren't releases
   pub readonly bookmarks: List<Place> = [],  // where a link named `previous` is the user's way back
   pub readonly manifest: Route? = none,      // where each release lists its files, if they do
@@ -42,19 +43,31 @@ pub fn find(
     places.child(places.parent(named_as else folder), "previous"),
   ]
 
-  var found = Releases { folder, names: [], bookmarks, manifest }, overlapping = List<Relocated>()
+  var found = Releases { folder, names: [], bookmarks, manifest }
+  var overlapping = List<Relocated>(), dangling = List<(Place, Relocated)>()
   for name in view.list(folder, :links_and_folders).sorted_by(name => version_key(name)) {
     place = places.child(folder, name)
     if view.look(place) is :present(:folder) {
       is_release = is_versioned(name) or (chosen.has(name) and name != "lost+found")
       if is_release { found.names.push(name) } else { found.others.push(place) }
-    } else if is_versioned(name) and found.home_of(edit view, place) is some(home) {
-      if found.overlaps(home) {
-        overlapping.push(Relocated { name, home })
-      } else {
-        found.names.push(name)
-        found.relocated.push(Relocated { name, home })
+    } else if is_versioned(name) and found.own_end(edit view, place) is some(end) {
+      match end {
+        :found(home, :folder) if found.overlaps(home) => overlapping.push(Relocated { name, home })
+        :found(home, :folder) => {
+          found.names.push(name)
+          found.relocated.push(Relocated { name, home })
+        }
+        :missing(gap, rest) =>
+          dangling.push((gap, Relocated { name, home: places.without_dots(gap + rest) }))
+        :found(_, :file) | :looped | :denied(_) => {}
       }
+    }
+  }
+
+  // A link that breaks off in a release, or where one used to be, is just an alias or a shortcut.
+  for (gap, link) in dangling {
+    if found.holding(gap) is none and not found.is_entrance(gap, is_wanted_as_folder: true) {
+      found.unmounted.push(link)
     }
   }
 
@@ -67,15 +80,14 @@ pub fn find(
 
 pub fn is_versioned(name: Str) -> Bool { name.bytes.any(byte => byte.is_digit()) }
 
-// The folder that a link leads to, if it isn't an alias of another link.
-fn Releases.home_of(self, edit view: View, link: Place) -> Place? {
+// Where a link's chain ends, if it isn't an alias of another link.
+fn Releases.own_end(self, edit view: View, link: Place) -> End? {
   chain = chains.follow(edit view, link)
-  :found(home, :folder) = chain.end else return none
   is_alias = chain.hops.any(hop => {
     hop.place != link and places.is_within(hop.place, @folder) and not @is_gateway(hop)
   })
 
-  if is_alias { none } else { home }
+  if is_alias { none } else { chain.end }
 }
 
 // A link among the releases that only leads to where some are kept, as `disk` does in disk/2.0.
@@ -173,6 +185,24 @@ pub fn Releases.is_entrance(self, place: Place, is_wanted_as_folder: Bool) -> Bo
     or (places.parent(place) == @folder and is_versioned(name) and is_wanted_as_folder)
 }
 
+// The item that `route` would lead to in an unmounted release, if its disk came back.
+pub fn Releases.unmounted_item(self, route: [Text]) -> Route? {
+  wanted = places.without_dots(route)
+  release = try @unmounted.first_where(it => places.is_within(wanted, it.home))
+  wanted[release.home.size..]
+}
+
+// Whether `place` is the link that stands for an unmounted release.
+pub fn Releases.is_unmounted(self, place: Place) -> Bool {
+  name = @name_in_folder(place) else return false
+  @unmounted.any(release => release.name == name)
+}
+
+// The last name of `place`, if it's directly in the releases' folder.
+fn Releases.name_in_folder(self, place: Place) -> Text? {
+  if places.parent(place) == @folder { place.last() } else { none }
+}
+
 // Whether `place` is the customary one for the link to the live release, in or beside their folder.
 pub fn Releases.is_current(self, place: Place) -> Bool {
   place == places.child(@folder, "current")
@@ -185,8 +215,7 @@ pub fn Releases.may_point(self, place: Place, release: Text) -> Bool {
   claim if @bookmarks.has(place) { not result }
 
   if @bookmarks.has(place) { return false }
-  if place.size != @folder.size + 1 or not places.is_within(place, @folder) { return true }
-  series = numbers_in(place[@folder.size])
+  series = numbers_in(@name_in_folder(place) else return true)
   numbers_in(release).first_items(series.size) == series
 }
 
