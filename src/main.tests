@@ -928,3 +928,15 @@ test "an unmounted release's own link isn't changed even as an operand" with sce
       == ["ln -sfn -- ../releases/2.0.1/bin/a /top/public/a"]
   })
 }
+
+test "the column ./bin means bin" with scenarios {
+  with_installation(halfway, () => {
+    write_file("table", "./bin ./share/templates\n2.0 1.0\n")
+    expect_verdict("--table table", 1, "Releases are mixed, as line 2 of the table allows.")
+    write_file("table", "./bin bin\n1.0 1.0\n")
+    expect_refusal(
+      "--releases /r --table table /pub",
+      "line 1 of the table: two columns cover the same component",
+    )
+  })
+}
