@@ -32,3 +32,14 @@ test "only a lone * stands for any release" {
     parse("bin\n{each("2.*", "*.0", "2.0-rc1,2.0.1,12.0")}").rows else panic("expected one row")
   expect not row.allows(["bin"], "2.0")
 }
+
+test "a column means the same folder however it's spelled" {
+  word =
+    "{each("", "./", "././/")}share{each("/", "//", "/./")}man{each("", "/", "//", "/.", "/./")}"
+  expect parse(word).columns == [places.route_of("share/man")]
+}
+
+test "a column for the top of a release covers just that, however it's spelled" {
+  parsed = parse("{each(".", "./", "./.")} {each("bin", "./bin")}")
+  expect parsed.covers(["."]) and parsed.covers(["bin"]) and not parsed.covers(["lib"])
+}
