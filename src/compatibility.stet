@@ -3,6 +3,7 @@
 //
 //     bin   share/templates   share/doc
 //     2.0   1.9,2.0           *
+import ./components
 import ./places { Route }
 
 pub type Allowed = any_release | one_of(List<Text>)
@@ -68,7 +69,8 @@ fn Table.add_line(edit self, line_number: Int, words: [Str]) {
 
 fn Table.add_column(edit self, word: Str) {
   if word.starts_with("/") { fail Mistake.bad_column }
-  column = places.route_of(word.trim_suffix("/"))
+  folder = places.without_dots(places.route_of(word))
+  column = if folder.is_empty() { components.top } else { folder }
   if @columns.any(other => places.overlap(other, column)) { fail Mistake.overlapping_columns }
 
   @columns.push(column)

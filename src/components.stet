@@ -5,7 +5,7 @@ import ./releases { Releases }
 import ./view { View }
 
 // The component of the files at the top of a release, and of a link to a whole release.
-const top: Route = ["."]
+pub const top: Route = ["."]
 
 // `name` is a folder in the releases. `live` has the release that each of its links ends in.
 pub data Component { name: Route, live: List<Text> }
