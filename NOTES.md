@@ -1,24 +1,5 @@
 # Notes
 
-## Open questions
-- **Should a change that's undone at once be noticed?** For anything but a link it isn't, so a file
-  that's renamed back and forth without pause can pass for two, against rule 3. Comparing folders'
-  change times would notice it, but a survey might then never settle beside a busy log folder.
-- **Should a chain be followed through /proc?** It isn't, as those links differ for each process.
-  So a link by way of /proc/self/root is never stranded, and one to a missing name there isn't broken.
-- **How is a missing file told from one that a release never shipped?** The disk doesn't say, unless
-  there are manifests. Without `--manifest`, a release has to supply all that the public links ask
-  for, and in a linked folder, all that it or any release in use has there. So a file that was added
-  or dropped on purpose, or a link that's meant to dangle, can block a destination, and a missing
-  private file goes unnoticed.
-- **Does a file count as supplied if it leads somewhere that the survey may not look?** It can't be
-  shown to be there, so it counts as missing. Run the survey as a user who can reach it.
-- **Should a plan create links for a release's new files?** Nothing says where they'd belong, so it
-  doesn't. It points out unlinked files in folders where at least half are linked.
-- **Which way was the switch going?** It's taken to be an upgrade, unless the user says otherwise.
-- **What does the vendor's table look like?** SPEC.md gives no format, so this program has its own.
-  It can't name a release or a component with a space or `#` in it, or a release with a comma.
-
 ## Rules that always hold
 1. A link is counted under the release where its chain finally ends, as the kernel would follow it.
 2. I'm never told that all is well while a link is broken, or while releases are mixed in a way that
@@ -52,11 +33,17 @@
   path is longer than Linux allows, even if a chain reaches it by shorter steps.
 - A release's file counts as missing if it dangles, leads into another release or somewhere private,
   or is a folder where a file is wanted, or the reverse.
+- Without manifests, a release has to supply all that the public links ask for, and in a linked
+  folder, all that it or any release in use has there.
+- A plan makes no links for a release's new files. The report points out unlinked files in folders
+  where at least half are linked.
 - A manifest that's absent, blank, without a final newline or a link into another release rules its
   release out. A link is removed only if the destination neither lists nor has its file, and another
   release lists it. A file that dangles outside the destination is missing, and not dropped.
 - The live release's files are only judged where the exit code would otherwise be 0. A mixture that
   the table allows exits with 1 even if one of its releases lacks a file that no link asks for.
+- The table can't name a release or a component with a space or `#` in it, or a release with a comma.
+- A switch is taken to be an upgrade, unless `--from` or `--to` says otherwise.
 - A retreat is listed for each other release in use. If there's none, and the finish is blocked or a
   link has lost its release, it's to the release before the finish.
 - If a link has lost its release and at most one is in use, the newest installed is the finish.
