@@ -19,6 +19,8 @@ pub type Releases {
   }
 
   claim every release in @relocated { @names.has(release.name) }
+
+  // So `current` is never a bookmark.
   claim every place in @bookmarks { place.last() == "previous" }
 
 // A release that's kept elsewhere, as on another disk, and has a link in the place of its folder.
