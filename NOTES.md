@@ -1,5 +1,10 @@
 # Notes
 
+## Open questions
+- Two releases in use may call for different paths at one place, as when `bin/b` became `sbin/b`. I
+  took those for two links, so neither is missing if the place is empty, and a mixture that the table
+  allows exits with 1. Each plan still makes its own. Should that place count as missing?
+
 ## Rules that always hold
 1. A link is counted under the release where its chain finally ends, as the kernel would follow it.
 2. I'm never told that all is well while a link is broken, or while releases are mixed in a way that
@@ -11,6 +16,9 @@
 6. The survey changes nothing on my disk.
 7. I never get exit 0 while the survey can see that the live release has missing files.
 8. A plan never changes my `previous`, unless I gave it as an operand.
+9. A new link never replaces anything, and never lands inside a release.
+10. After the listed changes, every link that the destination calls for reaches its own file.
+11. I never get exit 0 or 1 while a link is missing.
 
 ## Other rules
 - A folder that `--from` or `--to` names is a release even if an operand names it or links to it.
@@ -33,20 +41,22 @@
   path is longer than Linux allows, even if a chain reaches it by shorter steps.
 - A release's file counts as missing if it dangles, leads into another release or somewhere private,
   or is a folder where a file is wanted, or the reverse.
-- Without manifests, a release has to supply all that the public links ask for, and in a linked
-  folder, all that it or any release in use has there.
-- A plan makes no links for a release's new files. The report points out unlinked files in folders
-  where at least half are linked.
+- Without manifests, a release has to supply all that the public links ask for or it calls for, and
+  in such a folder, all that it or any release in use has there.
+- Without a layout, a plan makes no links for a release's new files, and the report points out
+  unlinked files in folders where at least half are linked.
 - A manifest that's absent, blank, without a final newline or a link into another release rules its
   release out. A link is removed only if the destination neither lists nor has its file, and another
   release lists it. A file that dangles outside the destination is missing, and not dropped.
-- The live release's files are only judged where the exit code would otherwise be 0. A mixture that
-  the table allows exits with 1 even if one of its releases lacks a file that no link asks for.
+- The live release's files are only judged where the exit code would otherwise be 0, so not while a
+  link is missing. A mixture that the table allows exits with 1 even if one of its releases lacks a
+  file that no link asks for.
 - The table can't name a release or a component with a space or `#` in it, or a release with a comma.
 - A switch is taken to be an upgrade, unless `--from` or `--to` says otherwise.
-- A retreat is listed for each other release in use. If there's none, and the finish is blocked or a
-  link has lost its release, it's to the release before the finish.
-- If a link has lost its release and at most one is in use, the newest installed is the finish.
+- A retreat is listed for each other release in use. If there's none, and the finish is blocked, a
+  link is missing or a link has lost its release, it's to the release before the finish.
+- If a link has lost its release and at most one is in use, the newest installed is the finish. With
+  a layout, having no release in use counts as a link that has lost its release.
 - A plan flips the most shared link that chooses the release, which also moves any links behind it
   that weren't surveyed. It never changes a link inside a release. Relative links stay relative.
 - A link that a bookmark goes through isn't flipped, unless it's `current` or is itself public. Then
@@ -61,4 +71,17 @@
   a shortcut into another release. Links that lead straight to its disk are moved too. Its own link
   isn't changed even if it's an operand, and `--from` and `--to` can't name it.
 - After any change to what it read, the survey waits 100 ms and examines everything again. That
-  includes the table, unless it comes from a pipe.
+  includes the table and the layout, unless they come from a pipe.
+- A line of the layout is malformed unless it has two words. So is one whose path is absolute or has
+  `..`, or whose place has `*`, is `/` or ends in `..`. A final slash means nothing in either word,
+  and the path `.` is the whole release.
+- `*` matches folders and dangling links too. If the folder before it leads into another release, as
+  it may through `current`, the matches come from the release's own copy of that folder, if it has one.
+- Only a place that some release gets is refused, so a line with no matches never is. For a place
+  below another, the line that's named is the lower place's.
+- A dropped path doesn't hold its place against a later line.
+- The search wouldn't reach a bookmark, or a place below a missing `current` or in an unmounted
+  release. A link on the way that dangles, loops or leads to a file blocks the way, unless it points
+  to where the search wouldn't go, which gets the line refused.
+- A dropped file's link that's repointed gets the same target as a new link would. `current` is never
+  moved just so that new links can go through it.
