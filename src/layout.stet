@@ -20,6 +20,8 @@ pub table Mistake | message: Str {
   bad_path        | "a path has to stay inside a release, as share/doc does"
   bad_place       | "a place has to end in a name for the link"
   stray_wildcard  | "* can only be in the path's last name"
+  nested          | "it gives a release a place below another of its places"
+  unreached       | "the search for public links wouldn't reach its place"
 }
 
 pub data LayoutError { line_number: Int, mistake: Mistake }

@@ -113,7 +113,8 @@ pub fn request_of(releases: Releases, chain: Chain) -> Request? {
   requests.first_where(request => not request.item.has("..")) else requests.first()
 }
 
-fn request_at_end(releases: Releases, chain: Chain) -> Request? {
+// What the end of a chain asks of the release that it's in, or of the one that's gone from there.
+pub fn request_at_end(releases: Releases, chain: Chain) -> Request? {
   // Whatever `current` leads to is meant to be a folder.
   is_of_current = chain.hops.any(hop => releases.is_current(hop.place) and hop.rest.is_empty())
   match chain.end {

@@ -93,16 +93,31 @@ fn from_manifests(
     invariant every done in asked[..at] { dropped.has(done.item) or needs.has(done) }
     invariant every item in dropped { not own.ships(item) }
 
-    // An item that no release lists may be the site's own, so its link is never removed.
-    is_dropped = not own.ships(need.item)
-      and all.any(other => other.ships(need.item))
-      and is_absent(edit view, releases, release, need.item)
-    if is_dropped { dropped.add(need.item) } else { needs.push(need) }
+    if is_dropped(edit view, releases, release, need.item, own, all) {
+      dropped.add(need.item)
+    } else {
+      needs.push(need)
+    }
   }
 
   linked = Set.of(needs.map(need => need.item))
   needs.append(own.listed.filter(item => not linked.has(item)).map(item => Need { item }))
   Requirements { needs, dropped }
+}
+
+// `own` is the release's manifest, and `all` has every release's. An item that none lists may be
+// the site's own, so its link is never removed.
+pub fn is_dropped(
+  edit view: View,
+  releases: Releases,
+  release: Text,
+  item: Route,
+  own: Manifest,
+  all: [Manifest],
+) -> Bool {
+  not own.ships(item)
+    and all.any(other => other.ships(item))
+    and is_absent(edit view, releases, release, item)
 }
 
 fn is_absent(edit view: View, releases: Releases, release: Text, item: Route) -> Bool {

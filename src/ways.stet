@@ -1,0 +1,59 @@
+// The way to a folder that's to hold public links, and may not exist yet.
+import ./places { Place }
+import ./releases { Releases }
+import ./view { View }
+
+// `folder` is where it really is, or would be once it was made. If something that's no folder
+// blocks the way, the names go on from there as they were spelled.
+pub data Way { folder: Place, is_searched: Bool, is_blocked: Bool = false }
+
+// `starts` has the places where the search for public links begins.
+pub fn follow(edit view: View, releases: Releases, starts: Set<Place>, route: [Text]) -> Way {
+  var here = Place()
+  for at, name in route {
+    next = places.child(here, name)
+    end = releases.follow(edit view, next).end
+    if end is :found(folder, :folder) {
+      here = folder
+      continue
+    }
+
+    // What's made where a release or `current` used to be would pass for part of a release.
+    is_open = match end {
+      :found(file, _) => is_searched(releases, starts, file)
+      :missing(gap, _) => is_searched(releases, starts, gap)
+        and not releases.is_entrance(gap, is_wanted_as_folder: true)
+      :looped => is_searched(releases, starts, next)
+      :denied(_) => false
+    }
+
+    // The kernel can't climb back out of a folder that isn't there.
+    return Way {
+      folder: here + route[at..],
+      is_searched: is_open and not route[at..].has(".."),
+      is_blocked: is_open and view.look(next) is not :absent,
+    }
+  }
+
+  Way { folder: here, is_searched: is_searched(releases, starts, here) }
+}
+
+// Whether the search would find a link at `place`, which is directly in this way's folder.
+pub fn Way.is_reached(self, releases: Releases, starts: Set<Place>, place: Place) -> Bool {
+  if releases.holding(place) is not none or releases.unmounted_item(place) is not none {
+    return false
+  }
+
+  starts.has(place) or (@is_searched and not releases.bookmarks.has(place))
+}
+
+// Whether the search would go into a folder at `place`.
+fn is_searched(releases: Releases, starts: Set<Place>, place: Place) -> Bool {
+  if releases.holding(place) is not none { return false }
+  for depth in reverse 0..=place.size {
+    if place[..depth] == releases.folder { return false }
+    if starts.has(place[..depth]) { return true }
+  }
+
+  false
+}
