@@ -1,4 +1,4 @@
-// which-release --releases DIR [--table FILE] PUBLIC...
+// which-release --releases DIR [--table FILE] [--layout FILE] PUBLIC...
 import cli
 import io
 import system
@@ -7,7 +7,7 @@ import ./directions { Switch }
 import ./places { Route }
 import ./report
 import ./shell
-import ./survey { Attempts, Scope, ScopeError, TableSource, Unsettled }
+import ./survey { Attempts, LayoutSource, Scope, ScopeError, Source, Unsettled }
 import ./verdict
 
 // The survey changes nothing on the disk.
@@ -18,6 +18,7 @@ data Options {
   public: Operands,
   releases: cli.File,       // the folder that has a folder for each release
   compatible: cli.File?,    // the table of compatible versions
+  layout: cli.File?,        // the links that each release calls for
   manifest: Text?,          // the file in each release that lists all that it ships
   from: Text?,              // the release to retreat to
   to: Text?,                // the release to finish on, if it isn't the newest in use
@@ -31,6 +32,7 @@ Options is cli.Cli {
   public as "PUBLIC",
   releases as "--releases DIR",
   compatible as "--table FILE",
+  layout as "--layout FILE",
   manifest as "--manifest NAME",
   from as "--from RELEASE",
   to as "--to RELEASE"
@@ -63,7 +65,7 @@ fn main() -> u8 {
 
 fn run(options: Options) -> u8 {
   // What's read outside the survey isn't checked for changes.
-  claim never uses files except [survey.run, route_to, table_source]
+  claim never uses files except [survey.run, route_to, source_of, working_folder]
 
   // The exit code is the verdict on all that the survey found, by the user's table.
   claim if succeeds {
@@ -79,7 +81,10 @@ fn run(options: Options) -> u8 {
   scope = Scope {
     releases: route_to(options.releases),
     public: options.public.map(file => route_to(file)),
-    table: table_source(options.compatible),
+    table: options.compatible.map(file => source_of(file)) else :given(""),
+    layout: options.layout.map(file => {
+      LayoutSource { source: source_of(file), working_folder: working_folder() }
+    }),
     manifest: options.manifest.map(name => places.route_of(name)),
     switch: Switch { from: options.from, to: options.to },
   }
@@ -93,23 +98,24 @@ fn run(options: Options) -> u8 {
 }
 
 // A pipe can only be read once, so that's done here. A file is left to the survey.
-fn table_source(file: cli.File?) -> TableSource {
-  claim if succeeds and file is not none and result is :given(_) {
+fn source_of(file: cli.File) -> Source {
+  claim if succeeds and result is :given(_) {
     last io.stat returned some(stat) and stat.kind is not :file
   }
 
-  named = file else return :given("")
-  if io.stat(named.path()) is some(stat) and stat.kind is not :file {
-    return :given(system.decode_file_name(io.read(named.path())))
+  if io.stat(file.path()) is some(stat) and stat.kind is not :file {
+    return :given(system.decode_file_name(io.read(file.path())))
   }
 
-  :file(route_to(named))
+  :file(route_to(file))
 }
 
 fn route_to(file: cli.File) -> Route {
   route = places.route_of(file.text())
-  if file.text().starts_with("/") { route } else { places.route_of(io.real_path(".")) + route }
+  if file.text().starts_with("/") { route } else { working_folder() + route }
 }
+
+fn working_folder() -> Route { places.route_of(io.real_path(".")) }
 
 fn explain(error: ScopeError) -> Text {
   match error {
@@ -121,6 +127,8 @@ fn explain(error: ScopeError) -> Text {
       "a public link ends in {shell.path(folder)}, which has no digit in its name. If it's a "
         + "release, name it with --from or --to. If it's a public folder, give it as an operand."
     :no_table(route) => "there's no table at {shell.path(route)}"
+    :no_layout(route) => "there's no layout at {shell.path(route)}"
+    :bad_layout(wrong) => "line {wrong.line_number} of the layout: {wrong.mistake.message}"
     :nested(pair) =>
       "can't tell {shell.word(pair.one)} from {shell.word(pair.other)}, as one is inside the other"
   }

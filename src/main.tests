@@ -940,3 +940,52 @@ test "the column ./bin means bin" with scenarios {
     )
   })
 }
+
+// Lays out paths that begin at the working folder, and the file `layout` there.
+fn with_layout(text: Str, paths: [Str], scene: fn()) {
+  with_installation("", () => {
+    for path in paths { lay_out(in_top("TOP/{path}")) }
+    write_file("layout", text)
+    scene()
+  })
+}
+
+// Puts the working folder in the place of TOP.
+fn in_top(text: Str) -> Text {
+  top = real_path(".") else panic("there's a working folder")
+  text.replace("TOP", top.trim_suffix("/"))
+}
+
+const no_links: [Str] = ["releases/1.0/bin/a", "releases/2.0/bin/a", "public/README"]
+
+test "a layout is refused by the line that's wrong" with scenarios {
+  (text, complaint) = each(
+    (
+      "# My links\nbin/* public/bin\nshare/*/index public/share\n",
+      "line 3 of the layout: * can only be in the path's last name",
+    ),
+    (
+      "bin/* public/bin\nbin/a elsewhere/a\n",
+      "line 2 of the layout: the search for public links wouldn't reach its place",
+    ),
+    (
+      "share/* public/share\nshare/man/* public/share/man\n",
+      "line 2 of the layout: it gives a release a place below another of its places",
+    ),
+  )
+
+  with_layout(text, no_links + ["elsewhere/README", "releases/2.0/share/man/a.1"], () => {
+    expect_refusal("--releases releases --layout layout public", complaint)
+    expect_refusal("--releases releases --layout /gone public", "there's no layout at /gone")
+  })
+}
+
+test "a layout that's mended during the survey is read again" with scenarios {
+  with_installation(through_current, () => {
+    expect_no_blend(
+      "--layout /layout",
+      () => write_file("/layout", "bin/* /pub\n"),
+      () => write_file("/layout", "bin/*\n"),
+    )
+  })
+}

@@ -1,9 +1,11 @@
 // Puts the parts of a survey together, and repeats it until the installation has held still.
 import system
 import tasks
+import ./calls { Calls }
 import ./chains
 import ./components { Component }
 import ./directions { Evidence, Switch }
+import ./layout { LayoutError }
 import ./links { Link }
 import ./places { Place, Route }
 import ./plans { Plan, Shortfall }
@@ -18,13 +20,15 @@ pub type Attempts = Int where it >= 1
 pub data Scope {
   releases: Route,
   public: List<Route>,
-  table: TableSource = :given(""),
+  table: Source = :given(""),
+  layout: LayoutSource? = none,
   manifest: Route? = none,
   switch: Switch = Switch {},
 }
 
-// The table of compatible versions may be behind a shared link too, if the releases ship it.
-pub type TableSource = given(Text) | file(Route)
+// The table and the layout may be behind a shared link too, if the releases ship them.
+pub type Source = given(Text) | file(Route)
+pub data LayoutSource { source: Source, working_folder: Route }
 
 // Why the scope doesn't fit what's on the disk.
 pub type ScopeError =
@@ -34,6 +38,8 @@ pub type ScopeError =
   | not_installed(Text)
   | unexplained(Place)
   | no_table(Route)
+  | no_layout(Route)
+  | bad_layout(LayoutError)
   | nested(Nested)
 
 pub type Survey {
@@ -127,7 +133,7 @@ fn examine(edit view: View, scope: Scope) -> Survey {
     }
   }
 
-  table = read_table(edit view, scope.table)
+  table = read_source(edit view, scope.table, route => :no_table(route))
   named = scope.public.map(route => {
     chains.locate(edit view, route) else fail ScopeError.not_public(route)
   })
@@ -136,6 +142,7 @@ fn examine(edit view: View, scope: Scope) -> Survey {
   public = named.map(place => starting_point(edit view, installed, place))
   found = links.examine_all(edit view, installed, public)
   refuse_unexplained(installed, found, public)
+  _ = find_calls(edit view, installed, public, scope.layout)
   grouped = components.infer(edit view, installed, found)
   shortfall = live_shortfall(edit view, installed, found)
   (finish, retreats) = plan_both_ways(edit view, installed, found, scope.switch)
@@ -150,15 +157,33 @@ fn examine(edit view: View, scope: Scope) -> Survey {
   }
 }
 
-fn read_table(edit view: View, source: TableSource) -> Text {
+fn read_source(edit view: View, source: Source, if_absent: fn(Route) -> ScopeError) -> Text {
   match source {
     :given(text) => text
     :file(route) => {
-      if chains.follow(edit view, route).end is not :found(_, _) { fail ScopeError.no_table(route) }
+      if chains.follow(edit view, route).end is not :found(_, _) { fail if_absent(route) }
 
       // It's opened by its route, as the chain of /dev/stdin ends in /proc and not at the file.
       system.decode_file_name(view.read(route))
     }
+  }
+}
+
+fn find_calls(
+  edit view: View,
+  installed: Releases,
+  public: [Place],
+  named: LayoutSource?,
+) -> Calls {
+  given = named else return Calls {}
+  text = read_source(edit view, given.source, route => :no_layout(route))
+  calls.find(
+    edit view,
+    installed,
+    public,
+    layout.parse(text, given.working_folder),
+  ) catch LayoutError(e) {
+    fail ScopeError.bad_layout(e)
   }
 }
 
