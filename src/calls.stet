@@ -1,6 +1,6 @@
-// Works out from the layout which links each release calls for, and where each one belongs.
+// Works out from the layout which links each release calls for, and what is in their places.
 import ./layout { Layout, LayoutError, Line }
-import ./links
+import ./links { Link }
 import ./manifests { Manifest }
 import ./needs
 import ./places { Place, Route }
@@ -8,17 +8,41 @@ import ./releases { Releases }
 import ./view { View }
 import ./ways { Way }
 
+// A place is filled if its link asks for the right item, wherever that link ends.
+pub type Occupancy = filled | empty | taken
+
 // A link that a release calls for. `route` is its place as the layout spells it.
-pub data Call { place: Place, route: Route, item: Route, line_number: Int }
+pub data Call { place: Place, route: Route, item: Route, occupancy: Occupancy, line_number: Int }
 
 pub data Calls { by_release: Map<Text, Map<Place, Call>> = Map() }
 
 pub fn Calls.of(self, release: Text) -> List<Call> { @by_release.get(release)?.values() else [] }
 
+// The links that every release in use calls for, and that aren't there, in order of their places.
+pub fn Calls.missing(self, in_use: [Text]) -> List<Call> {
+  first = in_use.first() else return []
+  missing = @of(first).filter(call => {
+    call.occupancy is not :filled and in_use.all(release => @includes(release, call))
+  })
+
+  missing.sorted_by(call => call.place[..])
+}
+
+fn Calls.includes(self, release: Text, call: Call) -> Bool {
+  @by_release.get(release) is some(called) and called.get(call.place)?.item == call.item
+}
+
 // `starts` has the places where the search for public links begins. If the layout gives any release
 // a place that it can't have, this fails with the first such line.
-pub fn find(edit view: View, releases: Releases, starts: [Place], laid_out: Layout) -> Calls {
+pub fn find(
+  edit view: View,
+  releases: Releases,
+  starts: [Place],
+  public: [Link],
+  laid_out: Layout,
+) -> Calls {
   start_set = Set.of(starts)
+  asked = Map.of_pairs(public.filter_map(link => (link.place, try link.request?.item)))
   manifests_by_release = load_manifests(edit view, releases)
   all_manifests = manifests_by_release.values()
   var calls = Calls {}, errors = List<LayoutError>()
@@ -41,7 +65,8 @@ pub fn find(edit view: View, releases: Releases, starts: [Place], laid_out: Layo
           errors.push(LayoutError { line_number: line.number, mistake: :unreached })
         } else if not called.has(place) {
           route = places.child(folder, name)
-          called[place] = Call { place, route, item, line_number: line.number }
+          occupancy = occupancy_of(edit view, way, place, is_asked_for: asked.get(place) == item)
+          called[place] = Call { place, route, item, occupancy, line_number: line.number }
         }
       }
     }
@@ -57,6 +82,11 @@ pub fn find(edit view: View, releases: Releases, starts: [Place], laid_out: Layo
 
   if errors.min_by(error => error.line_number) is some(error) { fail error }
   calls
+}
+
+fn occupancy_of(edit view: View, way: Way, place: Place, is_asked_for: Bool) -> Occupancy {
+  if is_asked_for { return :filled }
+  if way.is_blocked or view.look(place) is not :absent { :taken } else { :empty }
 }
 
 fn load_manifests(edit view: View, releases: Releases) -> Map<Text, Manifest> {

@@ -6,14 +6,19 @@ with Fs, Disk, FileInfo, FileControl = FakeDisk.new()
 
 const two_releases = "/r/1/bin/a\n/r/2/bin/a\n/pub/"
 
-// What release 2 calls for, as in "/pub/a=bin/a", or why the layout is refused.
-fn called_for(text: Str, disk: Str = "", starts: Str = "/pub", manifest: Str? = none) -> Text {
+fn calls_for(text: Str, disk: Str, starts: Str = "/pub", manifest: Str? = none) -> Calls {
   lay_out(two_releases)
   lay_out(disk)
   var view = View()
   installed = releases.find(edit view, at("/r"), [], manifest.map(name => at(name)))
   start_places = starts.words().map(path => at(path))
-  calls = find(edit view, installed, start_places, layout.parse(text, [])) catch LayoutError(e) {
+  public = links.examine_all(edit view, installed, start_places)
+  find(edit view, installed, start_places, public, layout.parse(text, []))
+}
+
+// What release 2 calls for, as in "/pub/a=bin/a", or why the layout is refused.
+fn called_for(text: Str, disk: Str = "", starts: Str = "/pub", manifest: Str? = none) -> Text {
+  calls = calls_for(text, disk, starts, manifest) catch LayoutError(e) {
     return "line {e.line_number} is {e.mistake.name}"
   }
 
@@ -91,4 +96,32 @@ test "a place is where the links on the way lead, and may be an operand itself" 
   expect called_for("bin/* /pub/x/new", "/usr/\n/pub/x -> ../usr", "/usr") == "/usr/new/a=bin/a"
   expect called_for("bin/* /etc", "/etc/a -> /r/1/bin/a", "/etc/a") == "/etc/a=bin/a"
   expect called_for("bin/* /r/shared", "/r/shared/", "/r/shared") == "/r/shared/a=bin/a"
+}
+
+test "a place is filled by any link that asks for its path, and taken by anything else" {
+  (disk, occupancy) = each(
+    ("/pub/x/a -> /r/1/bin/a", Occupancy.filled),
+    ("/pub/x/a -> /r/0/bin/a", Occupancy.filled),
+    ("/pub/x/a -> /current/bin/a", Occupancy.filled),
+    ("/pub/x -> y\n/pub/y/a -> b\n/pub/y/b -> /r/2/bin/./a", Occupancy.filled),
+    ("", Occupancy.empty),
+    ("/pub/x/", Occupancy.empty),
+    ("/pub/x/a", Occupancy.taken),
+    ("/pub/x/a/", Occupancy.taken),
+    ("/pub/x/a -> gone", Occupancy.taken),
+    ("/pub/x/a -> /r/2/bin", Occupancy.taken),
+    ("/pub/x", Occupancy.taken),
+    ("/pub/x -> gone", Occupancy.taken),
+    ("/pub/x -> x", Occupancy.taken),
+    ("/pub/x -> y\n/pub/y", Occupancy.taken),
+  )
+
+  expect calls_for("bin/a pub/x/a", disk).of("2").map(call => call.occupancy) == [occupancy]
+}
+
+test "a link is only missing if some release is in use, and all in use call for it" {
+  calls = calls_for("sbin/* pub\nbin/* pub", "/r/2/bin/new\n/r/1/bin/b\n/r/2/sbin/b")
+  (in_use, missing) = each(("", ""), ("2", "bin/a sbin/b bin/new"), ("1 2", "bin/a"))
+  expect calls.missing(in_use.words().map(name => copy name)).map(call => call.item)
+    == missing.words().map(path => at(path))
 }

@@ -989,3 +989,73 @@ test "a layout that's mended during the survey is read again" with scenarios {
     )
   })
 }
+
+fn survey_layout(options: Str = "") -> CommandResult {
+  run_command("--releases releases --layout layout public {options}")
+}
+
+const usual_layout = "bin/*      public/bin\nshare/tpl  public/share/tpl\n"
+
+const usual_releases: [Str] = [
+  "releases/1.0/bin/a",
+  "releases/1.0/bin/b",
+  "releases/1.0/share/tpl/t",
+  "releases/2.0/bin/a",
+  "releases/2.0/bin/b",
+  "releases/2.0/share/tpl/t",
+]
+
+fn with_usual_layout(paths: [Str], scene: fn()) {
+  with_layout(usual_layout, usual_releases + paths, scene)
+}
+
+// Gives each item, such as bin/a, a link at the same path below public.
+fn link_to(release: Str, items: Str) {
+  for item in items.words() {
+    lay_out(in_top("TOP/public/{item} -> ../../releases/{release}/{item}"))
+  }
+}
+
+test "a missing link spoils a mixture that the table allows, unless only one release has it"
+    with scenarios {
+  with_usual_layout(["releases/2.0/bin/new"], () => {
+    link_to("2.0", "bin/a bin/b")
+    link_to("1.0", "share/tpl")
+    write_file("table", "bin share/tpl\n2.0 1.0\n")
+    expect survey_layout("--table table").exit_code == 1
+
+    fixtures.remove("public/bin/b")
+    result = survey_layout("--table table")
+    expect result.exit_code == 3
+    expect result.stdout.starts_with(
+      "1 public link is missing. Releases are mixed, as line 2 of the table allows.\n"
+    )
+  })
+}
+
+test "missing links are counted and listed after broken ones" with scenarios {
+  with_usual_layout(["public/bin/b -> gone"], () => {
+    link_to("2.0", "bin/a")
+    expect survey_layout().stdout.starts_with(in_top("""
+      1 public link is broken. 2 public links are missing. Release 2.0 is live.
+
+      Components:
+        bin  1 link  on 2.0
+
+      Broken links:
+        TOP/public/bin/b dangles, as there's no TOP/public/bin/gone (no plan covers it)
+
+      Missing links:
+        TOP/public/bin/b, for bin/b (the place is taken)
+        TOP/public/share/tpl, for share/tpl
+
+      """))
+  })
+}
+
+test "a file that takes a link's place during the survey is noticed" with scenarios {
+  with_installation(through_current, () => {
+    write_file("/layout", "bin/a /pub/c\n")
+    expect_no_blend("--layout /layout", () => lay_out("/pub/c"), () => fixtures.remove("/pub/c"))
+  })
+}

@@ -1,5 +1,6 @@
 // Words a survey for the person who ran it.
 import unicode
+import ./calls { Call }
 import ./chains { Change }
 import ./links { Link }
 import ./places { Place }
@@ -19,6 +20,7 @@ pub fn render(settled: Settled, verdict: Verdict, lists_all: Bool) -> Text {
       if lists_all { "Public links:" } else { "Broken links:" },
       listed.map(link => describe_link(link)),
     ),
+    section("Missing links:", survey.missing.map(call => describe_call(call))),
   ]
 
   if verdict.state is :live(release) and verdict.shortfall is some(:files(missing)) {
@@ -53,9 +55,17 @@ fn section(heading: Str, lines: [Text]) -> Text {
 }
 
 fn headline(verdict: Verdict) -> Text {
-  state = describe_state(verdict)
-  if verdict.broken_count == 0 { return state }
-  "{verdict.broken_count.with_noun("public link is", "public links are")} broken. {state}"
+  count_links(verdict.broken_count, "broken")
+    + count_links(verdict.missing_count, "missing")
+    + describe_state(verdict)
+}
+
+fn count_links(count: Int, fault: Str) -> Text {
+  if count == 0 {
+    ""
+  } else {
+    "{count.with_noun("public link is", "public links are")} {fault}. "
+  }
 }
 
 fn describe_state(verdict: Verdict) -> Text {
@@ -111,6 +121,11 @@ fn describe_link(link: Link) -> Text {
 
   caveat = if link.is_lost() { " (no plan covers it)" } else { "" }
   "{shell.path(link.place)} {ending}{caveat}"
+}
+
+fn describe_call(call: Call) -> Text {
+  caveat = if call.occupancy is :taken { " (the place is taken)" } else { "" }
+  "{shell.path(call.place)}, for {shell.item(call.item)}{caveat}"
 }
 
 fn describe_plan(survey: Survey, action: Str, plan: Plan) -> Text {

@@ -1,7 +1,7 @@
 // Puts the parts of a survey together, and repeats it until the installation has held still.
 import system
 import tasks
-import ./calls { Calls }
+import ./calls { Call, Calls }
 import ./chains
 import ./components { Component }
 import ./directions { Evidence, Switch }
@@ -46,6 +46,7 @@ pub type Survey {
   pub readonly releases: Releases,
   pub readonly links: List<Link>,
   pub readonly components: List<Component>,
+  pub readonly missing: List<Call>,
   pub readonly shortfall: Shortfall?,  // of the live release, if the links are otherwise in order
   pub readonly finish: Plan?,
   pub readonly retreats: List<Plan>,
@@ -115,7 +116,9 @@ fn examine(edit view: View, scope: Scope) -> Survey {
   }
 
   // If the links give no cause for alarm, the live release's files have been judged.
-  claim if succeeds and every link in result.links { link.attribution is not :broken } {
+  claim if succeeds
+      and result.missing.is_empty()
+      and every link in result.links { link.attribution is not :broken } {
     every live: Text {
       if links.is_only_release(result.links, live) {
         last plans.shortfall(_, installed, public, release) returned (result.shortfall)
@@ -142,14 +145,16 @@ fn examine(edit view: View, scope: Scope) -> Survey {
   public = named.map(place => starting_point(edit view, installed, place))
   found = links.examine_all(edit view, installed, public)
   refuse_unexplained(installed, found, public)
-  _ = find_calls(edit view, installed, public, scope.layout)
+  called = find_calls(edit view, installed, public, found, scope.layout)
+  missing = called.missing(links.releases_in_use(installed, found))
   grouped = components.infer(edit view, installed, found)
-  shortfall = live_shortfall(edit view, installed, found)
+  shortfall = live_shortfall(edit view, installed, found, missing)
   (finish, retreats) = plan_both_ways(edit view, installed, found, scope.switch)
   Survey {
     releases: installed,
     links: found,
     components: grouped,
+    missing,
     shortfall,
     finish,
     retreats,
@@ -173,6 +178,7 @@ fn find_calls(
   edit view: View,
   installed: Releases,
   public: [Place],
+  found: [Link],
   named: LayoutSource?,
 ) -> Calls {
   given = named else return Calls {}
@@ -181,14 +187,20 @@ fn find_calls(
     edit view,
     installed,
     public,
+    found,
     layout.parse(text, given.working_folder),
   ) catch LayoutError(e) {
     fail ScopeError.bad_layout(e)
   }
 }
 
-fn live_shortfall(edit view: View, installed: Releases, found: [Link]) -> Shortfall? {
-  if found.any(link => link.attribution is :broken) { return none }
+fn live_shortfall(
+  edit view: View,
+  installed: Releases,
+  found: [Link],
+  missing: [Call],
+) -> Shortfall? {
+  if found.any(link => link.attribution is :broken) or not missing.is_empty() { return none }
   plans.shortfall(edit view, installed, found, try links.live_release(found))
 }
 

@@ -1,4 +1,5 @@
 // Decides whether what's live is one release, a mixture that works or a mixture that may not.
+import ./calls { Call }
 import ./compatibility { Row, Table }
 import ./components { Component, accounts_for, none_is_left_out }
 import ./links { Link, is_only_release, live_release }
@@ -14,14 +15,20 @@ pub type State =
 
 pub type Objection = split(component: Route) | no_table | uncovered(component: Route) | no_row
 
-pub data Verdict { state: State, broken_count: Int, shortfall: Shortfall? = none }
+pub data Verdict {
+  state: State,
+  broken_count: Int,
+  missing_count: Int = 0,
+  shortfall: Shortfall? = none,
+}
 
 pub fn Verdict.exit_code(self) -> u8 {
   claim result is 0 | 1 | 3
 
+  if @broken_count != 0 or @missing_count != 0 { return 3 }
   match @state {
-    :live(_) if @broken_count == 0 and @shortfall is none => 0
-    :compatible(_) if @broken_count == 0 => 1
+    :live(_) if @shortfall is none => 0
+    :compatible(_) => 1
     else => 3
   }
 }
@@ -31,15 +38,21 @@ pub fn judge(
   links: [Link],
   components: [Component],
   compatible: Table,
+  missing: [Call],
   shortfall: Shortfall?,
 ) -> Verdict {
   proved require accounts_for(components, links)
 
   // The exit codes are just those in README.md.
   claim (result.exit_code() == 0)
-    == (is_unbroken(links) and is_used(links) and not is_mixed(links) and shortfall is none)
+    == (is_unbroken(links)
+      and missing.is_empty()
+      and is_used(links)
+      and not is_mixed(links)
+      and shortfall is none)
   claim (result.exit_code() == 1)
     == (is_unbroken(links)
+      and missing.is_empty()
       and is_mixed(links)
       and any row in compatible.rows { vouches(row, components) })
 
@@ -47,8 +60,9 @@ pub fn judge(
     result.exit_code() == 3
   }
 
-  // Nothing hides a broken link, and no mixture passes for a clean installation.
+  // Nothing hides a broken or missing link, and no mixture passes for a clean installation.
   claim if any link in links { link.attribution is :broken } { result.exit_code() == 3 }
+  claim if not missing.is_empty() { result.exit_code() == 3 }
   claim if result.exit_code() == 0 {
     every one in links {
       every other in links {
@@ -73,7 +87,12 @@ pub fn judge(
   }
 
   broken_count = links.count(link => link.attribution is :broken)
-  Verdict { state: state_of(links, components, compatible), broken_count, shortfall }
+  Verdict {
+    state: state_of(links, components, compatible),
+    broken_count,
+    missing_count: missing.size,
+    shortfall,
+  }
 }
 
 fn state_of(links: [Link], components: [Component], compatible: Table) -> State {

@@ -19,7 +19,7 @@ fn verdict_of(mixture: Str, others: [Attribution] = [], table_text: Str = vendor
   })
 
   attributions = grouped.flat_map(it => it.live.map(name => Attribution.release(name))) + others
-  judge(attributions.map(it => link_with(it)), grouped, compatibility.parse(table_text), none)
+  judge(attributions.map(it => link_with(it)), grouped, compatibility.parse(table_text), [], none)
 }
 
 expect verdict_of("bin=1,1 templates=1", [:outside]).state == :live("1")
