@@ -14,9 +14,14 @@ pub type Occupancy = filled | empty | taken
 // A link that a release calls for. `route` is its place as the layout spells it.
 pub data Call { place: Place, route: Route, item: Route, occupancy: Occupancy, line_number: Int }
 
-pub data Calls { by_release: Map<Text, Map<Place, Call>> = Map() }
+pub data Calls { has_layout: Bool = false, by_release: Map<Text, Map<Place, Call>> = Map() }
 
 pub fn Calls.of(self, release: Text) -> List<Call> { @by_release.get(release)?.values() else [] }
+
+// The items that a release calls for, and whose places have no link that asks for them.
+pub fn Calls.unlinked_items(self, release: Text) -> List<Route> {
+  @of(release).filter(call => call.occupancy is not :filled).map(call => call.item)
+}
 
 // The links that every release in use calls for, and that aren't there, in order of their places.
 pub fn Calls.missing(self, in_use: [Text]) -> List<Call> {
@@ -45,7 +50,7 @@ pub fn find(
   asked = Map.of_pairs(public.filter_map(link => (link.place, try link.request?.item)))
   manifests_by_release = load_manifests(edit view, releases)
   all_manifests = manifests_by_release.values()
-  var calls = Calls {}, errors = List<LayoutError>()
+  var calls = Calls { has_layout: true }, errors = List<LayoutError>()
   for line in laid_out.lines {
     is_pattern = layout.is_pattern(line.path)
     folder = if is_pattern { line.place[..] } else { places.parent(line.place) }

@@ -1059,3 +1059,56 @@ test "a file that takes a link's place during the survey is noticed" with scenar
     expect_no_blend("--layout /layout", () => lay_out("/pub/c"), () => fixtures.remove("/pub/c"))
   })
 }
+
+test "a path that's called for has to be there, and so does all that it has in a release in use"
+    with scenarios {
+  with_layout("{usual_layout}doc public/doc", usual_releases + ["releases/1.0/share/tpl/u"], () => {
+    link_to("1.0", "bin/a bin/b")
+    expect survey_layout("--to 2.0").stdout.contains("""
+      Can't finish the switch to 2.0, which has missing files:
+        doc
+        share/tpl/u
+
+      """)
+  })
+}
+
+// Gives each release a manifest that lists all that `paths` has in it.
+fn write_manifests(paths: [Str]) {
+  for release in ["releases/1.0/", "releases/2.0/"] {
+    items = paths.filter_map(path => path.strip_prefix(release))
+    write_file("{release}FILES", items.join("\n") + "\n")
+  }
+}
+
+test "a release may lack a path that the layout names only if the manifests show it was dropped"
+    with scenarios {
+  paths = usual_releases + ["releases/1.0/old"]
+  with_layout("{usual_layout}old public/old", paths, () => {
+    link_to("2.0", "bin/a bin/b share/tpl")
+    write_manifests(paths)
+    expect survey_layout("--manifest FILES").exit_code == 0
+
+    write_manifests(each(usual_releases[..], paths + ["releases/2.0/old"]))
+    result = survey_layout("--manifest FILES")
+    expect result.exit_code == 3
+    expect result.stdout.contains("finish the switch to 2.0, which has missing files:\n  old\n")
+  })
+}
+
+test "with a layout, there's no guess about files whose neighbors have links" with scenarios {
+  with_layout(each("", "{usual_layout}bin/b -"), usual_releases, () => {
+    link_to("2.0", "bin/a share/tpl")
+    expect survey_layout() == CommandResult {
+      exit_code: 0,
+      stdout: """
+        Release 2.0 is live.
+
+        Components:
+          bin        1 link  on 2.0
+          share/tpl  1 link  on 2.0
+
+        """,
+    }
+  })
+}

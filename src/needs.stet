@@ -27,16 +27,26 @@ pub spec fn cover(needs: [Need], link: Link) -> Bool {
   }
 }
 
+pub spec fn include(needs: [Need], items: [Route]) -> Bool {
+  every item in items {
+    any need in needs { need.item == item }
+  }
+}
+
+// `called_for` has items that are judged as if links asked for them, and that weren't dropped.
 // Returns none if the release should have a manifest, and has no whole one.
 pub fn of_release(
   edit view: View,
   releases: Releases,
   public: [Link],
+  called_for: [Route],
   release: Text,
 ) -> Requirements? {
   claim if succeeds and result is some(required) {
     every link in public { required.drops(link) or cover(required.needs, link) }
   }
+
+  claim if succeeds and result is some(required) { include(required.needs, called_for) }
 
   // Without manifests, nothing counts as dropped.
   claim if succeeds and releases.manifest is none {
@@ -49,22 +59,26 @@ pub fn of_release(
   }
 
   match releases.manifest {
-    some(manifest_item) => from_manifests(edit view, releases, public, release, manifest_item)
-    none => Requirements { needs: infer(edit view, releases, public, release) }
+    some(manifest_item) =>
+      from_manifests(edit view, releases, public, called_for, release, manifest_item)
+    none => Requirements { needs: infer(edit view, releases, public, called_for, release) }
   }
 }
 
-// All that the release lists, and whatever else a public link asks for, unless it was dropped.
+// All that the release lists, and whatever else is asked or called for, unless it was dropped.
 fn from_manifests(
   edit view: View,
   releases: Releases,
   public: [Link],
+  called_for: [Route],
   release: Text,
   manifest_item: Route,
 ) -> Requirements? {
   claim if succeeds and result is some(required) {
     every link in public { required.drops(link) or cover(required.needs, link) }
   }
+
+  claim if succeeds and result is some(required) { include(required.needs, called_for) }
 
   // All that the release's own manifest lists is needed, and none of that counts as dropped.
   claim if succeeds and result is some(required) {
@@ -100,6 +114,7 @@ fn from_manifests(
     }
   }
 
+  needs.append(called_for.map(item => Need { item }))
   linked = Set.of(needs.map(need => need.item))
   needs.append(own.listed.filter(item => not linked.has(item)).map(item => Need { item }))
   Requirements { needs, dropped }
@@ -132,14 +147,22 @@ fn is_absent(edit view: View, releases: Releases, release: Text, item: Route) ->
   end is :missing(place, _) and releases.holding(place) == release
 }
 
-// Whatever a public link asks for, and in a linked folder, whatever the destination or any release
+// Whatever is asked or called for, and in such a folder, whatever the destination or any release
 // in use has there.
-fn infer(edit view: View, releases: Releases, public: [Link], destination: Text) -> List<Need> {
+fn infer(
+  edit view: View,
+  releases: Releases,
+  public: [Link],
+  called_for: [Route],
+  destination: Text,
+) -> List<Need> {
   claim if succeeds {
     every link in public { cover(result, link) }
   }
 
-  asked = asked_by(public)
+  claim if succeeds { include(result, called_for) }
+
+  asked = asked_by(public) + called_for.map(item => Need { item })
   var needs = Set.of(asked)
   var sources = links.releases_in_use(releases, public)
   sources.push_unique(destination)

@@ -1,5 +1,6 @@
 // Rehearses a move to one release in memory, and offers it only if it would work. The live
 // release's files are held to the same standard as a destination's.
+import ./calls { Calls }
 import ./chains { Changes, End }
 import ./links { Link }
 import ./needs { Need, Requirements }
@@ -32,7 +33,13 @@ data Outcome { link: Place, expected: End, actual: End }
 
 data Rehearsal { changes: Changes, supplies: List<Supply>, outcomes: List<Outcome> }
 
-pub fn make(edit view: View, releases: Releases, public: [Link], destination: Text) -> Plan {
+pub fn make(
+  edit view: View,
+  releases: Releases,
+  public: [Link],
+  calls: Calls,
+  destination: Text,
+) -> Plan {
   claim if succeeds { result.destination == destination }
 
   // With the very changes that are offered, the destination has each file that it needs, and each
@@ -50,24 +57,38 @@ pub fn make(edit view: View, releases: Releases, public: [Link], destination: Te
     proposal.spares_bookmarks(changes, releases, public)
   }
 
-  required = needs.of_release(edit view, releases, public, destination)
-    else return Plan { destination, offer: :no_manifest }
+  required = needs.of_release(
+    edit view,
+    releases,
+    public,
+    calls.unlinked_items(destination),
+    destination,
+  ) else return Plan { destination, offer: :no_manifest }
   rehearsal = rehearse(edit view, releases, public, destination, required)
   offer = decide(releases, destination, rehearsal)
-  if offer is not :ready(_) { return Plan { destination, offer } }
+
+  // With a layout, there's no need to guess which files should have links.
+  if offer is not :ready(_) or calls.has_layout { return Plan { destination, offer } }
   Plan { destination, offer, unlinked: unlinked.find(edit view, releases, public, destination) }
 }
 
 pub fn Plan.is_done(self) -> Bool { @offer is :ready(changes) and changes.is_empty() }
 
 // Judges a release's files as a destination's, but with no link changed.
-pub fn shortfall(edit view: View, releases: Releases, public: [Link], release: Text) -> Shortfall? {
+pub fn shortfall(
+  edit view: View,
+  releases: Releases,
+  public: [Link],
+  calls: Calls,
+  release: Text,
+) -> Shortfall? {
   claim if succeeds and result is none {
     last needs.of_release(public: public, release: release) returned some(required)
       and every need in required.needs { is_supplied(need, releases, release, Changes()) }
   }
 
-  required = needs.of_release(edit view, releases, public, release) else return :manifest
+  required = needs.of_release(edit view, releases, public, calls.unlinked_items(release), release)
+    else return :manifest
   supplies = follow_needs(edit view, releases, release, required.needs, Changes())
   missing = supplies.filter(supply => not supply.is_met(releases, release))
   if missing.is_empty() { none } else { :files(missing) }

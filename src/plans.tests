@@ -10,7 +10,7 @@ fn offer_for(layout: Str, manifest: Str? = none) -> Text {
   var view = View()
   installed = releases.find(edit view, at("/r"), [], manifest.map(name => at(name)))
   public = links.examine_all(edit view, installed, [at("/pub")])
-  match make(edit view, installed, public, "2").offer {
+  match make(edit view, installed, public, Calls {}, "2").offer {
     :ready(changes) => {
       removed = changes.keys().filter(place => changes[place] is :remove)
       "ready" + removed.map(place => " without {places.absolute(place)}").join("")

@@ -121,7 +121,7 @@ fn examine(edit view: View, scope: Scope) -> Survey {
       and every link in result.links { link.attribution is not :broken } {
     every live: Text {
       if links.is_only_release(result.links, live) {
-        last plans.shortfall(_, installed, public, release) returned (result.shortfall)
+        last plans.shortfall(_, installed, public, _, release) returned (result.shortfall)
           and identical(installed, result.releases)
           and identical(public, result.links)
           and release == live
@@ -131,7 +131,7 @@ fn examine(edit view: View, scope: Scope) -> Survey {
 
   // Each plan, to finish or to retreat, is made for all the links.
   claim if succeeds {
-    every plans.make(_, installed, planned_for, _) returned _ {
+    every plans.make(_, installed, planned_for, _, _) returned _ {
       identical(planned_for, result.links) and identical(installed, result.releases)
     }
   }
@@ -148,8 +148,8 @@ fn examine(edit view: View, scope: Scope) -> Survey {
   called = find_calls(edit view, installed, public, found, scope.layout)
   missing = called.missing(links.releases_in_use(installed, found))
   grouped = components.infer(edit view, installed, found)
-  shortfall = live_shortfall(edit view, installed, found, missing)
-  (finish, retreats) = plan_both_ways(edit view, installed, found, scope.switch)
+  shortfall = live_shortfall(edit view, installed, found, called, missing)
+  (finish, retreats) = plan_both_ways(edit view, installed, found, called, scope.switch)
   Survey {
     releases: installed,
     links: found,
@@ -198,16 +198,18 @@ fn live_shortfall(
   edit view: View,
   installed: Releases,
   found: [Link],
+  called: Calls,
   missing: [Call],
 ) -> Shortfall? {
   if found.any(link => link.attribution is :broken) or not missing.is_empty() { return none }
-  plans.shortfall(edit view, installed, found, try links.live_release(found))
+  plans.shortfall(edit view, installed, found, called, try links.live_release(found))
 }
 
 fn plan_both_ways(
   edit view: View,
   installed: Releases,
   found: [Link],
+  called: Calls,
   switch: Switch,
 ) -> (Plan?, List<Plan>) {
   if found.all(link => link.request is none) { return (none, []) }
@@ -218,10 +220,11 @@ fn plan_both_ways(
     is_adrift: found.any(link => link.request is some(request) and request.release is none),
   }
 
-  finish = switch.finish(evidence).map(name => plans.make(edit view, installed, found, name))
+  finish =
+    switch.finish(evidence).map(name => plans.make(edit view, installed, found, called, name))
   is_blocked = finish is some(plan) and plan.offer is not :ready(_)
   origins = switch.retreats(evidence, is_blocked)
-  (finish, origins.map(name => plans.make(edit view, installed, found, name)))
+  (finish, origins.map(name => plans.make(edit view, installed, found, called, name)))
 }
 
 fn find_releases(edit view: View, scope: Scope) -> Releases {
