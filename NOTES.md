@@ -80,8 +80,8 @@
 - Only a place that some release gets is refused, so a line with no matches never is. For a place
   below another, the line that's named is the lower place's.
 - A dropped path doesn't hold its place against a later line.
-- The search wouldn't reach a bookmark, or a place below a missing `current` or in an unmounted
-  release. A link on the way that dangles, loops or leads to a file blocks the way, unless it points
-  to where the search wouldn't go, which gets the line refused.
+- The search wouldn't reach a bookmark, or a place below a missing `current` or `previous`, or in an
+  unmounted release. A link on the way that dangles, loops or leads to a file blocks the way, unless
+  it points to where the search wouldn't go, which gets the line refused.
 - A dropped file's link that's repointed gets the same target as a new link would. `current` is never
   moved just so that new links can go through it.

@@ -76,6 +76,7 @@ test "a place that the search wouldn't reach is refused" {
     ("/pub/x/a", "/pub/x -> /current/bin", "/"),
     ("/current/a", "", "/"),
     ("/previous", "", "/"),
+    ("/previous/a", "", "/"),
     ("/r/a", "", "/"),
     ("/r/shared/a", "", "/"),
     ("/pub/disk/a", "", "/pub"),

@@ -12,7 +12,8 @@ pub type End = found(Place, Kind) | missing(Place, rest: Route) | looped | denie
 
 pub data Chain { hops: List<Hop>, end: End }
 
-pub type Change = point(target: Text) | remove
+// `point` replaces any link that's there, while `create` and `make_folder` need an empty place.
+pub type Change = point(target: Text) | create(target: Text) | make_folder | remove
 pub type Changes = Map<Place, Change>
 
 // Follows `route` from the root.
@@ -60,7 +61,8 @@ pub fn walk(edit view: View, changes: Changes, route: [Text], edit hops: List<Ho
 
 fn look_after(edit view: View, changes: Changes, place: Place) -> Node {
   match changes.get(place) {
-    some(:point(target)) => :link(target)
+    some(:point(target) | :create(target)) => :link(target)
+    some(:make_folder) => :present(:folder)
     some(:remove) => :absent
     none => view.look(place)
   }

@@ -1112,3 +1112,123 @@ test "with a layout, there's no guess about files whose neighbors have links" wi
     }
   })
 }
+
+test "links that weren't remade are made through current, whichever way I go" with scenarios {
+  with_usual_layout(["current -> releases/2.0", "public/bin/a -> ../../current/bin/a"], () => {
+    expect survey_layout("--from 1.0") == CommandResult {
+      exit_code: 3,
+      stdout: in_top("""
+        2 public links are missing. Release 2.0 is live.
+
+        Components:
+          bin  1 link  on 2.0
+
+        Missing links:
+          TOP/public/bin/b, for bin/b
+          TOP/public/share/tpl, for share/tpl
+
+        To finish the switch to 2.0, change 2 links:
+          mkdir -p -- TOP/public/share
+          ln -sT -- ../../current/bin/b TOP/public/bin/b
+          ln -sT -- ../../current/share/tpl TOP/public/share/tpl
+
+        To retreat to 1.0, change 3 links:
+          mkdir -p -- TOP/public/share
+          ln -sfn -- releases/1.0 TOP/current
+          ln -sT -- ../../current/bin/b TOP/public/bin/b
+          ln -sT -- ../../current/share/tpl TOP/public/share/tpl
+
+        """),
+    }
+  })
+}
+
+test "a new link goes through a current that will lead to the destination, or else straight there"
+    with scenarios {
+  (currents, way) = each(
+    ("public/", "releases/2.0"),
+    ("current -> releases/1.0", "releases/2.0"),
+    ("current -> releases/2.0/bin", "releases/2.0"),
+    ("current -> releases/2.0", "current"),
+    ("current -> releases/1.0,releases/current -> 2.0", "releases/current"),
+    ("current -> releases/2.0,releases/current -> 2.0", "current"),
+    ("public/other -> ../releases/current/bin/a", "releases/current"),
+  )
+
+  with_usual_layout(currents.split(',').list(), () => {
+    link_to("2.0", "bin/a share/tpl")
+    expect commands_to("finish", survey_layout().stdout)
+      .has(in_top("ln -sT -- ../../{way}/bin/b TOP/public/bin/b"))
+  })
+}
+
+test "the layout may call for current itself" with scenarios {
+  with_layout("bin/b public/b\n. current", usual_releases + ["public/"], () => {
+    link_to("2.0", "bin/a")
+    expect commands_to("finish", survey_layout(".").stdout) == [
+      in_top("ln -sT -- releases/2.0 TOP/current"),
+      in_top("ln -sT -- ../current/bin/b TOP/public/b"),
+    ]
+  })
+}
+
+test "only the absent folders that get a link are named, each once" with scenarios {
+  with_layout(
+    "bin/* public/z/deep\nshare public/z/share\nbin/a public/y/x/a",
+    usual_releases,
+    () => {
+      link_to("2.0", "bin/a")
+      expect commands_to("finish", survey_layout().stdout).filter(it => it.starts_with("mkdir"))
+        == ["y/x", "z", "z/deep"].map(folder => in_top("mkdir -p -- TOP/public/{folder}"))
+    },
+  )
+}
+
+test "a place that's taken blocks both plans, until the layout leaves it out" with scenarios {
+  holder = each("", "/", " -> ../../layout", " -> ../../releases/2.0/bin/a")
+  with_usual_layout(["public/bin/b{holder}"], () => {
+    link_to("2.0", "bin/a share/tpl")
+    result = survey_layout()
+    expect result.exit_code == 3
+    expect result.stdout.starts_with("1 public link is missing. Release 2.0 is live.\n")
+    expect result.stdout.ends_with(in_top("""
+      Missing links:
+        TOP/public/bin/b, for bin/b (the place is taken)
+
+      Can't finish the switch to 2.0, as these places are taken:
+        TOP/public/bin/b
+
+      Can't retreat to 1.0, as these places are taken:
+        TOP/public/bin/b
+
+      """))
+    write_file("layout", "{usual_layout}bin/b -\n")
+    expect survey_layout().exit_code == 0
+  })
+}
+
+test "a file on the way takes a place, and a link into a release has it refused" with scenarios {
+  with_usual_layout(["public/share"], () => {
+    link_to("2.0", "bin/a bin/b")
+    result = survey_layout()
+    expect result.exit_code == 3
+    expect result.stdout.contains(
+      in_top("TOP/public/share/tpl, for share/tpl (the place is taken)")
+    )
+
+    point(in_top("TOP/public/share"), "../releases/2.0/share")
+    refused = survey_layout()
+    expect refused.exit_code == 2 and refused.stderr.contains("line 2 of the layout")
+  })
+}
+
+test "a plan isn't offered if it would move the way to a place" with scenarios {
+  paths = ["public/etc/", "releases/1.0/etc -> ../../public/etc", "releases/2.0/etc/"]
+  with_layout("bin/a public/way/a", usual_releases + paths, () => {
+    point(in_top("TOP/public/way"), "../releases/1.0/etc")
+    link_to("1.0", "bin/a")
+    expect survey_layout("--to 2.0").stdout.contains(
+      in_top("to 2.0, as these links would end in the wrong place:\n  TOP/public/etc/a\n")
+    )
+  })
+}

@@ -1,6 +1,6 @@
 // Rehearses a move to one release in memory, and offers it only if it would work. The live
 // release's files are held to the same standard as a destination's.
-import ./calls { Calls }
+import ./calls { Call, Calls }
 import ./chains { Changes, End }
 import ./links { Link }
 import ./needs { Need, Requirements }
@@ -17,6 +17,7 @@ pub type Offer =
   | ready(Changes)
   | incomplete(missing: List<Supply>)
   | no_manifest
+  | taken(List<Place>)  // The destination calls for links there, and something is in the way.
   | unsafe(misled: List<Place>)  // These links would end in the wrong place.
 
 pub type Plan {
@@ -31,7 +32,12 @@ pub type Shortfall = files(List<Supply>) | manifest
 // Where a public link should end once the changes are made, and where it would.
 data Outcome { link: Place, expected: End, actual: End }
 
-data Rehearsal { changes: Changes, supplies: List<Supply>, outcomes: List<Outcome> }
+data Rehearsal {
+  changes: Changes,
+  supplies: List<Supply>,
+  taken: List<Place>,
+  outcomes: List<Outcome>,
+}
 
 pub fn make(
   edit view: View,
@@ -64,7 +70,7 @@ pub fn make(
     calls.unlinked_items(destination),
     destination,
   ) else return Plan { destination, offer: :no_manifest }
-  rehearsal = rehearse(edit view, releases, public, destination, required)
+  rehearsal = rehearse(edit view, releases, public, calls.of(destination), destination, required)
   offer = decide(releases, destination, rehearsal)
 
   // With a layout, there's no need to guess which files should have links.
@@ -98,6 +104,7 @@ fn rehearse(
   edit view: View,
   releases: Releases,
   public: [Link],
+  called: [Call],
   destination: Text,
   required: Requirements,
 ) -> Rehearsal {
@@ -127,6 +134,9 @@ fn rehearse(
     if required.drops(link) { changes[link.place] = :remove }
   }
 
+  proposal.add_links(edit view, edit changes, releases, called, destination)
+  taken = called.filter(call => call.occupancy is :taken).map(call => call.place)
+
   // A release's own links may lead through a shared link, so they're judged after the changes too.
   supplies = follow_needs(edit view, releases, destination, required.needs, changes)
 
@@ -148,7 +158,14 @@ fn rehearse(
     outcomes.push(Outcome { link: link.place, expected, actual })
   }
 
-  Rehearsal { changes, supplies, outcomes }
+  // These are followed as the layout spells them, since a change may move a link on the way.
+  outcomes.append(called.map(call => Outcome {
+    link: call.place,
+    expected: releases.follow(edit view, releases.route_to(destination, call.item), changes).end,
+    actual: releases.follow(edit view, call.route, changes).end,
+  }))
+
+  Rehearsal { changes, supplies, taken, outcomes }
 }
 
 fn follow_needs(
@@ -173,6 +190,7 @@ fn follow_needs(
 fn decide(releases: Releases, destination: Text, rehearsal: Rehearsal) -> Offer {
   claim (result is :ready(_))
     == (rehearsal.supplies.all(supply => supply.is_met(releases, destination))
+      and rehearsal.taken.is_empty()
       and rehearsal.outcomes.all(outcome => outcome.is_right(releases, destination)))
 
   // What's offered is what was rehearsed. With it, no needed file is missing, and no link is broken
@@ -188,6 +206,7 @@ fn decide(releases: Releases, destination: Text, rehearsal: Rehearsal) -> Offer 
 
   missing = rehearsal.supplies.filter(supply => not supply.is_met(releases, destination))
   if not missing.is_empty() { return :incomplete(missing) }
+  if not rehearsal.taken.is_empty() { return :taken(rehearsal.taken) }
 
   misled = rehearsal.outcomes.filter(outcome => not outcome.is_right(releases, destination))
   if not misled.is_empty() { return :unsafe(misled.map(outcome => outcome.link)) }

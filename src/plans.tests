@@ -17,6 +17,7 @@ fn offer_for(layout: Str, manifest: Str? = none) -> Text {
     }
     :no_manifest => "no manifest"
     :incomplete(missing) => "lacks " + missing.map(supply => supply.need.item.join("/")).join(" ")
+    :taken(_) => panic("only a layout's places can be taken")
     :unsafe(misled) => "misleads " + misled.map(place => places.absolute(place)).join(" ")
   }
 }

@@ -1,6 +1,7 @@
 // Proposes the link changes that would move an installation to one release. Whether they'd work is
 // for the plans module to decide.
-import ./chains { Chain, Changes, Hop }
+import ./calls { Call }
+import ./chains { Chain, Change, Changes, Hop }
 import ./links { Link, Request }
 import ./places { Place, Route }
 import ./releases { Releases }
@@ -73,6 +74,56 @@ pub fn propose(
   }
 
   changes
+}
+
+// Adds the links that the destination calls for, wherever the place is empty.
+pub fn add_links(
+  edit view: View,
+  edit changes: Changes,
+  releases: Releases,
+  called: [Call],
+  destination: Text,
+) {
+  // `current` may be one of them, and then the others can go through it.
+  for call in called.filter(call => releases.is_current(call.place)) {
+    add_link(edit view, edit changes, releases, call, releases.route_to(destination, []))
+  }
+
+  top = entrance(edit view, releases, destination, changes)
+  for call in called.filter(call => not releases.is_current(call.place)) {
+    add_link(edit view, edit changes, releases, call, top)
+  }
+}
+
+// `top` is the way into the destination.
+fn add_link(edit view: View, edit changes: Changes, releases: Releases, call: Call, top: Route) {
+  if call.occupancy is not :empty { return }
+
+  target = places.relative(places.parent(call.place), top + call.item)
+  fill(edit changes, releases, call.place, :create(target))
+  for depth in reverse 0..call.place.size {
+    folder = copy call.place[..depth]
+    if view.look(folder) is not :absent { break }
+    fill(edit changes, releases, folder, :make_folder)
+  }
+}
+
+fn fill(edit changes: Changes, releases: Releases, place: Place, change: Change) {
+  require not releases.bookmarks.has(place)  // A layout that would need that is refused.
+
+  changes[place] = change
+}
+
+// A link through `current` is carried along by the next flip, so that's the way in if it will do.
+fn entrance(edit view: View, releases: Releases, destination: Text, changes: Changes) -> Route {
+  for current in releases.currents() {
+    chain = releases.follow(edit view, places.child(current, "."), changes)
+    if links.request_of(releases, chain) == Request { release: destination, item: [] } {
+      return current
+    }
+  }
+
+  releases.route_to(destination, [])
 }
 
 // No bookmark is changed, unless it's a public link.

@@ -11,7 +11,7 @@ fn changes_for(layout: Str) -> List<Text> {
   public = links.examine_all(edit view, installed, [at("/pub")])
   propose(edit view, installed, public, "2", needed: []).map((place, change) => match change {
     :point(target) => "{places.absolute(place)} -> {target}"
-    :remove => "remove {places.absolute(place)}"
+    :create(_) | :make_folder | :remove => panic("only links are pointed")
   })
 }
 

@@ -205,11 +205,12 @@ fn Releases.name_in_folder(self, place: Place) -> Text? {
   if places.parent(place) == @folder { place.last() } else { none }
 }
 
-// Whether `place` is the customary one for the link to the live release, in or beside their folder.
-pub fn Releases.is_current(self, place: Place) -> Bool {
-  place == places.child(@folder, "current")
-    or place == places.child(places.parent(@folder), "current")
+// The customary places for the link to the live release: beside their folder, and then in it.
+pub fn Releases.currents(self) -> List<Place> {
+  [places.child(places.parent(@folder), "current"), places.child(@folder, "current")]
 }
+
+pub fn Releases.is_current(self, place: Place) -> Bool { @currents().has(place) }
 
 // Whether the link at `place` would still be what its name says if it led into `release`. A
 // bookmark wouldn't, and among the releases, nor would v1 if it led to 2.0 or 10.0.

@@ -1,7 +1,7 @@
 // Words a survey for the person who ran it.
 import unicode
 import ./calls { Call }
-import ./chains { Change }
+import ./chains { Change, Changes }
 import ./links { Link }
 import ./places { Place }
 import ./plans { Plan, Supply }
@@ -132,19 +132,21 @@ fn describe_plan(survey: Survey, action: Str, plan: Plan) -> Text {
   goal = "{action} {shell.word(plan.destination)}"
   match plan.offer {
     :ready(changes) if changes.is_empty() => "No link has to change to {goal}.\n"
-    :ready(changes) => section(
-      "To {goal}, change {changes.size.with_noun("link", "links")}:",
-      changes.keys().sorted().map(place => command_for(place, changes[place])),
-    )
+    :ready(changes) => {
+      commands = changes.keys().sorted().filter_map(place => command_for(place, changes[place]))
+      section(
+        "To {goal}, change {commands.size.with_noun("link", "links")}:",
+        folder_commands(changes) + commands,
+      )
+    }
     :incomplete(missing) => section(
       "Can't {goal}, which has missing files:",
       list_missing(survey, plan.destination, missing),
     )
     :no_manifest => "Can't {goal}, whose manifest is missing or cut short.\n"
-    :unsafe(misled) => section(
-      "Can't {goal}, as these links would end in the wrong place:",
-      misled.map(place => shell.path(place)),
-    )
+    :taken(taken) => section("Can't {goal}, as these places are taken:", list_places(taken))
+    :unsafe(misled) =>
+      section("Can't {goal}, as these links would end in the wrong place:", list_places(misled))
   }
 }
 
@@ -155,9 +157,23 @@ fn describe_unlinked(plan: Plan) -> Text {
   )
 }
 
-fn command_for(link: Place, change: Change) -> Text {
+fn list_places(listed: [Place]) -> List<Text> {
+  Set.of(listed).keys().sorted().map(place => shell.path(place))
+}
+
+// Only the folders that get a link are named, as -p makes those above them.
+fn folder_commands(changes: Changes) -> List<Text> {
+  created = changes.keys().filter(place => changes[place] is :create(_))
+  folders = created.map(link => copy places.parent(link))
+  absent = folders.filter(folder => changes.get(folder) is some(:make_folder))
+  list_places(absent).map(folder => "mkdir -p -- {folder}")
+}
+
+fn command_for(link: Place, change: Change) -> Text? {
   match change {
     :point(target) => "ln -sfn -- {shell.word(target)} {shell.path(link)}"
+    :create(target) => "ln -sT -- {shell.word(target)} {shell.path(link)}"
+    :make_folder => none
     :remove => "rm -- {shell.path(link)}"
   }
 }

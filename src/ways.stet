@@ -18,11 +18,12 @@ pub fn follow(edit view: View, releases: Releases, starts: Set<Place>, route: [T
       continue
     }
 
-    // What's made where a release or `current` used to be would pass for part of a release.
+    // No folder may be made where a release, `current` or a bookmark belongs.
     is_open = match end {
       :found(file, _) => is_searched(releases, starts, file)
       :missing(gap, _) => is_searched(releases, starts, gap)
         and not releases.is_entrance(gap, is_wanted_as_folder: true)
+        and not releases.bookmarks.has(gap)
       :looped => is_searched(releases, starts, next)
       :denied(_) => false
     }
