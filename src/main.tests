@@ -1232,3 +1232,45 @@ test "a plan isn't offered if it would move the way to a place" with scenarios {
     )
   })
 }
+
+test "a finish links the files that were added, and unlinks those that were dropped"
+    with scenarios {
+  added = ["lib/libx.so.2.0", "bin/new", "bin/helper", "bin/.keep"].map(it => "releases/2.0/{it}")
+  paths = usual_releases.map(path => copy path) + added + ["releases/1.0/lib/libx.so.1.0"]
+  with_layout("{usual_layout}lib/*.so* public/lib\nbin/helper -", paths, () => {
+    write_manifests(paths)
+    link_to("2.0", "bin/a")
+    link_to("1.0", "bin/b share/tpl lib/libx.so.1.0")
+    result = survey_layout("--manifest FILES")
+    expect result.exit_code == 3 and not result.stdout.contains("missing")
+    expect result.stdout.ends_with(in_top("""
+      To finish the switch to 2.0, change 5 links:
+        ln -sfn -- ../../releases/2.0/bin/b TOP/public/bin/b
+        ln -sT -- ../../releases/2.0/bin/new TOP/public/bin/new
+        rm -- TOP/public/lib/libx.so.1.0
+        ln -sT -- ../../releases/2.0/lib/libx.so.2.0 TOP/public/lib/libx.so.2.0
+        ln -sfn -- ../../releases/2.0/share/tpl TOP/public/share/tpl
+
+      To retreat to 1.0, change 1 link:
+        ln -sfn -- ../../releases/1.0/bin/a TOP/public/bin/a
+
+      """))
+  })
+}
+
+test "the link to a file that has moved is repointed, if the manifests show that" with scenarios {
+  paths = usual_releases.map(path => path.replace("2.0/bin/b", "2.0/sbin/b"))
+  with_layout("{usual_layout}sbin/* public/bin", paths, () => {
+    write_manifests(paths)
+    link_to("1.0", "bin/a bin/b share/tpl")
+    result = survey_layout("--manifest FILES --to 2.0")
+    expect result.exit_code == 0
+    expect result.stdout.contains(in_top("""
+      To finish the switch to 2.0, change 3 links:
+        ln -sfn -- ../../releases/2.0/bin/a TOP/public/bin/a
+        ln -sfn -- ../../releases/2.0/sbin/b TOP/public/bin/b
+
+      """))
+    expect survey_layout("--to 2.0").stdout.contains("2.0, which has missing files:\n  bin/b\n")
+  })
+}

@@ -134,8 +134,10 @@ fn rehearse(
     if required.drops(link) { changes[link.place] = :remove }
   }
 
+  // A dropped file's link gives up its place to a link that's called for.
+  taken =
+    called.filter(call => call.occupancy is :taken and changes.get(call.place) is not some(:remove))
   proposal.add_links(edit view, edit changes, releases, called, destination)
-  taken = called.filter(call => call.occupancy is :taken).map(call => call.place)
 
   // A release's own links may lead through a shared link, so they're judged after the changes too.
   supplies = follow_needs(edit view, releases, destination, required.needs, changes)
@@ -165,7 +167,7 @@ fn rehearse(
     actual: releases.follow(edit view, call.route, changes).end,
   }))
 
-  Rehearsal { changes, supplies, taken, outcomes }
+  Rehearsal { changes, supplies, taken: taken.map(call => call.place), outcomes }
 }
 
 fn follow_needs(

@@ -76,7 +76,8 @@ pub fn propose(
   changes
 }
 
-// Adds the links that the destination calls for, wherever the place is empty.
+// Adds the links that the destination calls for, wherever the place is empty or `changes`
+// would remove its link.
 pub fn add_links(
   edit view: View,
   edit changes: Changes,
@@ -97,9 +98,14 @@ pub fn add_links(
 
 // `top` is the way into the destination.
 fn add_link(edit view: View, edit changes: Changes, releases: Releases, call: Call, top: Route) {
-  if call.occupancy is not :empty { return }
+  if call.occupancy is :filled { return }
 
   target = places.relative(places.parent(call.place), top + call.item)
+  if call.occupancy is :taken {
+    if changes.get(call.place) is some(:remove) { changes[call.place] = :point(target) }
+    return
+  }
+
   fill(edit changes, releases, call.place, :create(target))
   for depth in reverse 0..call.place.size {
     folder = copy call.place[..depth]
