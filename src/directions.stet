@@ -18,6 +18,7 @@ pub fn Switch.finish(self, evidence: Evidence) -> Text? {
 
 // With several releases in use, any might be the one to go back to. Otherwise there's nothing to go
 // back from, unless links are adrift or the finish is blocked, as when it outran the unpacking.
+// A missing link counts as a blocked finish.
 pub fn Switch.retreats(self, evidence: Evidence, is_blocked: Bool) -> List<Text> {
   if @from is some(origin) { return [origin] }
 

@@ -1115,7 +1115,7 @@ test "with a layout, there's no guess about files whose neighbors have links" wi
 
 test "links that weren't remade are made through current, whichever way I go" with scenarios {
   with_usual_layout(["current -> releases/2.0", "public/bin/a -> ../../current/bin/a"], () => {
-    expect survey_layout("--from 1.0") == CommandResult {
+    expect survey_layout() == CommandResult {
       exit_code: 3,
       stdout: in_top("""
         2 public links are missing. Release 2.0 is live.
@@ -1272,5 +1272,46 @@ test "the link to a file that has moved is repointed, if the manifests show that
 
       """))
     expect survey_layout("--to 2.0").stdout.contains("2.0, which has missing files:\n  bin/b\n")
+  })
+}
+
+test "with no links left, the newest release is the finish, and the one before it the retreat"
+    with scenarios {
+  with_usual_layout(["public/"], () => {
+    result = survey_layout()
+    expect result.exit_code == 3
+    expect result.stdout.starts_with("No public link ends in a release.\n\nTo finish")
+    for (goal, release) in [("finish the switch to", "2.0"), ("retreat to", "1.0")] {
+      expect result.stdout.contains(in_top("""
+        To {goal} {release}, change 3 links:
+          mkdir -p -- TOP/public/bin
+          mkdir -p -- TOP/public/share
+          ln -sT -- ../../releases/{release}/bin/a TOP/public/bin/a
+          ln -sT -- ../../releases/{release}/bin/b TOP/public/bin/b
+          ln -sT -- ../../releases/{release}/share/tpl TOP/public/share/tpl
+
+        """))
+    }
+  })
+}
+
+test "a refusal for missing files or the manifest comes before one for a taken place"
+    with scenarios {
+  with_layout("bin/a public/README  # This place is taken.\n./bin/c public/c\n", no_links, () => {
+    expect survey_layout() == CommandResult {
+      exit_code: 3,
+      stdout: """
+        No public link ends in a release.
+
+        Can't finish the switch to 2.0, which has missing files:
+          bin/c
+
+        Can't retreat to 1.0, which has missing files:
+          bin/c
+
+        """,
+    }
+
+    expect survey_layout("--manifest FILES").stdout.contains("to 2.0, whose manifest is missing")
   })
 }

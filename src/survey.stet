@@ -149,7 +149,7 @@ fn examine(edit view: View, scope: Scope) -> Survey {
   missing = called.missing(links.releases_in_use(installed, found))
   grouped = components.infer(edit view, installed, found)
   shortfall = live_shortfall(edit view, installed, found, called, missing)
-  (finish, retreats) = plan_both_ways(edit view, installed, found, called, scope.switch)
+  (finish, retreats) = plan_both_ways(edit view, installed, found, called, missing, scope.switch)
   Survey {
     releases: installed,
     links: found,
@@ -210,19 +210,20 @@ fn plan_both_ways(
   installed: Releases,
   found: [Link],
   called: Calls,
+  missing: [Call],
   switch: Switch,
 ) -> (Plan?, List<Plan>) {
-  if found.all(link => link.request is none) { return (none, []) }
+  if not called.has_layout and found.all(link => link.request is none) { return (none, []) }
 
-  evidence = Evidence {
-    installed: installed.names,
-    in_use: links.releases_in_use(installed, found),
-    is_adrift: found.any(link => link.request is some(request) and request.release is none),
-  }
+  // A switch that removed all the links has lost its release just as surely.
+  in_use = links.releases_in_use(installed, found)
+  is_adrift = in_use.is_empty()
+    or found.any(link => link.request is some(request) and request.release is none)
+  evidence = Evidence { installed: installed.names, in_use, is_adrift }
 
   finish =
     switch.finish(evidence).map(name => plans.make(edit view, installed, found, called, name))
-  is_blocked = finish is some(plan) and plan.offer is not :ready(_)
+  is_blocked = not missing.is_empty() or (finish is some(plan) and plan.offer is not :ready(_))
   origins = switch.retreats(evidence, is_blocked)
   (finish, origins.map(name => plans.make(edit view, installed, found, called, name)))
 }
