@@ -2,9 +2,11 @@
 import file_details
 import io
 import sim
+import system
 import server/scenarios { CommandResult, main_host, run_command, write_file }
 import ./fixtures { lay_out, point, real_path }
 import ./installations { Installation, Link, Version }
+import ./sites { Site, Spot }
 
 // The programs have been switched to 2.0, and their templates haven't.
 const halfway = """
@@ -494,6 +496,14 @@ fn carry_out(command: Str) {
     and (path == "/opt/current" or path.starts_with("/pub/") or path.starts_with("/alt/"))
   match words {
     ["ln", "-sfn", "--", target, link] => point(link, target)
+    ["ln", "-sT", "--", target, link] => {
+      expect file_details.metadata(system.any_path(link), follow: false) is none
+      point(link, target)
+    }
+    ["mkdir", "-p", "--", folder] => {
+      expect real_path(folder) is none
+      lay_out("{folder}/")
+    }
     ["rm", "--", link] => fixtures.remove(link)
     else => panic("{command} isn't a command")
   }
@@ -816,11 +826,13 @@ test "a live release's file that's deleted during the survey is noticed, with no
   })
 }
 
-// The commands under the heading that begins with `goal`.
-fn commands_to(goal: Str, report: Str) -> List<Text> {
-  section = report.split_text("\n\n").first_where(it => it.starts_with("To {goal}")) else return []
+// The lines of the section whose heading begins with `heading`.
+fn lines_under(heading: Str, report: Str) -> List<Text> {
+  section = report.split_text("\n\n").first_where(it => it.starts_with(heading)) else return []
   section.lines()[1..].map(line => copy line.trim())
 }
+
+fn commands_to(goal: Str, report: Str) -> List<Text> { lines_under("To {goal}", report) }
 
 const with_bookmark = [
   "current -> releases/2.0",
@@ -1313,5 +1325,52 @@ test "a refusal for missing files or the manifest comes before one for a taken p
     }
 
     expect survey_layout("--manifest FILES").stdout.contains("to 2.0, whose manifest is missing")
+  })
+}
+
+test "the links that a generated site is missing are the model's, and only they change the verdict" (
+  site: Site,
+) with scenarios {
+  with_installation("", () => {
+    site.lay_out()
+    result = run_command("{site.options()} --layout /layout")
+    expect lines_under("Missing links:", result.stdout) == site.missing()
+    expect result.exit_code
+      == if site.missing().is_empty() { run_command(site.options()).exit_code } else { 3 }
+  })
+}
+
+test "a generated site's plan is offered just if nothing is missing or taken, and makes every link" (
+  site: Site,
+  to: Version,
+) with scenarios {
+  with_installation("", () => {
+    site.lay_out()
+    options = "{site.options()} --layout /layout --to {to.name}"
+    report = run_command(options).stdout
+    refusal = "Can't finish the switch to {to.name}"
+    expect report.contains("{refusal}, which has missing files") == not site.is_complete(to)
+    if not site.is_complete(to) { return }
+
+    expect lines_under(refusal, report) == site.taken(to)
+    if not site.taken(to).is_empty() { return }
+
+    commands = commands_to("finish", report)
+    for command in commands { carry_out(command) }
+    for spot in Spot.all {
+      expect real_path(spot.path) == match site.item_after(to, spot) {
+        some(item) => some("/opt/r/{to.name}/{item.path}")
+        none => if site.has_file(spot) { copy spot.path } else { none }
+      }
+    }
+
+    is_current = real_path("/opt/current") == "/opt/r/{to.name}"
+    for command in commands.filter(it => it.starts_with("ln -sT")) {
+      expect command.contains(if is_current { "../opt/current/" } else { "../opt/r/{to.name}/" })
+    }
+
+    after = run_command(options)
+    expect commands_to("finish", after.stdout).is_empty()
+    expect (after.exit_code == 0) == Spot.all.any(spot => site.item_after(to, spot) is not none)
   })
 }
