@@ -24,3 +24,20 @@ assert survey.returncode == 3, survey.stderr
 assert survey.stdout.count("stranded on 1.0") == 75
 assert "To finish the switch to 2.0, change 15,000 links:" in survey.stdout
 assert "To retreat to 1.0, change 5,000 links:" in survey.stdout
+
+# With a layout, and one link in two removed.
+with open("layout", "w") as layout:
+    for component in range(COMPONENTS):
+        layout.write(f"share/{component}/* public/{component}\n")
+        for n in range(0, LINKS_EACH, 2):
+            os.remove(f"public/{component}/{n}")
+
+survey = subprocess.run(
+    [os.environ["PROGRAM"], "--releases", "releases", "--layout", "layout", "public"],
+    capture_output=True,
+    text=True,
+)
+assert survey.returncode == 3, survey.stderr
+assert survey.stdout.startswith("10,000 public links are missing.")
+assert "To finish the switch to 2.0, change 17,500 links:" in survey.stdout
+assert "To retreat to 1.0, change 12,500 links:" in survey.stdout

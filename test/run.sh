@@ -75,6 +75,25 @@ done
 survey 3 --manifest FILES
 follow_plan 'To retreat to 1.9' 1.9
 
+# With a layout, a plan makes the links that a switch removed, and their folders.
+printf 'bin/tool public/tool\nshare/templates/* public\nbin/* public/deep/er\n' > layout
+for way in 'finish the switch to 1.10' 'retreat to 1.9'; do
+  stop_halfway
+  rm public/*
+  survey 3 --layout layout
+  follow_plan "To $way" "${way##* }"
+  [ "$(cat public/deep/er/tool)" = "${way##* }" ] || fail "the link in a new folder is wrong"
+  survey 0 --layout <(cat layout)
+done
+
+# Nor does it replace a file that has come since the survey.
+rm public/tool
+survey 3 --layout layout
+echo mine > public/tool
+if sed -n '/^To finish/,/^$/{/^  /p}' report | bash -e 2> /dev/null; then fail "ln didn't refuse"; fi
+[ "$(cat public/tool)" = mine ] || fail "a file was replaced"
+ln -sfn ../releases/1.9/bin/tool public/tool
+
 # Other people's links may lead to anything.
 mkfifo pipe
 for target in /dev/null /proc/self/exe /proc/mounts /dev/stdin ../pipe /; do
