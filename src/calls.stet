@@ -25,6 +25,18 @@ pub fn Calls.unlinked_items(self, release: Text) -> List<Route> {
 
 // The links that every release in use calls for, and that aren't there, in order of their places.
 pub fn Calls.missing(self, in_use: [Text]) -> List<Call> {
+  claim if in_use.is_empty() { result.is_empty() }
+  claim if in_use.first() is some(one) {
+    every call: Call {
+      result.has(call)
+        == (@of(one).has(call) and call.occupancy is not :filled and every release in in_use {
+          @by_release.get(release) is some(called)
+            and called.get(call.place) is some(same)
+            and same.item == call.item
+        })
+    }
+  }
+
   first = in_use.first() else return []
   missing = @of(first).filter(call => {
     call.occupancy is not :filled and in_use.all(release => @includes(release, call))
@@ -46,47 +58,82 @@ pub fn find(
   public: [Link],
   laid_out: Layout,
 ) -> Calls {
-  start_set = Set.of(starts)
-  asked = Map.of_pairs(public.filter_map(link => (link.place, try link.request?.item)))
-  manifests_by_release = load_manifests(edit view, releases)
-  all_manifests = manifests_by_release.values()
-  var calls = Calls { has_layout: true }, errors = List<LayoutError>()
-  for line in laid_out.lines {
-    is_pattern = layout.is_pattern(line.path)
-    folder = if is_pattern { line.place[..] } else { places.parent(line.place) }
-    way = ways.follow(edit view, releases, start_set, folder)
-    for release in releases.names {
-      edit called = calls.by_release.get_or_insert(release, Map())
-      for item in items_of(edit view, releases, release, laid_out, line) {
-        if manifests_by_release.get(release) is some(own)
-            and needs.is_dropped(edit view, releases, release, item, own, all_manifests) {
-          continue
-        }
+  claim if succeeds {
+    every release: Text {
+      every call in result.of(release) { is_sound(call, releases, public) }
+    }
+  }
 
-        name = (if is_pattern { item.last() } else { line.place.last() })
-          else panic("a match and a place both end in a name")
+  start_set = Set.of(starts)
+  asked = items_by_place(public)
+  loaded = load_manifests(edit view, releases)
+  all_ways = laid_out.lines.map(line => ways.follow(edit view, releases, start_set, line.folder()))
+  var by_release = Map<Text, Map<Place, Call>>(), errors = List<LayoutError>()
+  for release in releases.names {
+    invariant every _, done in by_release {
+      every _, call in done { is_sound(call, releases, public) }
+    }
+
+    var called = Map<Place, Call>()
+    for at, line in laid_out.lines {
+      invariant every _, call in called { is_sound(call, releases, public) }
+
+      way = all_ways[at]
+      for item in items_of(edit view, releases, release, laid_out, line) {
+        invariant every _, call in called { is_sound(call, releases, public) }
+
+        if is_dropped(edit view, releases, release, item, loaded) { continue }
+
+        name = line.name_for(item)
         place = places.child(way.folder, name)
         if not way.is_reached(releases, start_set, place) {
           errors.push(LayoutError { line_number: line.number, mistake: :unreached })
         } else if not called.has(place) {
-          route = places.child(folder, name)
+          route = places.child(line.folder(), name)
           occupancy = occupancy_of(edit view, way, place, is_asked_for: asked.get(place) == item)
           called[place] = Call { place, route, item, occupancy, line_number: line.number }
         }
       }
     }
-  }
 
-  for _, called in calls.by_release {
-    for place, call in called {
-      if any depth in 0..place.size { called.has(place[..depth]) } {
-        errors.push(LayoutError { line_number: call.line_number, mistake: :nested })
-      }
-    }
+    errors.append(nested_in(called))
+    by_release[release] = called
   }
 
   if errors.min_by(error => error.line_number) is some(error) { fail error }
-  calls
+  Calls { has_layout: true, by_release }
+}
+
+// Its place is in no release, and is only filled by a public link that asks for its item, and only
+// empty if nothing was seen there.
+pub spec fn is_sound(call: Call, releases: Releases, public: [Link]) -> Bool {
+  releases.holding(call.place) is none and match call.occupancy {
+    :filled => is_asked_at(call.place, call.item, public)
+    :empty => View.look(place: call.place) returned :absent
+    :taken => true
+  }
+}
+
+spec fn is_asked_at(place: Place, item: Route, public: [Link]) -> Bool {
+  any link in public {
+    link.place == place and link.request is some(request) and request.item == item
+  }
+}
+
+fn items_by_place(public: [Link]) -> Map<Place, Route> {
+  claim every place, item in result { is_asked_at(place, item, public) }
+
+  var items = Map<Place, Route>()
+  for link in public {
+    if link.request is some(request) { items[link.place] = request.item }
+  }
+
+  items
+}
+
+fn nested_in(called: Map<Place, Call>) -> List<LayoutError> {
+  nested = called.filter((place, _) => any depth in 0..place.size { called.has(place[..depth]) })
+  nested.map((_, call) => LayoutError { line_number: call.line_number, mistake: :nested })
 }
 
 fn occupancy_of(edit view: View, way: Way, place: Place, is_asked_for: Bool) -> Occupancy {
@@ -94,11 +141,29 @@ fn occupancy_of(edit view: View, way: Way, place: Place, is_asked_for: Bool) -> 
   if way.is_blocked or view.look(place) is not :absent { :taken } else { :empty }
 }
 
-fn load_manifests(edit view: View, releases: Releases) -> Map<Text, Manifest> {
-  item = releases.manifest else return Map()
-  Map.of_pairs(
-    releases.names.filter_map(name => (name, try manifests.load(edit view, releases, name, item)))
-  )
+// The manifests that can be used, and the release that each belongs to.
+data Manifests { owners: List<Text> = [], all: List<Manifest> = [] }
+
+fn load_manifests(edit view: View, releases: Releases) -> Manifests {
+  var loaded = Manifests {}
+  item = releases.manifest else return loaded
+  for release in releases.names {
+    loaded.all.push(manifests.load(edit view, releases, release, item) else continue)
+    loaded.owners.push(release)
+  }
+
+  loaded
+}
+
+fn is_dropped(
+  edit view: View,
+  releases: Releases,
+  release: Text,
+  item: Route,
+  loaded: Manifests,
+) -> Bool {
+  at = loaded.owners.find(release) else return false
+  needs.is_dropped(edit view, releases, release, item, loaded.all[at], loaded.all)
 }
 
 // What a line names in one release.

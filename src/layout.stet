@@ -44,6 +44,17 @@ pub fn parse(text: Str, working_folder: Route) -> Layout {
 
 pub fn is_pattern(path: Route) -> Bool { path.last() is some(name) and name.has('*') }
 
+// The folder that gets the line's links.
+pub fn Line.folder(self) -> [Text] {
+  if is_pattern(@path) { @place[..] } else { places.parent(@place) }
+}
+
+// The name of the link that the line gives to `item`.
+pub fn Line.name_for(self, item: Route) -> Text {
+  name = if is_pattern(@path) { item.last() } else { @place.last() }
+  name else panic("a match and a place both end in a name")
+}
+
 // Whether a line with this pattern calls for a link to `item`, if a release has it.
 pub fn Layout.selects(self, pattern: Route, item: Route) -> Bool {
   matches(pattern, item)
