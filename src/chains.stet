@@ -61,7 +61,8 @@ pub fn walk(edit view: View, changes: Changes, route: [Text], edit hops: List<Ho
 
 fn look_after(edit view: View, changes: Changes, place: Place) -> Node {
   match changes.get(place) {
-    some(:point(target) | :create(target)) => :link(target)
+    some(:point(target)) => :link(target)
+    some(:create(target)) => :link(target)
     some(:make_folder) => :present(:folder)
     some(:remove) => :absent
     none => view.look(place)

@@ -56,7 +56,15 @@ pub fn make(
       and (every link in public {
         required.drops(link) or link.is_lost() or arrives(link, releases, destination, changes)
       })
-      and removes_just_dropped(changes, public, required)
+      and removes_just_dropped(changes, public, calls.of(destination), required)
+      and takes_just_dropped(public, calls.of(destination), required)
+      and needs.include(required.needs, calls.unlinked_items(destination))
+  }
+
+  // So does each link that the destination calls for, and none is made where anything is.
+  claim if succeeds and result.offer is :ready(changes) {
+    (every call in calls.of(destination) { is_answered(call, releases, destination, changes) })
+      and proposal.fills_just_empty(changes, calls.of(destination))
   }
 
   claim if succeeds and result.offer is :ready(changes) {
@@ -108,7 +116,7 @@ fn rehearse(
   destination: Text,
   required: Requirements,
 ) -> Rehearsal {
-  // Each need has a supply, and each link that's kept has an outcome.
+  // Each need has a supply, and each link that's kept or called for has an outcome.
   claim if succeeds {
     result.supplies.map(supply => supply.need) == required.needs
       and every supply in result.supplies {
@@ -124,25 +132,25 @@ fn rehearse(
     }
   }
 
-  claim if succeeds { removes_just_dropped(result.changes, public, required) }
-  claim if succeeds { proposal.spares_bookmarks(result.changes, releases, public) }
-
-  kept = public.filter(link => not required.drops(link))
-  needed = required.needs.map(need => need.item)
-  var changes = proposal.propose(edit view, releases, kept, destination, needed)
-  for link in public {
-    if required.drops(link) { changes[link.place] = :remove }
+  claim if succeeds {
+    follow_all(result.outcomes, called, releases, destination, result.changes)
   }
 
-  // A dropped file's link gives up its place to a link that's called for.
-  taken =
-    called.filter(call => call.occupancy is :taken and changes.get(call.place) is not some(:remove))
-  proposal.add_links(edit view, edit changes, releases, called, destination)
+  claim if succeeds {
+    removes_just_dropped(result.changes, public, called, required)
+  }
+
+  claim if succeeds and result.taken.is_empty() { takes_just_dropped(public, called, required) }
+  claim if succeeds { proposal.fills_just_empty(result.changes, called) }
+  claim if succeeds { proposal.spares_bookmarks(result.changes, releases, public) }
+
+  (changes, taken) = draft(edit view, releases, public, called, destination, required)
 
   // A release's own links may lead through a shared link, so they're judged after the changes too.
   supplies = follow_needs(edit view, releases, destination, required.needs, changes)
 
   var outcomes = List<Outcome>()
+  kept = public.filter(link => not required.drops(link))
   for at, link in kept {
     invariant every done in kept[..at] {
       done.is_lost()
@@ -160,14 +168,78 @@ fn rehearse(
     outcomes.push(Outcome { link: link.place, expected, actual })
   }
 
-  // These are followed as the layout spells them, since a change may move a link on the way.
-  outcomes.append(called.map(call => Outcome {
-    link: call.place,
-    expected: releases.follow(edit view, releases.route_to(destination, call.item), changes).end,
-    actual: releases.follow(edit view, call.route, changes).end,
-  }))
+  outcomes.append(follow_calls(edit view, releases, called, destination, changes))
+  Rehearsal { changes, supplies, taken, outcomes }
+}
 
-  Rehearsal { changes, supplies, taken: taken.map(call => call.place), outcomes }
+// The changes to rehearse, and the places that are called for and can't be had.
+fn draft(
+  edit view: View,
+  releases: Releases,
+  public: [Link],
+  called: [Call],
+  destination: Text,
+  required: Requirements,
+) -> (Changes, List<Place>) {
+  claim if succeeds { removes_just_dropped(result.0, public, called, required) }
+  claim if succeeds and result.1.is_empty() { takes_just_dropped(public, called, required) }
+  claim if succeeds { proposal.fills_just_empty(result.0, called) }
+  claim if succeeds { proposal.spares_bookmarks(result.0, releases, public) }
+
+  var changes = move_links(edit view, releases, public, destination, required)
+
+  // A dropped file's link gives up its place to a link that's called for.
+  taken =
+    called.filter(call => call.occupancy is :taken and changes.get(call.place) is not some(:remove))
+  proposal.add_links(edit view, edit changes, releases, called, destination)
+  (changes, taken.map(call => call.place))
+}
+
+// The changes to the links that are there already.
+fn move_links(
+  edit view: View,
+  releases: Releases,
+  public: [Link],
+  destination: Text,
+  required: Requirements,
+) -> Changes {
+  claim if succeeds { removes_just_dropped(result, public, [], required) }
+  claim if succeeds {
+    every _, change in result { change is :point(_) | :remove }
+  }
+
+  claim if succeeds { proposal.spares_bookmarks(result, releases, public) }
+
+  kept = public.filter(link => not required.drops(link))
+  needed = required.needs.map(need => need.item)
+  var changes = proposal.propose(edit view, releases, kept, destination, needed)
+  for link in public {
+    if required.drops(link) { changes[link.place] = :remove }
+  }
+
+  changes
+}
+
+// Each place is followed as the layout spells it, since a change may move a link on the way.
+fn follow_calls(
+  edit view: View,
+  releases: Releases,
+  called: [Call],
+  destination: Text,
+  changes: Changes,
+) -> List<Outcome> {
+  claim if succeeds { follow_all(result, called, releases, destination, changes) }
+
+  var outcomes = List<Outcome>()
+  for at, call in called {
+    invariant follow_all(outcomes, called[..at], releases, destination, changes)
+
+    expected = releases.follow(edit view, releases.route_to(destination, call.item), changes).end
+    actual = releases.follow(edit view, call.route, changes).end
+    outcomes.push(Outcome { link: call.place, expected, actual })
+  }
+
+  outcomes
 }
 
 fn follow_needs(
@@ -290,9 +362,48 @@ spec fn is_outcome_of(
     and is_goal(link, outcome.expected, releases, destination, changes)
 }
 
-spec fn removes_just_dropped(changes: Changes, public: [Link], required: Requirements) -> Bool {
+spec fn follow_all(
+  outcomes: [Outcome],
+  called: [Call],
+  releases: Releases,
+  destination: Text,
+  changes: Changes,
+) -> Bool {
+  every call in called {
+    any outcome in outcomes {
+      ends_at(call.route, changes, outcome.actual)
+        and ends_at(releases.route_to(destination, call.item), changes, outcome.expected)
+    }
+  }
+}
+
+spec fn is_answered(call: Call, releases: Releases, destination: Text, changes: Changes) -> Bool {
+  any end: End {
+    ends_at(call.route, changes, end)
+      and ends_at(releases.route_to(destination, call.item), changes, end)
+      and is_sound(end, releases, destination)
+  }
+}
+
+// Nothing holds a place that's called for, except a link to a dropped file.
+spec fn takes_just_dropped(public: [Link], called: [Call], required: Requirements) -> Bool {
+  every call in called {
+    if call.occupancy is :taken {
+      any link in public { link.place == call.place and required.drops(link) }
+    }
+  }
+}
+
+spec fn removes_just_dropped(
+  changes: Changes,
+  public: [Link],
+  called: [Call],
+  required: Requirements,
+) -> Bool {
   (every link in public {
-    if required.drops(link) { changes.get(link.place) is some(:remove) }
+    if required.drops(link) {
+      changes.get(link.place) is some(:remove) or any call in called { call.place == link.place }
+    }
   })
     and every place, change in changes {
       if change is :remove {

@@ -1,7 +1,7 @@
 // Proposes the link changes that would move an installation to one release. Whether they'd work is
 // for the plans module to decide.
 import ./calls { Call }
-import ./chains { Chain, Change, Changes, Hop }
+import ./chains { Chain, Changes, Hop }
 import ./links { Link, Request }
 import ./places { Place, Route }
 import ./releases { Releases }
@@ -85,19 +85,29 @@ pub fn add_links(
   called: [Call],
   destination: Text,
 ) {
+  claim if succeeds { adds_just_called(changes, old changes, releases, called) }
+
   // `current` may be one of them, and then the others can go through it.
-  for call in called.filter(call => releases.is_current(call.place)) {
+  for call in called {
+    invariant adds_just_called(changes, old changes, releases, called)
+
+    if not releases.is_current(call.place) { continue }
     add_link(edit view, edit changes, releases, call, releases.route_to(destination, []))
   }
 
   top = entrance(edit view, releases, destination, changes)
-  for call in called.filter(call => not releases.is_current(call.place)) {
+  for call in called {
+    invariant adds_just_called(changes, old changes, releases, called)
+
+    if releases.is_current(call.place) { continue }
     add_link(edit view, edit changes, releases, call, top)
   }
 }
 
 // `top` is the way into the destination.
 fn add_link(edit view: View, edit changes: Changes, releases: Releases, call: Call, top: Route) {
+  claim if succeeds { adds_just_called(changes, old changes, releases, [call]) }
+
   if call.occupancy is :filled { return }
 
   target = places.relative(places.parent(call.place), top + call.item)
@@ -106,18 +116,20 @@ fn add_link(edit view: View, edit changes: Changes, releases: Releases, call: Ca
     return
   }
 
-  fill(edit changes, releases, call.place, :create(target))
+  changes[vacancy(releases, call.place)] = :create(target)
   for depth in reverse 0..call.place.size {
     folder = copy call.place[..depth]
-    if view.look(folder) is not :absent { break }
-    fill(edit changes, releases, folder, :make_folder)
+    if changes.has(folder) or view.look(folder) is not :absent { break }
+    changes[vacancy(releases, folder)] = :make_folder
   }
 }
 
-fn fill(edit changes: Changes, releases: Releases, place: Place, change: Change) {
-  require not releases.bookmarks.has(place)  // A layout that would need that is refused.
+fn vacancy(releases: Releases, place: Place) -> Place {
+  if releases.bookmarks.has(place) {
+    panic("a layout that would fill a bookmark's place is refused")
+  }
 
-  changes[place] = change
+  place
 }
 
 // A link through `current` is carried along by the next flip, so that's the way in if it will do.
@@ -130,6 +142,37 @@ fn entrance(edit view: View, releases: Releases, destination: Text, changes: Cha
   }
 
   releases.route_to(destination, [])
+}
+
+// A link is only created at a place that's called for and empty, and a folder where there's
+// nothing.
+pub spec fn fills_just_empty(changes: Changes, called: [Call]) -> Bool {
+  every place, change in changes {
+    (if change is :create(_) {
+      any call in called { call.place == place and call.occupancy is :empty }
+    }) and if change is :make_folder { View.look(place: place) returned :absent }
+  }
+}
+
+// No earlier change is lost, and any other is for one of the calls.
+pub spec fn adds_just_called(
+  changes: Changes,
+  earlier: Changes,
+  releases: Releases,
+  called: [Call],
+) -> Bool {
+  (every place, _ in earlier { changes.has(place) }) and every place, change in changes {
+    earlier.get(place) == change or match change {
+      :create(_) => not releases.bookmarks.has(place)
+        and any call in called { call.place == place and call.occupancy is :empty }
+      :make_folder => not releases.bookmarks.has(place)
+        and not earlier.has(place)
+        and View.look(place: place) returned :absent
+      :point(_) => earlier.has(place)
+        and any call in called { call.place == place and call.occupancy is :taken }
+      :remove => false
+    }
+  }
 }
 
 // No bookmark is changed, unless it's a public link.

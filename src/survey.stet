@@ -136,6 +136,17 @@ fn examine(edit view: View, scope: Scope) -> Survey {
     }
   }
 
+  // The missing links, the live release's files and each plan all go by the same calls.
+  claim if succeeds {
+    last find_calls returned called
+      and (every release: Text {
+        every call in called.of(release) { calls.is_sound(call, result.releases, result.links) }
+      })
+      and result.missing == called.missing(links.releases_in_use(result.releases, result.links))
+      and (every plans.shortfall(_, _, _, judged, _) returned _ { identical(judged, called) })
+      and every plans.make(_, _, _, planned, _) returned _ { identical(planned, called) }
+  }
+
   table = read_source(edit view, scope.table, route => :no_table(route))
   named = scope.public.map(route => {
     chains.locate(edit view, route) else fail ScopeError.not_public(route)
@@ -181,6 +192,12 @@ fn find_calls(
   found: [Link],
   named: LayoutSource?,
 ) -> Calls {
+  claim if succeeds {
+    every release: Text {
+      every call in result.of(release) { calls.is_sound(call, installed, found) }
+    }
+  }
+
   given = named else return Calls {}
   text = read_source(edit view, given.source, route => :no_layout(route))
   calls.find(
@@ -213,6 +230,10 @@ fn plan_both_ways(
   missing: [Call],
   switch: Switch,
 ) -> (Plan?, List<Plan>) {
+  claim every plans.make(_, those, planned_for, planned, _) returned _ {
+    identical(those, installed) and identical(planned_for, found) and identical(planned, called)
+  }
+
   if not called.has_layout and found.all(link => link.request is none) { return (none, []) }
 
   // A switch that removed all the links has lost its release just as surely.
