@@ -231,9 +231,7 @@ fn follow_calls(
   claim if succeeds { follow_all(result, called, releases, destination, changes) }
 
   var outcomes = List<Outcome>()
-  for at, call in called {
-    invariant follow_all(outcomes, called[..at], releases, destination, changes)
-
+  for call in called {
     expected = releases.follow(edit view, releases.route_to(destination, call.item), changes).end
     actual = releases.follow(edit view, call.route, changes).end
     outcomes.push(Outcome { link: call.place, expected, actual })
