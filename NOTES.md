@@ -73,8 +73,8 @@
 - After any change to what it read, the survey waits 100 ms and examines everything again. That
   includes the table and the layout, unless they come from a pipe.
 - A line of the layout is malformed unless it has two words. So is one whose path is absolute or has
-  `..`, or whose place has `*`, is `/` or ends in `..`. A final slash means nothing in either word,
-  and the path `.` is the whole release.
+  `..`, or whose place has `*` or a name that's too long for Linux. A single link's place can't be
+  `/` or end in `..`. A final slash means nothing in either word, and the path `.` is the whole release.
 - `*` matches folders and dangling links too. If the folder before it leads into another release, as
   it may through `current`, the matches come from the release's own copy of that folder, if it has one.
 - Only a place that some release gets is refused, so a line with no matches never is. For a place

@@ -5,6 +5,7 @@
 //     lib/own.so  -            # no line with * matches this
 import glob
 import ./places { Route }
+import ./view
 
 // `place` begins at the root. If `path` is a pattern, it's the folder that gets the links.
 pub data Line { number: Int, path: Route, place: Route }
@@ -19,6 +20,7 @@ pub table Mistake | message: Str {
   wrong_width     | "a line needs a path in a release, and then a place or -"
   bad_path        | "a path has to stay inside a release, as share/doc does"
   bad_place       | "a place has to end in a name for the link"
+  long_name       | "a place has a name that's longer than Linux allows"
   stray_wildcard  | "* can only be in the path's last name"
   nested          | "it gives a release a place below another of its places"
   unreached       | "the search for public links wouldn't reach its place"
@@ -85,5 +87,6 @@ fn Layout.add_line(edit self, number: Int, words: [Str], working_folder: Route) 
   route = places.without_dots(places.route_of(place_word))
   place = if place_word.starts_with("/") { route } else { working_folder + route }
   if not is_pattern(path) and place.last() is none | some("..") { fail Mistake.bad_place }
+  if route.any(name => view.is_too_long(name)) { fail Mistake.long_name }
   @lines.push(Line { number, path, place })
 }

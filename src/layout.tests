@@ -27,6 +27,15 @@ test "a malformed line is refused, with its number" {
   expect parse("bin/b pub/b\n\n{line}\n", []) fails LayoutError { line_number: 3, mistake }
 }
 
+test "a place is refused just if one of its names can't be made" {
+  line = each("bin/a pub/NAME", "bin/* NAME/bin")
+  expect parse(line.replace("NAME", "x".repeat(255)), []).lines.size == 1
+  expect parse(line.replace("NAME", "x".repeat(256)), []) fails LayoutError {
+    line_number: 1,
+    mistake: :long_name,
+  }
+}
+
 fn selects(pattern: Str, item: Str, text: Str = "") -> Bool {
   parse(text, []).selects(at(pattern), at(item))
 }

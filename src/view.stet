@@ -97,6 +97,8 @@ spec fn View.remembers(self, earlier: View) -> Bool {
     and every file, bytes in earlier.contents { @contents.get(file) == bytes }
 }
 
+pub fn is_too_long(name: Str) -> Bool { system.raw_name_bytes(name).size > max_name_bytes }
+
 // A link may lead anywhere, so its target has to be able to name any path.
 fn path_of(place: Place) -> Path { system.any_path(places.absolute(place)) }
 
@@ -105,9 +107,7 @@ fn read_sighting(place: Place) -> Sighting {
 }
 
 fn inspect(place: Place) -> Sighting {
-  if place.last() is some(name) and system.raw_name_bytes(name).size > max_name_bytes {
-    return Sighting { node: :absent }
-  }
+  if place.last() is some(name) and is_too_long(name) { return Sighting { node: :absent } }
 
   path = path_of(place)
   loop {
