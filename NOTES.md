@@ -1,9 +1,12 @@
 # Notes
 
 ## Open questions
-- Two releases in use may call for different paths at one place, as when `bin/b` became `sbin/b`. I
-  took those for two links, so neither is missing if the place is empty, and a mixture that the table
-  allows exits with 1. Each plan still makes its own. Should that place count as missing?
+- The layout may call for a link at a skipped place, as `bin/* public/bin` does with
+  `--skip public/bin/b`. The search wouldn't reach that place, so I refuse the line, and `bin/b -`
+  settles it. Should `--skip` take the place out of the layout instead?
+- A skipped link that leads through `current`, or another link that a plan moves, gets no command but
+  follows that link to the new release. Skipped links aren't read, so a plan can't tell. To hold one
+  still, point it straight at its release. Is that enough?
 
 ## Rules that always hold
 1. A link is counted under the release where its chain finally ends, as the kernel would follow it.
@@ -19,6 +22,7 @@
 9. A new link never replaces anything, and never lands inside a release.
 10. After the listed changes, every link that the destination calls for reaches its own file.
 11. I never get exit 0 or 1 while a link is missing.
+12. No plan changes or removes a link that I skipped.
 
 ## Other rules
 - A folder that `--from` or `--to` names is a release even if an operand names it or links to it.
@@ -29,16 +33,16 @@
   releases that has no digit in its name, as with `2.0 -> store/2.0`, even if `store` is an operand.
 - A link that dangles in a folder with no digit is just broken, and doesn't get the survey refused.
 - Releases are ordered by the numbers in their names: 1.9, 1.10, 2.0-rc1, 2.0, 2.0.1.
-- Every link below a public folder is public, except a bookmark. The search follows no link and
-  skips the releases. An operand that links to a folder stands for it, unless its chain enters a
-  release, or ends below the top of a folder among the releases that has no digit.
+- Every link below a public folder is public, unless it's a bookmark or is skipped. The search follows
+  no link and skips the releases. An operand that links to a folder stands for it, unless its chain
+  enters a release, or ends below the top of a folder among the releases that has no digit.
 - If `--releases` names a link, `previous` is a bookmark beside that link too.
 - A link that ends outside the releases doesn't affect the verdict. A chain ends when it enters
   /proc.
 - A link is broken if it dangles, needs over 40 hops, or leads somewhere private, whoever it belongs
   to. If nothing says which file it wanted, the report says that no plan covers it.
-- What can't be read in a release or a public folder stops the survey. So does a place whose real
-  path is longer than Linux allows, even if a chain reaches it by shorter steps.
+- What can't be read in a release or a public folder stops the survey, unless it's skipped. So does a
+  place whose real path is longer than Linux allows, even if a chain reaches it by shorter steps.
 - A release's file counts as missing if it dangles, leads into another release or somewhere private,
   or is a folder where a file is wanted, or the reverse.
 - Without manifests, a release has to supply all that the public links ask for or it calls for, and
@@ -61,12 +65,12 @@
   that weren't surveyed. It never changes a link inside a release. Relative links stay relative.
 - A link that a bookmark goes through isn't flipped, unless it's `current` or is itself public. Then
   the bookmark follows it.
-- If a file that the destination needs leads through `current`, the plan moves that too. A file that
-  leads into another release through any other link, such as `stable`, counts as missing, unless
-  the plan flips that link anyway.
-- A missing `current`, in or beside the releases' folder, is made again. Links into a deleted release
-  are moved like any others. A link to just its name, with no final slash, is only moved if it is or
-  uses `current`.
+- If a file that the destination needs leads through `current`, the plan moves that too, unless it's
+  skipped. A file that leads into another release through any other link, such as `stable`, counts as
+  missing, unless the plan flips that link anyway.
+- A missing `current`, in or beside the releases' folder, is made again, unless its place is skipped.
+  Links into a deleted release are moved like any others. A link to just its name, with no final
+  slash, is only moved if it is or uses `current`.
 - A numbered link among the releases is an unmounted release if it dangles, unless it's an alias or
   a shortcut into another release. Links that lead straight to its disk are moved too. Its own link
   isn't changed even if it's an operand, and `--from` and `--to` can't name it.
@@ -80,8 +84,21 @@
 - Only a place that some release gets is refused, so a line with no matches never is. For a place
   below another, the line that's named is the lower place's.
 - A dropped path doesn't hold its place against a later line.
-- The search wouldn't reach a bookmark, or a place below a missing `current` or `previous`, or in an
-  unmounted release. A link on the way that dangles, loops or leads to a file blocks the way, unless
-  it points to where the search wouldn't go, which gets the line refused.
+- The search wouldn't reach a bookmark, a skipped place, or a place below a missing `current` or
+  `previous`, or in an unmounted release. A link on the way that dangles, loops or leads to a file
+  blocks the way, unless it's skipped or points to where the search wouldn't go, which gets the line
+  refused.
 - A dropped file's link that's repointed gets the same target as a new link would. `current` is never
   moved just so that new links can go through it.
+- If the releases in use call for different paths at one place, and it's filled for none of them, one
+  link is missing there, for the newest one's path.
+- A final slash means nothing in a skipped place, so `current/` is that link, and `current/.` is where
+  it leads. A place that doesn't exist yet is skipped where it would be.
+- A release's own folder or link counts as inside it, and can't be skipped. Skipping the folder that
+  holds the releases only skips the other links there, such as `current`.
+- If the way to a skipped place can't be read, the survey stops, unless that's in a skipped folder.
+- A public link that leads through a skipped one is followed and judged as usual, and a plan moves it
+  without the skipped one. A new link may go through a skipped `current` that's on the destination.
+- A file whose only link is skipped has no public link, so the report may point it out.
+- A skipped link that flips, comes or goes doesn't get the survey repeated, unless the survey went
+  through it, or it's among the releases.
