@@ -23,30 +23,29 @@ pub fn Calls.unlinked_items(self, release: Text) -> List<Route> {
   @of(release).filter(call => call.occupancy is not :filled).map(call => call.item)
 }
 
-// The links that every release in use calls for, and that aren't there, in order of their places.
+// The newest release's calls at the places that every release in use calls for, and that are filled
+// for none of them, in order of their places. `in_use` has the oldest release first.
 pub fn Calls.missing(self, in_use: [Text]) -> List<Call> {
   claim if in_use.is_empty() { result.is_empty() }
-  claim if in_use.first() is some(one) {
+  claim if in_use.last() is some(newest) {
     every call: Call {
       result.has(call)
-        == (@of(one).has(call) and call.occupancy is not :filled and every release in in_use {
+        == (@of(newest).has(call) and every release in in_use {
           @by_release.get(release) is some(called)
-            and called.get(call.place) is some(same)
-            and same.item == call.item
+            and called.get(call.place) is some(own)
+            and own.occupancy is not :filled
         })
     }
   }
 
-  first = in_use.first() else return []
-  missing = @of(first).filter(call => {
-    call.occupancy is not :filled and in_use.all(release => @includes(release, call))
-  })
-
+  newest = in_use.last() else return []
+  missing = @of(newest).filter(call => in_use.all(release => @lacks_link(release, call.place)))
   missing.sorted_by(call => call.place[..])
 }
 
-fn Calls.includes(self, release: Text, call: Call) -> Bool {
-  @by_release.get(release) is some(called) and called.get(call.place)?.item == call.item
+fn Calls.lacks_link(self, release: Text, place: Place) -> Bool {
+  called = @by_release.get(release) else return false
+  called.get(place) is some(call) and call.occupancy is not :filled
 }
 
 // `starts` has the places where the search for public links begins. If the layout gives any release

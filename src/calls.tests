@@ -120,9 +120,24 @@ test "a place is filled by any link that asks for its path, and taken by anythin
   expect calls_for("bin/a pub/x/a", disk).of("2").map(call => call.occupancy) == [occupancy]
 }
 
-test "a link is only missing if some release is in use, and all in use call for it" {
+test "a link is only missing if some release is in use, and all in use call for its place" {
   calls = calls_for("sbin/* pub\nbin/* pub", "/r/2/bin/new\n/r/1/bin/b\n/r/2/sbin/b")
-  (in_use, missing) = each(("", ""), ("2", "bin/a sbin/b bin/new"), ("1 2", "bin/a"))
+  (in_use, missing) =
+    each(("", ""), ("1", "bin/a bin/b"), ("2", "bin/a sbin/b bin/new"), ("1 2", "bin/a sbin/b"))
   expect calls.missing(in_use.words().map(name => copy name)).map(call => call.item)
     == missing.words().map(path => at(path))
+}
+
+test "a place that releases want for different paths is missing unless it's filled for one" {
+  (holder, missing) = each(
+    (" -> /r/1/bin/b", ""),
+    (" -> /r/2/sbin/b", ""),
+    (" -> /r/1/sbin/b", ""),
+    (" -> /r/2/bin/a", "sbin/b is taken"),
+    ("", "sbin/b is taken"),
+  )
+
+  disk = "/r/1/bin/b\n/r/2/sbin/b\n/pub/a -> /r/1/bin/a\n/pub/b{holder}"
+  found = calls_for("sbin/* pub\nbin/* pub", disk).missing(["1", "2"])
+  expect found.map(call => "{call.item.join("/")} is {call.occupancy.name}").join("") == missing
 }

@@ -1287,6 +1287,41 @@ test "the link to a file that has moved is repointed, if the manifests show that
   })
 }
 
+test "the empty place of a file that has moved is one missing link, for its newest path"
+    with scenarios {
+  paths = usual_releases.map(path => path.replace("2.0/bin/b", "2.0/sbin/b"))
+  with_layout("bin/* public/bin\nsbin/* public/bin\nshare/tpl public/tpl\n", paths, () => {
+    link_to("2.0", "bin/a")
+    point(in_top("TOP/public/tpl"), "../releases/1.0/share/tpl")
+    write_file("table", "bin share/tpl\n2.0 1.0\n")
+    expect survey_layout("--table table") == CommandResult {
+      exit_code: 3,
+      stdout: in_top("""
+        1 public link is missing. Releases are mixed, as line 2 of the table allows.
+
+        Components:
+          bin        1 link  on 2.0
+          share/tpl  1 link  stranded on 1.0
+
+        Missing links:
+          TOP/public/bin/b, for sbin/b
+
+        To finish the switch to 2.0, change 2 links:
+          ln -sT -- ../../releases/2.0/sbin/b TOP/public/bin/b
+          ln -sfn -- ../releases/2.0/share/tpl TOP/public/tpl
+
+        To retreat to 1.0, change 2 links:
+          ln -sfn -- ../../releases/1.0/bin/a TOP/public/bin/a
+          ln -sT -- ../../releases/1.0/bin/b TOP/public/bin/b
+
+        """),
+    }
+
+    expect lines_under("Missing links:", survey_layout("--to 1.0").stdout)
+      == [in_top("TOP/public/bin/b, for sbin/b")]
+  })
+}
+
 test "with no links left, the newest release is the finish, and the one before it the retreat"
     with scenarios {
   with_usual_layout(["public/"], () => {

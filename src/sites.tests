@@ -99,9 +99,11 @@ pub fn Site.call(self, version: Version, spot: Spot) -> Item? {
 pub fn Site.missing(self) -> List<Text> {
   in_use = Spot.all.filter_map(spot => (try @link_at(spot)).0 else @current)
   Spot.all.filter_map(spot => {
-    item = try @call(try in_use.first(), spot)
-    if in_use.any(version => @call(version, spot) != item) or @asked_at(spot) == item {
-      return none
+    newest = try in_use.max_by(version => Int(version))
+    item = try @call(newest, spot)
+    for version in in_use {
+      called = try @call(version, spot)
+      if @asked_at(spot) == called { return none }
     }
 
     caveat = if @occupants[Int(spot)] is :nothing { "" } else { " (the place is taken)" }
