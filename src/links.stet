@@ -141,10 +141,11 @@ fn request_at(releases: Releases, place: Place, rest: [Text]) -> Request? {
 }
 
 // The search follows no link, and stays out of the releases, whose own links aren't public. It
-// skips a bookmark, which is meant to be on another release.
+// skips a bookmark, which is meant to be on another release, and doesn't look at a skipped place.
 fn find_public(edit view: View, releases: Releases, public: [Place]) -> List<Place> {
   var found = Set<Place>(), pending = copy public
   while pending.pop() is some(place) {
+    if releases.skipped.covers(place) { continue }
     match view.look(place) {
       :link(_) => if not releases.bookmarks.has(place) or public.has(place) { found.add(place) }
       :present(:folder) => if place != releases.folder and releases.holding(place) is none {

@@ -1,4 +1,4 @@
-// which-release --releases DIR [--table FILE] [--layout FILE] PUBLIC...
+// which-release --releases DIR [--table FILE] [--layout FILE] [--skip PLACE]... PUBLIC...
 import cli
 import io
 import system
@@ -19,6 +19,7 @@ data Options {
   releases: cli.File,       // the folder that has a folder for each release
   compatible: cli.File?,    // the table of compatible versions
   layout: cli.File?,        // the links that each release calls for
+  skipped: List<cli.File>,  // leave out the link that's there, or all below the folder that's there
   manifest: Text?,          // the file in each release that lists all that it ships
   from: Text?,              // the release to retreat to
   to: Text?,                // the release to finish on, if it isn't the newest in use
@@ -33,6 +34,7 @@ Options is cli.Cli {
   releases as "--releases DIR",
   compatible as "--table FILE",
   layout as "--layout FILE",
+  skipped as "--skip PLACE",
   manifest as "--manifest NAME",
   from as "--from RELEASE",
   to as "--to RELEASE"
@@ -65,7 +67,7 @@ fn main() -> u8 {
 
 fn run(options: Options) -> u8 {
   // What's read outside the survey isn't checked for changes.
-  claim never uses files except [survey.run, route_to, source_of, working_folder]
+  claim never uses files except [survey.run, route_to, route_to_skip, source_of, working_folder]
 
   // The exit code is the verdict on all that the survey found, by the user's table.
   claim if succeeds {
@@ -82,6 +84,7 @@ fn run(options: Options) -> u8 {
   scope = Scope {
     releases: route_to(options.releases),
     public: options.public.map(file => route_to(file)),
+    skipped: options.skipped.map(file => route_to_skip(file)),
     table: options.compatible.map(file => source_of(file)) else :given(""),
     layout: options.layout.map(file => {
       LayoutSource { source: source_of(file), working_folder: working_folder() }
@@ -114,6 +117,12 @@ fn source_of(file: cli.File) -> Source {
 fn route_to(file: cli.File) -> Route {
   route = places.route_of(file.text())
   if file.text().starts_with("/") { route } else { working_folder() + route }
+}
+
+// A shell adds a final slash to the name of a link to a folder, and it still means that link.
+fn route_to_skip(file: cli.File) -> Route {
+  route = route_to(file)
+  if file.text().ends_with("/") { places.parent(route) } else { route }
 }
 
 fn working_folder() -> Route { places.route_of(io.real_path(".")) }

@@ -1409,3 +1409,96 @@ test "a generated site's plan is offered just if nothing is missing or taken, an
     expect (after.exit_code == 0) == Spot.all.any(spot => site.item_after(to, spot) is not none)
   })
 }
+
+// Lays out two releases and other paths that begin at the working folder. Both links are on 2.0.
+fn with_shared_folder(paths: [Str], scene: fn()) {
+  with_installation("", () => {
+    lay_out(in_top(two_releases.replace("/top", "TOP")))
+    link_to("2.0", "bin/a bin/b")
+    for path in paths { lay_out(in_top("TOP/{path}")) }
+    scene()
+  })
+}
+
+fn survey_public(options: Str) -> CommandResult {
+  run_command(in_top("--releases releases public {options}"))
+}
+
+const clean_report = "Release 2.0 is live.\n\nComponents:\n  bin  2 links  on 2.0\n"
+
+fn expect_clean(options: Str) {
+  expect survey_public(options) == CommandResult { exit_code: 0, stdout: clean_report }
+}
+
+const foreign_link: [Str] = ["public/bin/node -> /nowhere/node", "shortcut -> public/bin"]
+
+test "another program's link can be skipped, however its place is spelled" with scenarios {
+  place = each("public/bin/node", "TOP/public/bin/node", "shortcut/node", "public/bin/node/")
+  with_shared_folder(foreign_link, () => {
+    expect survey_public("").exit_code == 3
+    expect_clean("--skip {place}")
+    expect lines_under("Public links:", survey_public("--skip {place} --links").stdout)
+      == ["a", "b"].map(it => {
+        in_top("TOP/public/bin/{it} ends in 2.0, at TOP/releases/2.0/bin/{it}")
+      })
+  })
+}
+
+test "skipping a link to its folder, or a shorter name, doesn't skip a link" with scenarios {
+  with_shared_folder(foreign_link, () => {
+    result = survey_public("--skip {each("shortcut", "shortcut/", "public/bin/no")}")
+    expect result.exit_code == 3 and result == survey_public("")
+  })
+}
+
+test "a link that's kept on an old release puts none in use, and no plan moves it" with scenarios {
+  with_shared_folder(["public/bin/a-1.0 -> ../../releases/1.0/bin/a"], () => {
+    expect_clean("--skip public/bin/a-1.0")
+    link_to("1.0", "bin/b")
+    expect survey_public("--skip public/bin/a-1.0") == CommandResult {
+      exit_code: 3,
+      stdout: in_top("""
+        Releases are mixed, and the component bin is split between them.
+
+        Components:
+          bin  1 link  stranded on 1.0
+          bin  1 link  on 2.0
+
+        To finish the switch to 2.0, change 1 link:
+          ln -sfn -- ../../releases/2.0/bin/b TOP/public/bin/b
+
+        To retreat to 1.0, change 1 link:
+          ln -sfn -- ../../releases/1.0/bin/a TOP/public/bin/a
+
+        """),
+    }
+  })
+}
+
+const foreign_folders: [Str] = [
+  "public/other/deep/x -> gone",
+  "public/other2/y -> gone",
+  "public/other/private/",
+]
+
+test "the search doesn't go into a skipped folder" with scenarios {
+  with_shared_folder(foreign_folders, () => {
+    file_details.chmod("public/other/private", 0)
+    expect survey_public("").exit_code == 2
+    result = survey_public("--skip public/other")
+    expect result.exit_code == 3
+    expect result.stdout.starts_with("1 public link is broken. Release 2.0 is live.\n")
+    expect_clean("--skip public/other --skip public/other2{each("", "/", "/.")}")
+  })
+}
+
+const only_files: [Str] = no_links + ["public/bin/README"]
+
+test "it's no error to skip a file, a place where there's nothing, or one place twice"
+    with scenarios {
+  with_layout("", only_files, () => {
+    skipped = ["public/README", "public/no/such/place", "public/bin", "public/bin"]
+    expect survey_public(skipped.map(place => "--skip {place}").join(" "))
+      == CommandResult { exit_code: 3, stdout: "No public link ends in a release.\n" }
+  })
+}

@@ -1,6 +1,7 @@
 // The installed releases, and which of them a place belongs to.
 import ./chains { Chain, Changes, End, Hop }
 import ./places { Place, Route }
+import ./skips { Skips }
 import ./view { View }
 
 pub type Releases {
@@ -10,6 +11,7 @@ pub type Releases {
   unmounted: List<Relocated> = [],           // Their links dangle, so they aren't in `names`.
   others: List<Place> = [],                  // the folders in `folder` that aren't releases
   pub readonly bookmarks: List<Place> = [],  // where a link named `previous` is the user's way back
+  pub readonly skipped: Skips = Skips {},    // what the user has left out of the survey
   pub readonly manifest: Route? = none,      // where each release lists its files, if they do
 }
   // No release is inside another, so no place is in two.
@@ -38,6 +40,7 @@ pub fn find(
   chosen: [Text],
   manifest: Route? = none,
   named_as: Place? = none,
+  skipped: Skips = Skips {},
 ) -> Releases {
   bookmarks: List<Place> = [
     places.child(folder, "previous"),
@@ -45,7 +48,7 @@ pub fn find(
     places.child(places.parent(named_as else folder), "previous"),
   ]
 
-  var found = Releases { folder, names: [], bookmarks, manifest }
+  var found = Releases { folder, names: [], bookmarks, skipped, manifest }
   var overlapping = List<Relocated>(), dangling = List<(Place, Relocated)>()
   for name in view.list(folder, :links_and_folders).sorted_by(name => version_key(name)) {
     place = places.child(folder, name)

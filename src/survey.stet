@@ -10,6 +10,7 @@ import ./links { Link }
 import ./places { Place, Route }
 import ./plans { Plan, Shortfall }
 import ./releases { Nested, Releases }
+import ./skips { Skips }
 import ./view { View }
 
 const pause_between_attempts = 100ms
@@ -20,6 +21,7 @@ pub type Attempts = Int where it >= 1
 pub data Scope {
   releases: Route,
   public: List<Route>,
+  skipped: List<Route> = [],
   table: Source = :given(""),
   layout: LayoutSource? = none,
   manifest: Route? = none,
@@ -148,11 +150,12 @@ fn examine(edit view: View, scope: Scope) -> Survey {
   }
 
   table = read_source(edit view, scope.table, route => :no_table(route))
+  skipped = skips.find(edit view, scope.skipped)
   named = scope.public.map(route => {
     chains.locate(edit view, route) else fail ScopeError.not_public(route)
   })
 
-  installed = find_releases(edit view, scope)
+  installed = find_releases(edit view, scope, skipped)
   public = named.map(place => starting_point(edit view, installed, place))
   found = links.examine_all(edit view, installed, public)
   refuse_unexplained(installed, found, public)
@@ -249,7 +252,7 @@ fn plan_both_ways(
   (finish, origins.map(name => plans.make(edit view, installed, found, called, name)))
 }
 
-fn find_releases(edit view: View, scope: Scope) -> Releases {
+fn find_releases(edit view: View, scope: Scope, skipped: Skips) -> Releases {
   route = scope.releases
   :found(folder, :folder) =
     chains.follow(edit view, route).end else fail ScopeError.no_releases(route)
@@ -261,6 +264,7 @@ fn find_releases(edit view: View, scope: Scope) -> Releases {
     chosen,
     scope.manifest,
     named_as,
+    skipped,
   ) catch Nested(pair) {
     fail ScopeError.nested(pair)
   }
