@@ -132,6 +132,8 @@ fn explain(error: ScopeError) -> Text {
     :no_releases(route) => "{shell.path(route)} isn't a folder with releases in it"
     :not_public(route) => "{shell.path(route)} is neither a folder nor a link"
     :inside_release(route) => "{shell.path(route)} is inside a release, so it isn't public"
+    :skipped_operand(place) => "{shell.path(place)} is skipped, so it can't be surveyed"
+    :skip_in_release(place) => "{shell.path(place)} is inside a release, so --skip can't name it"
     :not_installed(name) => "there's no release named {shell.word(name)}"
     :unexplained(folder) =>
       "a public link ends in {shell.path(folder)}, which has no digit in its name. If it's a "

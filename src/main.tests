@@ -1502,3 +1502,63 @@ test "it's no error to skip a file, a place where there's nothing, or one place 
       == CommandResult { exit_code: 3, stdout: "No public link ends in a release.\n" }
   })
 }
+
+test "an operand that's at or below a skipped place is refused" with scenarios {
+  (arguments, operand) = each(
+    ("--skip ./public public", "public"),
+    ("--skip nothing --skip public public/bin", "public/bin"),
+    ("--skip public/bin shortcut", "public/bin"),
+    ("--skip public shortcut", "public/bin"),
+    ("--skip shortcut shortcut", "shortcut"),
+    ("--skip shortcut/node public public/bin/node", "public/bin/node"),
+    ("--skip public public/no/such/place", "public/no/such/place"),
+    ("--skip / public", "public"),
+  )
+
+  with_layout("", only_files + foreign_link, () => {
+    expect_refusal(
+      "--releases releases {arguments}",
+      in_top("TOP/{operand} is skipped, so it can't be surveyed"),
+    )
+  })
+}
+
+test "a place inside a release can't be skipped" with scenarios {
+  (spelled, place) = each(
+    ("releases/1.0/bin", "releases/1.0/bin"),
+    ("releases/1.0", "releases/1.0"),
+    ("releases/1.0/no/such/place", "releases/1.0/no/such/place"),
+    ("releases/1.0/bin/a/b", "releases/1.0/bin/a/b"),
+    ("current/bin/a", "releases/2.0/bin/a"),
+    ("current/.", "releases/2.0"),
+    ("releases/3.0", "releases/3.0"),
+    ("releases/3.0/bin", "disk/bin"),
+  )
+
+  links: [Str] = ["current -> releases/2.0", "releases/3.0 -> ../disk", "disk/"]
+  with_layout("", only_files + links, () => {
+    expect_refusal(
+      "--releases releases --skip {spelled} public",
+      in_top("TOP/{place} is inside a release, so --skip can't name it"),
+    )
+  })
+}
+
+test "a link into a release, and the folder that holds the releases, can be skipped"
+    with scenarios {
+  with_shared_folder(["current -> releases/1.0", "releases/own/x -> gone"], () => {
+    expect_clean(". --skip current{each("", "/")} --skip releases")
+  })
+}
+
+test "a way to a skipped place that can't be read is only let off in a skipped folder"
+    with scenarios {
+  with_shared_folder(["private/way -> ../public/bin"], () => {
+    file_details.chmod("private", 0)
+    expect_refusal(
+      "--releases releases --skip private/way/a public",
+      in_top(`"TOP/private/way": access is denied`),
+    )
+    expect_clean("--skip private/way/a --skip private")
+  })
+}

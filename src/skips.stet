@@ -1,4 +1,5 @@
 // The places that the user has left out of the survey.
+import io
 import ./chains
 import ./places { Place, Route }
 import ./view { View }
@@ -7,7 +8,23 @@ pub data Skips { named: Set<Place> = Set() }
 
 // The routes begin at the root.
 pub fn find(edit view: View, routes: [Route]) -> Skips {
-  Skips { named: Set.of(routes.filter_map(route => place_of(edit view, route))) }
+  var found = Skips {}, denials = List<io.Error>()
+  for route in routes {
+    place = place_of(edit view, route) catch e {
+      if e.reason is not :denied { fail e }
+      denials.push(e)
+      continue
+    }
+
+    found.named.add(place else continue)
+  }
+
+  // A way that can't be read might lead to any link, but nothing in a skipped folder is an error.
+  for denial in denials {
+    if not found.covers(places.route_of(denial.path)) { fail denial }
+  }
+
+  found
 }
 
 // Whether `place` is a skipped one, or is somewhere below one.

@@ -37,6 +37,8 @@ pub type ScopeError =
   | no_releases(Route)
   | not_public(Route)
   | inside_release(Route)
+  | skipped_operand(Place)
+  | skip_in_release(Place)
   | not_installed(Text)
   | unexplained(Place)
   | no_table(Route)
@@ -152,11 +154,13 @@ fn examine(edit view: View, scope: Scope) -> Survey {
   table = read_source(edit view, scope.table, route => :no_table(route))
   skipped = skips.find(edit view, scope.skipped)
   named = scope.public.map(route => {
+    if skips.place_of(edit view, route) is some(place) { refuse_skipped(skipped, place) }
     chains.locate(edit view, route) else fail ScopeError.not_public(route)
   })
 
   installed = find_releases(edit view, scope, skipped)
   public = named.map(place => starting_point(edit view, installed, place))
+  for place in public { refuse_skipped(skipped, place) }
   found = links.examine_all(edit view, installed, public)
   refuse_unexplained(installed, found, public)
   called = find_calls(edit view, installed, public, found, scope.layout)
@@ -274,7 +278,15 @@ fn find_releases(edit view: View, scope: Scope, skipped: Skips) -> Releases {
     if not installed.names.has(name) { fail ScopeError.not_installed(name) }
   }
 
+  for place in skipped.named {
+    if installed.holding(place) is not none { fail ScopeError.skip_in_release(place) }
+  }
+
   installed
+}
+
+fn refuse_skipped(skipped: Skips, operand: Place) {
+  if skipped.covers(operand) { fail ScopeError.skipped_operand(operand) }
 }
 
 // A folder with no digit in its name may be a release, hold several, or be shared by all. Any guess
