@@ -1562,3 +1562,57 @@ test "a way to a skipped place that can't be read is only let off in a skipped f
     expect_clean("--skip private/way/a --skip private")
   })
 }
+
+test "a link that leads through a skipped one is judged, and is moved without it" with scenarios {
+  (way, skipped, target) = each(
+    ("public/bin/old -> ../../releases/1.0/bin/b", "public/bin/old", "old"),
+    ("public/other/old -> ../../releases/1.0", "public/other", "../other/old/bin/b"),
+    ("stable -> releases/1.0", "stable", "../../stable/bin/b"),
+    ("current -> releases/1.0", "current", "../../current/bin/b"),
+    ("current -> releases/0.9", "current", "../../current/bin/b"),
+    ("releases/current -> 1.0", "releases", "../../releases/current/bin/b"),
+    ("no-current", "current", "../../current/bin/b"),
+  )
+
+  with_shared_folder([way, "public/bin/b -> {target}"], () => {
+    mend = in_top("ln -sfn -- ../../releases/2.0/bin/b TOP/public/bin/b")
+    expect not commands_to("finish", survey_public("").stdout).has(mend)
+    result = survey_public("--skip {skipped}")
+    expect result.exit_code == 3 and commands_to("finish", result.stdout) == [mend]
+  })
+}
+
+test "a shared link before a skipped one is flipped, and one after it isn't" with scenarios {
+  links = ["current -> kept", "kept -> old", "old -> releases/1.0"]
+  with_shared_folder(links, () => {
+    point(in_top("TOP/public/bin/b"), "../../current/bin/b")
+    expect commands_to("finish", survey_public("--skip kept").stdout)
+      == [in_top("ln -sfn -- releases/2.0 TOP/current")]
+    expect commands_to("finish", survey_public("--skip current").stdout)
+      == [in_top("ln -sfn -- ../../releases/2.0/bin/b TOP/public/bin/b")]
+  })
+}
+
+test "a release whose own file needs a skipped current to move isn't offered" with scenarios {
+  with_shared_folder(["releases/1.0/real", "releases/2.0/real"], () => {
+    lay_out(in_top(each("", "TOP/current -> releases/1.0")))
+    point(in_top("TOP/releases/2.0/bin/b"), "../../../current/real")
+    expect commands_to("finish", survey_public("").stdout)
+      == [in_top("ln -sfn -- releases/2.0 TOP/current")]
+    expect survey_public("--skip current").stdout
+      .contains("Can't finish the switch to 2.0, which has missing files:\n  bin/b")
+  })
+}
+
+test "a skipped link to a dropped file isn't removed" with scenarios {
+  with_shared_folder(["releases/1.0/bin/old"], () => {
+    link_to("1.0", "bin/b bin/old")
+    write_file("releases/1.0/FILES", "bin/old\n")
+    write_file("releases/2.0/FILES", "bin/a\n")
+    mend = in_top("ln -sfn -- ../../releases/2.0/bin/b TOP/public/bin/b")
+    expect commands_to("finish", survey_public("--manifest FILES").stdout)
+      == [mend, in_top("rm -- TOP/public/bin/old")]
+    expect commands_to("finish", survey_public("--manifest FILES --skip public/bin/old").stdout)
+      == [mend]
+  })
+}

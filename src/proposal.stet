@@ -40,6 +40,7 @@ pub fn propose(
     if request.release == destination { continue }
     lever = shared_lever(edit view, releases, link, request.release, users, place => {
       if releases.is_unmounted(place) { return false }  // Its disk may come back.
+      if releases.skipped.covers(place) { return false }
       surveyed.has(place) or (releases.may_point(place, destination) and not way_back.has(place))
     }) else continue
 
@@ -54,6 +55,7 @@ pub fn propose(
     if missing_current(releases, chain) is some(place) {
       make_again(edit changes, place, releases.route_to(destination, []))
     } else if chain.hops.first_where(hop => releases.is_current(hop.place)) is some(current) {
+      if releases.skipped.covers(current.place) { continue }
       behind = releases.follow(edit view, places.child(current.place, "."), changes)
       if links.request_of(releases, behind) is some(request) and request.release != destination {
         point(edit changes, current, releases.route_to(destination, request.item))
@@ -227,9 +229,11 @@ fn shared_lever(
   levers.min_by(lever => -users[lever.hop.place])
 }
 
-// A switch that removes `current` before it makes the new one can stop in between.
+// A switch that removes `current` before it makes the new one can stop in between. If its place is
+// skipped, it's not for a plan to fill.
 fn missing_current(releases: Releases, chain: Chain) -> Place? {
-  if chain.end is :missing(place, _) and releases.is_current(place) { place } else { none }
+  :missing(place, _) = chain.end else return none
+  if releases.is_current(place) and not releases.skipped.covers(place) { place } else { none }
 }
 
 fn make_again(edit changes: Changes, link: Place, to: Route) {
