@@ -1616,3 +1616,36 @@ test "a skipped link to a dropped file isn't removed" with scenarios {
       == [mend]
   })
 }
+
+test "a line of the layout is refused if its place is skipped, whatever is there" with scenarios {
+  (holder, skipped) = each(
+    ("public/share/tpl -> ../../releases/1.0/share/tpl", "public/share/tpl"),
+    ("public/share/tpl", "public/share/tpl"),
+    ("public/share/", "public/share/tpl"),
+    ("public/share/", "public/share"),
+    ("public/", "public/share/tpl"),
+    ("public/", "public/share"),
+    ("public/share -> gone", "public/share"),
+    ("public/share -> other/gone", "public/other"),
+  )
+
+  with_usual_layout([holder], () => {
+    link_to("2.0", "bin/a bin/b")
+    expect_refusal(
+      "--releases releases --layout layout --skip {skipped} public",
+      "line 2 of the layout: the search for public links wouldn't reach its place",
+    )
+  })
+}
+
+test "a skipped link may be beside the layout's places, or on the way to one" with scenarios {
+  with_usual_layout(["public/real/", "public/share -> real"], () => {
+    link_to("2.0", "bin/a")
+    link_to("1.0", "bin/b")
+    write_file("layout", "{usual_layout}bin/b -\n")
+    report = survey_layout("--skip public/bin/b --skip public/share").stdout
+    expect report.starts_with("1 public link is missing. Release 2.0 is live.\n")
+    expect commands_to("finish", report)
+      == [in_top("ln -sT -- ../../releases/2.0/share/tpl TOP/public/real/tpl")]
+  })
+}

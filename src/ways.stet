@@ -45,12 +45,13 @@ pub fn Way.is_reached(self, releases: Releases, starts: Set<Place>, place: Place
     return false
   }
 
+  if releases.skipped.covers(place) { return false }
   starts.has(place) or (@is_searched and not releases.bookmarks.has(place))
 }
 
 // Whether the search would go into a folder at `place`.
 fn is_searched(releases: Releases, starts: Set<Place>, place: Place) -> Bool {
-  if releases.holding(place) is not none { return false }
+  if releases.holding(place) is not none or releases.skipped.covers(place) { return false }
   for depth in reverse 0..=place.size {
     if place[..depth] == releases.folder { return false }
     if starts.has(place[..depth]) { return true }
