@@ -144,12 +144,14 @@ fn request_at(releases: Releases, place: Place, rest: [Text]) -> Request? {
 // skips a bookmark, which is meant to be on another release, and doesn't look at a skipped place.
 fn find_public(edit view: View, releases: Releases, public: [Place]) -> List<Place> {
   var found = Set<Place>(), pending = copy public
+  skipped_names = releases.skipped.names_by_folder()
   while pending.pop() is some(place) {
     if releases.skipped.covers(place) { continue }
     match view.look(place) {
       :link(_) => if not releases.bookmarks.has(place) or public.has(place) { found.add(place) }
       :present(:folder) => if place != releases.folder and releases.holding(place) is none {
-        for name in view.list(place, :links_and_folders) { pending.push(places.child(place, name)) }
+        names = view.list(place, :links_and_folders(except: skipped_names.get(place) else []))
+        for name in names { pending.push(places.child(place, name)) }
       }
       :present(:file) | :absent => {}
     }

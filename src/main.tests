@@ -1649,3 +1649,40 @@ test "a skipped link may be beside the layout's places, or on the way to one" wi
       == [in_top("ln -sT -- ../../releases/2.0/share/tpl TOP/public/real/tpl")]
   })
 }
+
+test "a skipped place that can't even be looked at doesn't stop the survey" with scenarios {
+  with_installation("{through_current}\n/pub/mount/", () => {
+    expected = run_command("--releases /r /pub")
+    main_host().edit_disk(disk => { disk.denied = ["/pub/mount"] })
+    expect run_command("--releases /r /pub").exit_code == 2
+    expect run_command("--releases /r /pub --skip /pub/mount") == expected
+  })
+}
+
+test "a skipped link that comes, flips or goes doesn't get the survey repeated" with scenarios {
+  (first, second) = each(("", "one"), ("one", "two"), ("one", ""))
+  link = each("/pub/x", "/pub/other/x")
+  with_installation("{through_current}\n/pub/other/", () => {
+    expected = run_command("--releases /r /pub")
+    options = "--attempts 1 --skip /pub/x --skip /pub/other"
+    var operation = 1
+    loop {
+      point_or_remove(link, first)
+      result = survey_during(operation, options, () => point_or_remove(link, second)) else break
+      expect result == expected
+      operation += 1
+    }
+
+    expect operation > 20
+  })
+}
+
+fn point_or_remove(link: Str, target: Str) {
+  if target.is_empty() { fixtures.remove(link) } else { point(link, target) }
+}
+
+test "a link on the way to a skipped place that flips is followed again" with scenarios {
+  with_installation("{through_current}\n/pub/one/x -> gone\n/pub/two/", () => {
+    expect_no_blend("--skip /way/x", () => point("/way", "pub/two"), () => point("/way", "pub/one"))
+  })
+}

@@ -50,7 +50,8 @@ pub fn find(
 
   var found = Releases { folder, names: [], bookmarks, skipped, manifest }
   var overlapping = List<Relocated>(), dangling = List<(Place, Relocated)>()
-  for name in view.list(folder, :links_and_folders).sorted_by(name => version_key(name)) {
+  for name in view.list(folder, :links_and_folders(except: []))
+      .sorted_by(name => version_key(name)) {
     place = places.child(folder, name)
     if view.look(place) is :present(:folder) {
       is_release = is_versioned(name) or (chosen.has(name) and name != "lost+found")

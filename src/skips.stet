@@ -32,6 +32,17 @@ pub fn Skips.covers(self, place: Place) -> Bool {
   not @named.is_empty() and any depth in 0..=place.size { @named.has(place[..depth]) }
 }
 
+// The last names of the skipped places, by the folder that each is in.
+pub fn Skips.names_by_folder(self) -> Map<Place, List<Text>> {
+  var names = Map<Place, List<Text>>()
+  for place in @named {
+    name = place.last() else continue
+    names.get_or_insert(places.parent(place), []).push(name)
+  }
+
+  names
+}
+
 // Where the route's last name is, or would be if its folders were made.
 pub fn place_of(edit view: View, route: Route) -> Place? {
   if chains.locate(edit view, route) is some(place) { return place }

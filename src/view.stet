@@ -17,7 +17,8 @@ data Sighting { node: Node?, link_identity: Identity? = none }
 data Identity { device: Int, inode: Int, changed: FileTime }
 
 // Leave out files where they don't matter, so that a busy log folder doesn't count as a change.
-pub type Listing = everything | links_and_folders
+// What's named in `except` isn't even looked at.
+pub type Listing = everything | links_and_folders(except: List<Text>)
 
 // It can't be copied, as what a copy went on to read wouldn't be checked.
 pub unique type View {
@@ -140,10 +141,14 @@ fn read_names(folder: Place, listing: Listing) -> List<Text> {
 
   match listing {
     :everything => names
-    :links_and_folders => names.filter(name => {
-      metadata = file_details.metadata(path_of(places.child(folder, name)), follow: false)
-      metadata?.kind is some(:link | :folder)
-    })
+    :links_and_folders(except) => {
+      left_out = Set.of(except)
+      names.filter(name => {
+        if left_out.has(name) { return false }
+        metadata = file_details.metadata(path_of(places.child(folder, name)), follow: false)
+        metadata?.kind is some(:link | :folder)
+      })
+    }
   }
 }
 

@@ -24,7 +24,7 @@ test "a view keeps its first answer, and notices a link that flipped, even there
 test "a new link changes a public folder, and a new log doesn't" {
   lay_out("/pub/")
   var view = View()
-  expect view.list(at("/pub"), :links_and_folders).is_empty()
+  expect view.list(at("/pub"), :links_and_folders(except: [])).is_empty()
 
   lay_out("/pub/log")
   expect view.changes().is_empty()
