@@ -159,6 +159,8 @@ pub fn Installation.unaliased(self, link: Link) -> Link? {
   none
 }
 
+pub fn Installation.has_alias(self, link: Link) -> Bool { @wirings.has(:alias(link)) }
+
 pub fn Installation.exit_code(self) -> u8 {
   if Link.all.any(link => real_path("/pub/{link.name}") is none) { return 3 }
 

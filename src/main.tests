@@ -509,9 +509,9 @@ fn carry_out(command: Str) {
   }
 }
 
-fn expect_live(installation: Installation, version: Version) {
+fn expect_live(installation: Installation, version: Version, public: [Link] = Link.all) {
   expect real_path("/pub/other") == "/tmp"
-  for link in Link.all {
+  for link in public {
     path = "/pub/{link.name}"
     wanted = installation.unaliased(link) else continue
     if installation.drops(version, wanted) {
@@ -1497,8 +1497,8 @@ const only_files: [Str] = no_links + ["public/bin/README"]
 test "it's no error to skip a file, a place where there's nothing, or one place twice"
     with scenarios {
   with_layout("", only_files, () => {
-    skipped = ["public/README", "public/no/such/place", "public/bin", "public/bin"]
-    expect survey_public(skipped.map(place => "--skip {place}").join(" "))
+    skipped: List<Text> = ["public/README", "public/no/such/place", "public/bin", "public/bin"]
+    expect survey_public(skip_options(skipped))
       == CommandResult { exit_code: 3, stdout: "No public link ends in a release.\n" }
   })
 }
@@ -1684,5 +1684,52 @@ fn point_or_remove(link: Str, target: Str) {
 test "a link on the way to a skipped place that flips is followed again" with scenarios {
   with_installation("{through_current}\n/pub/one/x -> gone\n/pub/two/", () => {
     expect_no_blend("--skip /way/x", () => point("/way", "pub/two"), () => point("/way", "pub/one"))
+  })
+}
+
+fn skip_options(paths: [Text]) -> Text { paths.map(path => "--skip {path}").join(" ") }
+
+test "to skip links that no other leads through is as good as removing them" (
+  installation: Installation,
+  is_chosen: [Bool; 4],
+) with scenarios {
+  with_installation("", () => {
+    installation.lay_out()
+    skipped = Link.all.filter(link => is_chosen[Int(link)] and not installation.has_alias(link))
+    paths = skipped.map(link => "/pub/{link.name}")
+    result = run_command("{installation.options()} --links {skip_options(paths)}")
+    for path in paths { fixtures.remove(path) }
+    expect result == run_command("{installation.options()} --links")
+  })
+}
+
+test "a generated installation's plans work, and have no command for what's skipped" (
+  installation: Installation,
+  is_skipped: [Bool; 4],
+  skips_current: Bool,
+  skips_alternatives: Bool,
+) with scenarios {
+  with_installation("", () => {
+    installation.lay_out()
+    var paths = Link.all.filter(link => is_skipped[Int(link)]).map(link => "/pub/{link.name}")
+    if skips_current { paths.push("/opt/current") }
+    if skips_alternatives { paths.push("/alt") }
+
+    for plan in plans_in(run_command("{installation.options()} {skip_options(paths)}").stdout) {
+      // A release's own files may need current to move.
+      if installation.is_complete(plan.destination) and not skips_current {
+        expect plan.commands is not none
+      }
+
+      commands = plan.commands else continue
+      for command in commands {
+        expect command.words().last() is some(changed)
+          and not paths.any(path => changed.starts_with(path))
+        carry_out(command)
+      }
+
+      expect_live(installation, plan.destination, Link.all.filter(it => not is_skipped[Int(it)]))
+      installation.lay_out_links()
+    }
   })
 }
