@@ -25,6 +25,19 @@ assert survey.stdout.count("stranded on 1.0") == 75
 assert "To finish the switch to 2.0, change 15,000 links:" in survey.stdout
 assert "To retreat to 1.0, change 5,000 links:" in survey.stdout
 
+# With half of the folders skipped, and one link in two of the others.
+skipped = [f"public/{component}" for component in range(50)]
+skipped += [f"public/{component}/{n}" for component in range(50, 100) for n in range(0, 200, 2)]
+survey = subprocess.run(
+    [os.environ["PROGRAM"], "--releases", "releases", "public"]
+    + [f"--skip={place}" for place in skipped],
+    capture_output=True,
+    text=True,
+)
+assert survey.returncode == 3, survey.stderr
+assert "To finish the switch to 2.0, change 3,800 links:" in survey.stdout
+assert "To retreat to 1.0, change 1,200 links:" in survey.stdout
+
 # With a layout, and one link in two removed.
 with open("layout", "w") as layout:
     for component in range(COMPONENTS):
