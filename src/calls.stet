@@ -103,14 +103,16 @@ pub fn find(
   Calls { has_layout: true, by_release }
 }
 
-// Its place is in no release, and is only filled by a public link that asks for its item, and only
-// empty if nothing was seen there.
+// Its place isn't skipped or in a release, and is only filled by a public link that asks for its
+// item, and only empty if nothing was seen there.
 pub spec fn is_sound(call: Call, releases: Releases, public: [Link]) -> Bool {
-  releases.holding(call.place) is none and match call.occupancy {
-    :filled => is_asked_at(call.place, call.item, public)
-    :empty => View.look(place: call.place) returned :absent
-    :taken => true
-  }
+  not releases.skipped.covers(call.place)
+    and releases.holding(call.place) is none
+    and match call.occupancy {
+      :filled => is_asked_at(call.place, call.item, public)
+      :empty => View.look(place: call.place) returned :absent
+      :taken => true
+    }
 }
 
 spec fn is_asked_at(place: Place, item: Route, public: [Link]) -> Bool {

@@ -38,6 +38,10 @@ pub fn examine_all(edit view: View, releases: Releases, public: [Place]) -> List
     }
   }
 
+  claim if succeeds {
+    every link in result { not releases.skipped.covers(link.place) }
+  }
+
   find_public(edit view, releases, public).map(place => examine(edit view, releases, place))
 }
 

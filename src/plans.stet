@@ -68,7 +68,7 @@ pub fn make(
   }
 
   claim if succeeds and result.offer is :ready(changes) {
-    proposal.spares_bookmarks(changes, releases, public)
+    proposal.spares_bookmarks_and_skips(changes, releases, public)
   }
 
   required = needs.of_release(
@@ -142,7 +142,9 @@ fn rehearse(
 
   claim if succeeds and result.taken.is_empty() { takes_just_dropped(public, called, required) }
   claim if succeeds { proposal.fills_just_empty(result.changes, called) }
-  claim if succeeds { proposal.spares_bookmarks(result.changes, releases, public) }
+  claim if succeeds {
+    proposal.spares_bookmarks_and_skips(result.changes, releases, public)
+  }
 
   (changes, taken) = draft(edit view, releases, public, called, destination, required)
 
@@ -184,7 +186,9 @@ fn draft(
   claim if succeeds { removes_just_dropped(result.0, public, called, required) }
   claim if succeeds and result.1.is_empty() { takes_just_dropped(public, called, required) }
   claim if succeeds { proposal.fills_just_empty(result.0, called) }
-  claim if succeeds { proposal.spares_bookmarks(result.0, releases, public) }
+  claim if succeeds {
+    proposal.spares_bookmarks_and_skips(result.0, releases, public)
+  }
 
   var changes = move_links(edit view, releases, public, destination, required)
 
@@ -208,7 +212,9 @@ fn move_links(
     every _, change in result { change is :point(_) | :remove }
   }
 
-  claim if succeeds { proposal.spares_bookmarks(result, releases, public) }
+  claim if succeeds {
+    proposal.spares_bookmarks_and_skips(result, releases, public)
+  }
 
   kept = public.filter(link => not required.drops(link))
   needed = required.needs.map(need => need.item)

@@ -22,14 +22,14 @@ pub fn propose(
     every _, change in result { change is :point(_) }
   }
 
-  claim if succeeds { spares_bookmarks(result, releases, public) }
+  claim if succeeds { spares_bookmarks_and_skips(result, releases, public) }
 
   var changes = Changes()
   users = links.count_users(public)
   surveyed = Set.of(public.map(link => link.place))
   way_back = links_behind_bookmarks(edit view, releases, surveyed)
   for link in public {
-    invariant spares_bookmarks(changes, releases, public)
+    invariant spares_bookmarks_and_skips(changes, releases, public)
 
     if missing_current(releases, link.chain) is some(place) {
       make_again(edit changes, place, releases.route_to(destination, []))
@@ -49,7 +49,7 @@ pub fn propose(
 
   // The destination's own links may lead through `current`, even if no public link does.
   for item in needed {
-    invariant spares_bookmarks(changes, releases, public)
+    invariant spares_bookmarks_and_skips(changes, releases, public)
 
     chain = releases.follow(edit view, releases.route_to(destination, item), changes)
     if missing_current(releases, chain) is some(place) {
@@ -65,7 +65,7 @@ pub fn propose(
 
   // Whatever the shared links don't carry along is repointed by itself.
   for link in public {
-    invariant spares_bookmarks(changes, releases, public)
+    invariant spares_bookmarks_and_skips(changes, releases, public)
 
     request = link.request else continue
     chain = releases.follow(edit view, link.place, changes)
@@ -127,8 +127,8 @@ fn add_link(edit view: View, edit changes: Changes, releases: Releases, call: Ca
 }
 
 fn vacancy(releases: Releases, place: Place) -> Place {
-  if releases.bookmarks.has(place) {
-    panic("a layout that would fill a bookmark's place is refused")
+  if releases.bookmarks.has(place) or releases.skipped.covers(place) {
+    panic("a layout that would fill a bookmark's place or a skipped one is refused")
   }
 
   place
@@ -166,8 +166,10 @@ pub spec fn adds_just_called(
   (every place, _ in earlier { changes.has(place) }) and every place, change in changes {
     earlier.get(place) == change or match change {
       :create(_) => not releases.bookmarks.has(place)
+        and not releases.skipped.covers(place)
         and any call in called { call.place == place and call.occupancy is :empty }
       :make_folder => not releases.bookmarks.has(place)
+        and not releases.skipped.covers(place)
         and not earlier.has(place)
         and View.look(place: place) returned :absent
       :point(_) => earlier.has(place)
@@ -177,10 +179,14 @@ pub spec fn adds_just_called(
   }
 }
 
-// No bookmark is changed, unless it's a public link.
-pub spec fn spares_bookmarks(changes: Changes, releases: Releases, public: [Link]) -> Bool {
+// No bookmark or skipped place is changed, unless it's a public link.
+pub spec fn spares_bookmarks_and_skips(
+  changes: Changes,
+  releases: Releases,
+  public: [Link],
+) -> Bool {
   every place, _ in changes {
-    if releases.bookmarks.has(place) {
+    if releases.bookmarks.has(place) or releases.skipped.covers(place) {
       any link in public { link.place == place }
     }
   }

@@ -29,6 +29,8 @@ pub fn find(edit view: View, routes: [Route]) -> Skips {
 
 // Whether `place` is a skipped one, or is somewhere below one.
 pub fn Skips.covers(self, place: Place) -> Bool {
+  claim result == any skipped in @named { places.is_within(place, skipped) }
+
   not @named.is_empty() and any depth in 0..=place.size { @named.has(place[..depth]) }
 }
 

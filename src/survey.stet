@@ -59,6 +59,17 @@ pub type Survey {
   claim links.are_attributed(@links, @releases)
   claim components.accounts_for(@components, @links)
 
+  // A skipped link isn't public, and no plan has a command for it.
+  claim every link in @links { not @releases.skipped.covers(link.place) }
+  claim if @finish is some(plan) { leaves_alone(plan, @releases.skipped) }
+  claim every plan in @retreats { leaves_alone(plan, @releases.skipped) }
+
+spec fn leaves_alone(plan: Plan, skipped: Skips) -> Bool {
+  if plan.offer is :ready(changes) {
+    every place, _ in changes { not skipped.covers(place) }
+  }
+}
+
 // A survey during which nothing changed, and the places whose changes spoiled the earlier ones.
 pub data Settled { survey: Survey, changed: List<Place> }
 
@@ -117,6 +128,14 @@ fn examine(edit view: View, scope: Scope) -> Survey {
     every name in result.releases.names {
       releases.is_versioned(name) or scope.switch.from == name or scope.switch.to == name
     }
+  }
+
+  // What's skipped is what was found for the user's places, and none of those is in a release.
+  claim if succeeds {
+    last skips.find(_, routes) returned left_out
+      and routes == scope.skipped
+      and identical(left_out, result.releases.skipped)
+      and every place in left_out.named { result.releases.holding(place) is none }
   }
 
   // If the links give no cause for alarm, the live release's files have been judged.
@@ -239,6 +258,11 @@ fn plan_both_ways(
 ) -> (Plan?, List<Plan>) {
   claim every plans.make(_, those, planned_for, planned, _) returned _ {
     identical(those, installed) and identical(planned_for, found) and identical(planned, called)
+  }
+
+  claim if succeeds and every link in found { not installed.skipped.covers(link.place) } {
+    (if result.0 is some(plan) { leaves_alone(plan, installed.skipped) })
+      and every plan in result.1 { leaves_alone(plan, installed.skipped) }
   }
 
   if not called.has_layout and found.all(link => link.request is none) { return (none, []) }
