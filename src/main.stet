@@ -67,7 +67,7 @@ fn main() -> u8 {
 
 fn run(options: Options) -> u8 {
   // What's read outside the survey isn't checked for changes.
-  claim never uses files except [survey.run, route_to, route_to_skip, source_of, working_folder]
+  claim never uses files except [survey.run, route_to, source_of, working_folder]
 
   // The exit code is the verdict on all that the survey found, by the user's table.
   claim if succeeds {
