@@ -147,9 +147,20 @@ fn request_at(releases: Releases, place: Place, rest: [Text]) -> Request? {
 // The search follows no link, and stays out of the releases, whose own links aren't public. It
 // skips a bookmark, which is meant to be on another release, and doesn't look at a skipped place.
 fn find_public(edit view: View, releases: Releases, public: [Place]) -> List<Place> {
+  claim if succeeds {
+    every place in result {
+      not releases.skipped.covers(place) and if releases.bookmarks.has(place) { public.has(place) }
+    }
+  }
+
   var found = Set<Place>(), pending = copy public
   skipped_names = releases.skipped.names_by_folder()
   while pending.pop() is some(place) {
+    invariant every link in found { not releases.skipped.covers(link) }
+    invariant every link in found {
+      if releases.bookmarks.has(link) { public.has(link) }
+    }
+
     if releases.skipped.covers(place) { continue }
     match view.look(place) {
       :link(_) => if not releases.bookmarks.has(place) or public.has(place) { found.add(place) }

@@ -135,8 +135,9 @@ fn examine(edit view: View, scope: Scope) -> Survey {
     last skips.find(_, routes) returned left_out
       and routes == scope.skipped
       and identical(left_out, result.releases.skipped)
-      and every place in left_out.named { result.releases.holding(place) is none }
   }
+
+  claim if succeeds { holds_no_skip(result.releases) }
 
   // If the links give no cause for alarm, the live release's files have been judged.
   claim if succeeds
@@ -178,6 +179,7 @@ fn examine(edit view: View, scope: Scope) -> Survey {
   })
 
   installed = find_releases(edit view, scope, skipped)
+  refuse_skips_in_releases(installed)
   public = named.map(place => starting_point(edit view, installed, place))
   for place in public { refuse_skipped(skipped, place) }
   found = links.examine_all(edit view, installed, public)
@@ -302,11 +304,19 @@ fn find_releases(edit view: View, scope: Scope, skipped: Skips) -> Releases {
     if not installed.names.has(name) { fail ScopeError.not_installed(name) }
   }
 
-  for place in skipped.named {
+  installed
+}
+
+fn refuse_skips_in_releases(installed: Releases) {
+  claim if succeeds { holds_no_skip(installed) }
+
+  for place in installed.skipped.named {
     if installed.holding(place) is not none { fail ScopeError.skip_in_release(place) }
   }
+}
 
-  installed
+spec fn holds_no_skip(installed: Releases) -> Bool {
+  every place in installed.skipped.named { installed.holding(place) is none }
 }
 
 fn refuse_skipped(skipped: Skips, operand: Place) {
