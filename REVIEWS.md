@@ -107,3 +107,129 @@ I saw each of these. They follow README.md or NOTES.md, or neither settles them,
   and 3.0-beta unpacked, every link is to "finish the switch to 3.0-beta". The mend is the retreat.
 - **Skipping a place that a `*` line matches gets the layout refused** (the first open question in
   NOTES.md). The message doesn't say that `--skip` is the cause.
+
+## 2027-01-08, at 1e06055
+
+A second look at the same code, so the bugs above are still there and the numbers go on from them. I
+tried releases that are kept elsewhere, a releases' folder behind a link, links inside releases, version
+names, damaged manifests, layouts and tables, odd options, signals, and large inputs of other shapes.
+
+These found nothing:
+- 6,000 random installations with relocated releases, chains of shared links, manifests and layouts.
+  I gave over 5,200 plans to bash, stopped each partway, surveyed again, and then finished it.
+- 4,100 surveys while the public folder and whole releases were being replaced by renaming.
+- 40 odd names, each as a file, a release and the working folder.
+- 100 releases with manifests of 20,000 lines, which took 2 s and 870 MB.
+
+### Bugs, worst first
+
+Each starts in an empty folder.
+
+**6. A numbered link to a folder is silently taken for no release, so a mixture exits with 0.** Here
+1.0 was installed in place, before there was a folder for releases.
+```sh
+mkdir -p acme/{.,releases/2.0}/{bin,tpl} public
+touch acme/{.,releases/2.0}/{bin/a,tpl/t}
+ln -s .. acme/releases/1.0
+ln -s ../acme/releases/{1.0/tpl/t,2.0/bin/a} public
+which-release --releases acme/releases public
+```
+- Right: exit 2, which README.md gives if "one release is inside another", or else exit 3 with `tpl`
+  stranded on 1.0. By NOTES.md, a link among the releases is one "if its name has a digit and it leads
+  to a folder elsewhere", and rule 2 forbids an all-clear.
+- Seen: "Release 2.0 is live.", exit 0, and no warning. `--from 1.0` says that there's no such release.
+  A test expects `3 -> /` to be no release, but no public link goes through that one.
+- Likewise where nothing is nested: with `releases/2.0 -> green`, `releases/green -> ../mnt/green`, and
+  one public link each through `releases/1.0` and `releases/2.0`, it's "Release 1.0 is live." and exit 0.
+
+**7. A missing `current` gets no plan, if `--releases` names a link.**
+```sh
+mkdir -p disk/releases/{1.0,2.0}/bin acme public
+touch disk/releases/{1.0,2.0}/bin/{a,b}
+ln -s ../disk/releases acme/releases
+ln -s ../acme/current/bin/{a,b} public    # the switch stopped after it removed acme/current
+which-release --releases acme/releases --from 1.0 --to 2.0 public
+```
+- Right: a finish and a retreat that each make `acme/current`, as when `acme/releases` is a folder.
+  NOTES.md says that a missing `current` beside the releases' folder is made again, and for `previous`,
+  beside a link to that folder counts too.
+- Seen: each link "dangles … (no plan covers it)", and there's neither a finish nor a retreat. If
+  another link goes straight to 1.0, it says "No link has to change to retreat to 1.0."
+- Likewise, a layout's new links go straight to the release though `acme/current` leads there, so the
+  next flip strands them.
+
+**8. A survey takes 91 s and 5 GB, if each linked folder has a link to a folder that they share.**
+```sh
+mkdir -p releases/{1.0,2.0}/{modules/m{1..200},plugins/p{1..300}} public
+for d in releases/*/modules/*; do touch $d/f{1..100}; done
+for d in releases/*/plugins/*; do ln -s ../../modules $d; done
+ln -s ../releases/1.0/plugins/p{1..150} ../releases/2.0/plugins/p{151..300} public
+which-release --releases releases public
+```
+- Right: the same report in seconds. There are 300 public links, and 20,000 files in each release. With
+  manifests from `find .`, it takes 0.2 s and 39 MB.
+- Seen: 91 s and 5 GB. With every link on 2.0, it still takes 54 s and 5 GB to exit with 0.
+
+**9. A whole release is refused, if the link to a dropped file goes through a release's own link.**
+```sh
+mkdir -p releases/{1.0,2.0}/lib public
+touch releases/{1.0,2.0}/lib/a.so releases/1.0/lib/old.so
+for r in releases/*; do (cd $r; ln -s lib lib64; find . > FILES); done
+ln -s ../releases/{2.0/lib64/a.so,1.0/lib64/old.so} public
+which-release --releases releases --manifest FILES public
+```
+- Right: a finish that's `rm -- …/public/old.so`, as it is when that link is spelled with `lib`. 2.0
+  neither lists nor has the file, and 1.0 lists it, which is what NOTES.md asks of a dropped file.
+- Seen: "Can't finish the switch to 2.0, which has missing files", naming `lib64/old.so`.
+
+**10. A release candidate counts as newer than its release, if the names end in a platform.**
+```sh
+mkdir -p releases/{2.0-rc1,2.0}-linux/bin public
+touch releases/{2.0-rc1,2.0}-linux/bin/{a,b}
+ln -s ../releases/{2.0-rc1-linux/bin/a,2.0-linux/bin/b} public
+which-release --releases releases public
+```
+- Right: finish on 2.0-linux. NOTES.md puts 2.0-rc1 before 2.0. Unlike bug 3, the names begin alike.
+- Seen: "To finish the switch to 2.0-rc1-linux" and "To retreat to 2.0-linux". With `-x86_64` in place
+  of `-linux`, the order is right.
+
+**11. Zero bytes in a manifest, as a crash can leave, stop the survey and lose the retreat.**
+```sh
+mkdir -p releases/{1.0,2.0}/bin public
+touch releases/{1.0,2.0}/bin/{a,b}
+printf 'bin/a\nbin/b\n' > releases/1.0/FILES
+printf 'bin/a\n\0\0\0\0/b\n' > releases/2.0/FILES
+ln -s ../releases/{1.0/bin/a,2.0/bin/b} public
+which-release --releases releases --manifest FILES public
+```
+- Right: exit 3, with 2.0 refused and a retreat to 1.0, as for a manifest that's cut short or lists a
+  file that isn't there.
+- Seen: exit 2, no report, and a message that names no file: "(an invalid path, such as one with a name
+  that's empty, . or .., or contains a slash)". A zero byte in the layout gets that message too, with
+  no "line N of the layout".
+
+### For the owner to decide
+
+I saw each of these. They follow README.md or NOTES.md, or neither settles them, but they could hurt.
+
+- **While `current` is missing, a half-unpacked release is offered.** With `public/tpl -> ../current/tpl`,
+  no manifests and an empty `2.0/tpl`, the finish is to 2.0, even with `--from 1.0`. With `current` on
+  1.0, it's refused for lacking 1.0's templates. Should it be compared with the retreat's release too?
+- **A finish can remove a link of your own that would have worked.** With `public/mine -> b`, manifests,
+  and a layout by which `public/b` moves from `bin/b` to `sbin/b`, it repoints `b` and has `rm` for `mine`.
+- **A layout or a table that's cut short passes for whole.** An empty layout, as from a `<(…)` that
+  failed, exits with 0 though links are missing. So does one pipe that's given as both the table and the
+  layout. A last row `2.0 1.10` that's cut to `2.0 1.1`, with no newline, allows 1.1 and exits with 1.
+- **A second `--layout` or `--releases` silently replaces the first.** The first layout's missing links
+  then exit with 0. Should it be refused?
+- **If the old release was deleted, one link to a dropped file leaves no plan at all.** No manifest is
+  left to list the file, so 2.0 "has missing files", and the other broken links get no commands.
+- **More names for which the finish is a downgrade.** The first of each pair counts as newer: 1.1.1 and
+  1.1.1w, 2.0 and 2.0-hotfix1, 2.0-5 and 2.0.1-1, 2.0-beta1 and 2.0-RC1, 2.0.0-rc1 and 2.0.
+- **A linked folder can lead into an unnamed release.** With `--to green`, and `green/tpl/t` leading into
+  `blue`, it exits with 0. A public link that ended there would get the survey refused.
+- **A numbered alias can leave its series.** With `v1 -> stable -> 1.0`, a finish that flips `stable`
+  takes `v1` to 2.0. The links that a bookmark goes through are spared, but not an alias's.
+- **"No plan covers it" can be untrue.** It's said of `public/acme -> ../releases/0.9`, a deleted release,
+  though both plans repoint that link if another goes through it. If none does and the layout has
+  `. public/acme`, its place is "taken", and both plans are refused.
