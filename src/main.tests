@@ -1733,3 +1733,63 @@ test "a generated installation's plans work, and have no command for what's skip
     }
   })
 }
+
+// Each release's lib64 leads through current to lib.
+const folder_through_current: [Str] = [
+  "releases/1.0/bin/a",
+  "releases/1.0/lib/a.so",
+  "releases/1.0/lib64 -> ../../current/lib",
+  "releases/2.0/bin/a",
+  "releases/2.0/lib/a.so",
+  "releases/2.0/lib64 -> ../../current/lib",
+  "current -> releases/1.0",
+  "public/a -> ../releases/2.0/bin/a",
+  "public/lib64 -> ../current/lib64",
+]
+
+test "a file that dangles in a folder that's linked through current is missing" with scenarios {
+  with_layout("", folder_through_current + ["releases/2.0/lib/b.so -> b.so.2"], () => {
+    expect survey_public("") == CommandResult {
+      exit_code: 3,
+      stdout: in_top("""
+        Releases are mixed, and there's no table to say that they're compatible.
+
+        Components:
+          bin    1 link  on 2.0
+          lib64  1 link  stranded on 1.0
+
+        Can't finish the switch to 2.0, which has missing files:
+          lib64/b.so
+
+        To retreat to 1.0, change 1 link:
+          ln -sfn -- ../releases/1.0/bin/a TOP/public/a
+
+        """),
+    }
+  })
+}
+
+test "a folder that's linked through current is offered, unless it borrows a file" with scenarios {
+  with_layout("", folder_through_current, () => {
+    report = survey_public("").stdout
+    expect commands_to("finish", report) == [in_top("ln -sfn -- releases/2.0 TOP/current")]
+    expect commands_to("retreat", report)
+      == [in_top("ln -sfn -- ../releases/1.0/bin/a TOP/public/a")]
+
+    point(in_top("TOP/releases/2.0/lib/b.so"), "../../1.0/lib/a.so")
+    expect lines_under("Can't finish", survey_public("").stdout)
+      == ["lib64/b.so (it leads into 1.0)"]
+  })
+}
+
+test "what dangles behind current isn't held against the release that it's not on" with scenarios {
+  with_layout("", folder_through_current + ["releases/2.0/lib/b.so -> b.so.2"], () => {
+    point(in_top("TOP/current"), "releases/2.0")
+    report = survey_public("").stdout
+    expect report.starts_with("Release 2.0 is live, but it has missing files.\n")
+    expect commands_to("retreat to 1.0", report) == [
+      in_top("ln -sfn -- releases/1.0 TOP/current"),
+      in_top("ln -sfn -- ../releases/1.0/bin/a TOP/public/a"),
+    ]
+  })
+}
