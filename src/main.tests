@@ -4,6 +4,7 @@ import io
 import sim
 import system
 import server/scenarios { CommandResult, main_host, run_command, write_file }
+import ./detours { Detour }
 import ./fixtures { lay_out, point, real_path }
 import ./installations { Installation, Link, Version }
 import ./sites { Site, Spot }
@@ -1791,5 +1792,32 @@ test "what dangles behind current isn't held against the release that it's not o
       in_top("ln -sfn -- releases/1.0 TOP/current"),
       in_top("ln -sfn -- ../releases/1.0/bin/a TOP/public/a"),
     ]
+  })
+}
+
+// The report's lines about its plans, without their commands.
+fn offers_and_refusals(report: Str) -> List<Text> {
+  sections =
+    report.split_text("\n\n").filter(it => it.starts_with("To ") or it.starts_with("Can't"))
+  sections.map(it => if it.starts_with("To ") { copy it.cut(',').0 } else { copy it.trim() })
+}
+
+test "a release's links through a shared link get the offers and refusals of straight ones" (
+  detour: Detour,
+  is_downgrade: Bool,
+) with scenarios {
+  with_installation("", () => {
+    options = detour.options() + if is_downgrade { " --to v1" } else { "" }
+    detour.lay_out(is_straight: true)
+    expected = offers_and_refusals(run_command(options).stdout)
+    expect expected.size == 2
+
+    detour.lay_out(is_straight: false)
+    report = run_command(options).stdout
+    expect offers_and_refusals(report) == expected
+
+    // A release that was offered isn't found to have missing files afterward.
+    for command in commands_to("finish", report) { carry_out(command) }
+    expect (run_command(options).exit_code == 0) == expected[0].starts_with("To finish")
   })
 }
