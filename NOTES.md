@@ -47,6 +47,9 @@
   or is a folder where a file is wanted, or the reverse.
 - Without manifests, a release has to supply all that the public links ask for or it calls for, and
   in such a folder, all that it or any release in use has there.
+- What a release has in a folder is what it would have if it were live. Its own links are followed as
+  if `current` had flipped to it, even a skipped or missing one, and likewise any link on a public
+  link's way that a plan may flip. A file only counts as dropped from such a folder by way of `current`.
 - Without a layout, a plan makes no links for a release's new files, and the report points out
   unlinked files in folders where at least half are linked.
 - A manifest that's absent, blank, without a final newline or a link into another release rules its
@@ -79,8 +82,8 @@
 - A line of the layout is malformed unless it has two words. So is one whose path is absolute or has
   `..`, or whose place has `*` or a name that's too long for Linux. A single link's place can't be
   `/` or end in `..`. A final slash means nothing in either word, and the path `.` is the whole release.
-- `*` matches folders and dangling links too. If the folder before it leads into another release, as
-  it may through `current`, the matches come from the release's own copy of that folder, if it has one.
+- `*` matches folders and dangling links too. If the folder before it would lead into another release
+  even if this one were live, the matches come from the release's own copy of that folder, if it has one.
 - Only a place that some release gets is refused, so a line with no matches never is. For a place
   below another, the line that's named is the lower place's.
 - A dropped path doesn't hold its place against a later line.

@@ -4,6 +4,7 @@ import ./links { Link }
 import ./manifests { Manifest }
 import ./needs
 import ./places { Place, Route }
+import ./previews { SharedLinks }
 import ./releases { Releases }
 import ./view { View }
 import ./ways { Way }
@@ -66,6 +67,7 @@ pub fn find(
   start_set = Set.of(starts)
   asked = items_by_place(public)
   loaded = load_manifests(edit view, releases)
+  shared = previews.shared_links(releases, public)
   all_ways = laid_out.lines.map(line => ways.follow(edit view, releases, start_set, line.folder()))
   var by_release = Map<Text, Map<Place, Call>>(), errors = List<LayoutError>()
   for release in releases.names {
@@ -78,7 +80,7 @@ pub fn find(
       invariant every _, call in called { is_sound(call, releases, public) }
 
       way = all_ways[at]
-      for item in items_of(edit view, releases, release, laid_out, line) {
+      for item in items_of(edit view, releases, shared, release, laid_out, line) {
         invariant every _, call in called { is_sound(call, releases, public) }
 
         if is_dropped(edit view, releases, release, item, loaded) { continue }
@@ -171,6 +173,7 @@ fn is_dropped(
 fn items_of(
   edit view: View,
   releases: Releases,
+  shared: SharedLinks,
   release: Text,
   laid_out: Layout,
   line: Line,
@@ -178,15 +181,21 @@ fn items_of(
   if not layout.is_pattern(line.path) { return [line.path] }
 
   parent = places.parent(line.path)
-  folder = own_folder(edit view, releases, release, parent) else return []
+  folder = own_folder(edit view, releases, shared, release, parent) else return []
   items = view.list(folder, :everything).map(name => places.child(parent, name))
   items.filter(item => laid_out.selects(line.path, item))
 }
 
-// A release's folder may lead through a shared link, and so into whichever release is live. What
-// counts is what it would hold once that link had flipped.
-fn own_folder(edit view: View, releases: Releases, release: Text, item: [Text]) -> Place? {
-  chain = releases.follow(edit view, releases.route_to(release, item))
+// The folder that the release would have if it were live. If even that is in another release, it's
+// this one's own copy, if it has one.
+fn own_folder(
+  edit view: View,
+  releases: Releases,
+  shared: SharedLinks,
+  release: Text,
+  item: [Text],
+) -> Place? {
+  chain = previews.follow(edit view, releases, shared, release, item).chain
   if links.request_at_end(releases, chain) is some(request)
       and request.release != release
       and releases.follow(edit view, releases.route_to(release, request.item)).end

@@ -226,13 +226,19 @@ fn Installation.has_all(self, version: Version, is_supplied: fn(File) -> Bool) -
     File.all.filter(file => @shipment(version, file).is_listed)
   } else if asked.has(:doc)
       and (@shipment(version, :guide) is not :absent | :dropped
-        or @in_use().any(it => real_path("/opt/r/{it.name}/share/doc/guide") is not none)) {
+        or @in_use().any(it => @has_guide(it))) {
     [File.guide]
   } else {
     []
   }
 
   supplies_links and others.all(file => is_supplied(file))
+}
+
+// Whether a release's guide would lead to a file if that release were live.
+fn Installation.has_guide(self, version: Version) -> Bool {
+  @shipment(version, :guide).is_supplied
+    or real_path("/opt/r/{version.name}/share/doc/guide") is not none
 }
 
 // Where a link's item really is once a complete release is live.

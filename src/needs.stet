@@ -2,6 +2,7 @@
 import ./links { Link }
 import ./manifests { Manifest }
 import ./places { Place, Route }
+import ./previews { SharedLinks }
 import ./releases { Releases }
 import ./view { Kind, View }
 
@@ -143,7 +144,9 @@ fn is_absent(edit view: View, releases: Releases, release: Text, item: Route) ->
       and releases.holding(place) == release
   }
 
-  end = releases.follow(edit view, releases.route_to(release, item)).end
+  // It's looked for in the release's own folder, even if the way there leads through `current`.
+  way = previews.follow(edit view, releases, previews.just_current(), release, places.parent(item))
+  end = releases.follow(edit view, releases.route_to(release, item), way.flips).end
   end is :missing(place, _) and releases.holding(place) == release
 }
 
@@ -166,10 +169,11 @@ fn infer(
   var needs = Set.of(asked)
   var sources = links.releases_in_use(releases, public)
   sources.push_unique(destination)
+  shared = previews.shared_links(releases, public)
   for release in sources {
     for need in asked {
       if need.kind is not some(:file) {
-        needs.extend(contents(edit view, releases, release, need.item, destination))
+        needs.extend(contents(edit view, releases, shared, release, need.item, destination))
       }
     }
   }
@@ -192,18 +196,20 @@ fn asked_by(public: [Link]) -> List<Need> {
   needs.keys()
 }
 
-// All that can be reached below one of a release's folders, without leaving the releases. In the
-// destination itself, a link that leads nowhere counts too, as it shows that a file is missing.
+// All that could be reached below one of a release's folders if it were live, without leaving the
+// releases. In the destination itself, a link that leads nowhere counts too, as it shows that a
+// file is missing.
 fn contents(
   edit view: View,
   releases: Releases,
+  shared: SharedLinks,
   release: Text,
   top: Route,
   destination: Text,
 ) -> List<Need> {
   var found = List<Need>(), entered = Set<(Place, Place?)>(), pending: List<Route> = [top]
   while pending.pop() is some(item) {
-    source = releases.follow(edit view, releases.route_to(release, item)).end
+    source = previews.follow(edit view, releases, shared, release, item).chain.end
     :found(place, kind) = source else {
       if release == destination or source is :denied(_) { found.push(Need { item }) }
       continue
@@ -213,7 +219,7 @@ fn contents(
     if kind is :file or releases.holding(place) is none { continue }
 
     // Two names for one folder may be two folders in the destination, and each has to be complete.
-    end = releases.follow(edit view, releases.route_to(destination, item)).end
+    end = previews.follow(edit view, releases, shared, destination, item).chain.end
     counterpart: Place? = if end is :found(there, _) { there } else { none }
     if entered.has((place, counterpart)) { continue }
 

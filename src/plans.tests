@@ -252,3 +252,24 @@ test "a link isn't removed because its file only appears once current has flippe
   io.save("/r/2/FILES", "lib\nlib64/x\n")
   expect offer_for("/pub/x -> /current/lib/x", manifest: "FILES") == "ready"
 }
+
+test "a linked folder that leads through current has to be complete, wherever current is" {
+  lay_out("/r/1/lib/x\n/r/2/lib/\n/r/1/lib64 -> /current/lib\n/r/2/lib64 -> /current/lib")
+  lay_out(each("", "/current -> r/0", "/current -> r/1", "/current -> r/2"))
+  expect offer_for("/r/2/bin/a\n/pub/a -> /r/1/bin/a\n/pub/lib64 -> /current/lib64")
+    == "lacks lib64/x"
+}
+
+test "a linked folder that leads through a link that no plan flips is taken as it stands" {
+  lay_out("/r/1/lib/x\n/r/2/lib/\n/r/2/bin/a\n/r/1/lib64 -> /{each("stable", "previous")}/lib")
+  lay_out("/stable -> r/2\n/previous -> r/2\n/pub/a -> /previous/bin/a")
+  expect offer_for("/r/2/lib64/\n/pub/lib64 -> /r/1/lib64") == "ready"
+}
+
+test "a file can be dropped from a folder that leads through current" {
+  lay_out("/current -> r/1\n/r/1/lib/x\n/r/2/lib/\n/r/2/lib64 -> /current/lib")
+  io.save("/r/1/FILES", "lib64/x\n")
+  io.save("/r/2/FILES", "lib64\n")
+  expect offer_for("/r/1/lib64 -> lib\n/pub/x -> /r/1/lib64/x", manifest: "FILES")
+    == "ready without /pub/x"
+}
