@@ -1821,3 +1821,26 @@ test "a release's links through a shared link get the offers and refusals of str
     expect (run_command(options).exit_code == 0) == expected[0].starts_with("To finish")
   })
 }
+
+// One of the public links is in the releases' folder.
+const public_among_releases: [Str] = [
+  "acme/1.0/bin/a",
+  "acme/1.0/tpl/t",
+  "acme/2.0/bin/a",
+  "acme/2.0/tpl/t",
+  "acme/pub/t -> ../1.0/tpl/t",
+  "bin/a -> ../acme/2.0/bin/a",
+  "shortcut -> acme",
+]
+
+test "the releases' folder is refused as an operand, and a folder in it isn't" with scenarios {
+  with_layout("", public_among_releases, () => {
+    expect_refusal(
+      "--releases acme {each("acme bin", "shortcut bin", "bin/../acme/. bin", "bin ./acme/")}",
+      in_top("TOP/acme is the releases' folder, so give the links or folders in it instead"),
+    )
+
+    result = run_command("--releases acme acme/pub bin")
+    expect result.exit_code == 3 and result.stdout.contains("tpl  1 link  stranded on 1.0")
+  })
+}
