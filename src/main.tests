@@ -1844,3 +1844,20 @@ test "the releases' folder is refused as an operand, and a folder in it isn't" w
     expect result.exit_code == 3 and result.stdout.contains("tpl  1 link  stranded on 1.0")
   })
 }
+
+test "whatever folder an operand stands for, a stranded link in it never gets an all-clear"
+    with scenarios {
+  folder =
+    each("/", "/opt", "/opt/r", "/opt/r/pub", "/opt/r/pub/deep", "/opt/r/2.0", "/mnt", "/mnt/3")
+  with_installation("/opt/r/1.0/a\n/opt/r/2.0/a\n/opt/r/pub/deep/\n/pub/a -> /opt/r/2.0/a", () => {
+    lay_out("/mnt/3/a\n/opt/r/3.0 -> /mnt/3\n/releases -> opt/r\n/way -> {folder}\n/far -> way")
+    lay_out("{folder}/stranded -> /opt/r/1.0/a\n{folder}/sub/")
+    operand = each(copy folder, "{folder}/", "{folder}/sub/..", "/way", "/way/.", "/far")
+    result = run_command("--releases {each("/opt/r", "/releases")} /pub {operand}")
+    if result.exit_code == 2 {
+      expect result.stdout.is_empty() and folder is "/opt/r" | "/opt/r/2.0" | "/mnt/3"
+    } else {
+      expect result.exit_code == 3
+    }
+  })
+}
