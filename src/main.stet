@@ -132,6 +132,8 @@ fn explain(error: ScopeError) -> Text {
     :no_releases(route) => "{shell.path(route)} isn't a folder with releases in it"
     :not_public(route) => "{shell.path(route)} is neither a folder nor a link"
     :inside_release(route) => "{shell.path(route)} is inside a release, so it isn't public"
+    :releases_operand(folder) =>
+      "{shell.path(folder)} is the releases' folder, so give the links or folders in it instead"
     :skipped_operand(place) => "{shell.path(place)} is skipped, so it can't be surveyed"
     :skip_in_release(place) => "{shell.path(place)} is inside a release, so --skip can't name it"
     :not_installed(name) => "there's no release named {shell.word(name)}"

@@ -1854,10 +1854,17 @@ test "whatever folder an operand stands for, a stranded link in it never gets an
     lay_out("{folder}/stranded -> /opt/r/1.0/a\n{folder}/sub/")
     operand = each(copy folder, "{folder}/", "{folder}/sub/..", "/way", "/way/.", "/far")
     result = run_command("--releases {each("/opt/r", "/releases")} /pub {operand}")
-    if result.exit_code == 2 {
-      expect result.stdout.is_empty() and folder is "/opt/r" | "/opt/r/2.0" | "/mnt/3"
-    } else {
-      expect result.exit_code == 3
+
+    // A link into a release, or deep into what may be one, is public and stands for no folder.
+    is_link = operand == "/way" or operand == "/far"
+    is_refused = match folder {
+      "/opt/r" => true
+      "/opt/r/2.0" | "/mnt/3" => not is_link
+      "/opt/r/pub/deep" => is_link
+      else => false
     }
+
+    expect result.exit_code == if is_refused { 2 } else { 3 }
+    expect result.stdout.is_empty() == is_refused
   })
 }

@@ -37,6 +37,7 @@ pub type ScopeError =
   | no_releases(Route)
   | not_public(Route)
   | inside_release(Route)
+  | releases_operand(Place)
   | skipped_operand(Place)
   | skip_in_release(Place)
   | not_installed(Text)
@@ -182,6 +183,7 @@ fn examine(edit view: View, scope: Scope) -> Survey {
   refuse_skips_in_releases(installed)
   public = named.map(place => starting_point(edit view, installed, place))
   for place in public { refuse_skipped(skipped, place) }
+  if public.has(installed.folder) { fail ScopeError.releases_operand(installed.folder) }
   found = links.examine_all(edit view, installed, public)
   refuse_unexplained(installed, found, public)
   called = find_calls(edit view, installed, public, found, scope.layout)
