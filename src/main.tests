@@ -1868,3 +1868,28 @@ test "whatever folder an operand stands for, a stranded link in it never gets an
     expect result.stdout.is_empty() == is_refused
   })
 }
+
+test "the finish is the newest release, however the vendor spells it" with scenarios {
+  (names, newest, next) = each(
+    ("1.8 acme-1.9 1.10 v2.0", "v2.0", "1.10"),
+    ("1.1.1b2 1.1.1 1.1.1a 1.1.1w", "1.1.1w", "1.1.1a"),
+    ("1.9-5-linux 2.0-beta3-linux 2.0.0-RC1-linux 2.0-linux", "2.0-linux", "2.0.0-RC1-linux"),
+  )
+
+  with_layout("bin/c public/c\n", ["public/README"], () => {
+    for name in names.words() { lay_out(in_top("TOP/releases/{name}/bin/a")) }
+    expect survey_layout() == CommandResult {
+      exit_code: 3,
+      stdout: """
+        No public link ends in a release.
+
+        Can't finish the switch to {newest}, which has missing files:
+          bin/c
+
+        Can't retreat to {next}, which has missing files:
+          bin/c
+
+        """,
+    }
+  })
+}

@@ -11,11 +11,23 @@ test "only real folders are releases" {
   expect find(edit view, at("/r"), chosen).names == ["bin", "1.9", "1.10"]
 }
 
+// The order in which releases with these names are found.
+fn oldest_first(names: [Text]) -> List<Text> {
+  for name in names { lay_out("/r/{name}/") }
+  var view = View()
+  find(edit view, at("/r"), chosen: names).names
+}
+
 test "versions sort as people number them" {
-  names = [
-    "1.09", "1.10", "2.0-beta", "2.0-rc2", "2.0-rc10", "2.0", "2.0.1", "99999999999999999999",
-  ]
-  for i in 1..names.size { expect version_key(names[i - 1]) < version_key(names[i]) }
+  listed = each(
+    "1.09 1.10 2.0-beta 2.0-rc2 2.0-rc10 2.0 2.0.1 99999999999999999999",
+    "1.1.1 1.1.1a 1.1.1w Acme-1.9 2.0b1 2.0-RC1 2.0.0-rc2 v2.0 2.0-hotfix1 2.0-5 2.0.1-1",
+    "1.9 2.0-rc1-linux 2.0-linux",
+    "Green blue-green blue _ 0",
+  )
+
+  names: List<Text> = listed.words().map(name => copy name)
+  expect oldest_first(names) == names
 }
 
 test "a release holds only what's in its own folder" {
