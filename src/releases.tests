@@ -1,5 +1,6 @@
 import system { FakeDisk }
 import ./fixtures { at, lay_out }
+import ./namings { Naming }
 
 with Fs, Disk, FileInfo, FileControl = FakeDisk.new()
 
@@ -27,6 +28,15 @@ test "versions sort as people number them" {
   )
 
   names: List<Text> = listed.words().map(name => copy name)
+  expect oldest_first(names) == names
+}
+
+test "generated names are in the model's order" (generated: [Naming; 6]) {
+  // Only names of one version are told apart by the rest.
+  var namings = generated[..] + generated[..].map(it => it.with_version_of(generated[0]))
+  namings.sort_with((one, other) => one.is_older(other))
+  var names = namings.map(naming => naming.text())
+  names.dedup()
   expect oldest_first(names) == names
 }
 
