@@ -32,7 +32,8 @@
 - The survey is refused if one such link's folder is inside another's, or inside a folder among the
   releases that has no digit in its name, as with `2.0 -> store/2.0`, even if `store` is an operand.
 - A link that dangles in a folder with no digit is just broken, and doesn't get the survey refused.
-- Releases are ordered by the numbers in their names: 1.9, 1.10, 2.0-rc1, 2.0, 2.0.1.
+- Releases with no digit are ordered by their runs of ASCII letters, with capitals first, and any word
+  before the end of a name: Green, blue-green, blue.
 - Every link below a public folder is public, unless it's a bookmark or is skipped. The search follows
   no link and skips the releases. An operand that links to a folder stands for it, unless its chain
   enters a release, or ends below the top of a folder among the releases that has no digit.

@@ -2,6 +2,7 @@
 import ./chains { Chain, Changes, End, Hop }
 import ./places { Place, Route }
 import ./skips { Skips }
+import ./versions
 import ./view { View }
 
 pub type Releases {
@@ -51,7 +52,7 @@ pub fn find(
   var found = Releases { folder, names: [], bookmarks, skipped, manifest }
   var overlapping = List<Relocated>(), dangling = List<(Place, Relocated)>()
   for name in view.list(folder, :links_and_folders(except: []))
-      .sorted_by(name => version_key(name)) {
+      .sorted_by(name => versions.sort_key(name)) {
     place = places.child(folder, name)
     if view.look(place) is :present(:folder) {
       is_release = is_versioned(name) or (chosen.has(name) and name != "lost+found")
@@ -222,8 +223,8 @@ pub fn Releases.may_point(self, place: Place, release: Text) -> Bool {
   claim if @bookmarks.has(place) { not result }
 
   if @bookmarks.has(place) { return false }
-  series = numbers_in(@name_in_folder(place) else return true)
-  numbers_in(release).first_items(series.size) == series
+  series = versions.numbers_in(@name_in_folder(place) else return true)
+  versions.numbers_in(release).first_items(series.size) == series
 }
 
 spec fn Releases.holds(self, name: Text, place: [Text]) -> Bool {
@@ -235,29 +236,4 @@ spec fn are_apart(a: [Text], b: [Text]) -> Bool { not begins_with(a, b) and not 
 
 spec fn begins_with(place: [Text], folder: [Text]) -> Bool {
   place.size >= folder.size and place[..folder.size] == folder
-}
-
-// How a run of characters sorts against a different kind of run. A word comes before the end of a
-// name, so 2.0-rc1 is older than 2.0, which is older than 2.0.1.
-type Run = word | end | number
-
-// They have no leading zeros.
-fn numbers_in(name: Str) -> List<List<u8>> {
-  version_key(name).filter(run => run.0 == Int(Run.number)).map(run => run.2)
-}
-
-// Numbers are compared by their length and then as text, so that none is too large.
-fn version_key(name: Str) -> List<(Int, Int, List<u8>)> {
-  var key = List<(Int, Int, List<u8>)>()
-  for run in name.bytes.chunks_by(byte => (byte.is_digit(), byte.is_letter())) {
-    if run[0].is_digit() {
-      digits = run[run.skip(0, "0")..]
-      key.push((Int(Run.number), digits.size, copy digits))
-    } else if run[0].is_letter() {
-      key.push((Int(Run.word), 0, copy run))
-    }
-  }
-
-  key.push((Int(Run.end), 0, []))
-  key
 }
