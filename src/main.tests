@@ -1893,3 +1893,81 @@ test "the finish is the newest release, however the vendor spells it" with scena
     }
   })
 }
+
+// 1.0 has been deleted, and 2.0 has no bin/old.
+fn with_stale_link(paths: [Str], scene: fn()) {
+  with_layout("", ["releases/2.0/bin/a", "releases/2.0/bin/b"], () => {
+    write_file("releases/2.0/FILES", "bin/a\nbin/b\n")
+    for (name, release) in [("a", "1.0"), ("b", "2.0"), ("old", "1.0")] {
+      lay_out(in_top("TOP/public/{name} -> ../releases/{release}/bin/{name}"))
+    }
+
+    for path in paths { lay_out(in_top("TOP/{path}")) }
+    scene()
+  })
+}
+
+test "a link into a deleted release is removed if no release lists or has its file" with scenarios {
+  with_stale_link([], () => {
+    expect survey_public("--manifest FILES") == CommandResult {
+      exit_code: 3,
+      stdout: in_top("""
+        2 public links are broken. Release 2.0 is live.
+
+        Components:
+          bin  1 link  on 2.0
+
+        Broken links:
+          TOP/public/a dangles, as there's no TOP/releases/1.0
+          TOP/public/old dangles, as there's no TOP/releases/1.0
+
+        To finish the switch to 2.0, change 2 links:
+          ln -sfn -- ../releases/2.0/bin/a TOP/public/a
+          rm -- TOP/public/old
+
+        """),
+    }
+
+    point(in_top("TOP/public/a"), "../releases/2.0/bin/a")
+    fixtures.remove("public/old")
+    expect_clean("--manifest FILES")
+  })
+}
+
+test "any other link to a file that no release lists still blocks the finish" with scenarios {
+  (path, options) = each(
+    ("public/", ""),
+    ("releases/1.0 -> ../mnt/1.0", "--manifest FILES"),
+    ("public/old -> ../releases/2.0/bin/old", "--manifest FILES"),
+    ("public/old -> ../current/bin/old", "--manifest FILES"),
+    ("public/other -> ../releases/2.0/bin/old", "--manifest FILES"),
+    ("releases/1.5/bin/old", "--manifest FILES"),
+  )
+
+  with_stale_link([path, "releases/1.5/bin/a", "releases/1.5/bin/b"], () => {
+    write_file("releases/1.5/FILES", each("bin/a\nbin/b\n", ""))
+    expect lines_under("Can't finish the switch to 2.0, which has", survey_public(options).stdout)
+      == ["bin/old"]
+  })
+}
+
+test "a path of the layout is needed even if its link leads into a deleted release" with scenarios {
+  with_stale_link([], () => {
+    write_file("layout", "bin/old public/{each("old", "other")}\n")
+    report = survey_layout("--manifest FILES").stdout
+    expect lines_under("Can't finish the switch to 2.0, which has", report) == ["bin/old"]
+  })
+}
+
+test "a stale link that the layout doesn't name is removed, or gives up its place" with scenarios {
+  (line, command) = each(
+    ("bin/* public", "rm -- TOP/public/old"),
+    ("bin/b public/old", "ln -sfn -- ../releases/2.0/bin/b TOP/public/old"),
+  )
+
+  with_stale_link([], () => {
+    write_file("layout", "{line}\n")
+    expect commands_to("finish", survey_layout("--manifest FILES").stdout)
+      == [in_top("ln -sfn -- ../releases/2.0/bin/a TOP/public/a"), in_top(command)]
+  })
+}
