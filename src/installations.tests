@@ -51,7 +51,8 @@ pub type Installation {
   current: Version?,
   previous: Version,
   wirings: [Wiring; 4],
-  oddities: Oddities,  // Any other file is plain.
+  oddities: Oddities,  // Any other file is plain, unless it's `retired`, and then it's dropped.
+  retired: File?,
   has_manifests: Bool,
   row: [Version?; 3],  // the table's one row, where none is *
 } where storage.any(it => it is :here | :other_disk)
@@ -139,7 +140,8 @@ fn Installation.home(self, version: Version) -> Text {
 }
 
 fn Installation.shipment(self, version: Version, file: File) -> Shipment {
-  @oddities.first_where(it => it.0 == version and it.1 == file)?.2 else :plain
+  @oddities.first_where(it => it.0 == version and it.1 == file)?.2
+    else if file == @retired { Shipment.dropped } else { Shipment.plain }
 }
 
 // The release in which the disk says that a public link ends.
@@ -179,22 +181,33 @@ pub fn Installation.exit_code(self) -> u8 {
 
 // The releases that a link enters or ends in.
 pub fn Installation.in_use(self) -> List<Version> {
-  @installed().filter(version => Link.all.any(link => {
-    @release_of(link) == version or match @wirings[Int(link)] {
-      :direct(entered) | :relative(entered) | :alternative(entered) | :series(entered) =>
-        entered == version
-      :current => @current == version
-      :previous => @previous == version
-      :alias(_) => false
-    }
-  }))
+  @installed().filter(version => {
+    Link.all.any(link => @release_of(link) == version or @entered_by(link) == version)
+  })
+}
+
+// The release that a link is wired to, if it's no alias.
+fn Installation.entered_by(self, link: Link) -> Version? {
+  match @wirings[Int(link)] {
+    :direct(version) | :relative(version) | :alternative(version) | :series(version) => version
+    :current => @current
+    :previous => @previous
+    :alias(_) => none
+  }
 }
 
 // Whether the manifests show that a release has dropped what a link asks for.
 pub fn Installation.drops(self, version: Version, link: Link) -> Bool {
   @has_manifests
     and @shipment(version, link.file) is :dropped
-    and @installed().any(other => @shipment(other, link.file).is_listed)
+    and (@installed().any(other => @shipment(other, link.file).is_listed) or @is_stale(link))
+}
+
+// It leads into a deleted release, and no installed one lists or has its file.
+fn Installation.is_stale(self, link: Link) -> Bool {
+  @entered_by(link) is some(version)
+    and @storage[Int(version)] is :deleted
+    and @installed().all(other => @shipment(other, link.file) is :dropped)
 }
 
 // Whether a release would have all its files once it was switched to.
