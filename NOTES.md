@@ -23,6 +23,7 @@
 10. After the listed changes, every link that the destination calls for reaches its own file.
 11. I never get exit 0 or 1 while a link is missing.
 12. No plan changes or removes a link that I skipped.
+13. No plan removes a link that works, unless the manifests show that its file was dropped.
 
 ## Other rules
 - A folder that `--from` or `--to` names is a release even if an operand names it or links to it.
@@ -55,7 +56,11 @@
   unlinked files in folders where at least half are linked.
 - A manifest that's absent, blank, without a final newline or a link into another release rules its
   release out. A link is removed only if the destination neither lists nor has its file, and another
-  release lists it. A file that dangles outside the destination is missing, and not dropped.
+  release lists it or the link is stale. A file that dangles outside the destination is missing, and
+  not dropped.
+- A link is stale if the first release that it leads into has been deleted, even by way of `current`,
+  and no installed release lists or has its file. A release whose manifest is ruled out lists nothing.
+  If the layout or another link wants the same file, the destination still needs it.
 - The live release's files are only judged where the exit code would otherwise be 0, so not while a
   link is missing. A mixture that the table allows exits with 1 even if one of its releases lacks a
   file that no link asks for.

@@ -1,4 +1,5 @@
 // What a release has to supply before it can be a destination.
+import ./calls { Calls }
 import ./links { Link }
 import ./manifests { Manifest }
 import ./places { Place, Route }
@@ -34,20 +35,22 @@ pub spec fn include(needs: [Need], items: [Route]) -> Bool {
   }
 }
 
-// `called_for` has items that are judged as if links asked for them, and that weren't dropped.
+// What the release calls for is judged as if links asked for it, and wasn't dropped.
 // Returns none if the release should have a manifest, and has no whole one.
 pub fn of_release(
   edit view: View,
   releases: Releases,
   public: [Link],
-  called_for: [Route],
+  calls: Calls,
   release: Text,
 ) -> Requirements? {
   claim if succeeds and result is some(required) {
     every link in public { required.drops(link) or cover(required.needs, link) }
   }
 
-  claim if succeeds and result is some(required) { include(required.needs, called_for) }
+  claim if succeeds and result is some(required) {
+    include(required.needs, calls.unlinked_items(release))
+  }
 
   // Without manifests, nothing counts as dropped.
   claim if succeeds and releases.manifest is none {
@@ -61,8 +64,10 @@ pub fn of_release(
 
   match releases.manifest {
     some(manifest_item) =>
-      from_manifests(edit view, releases, public, called_for, release, manifest_item)
-    none => Requirements { needs: infer(edit view, releases, public, called_for, release) }
+      from_manifests(edit view, releases, public, calls, release, manifest_item)
+    none => Requirements {
+      needs: infer(edit view, releases, public, calls.unlinked_items(release), release),
+    }
   }
 }
 
@@ -71,7 +76,7 @@ fn from_manifests(
   edit view: View,
   releases: Releases,
   public: [Link],
-  called_for: [Route],
+  calls: Calls,
   release: Text,
   manifest_item: Route,
 ) -> Requirements? {
@@ -79,7 +84,9 @@ fn from_manifests(
     every link in public { required.drops(link) or cover(required.needs, link) }
   }
 
-  claim if succeeds and result is some(required) { include(required.needs, called_for) }
+  claim if succeeds and result is some(required) {
+    include(required.needs, calls.unlinked_items(release))
+  }
 
   // All that the release's own manifest lists is needed, and none of that counts as dropped.
   claim if succeeds and result is some(required) {
@@ -104,25 +111,43 @@ fn from_manifests(
   // Two links may want different kinds of one item, so neither need replaces the other.
   var needs = List<Need>(), dropped = Set<Route>()
   asked = asked_by(public)
+  stale = stale_items(releases, public, calls, release)
   for at, need in asked {
     invariant every done in asked[..at] { dropped.has(done.item) or needs.has(done) }
     invariant every item in dropped { not own.ships(item) }
 
-    if is_dropped(edit view, releases, release, need.item, own, all) {
+    if is_dropped(edit view, releases, release, need.item, own, all, stale.has(need.item)) {
       dropped.add(need.item)
     } else {
       needs.push(need)
     }
   }
 
-  needs.append(called_for.map(item => Need { item }))
+  needs.append(calls.unlinked_items(release).map(item => Need { item }))
   linked = Set.of(needs.map(need => need.item))
   needs.append(own.listed.filter(item => not linked.has(item)).map(item => Need { item }))
   Requirements { needs, dropped }
 }
 
+// The items that are only wanted by links into deleted releases, and not by the layout.
+fn stale_items(releases: Releases, public: [Link], calls: Calls, release: Text) -> Set<Route> {
+  var stale =
+    Set.of(public.filter(link => link.is_stale(releases)).filter_map(link => link.request?.item))
+  if stale.is_empty() { return stale }
+
+  for link in public {
+    if link.request is some(request) and not link.is_stale(releases) {
+      _ = stale.swap_remove(request.item)
+    }
+  }
+
+  for call in calls.of(release) { _ = stale.swap_remove(call.item) }
+  stale
+}
+
 // `own` is the release's manifest, and `all` has every release's. An item that none lists may be
-// the site's own, so its link is never removed.
+// the site's own, so its link is kept. But the manifest that listed a stale item has been deleted,
+// so then it's enough that no release has it.
 pub fn is_dropped(
   edit view: View,
   releases: Releases,
@@ -130,9 +155,11 @@ pub fn is_dropped(
   item: Route,
   own: Manifest,
   all: [Manifest],
+  is_stale: Bool = false,
 ) -> Bool {
   not own.ships(item)
-    and all.any(other => other.ships(item))
+    and (all.any(other => other.ships(item))
+      or (is_stale and releases.names.all(name => is_absent(edit view, releases, name, item))))
     and is_absent(edit view, releases, release, item)
 }
 

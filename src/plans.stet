@@ -71,13 +71,8 @@ pub fn make(
     proposal.spares_bookmarks_and_skips(changes, releases, public)
   }
 
-  required = needs.of_release(
-    edit view,
-    releases,
-    public,
-    calls.unlinked_items(destination),
-    destination,
-  ) else return Plan { destination, offer: :no_manifest }
+  required = needs.of_release(edit view, releases, public, calls, destination)
+    else return Plan { destination, offer: :no_manifest }
   rehearsal = rehearse(edit view, releases, public, calls.of(destination), destination, required)
   offer = decide(releases, destination, rehearsal)
 
@@ -101,8 +96,7 @@ pub fn shortfall(
       and every need in required.needs { is_supplied(need, releases, release, Changes()) }
   }
 
-  required = needs.of_release(edit view, releases, public, calls.unlinked_items(release), release)
-    else return :manifest
+  required = needs.of_release(edit view, releases, public, calls, release) else return :manifest
   supplies = follow_needs(edit view, releases, release, required.needs, Changes())
   missing = supplies.filter(supply => not supply.is_met(releases, release))
   if missing.is_empty() { none } else { :files(missing) }
