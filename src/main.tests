@@ -1971,3 +1971,67 @@ test "a stale link that the layout doesn't name is removed, or gives up its plac
       == [in_top("ln -sfn -- ../releases/2.0/bin/a TOP/public/a"), in_top(command)]
   })
 }
+
+// The releases are on a bigger disk, and the switch stopped after it removed acme/current.
+const linked_releases: [Str] = [
+  "disk/releases/1.0/bin/a",
+  "disk/releases/1.0/bin/b",
+  "disk/releases/2.0/bin/a",
+  "disk/releases/2.0/bin/b",
+  "acme/releases -> ../disk/releases",
+  "public/a -> ../acme/current/bin/a",
+  "public/b -> ../acme/current/bin/b",
+]
+
+test "a missing current beside a link to the releases' folder is made again, unless it's skipped"
+    with scenarios {
+  with_layout("", linked_releases, () => {
+    arguments = "--releases acme/releases{each("", "/")} public"
+    expect run_command(arguments) == CommandResult {
+      exit_code: 3,
+      stdout: in_top("""
+        2 public links are broken. No public link ends in a release.
+
+        Broken links:
+          TOP/public/a dangles, as there's no TOP/acme/current
+          TOP/public/b dangles, as there's no TOP/acme/current
+
+        To finish the switch to 2.0, change 1 link:
+          ln -sfn -- ../disk/releases/2.0 TOP/acme/current
+
+        To retreat to 1.0, change 1 link:
+          ln -sfn -- ../disk/releases/1.0 TOP/acme/current
+
+        """),
+    }
+
+    expect commands_to("finish", run_command("{arguments} --skip acme/current").stdout)
+      == ["a", "b"].map(it => in_top("ln -sfn -- ../disk/releases/2.0/bin/{it} TOP/public/{it}"))
+  })
+}
+
+test "a new link goes through the current beside a link to the releases' folder, if no other will do"
+    with scenarios {
+  (other, way) = each(
+    ("public/", "acme/current"),
+    ("disk/current -> releases/1.0", "acme/current"),
+    ("disk/current -> releases/2.0", "disk/current"),
+    ("disk/releases/current -> 2.0", "disk/releases/current"),
+  )
+
+  finished: [Str] = ["acme/current -> ../disk/releases/2.0", "disk/releases/2.0/bin/c", other]
+  with_layout("bin/* public\n", linked_releases + finished, () => {
+    expect commands_to(
+      "finish",
+      run_command("--releases acme/releases --layout layout public").stdout,
+    ) == [in_top("ln -sT -- ../{way}/bin/c TOP/public/c")]
+  })
+}
+
+test "no current is made inside a release, even if the link to the releases' folder is there"
+    with scenarios {
+  paths: [Str] = ["releases/2.0/all -> ..", "public/c -> ../releases/2.0/current/bin/a"]
+  with_shared_folder(paths, () => {
+    expect run_command("--releases releases/2.0/all public") == survey_public("")
+  })
+}
