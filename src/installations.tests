@@ -48,6 +48,7 @@ type Wiring =
 
 pub type Installation {
   storage: [Storage; 3],
+  is_folder_linked: Bool,  // /opt/r is a link to /big/r.
   current: Version?,
   previous: Version,
   wirings: [Wiring; 4],
@@ -73,6 +74,7 @@ pub fn Installation.installed(self) -> List<Version> {
 }
 
 pub fn Installation.lay_out(self) {
+  if @is_folder_linked { lay_out("/big/r/\n/opt/r -> ../big/r") }
   for version in @installed() { @unpack(version) }
   for version in Version.all {
     if @storage[Int(version)] is :unmounted {
@@ -134,6 +136,8 @@ fn Installation.unpack(self, version: Version) {
 fn Installation.home(self, version: Version) -> Text {
   if @storage[Int(version)] is :other_disk {
     "/mnt/{version.name}"
+  } else if @is_folder_linked {
+    "/big/r/{version.name}"
   } else {
     "/opt/r/{version.name}"
   }

@@ -1395,14 +1395,14 @@ test "a generated site's plan is offered just if nothing is missing or taken, an
     for command in commands { carry_out(command) }
     for spot in Spot.all {
       expect real_path(spot.path) == match site.item_after(to, spot) {
-        some(item) => some("/opt/r/{to.name}/{item.path}")
+        some(item) => some("{site.home(to)}/{item.path}")
         none => if site.has_file(spot) { copy spot.path } else { none }
       }
     }
 
-    is_current = real_path("/opt/current") == "/opt/r/{to.name}"
+    is_current = real_path("/opt/current") == site.home(to)
     for command in commands.filter(it => it.starts_with("ln -sT")) {
-      expect command.contains(if is_current { "../opt/current/" } else { "../opt/r/{to.name}/" })
+      expect command.contains(if is_current { "../opt/current/" } else { "..{site.home(to)}/" })
     }
 
     after = run_command(options)

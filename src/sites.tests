@@ -30,14 +30,26 @@ type Occupant = nothing | usual_link(Version?) | link(Version?, Item) | file
 type Gap = lost | unshipped
 type Gaps = List<(Version, Item, Gap)> where it.size <= 4
 
-pub type Site { current: Version?, occupants: [Occupant; 4], gaps: Gaps, has_manifests: Bool }
+pub type Site {
+  current: Version?,
+  occupants: [Occupant; 4],
+  gaps: Gaps,
+  has_manifests: Bool,
+  is_folder_linked: Bool,
+}
 
 pub fn Site.options(self) -> Text {
   "--releases /opt/r --table /table /pub" + if @has_manifests { " --manifest FILES" } else { "" }
 }
 
+// Where a release really is.
+pub fn Site.home(self, version: Version) -> Text {
+  if @is_folder_linked { "/big/r/{version.name}" } else { "/opt/r/{version.name}" }
+}
+
 pub fn Site.lay_out(self) {
   lay_out("/pub/")
+  if @is_folder_linked { lay_out("/big/r/\n/opt/r -> ../big/r") }
   io.save("/layout", layout_text, durable: false)
   io.save("/table", "bin sbin share\n* * *\n", durable: false)
   if @current is some(version) { lay_out("/opt/current -> r/{version.name}") }
