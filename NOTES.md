@@ -38,7 +38,10 @@
 - Every link below a public folder is public, unless it's a bookmark or is skipped. The search follows
   no link and skips the releases. An operand that links to a folder stands for it, unless its chain
   enters a release, or ends below the top of a folder among the releases that has no digit.
-- If `--releases` names a link, `previous` is a bookmark beside that link too.
+- If `--releases` names a link, a `previous` or `current` beside that link counts as beside the releases'
+  folder, in every rule. A `current` inside a release never does.
+- If a new link could go through more than one `current`, it takes the one beside the releases' real
+  folder, then the one in it, and then the one beside the link that names it.
 - A link that ends outside the releases doesn't affect the verdict. A chain ends when it enters
   /proc.
 - A link is broken if it dangles, needs over 40 hops, or leads somewhere private, whoever it belongs

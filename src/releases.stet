@@ -8,6 +8,7 @@ import ./view { View }
 pub type Releases {
   pub readonly folder: Place,
   pub readonly names: List<Text>,  // in `folder`, oldest first
+  named_as: Place? = none,         // where the user sees `folder`, which may be a link to it
   relocated: List<Relocated> = [],
   unmounted: List<Relocated> = [],           // Their links dangle, so they aren't in `names`.
   others: List<Place> = [],                  // the folders in `folder` that aren't releases
@@ -49,7 +50,7 @@ pub fn find(
     places.child(places.parent(named_as else folder), "previous"),
   ]
 
-  var found = Releases { folder, names: [], bookmarks, skipped, manifest }
+  var found = Releases { folder, names: [], named_as, bookmarks, skipped, manifest }
   var overlapping = List<Relocated>(), dangling = List<(Place, Relocated)>()
   for name in view.list(folder, :links_and_folders(except: []))
       .sorted_by(name => versions.sort_key(name)) {
@@ -210,9 +211,18 @@ fn Releases.name_in_folder(self, place: Place) -> Text? {
   if places.parent(place) == @folder { place.last() } else { none }
 }
 
-// The customary places for the link to the live release: beside their folder, and then in it.
+// The customary places for the link to the live release: beside their folder, then in it, and then
+// beside the link that names it. A link inside a release is that release's own.
 pub fn Releases.currents(self) -> List<Place> {
-  [places.child(places.parent(@folder), "current"), places.child(@folder, "current")]
+  var found: List<Place> = [
+    places.child(places.parent(@folder), "current"),
+    places.child(@folder, "current"),
+  ]
+  if @named_as is some(link) and link != @folder and @holding(link) is none {
+    found.push(places.child(places.parent(link), "current"))
+  }
+
+  found
 }
 
 pub fn Releases.is_current(self, place: Place) -> Bool { @currents().has(place) }
