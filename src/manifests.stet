@@ -18,6 +18,11 @@ pub fn load(edit view: View, releases: Releases, release: Text, item: Route) -> 
   parse(system.decode_file_name(view.read(place)))
 }
 
+// The installed releases' manifests that can be used.
+pub fn load_all(edit view: View, releases: Releases, item: Route) -> List<Manifest> {
+  releases.names.filter_map(name => load(edit view, releases, name, item))
+}
+
 pub fn Manifest.ships(self, item: Route) -> Bool { @shipped.has(item) }
 
 // One with no final newline was cut short as it was unpacked.

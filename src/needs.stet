@@ -104,9 +104,19 @@ fn from_manifests(
     every item in required.dropped { is_absent(release: release, item: item) returned true }
   }
 
+  // A link that no manifest accounts for is only let go if it dangles already.
+  claim if succeeds and result is some(required) {
+    every link in public {
+      if link.request is some(request) and required.dropped.has(request.item) {
+        link.chain.end is :missing(_, _) or any manifests.load_all(_, _, _) returned loaded {
+          loaded.any(other => other.ships(request.item))
+        }
+      }
+    }
+  }
+
   own = try manifests.load(edit view, releases, release, manifest_item)
-  all: List<Manifest> =
-    releases.names.filter_map(name => manifests.load(edit view, releases, name, manifest_item))
+  all = manifests.load_all(edit view, releases, manifest_item)
 
   // Two links may want different kinds of one item, so neither need replaces the other.
   var needs = List<Need>(), dropped = Set<Route>()
@@ -115,6 +125,7 @@ fn from_manifests(
   for at, need in asked {
     invariant every done in asked[..at] { dropped.has(done.item) or needs.has(done) }
     invariant every item in dropped { not own.ships(item) }
+    invariant every item in dropped { stale.has(item) or all.any(other => other.ships(item)) }
 
     if is_dropped(edit view, releases, release, need.item, own, all, stale.has(need.item)) {
       dropped.add(need.item)
@@ -131,6 +142,10 @@ fn from_manifests(
 
 // The items that are only wanted by links into deleted releases, and not by the layout.
 fn stale_items(releases: Releases, public: [Link], calls: Calls, release: Text) -> Set<Route> {
+  claim every link in public {
+    if link.request is some(request) and result.has(request.item) { link.is_stale(releases) }
+  }
+
   var stale =
     Set.of(public.filter(link => link.is_stale(releases)).filter_map(link => link.request?.item))
   if stale.is_empty() { return stale }
