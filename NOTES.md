@@ -1,12 +1,7 @@
 # Notes
 
 ## Open questions
-- The layout may call for a link at a skipped place, as `bin/* public/bin` does with
-  `--skip public/bin/b`. The search wouldn't reach that place, so I refuse the line, and `bin/b -`
-  settles it. Should `--skip` take the place out of the layout instead?
-- A skipped link that leads through `current`, or another link that a plan moves, gets no command but
-  follows that link to the new release. Skipped links aren't read, so a plan can't tell. To hold one
-  still, point it straight at its release. Is that enough?
+None.
 
 ## Rules that always hold
 1. A link is counted under the release where its chain finally ends, as the kernel would follow it.
@@ -54,7 +49,8 @@
   in such a folder, all that it or any release in use has there.
 - What a release has in a folder is what it would have if it were live. Its own links are followed as
   if `current` had flipped to it, even a skipped or missing one, and likewise any link on a public
-  link's way that a plan may flip. A file only counts as dropped from such a folder by way of `current`.
+  link's way that a plan may flip. To tell that a file was dropped, only `current` is taken to flip,
+  and only on the way to the file's folder.
 - Without a layout, a plan makes no links for a release's new files, and the report points out
   unlinked files in folders where at least half are linked.
 - A manifest that's absent, blank, without a final newline or a link into another release rules its
@@ -95,6 +91,8 @@
   even if this one were live, the matches come from the release's own copy of that folder, if it has one.
 - Only a place that some release gets is refused, so a line with no matches never is. For a place
   below another, the line that's named is the lower place's.
+- `--skip` doesn't take a place out of the layout. With `--skip public/bin/b`, the line
+  `bin/* public/bin` is refused until there's a line `bin/b -`.
 - A dropped path doesn't hold its place against a later line.
 - The search wouldn't reach a bookmark, a skipped place, or a place below a missing `current` or
   `previous`, or in an unmounted release. A link on the way that dangles, loops or leads to a file

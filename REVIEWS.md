@@ -1,5 +1,9 @@
 # Reviews
 
+Bugs 1, 2, 3, 7 and 10 have since been fixed, and so have the gaps about a deleted release's dropped
+file and about names for which the finish is a downgrade. For bug 2, a search from above still passes
+over the releases' folder, as README.md says.
+
 ## 2027-01-08, at 1ea0e3a
 
 I tried the built program on a real disk: skips with layouts, manifests and bookmarks, private folders,
