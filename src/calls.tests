@@ -1,6 +1,6 @@
 import io
 import system { FakeDisk }
-import ./fixtures { at, lay_out }
+import ./fixtures { at, find_links, lay_out }
 
 with Fs, Disk, FileInfo, FileControl = FakeDisk.new()
 
@@ -10,9 +10,8 @@ fn calls_for(text: Str, disk: Str, starts: Str = "/pub", manifest: Str? = none) 
   lay_out(two_releases)
   lay_out(disk)
   var view = View()
-  installed = releases.find(edit view, at("/r"), [], manifest.map(name => at(name)))
+  (installed, public) = find_links(edit view, starts, manifest)
   start_places = starts.words().map(path => at(path))
-  public = links.examine_all(edit view, installed, start_places)
   find(edit view, installed, start_places, public, layout.parse(text, []))
 }
 

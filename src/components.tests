@@ -1,13 +1,12 @@
 import system { FakeDisk }
-import ./fixtures { at, lay_out }
+import ./fixtures { find_links, lay_out }
 
 with Fs, Disk, FileInfo, FileControl = FakeDisk.new()
 
-fn components_of(layout: Str) -> List<Text> {
-  lay_out(layout)
+fn components_of(disk: Str) -> List<Text> {
+  lay_out(disk)
   var view = View()
-  installed = releases.find(edit view, at("/r"), [])
-  public = links.examine_all(edit view, installed, [at("/pub")])
+  (installed, public) = find_links(edit view)
   infer(edit view, installed, public).map(it => "{it.name.join("/")}: {it.live.join(" ")}")
 }
 

@@ -1,8 +1,11 @@
-// Helpers that lay out installations on a test's disk.
+// Helpers that lay out installations on a test's disk, and find them again.
 import io
 import system
 import unix { FileControl }
+import ./links { Link }
 import ./places { Place }
+import ./releases { Releases }
+import ./view { View }
 
 pub fn at(path: Str) -> Place { places.route_of(path) }
 
@@ -38,4 +41,14 @@ pub fn real_path(path: Str) -> Text? {
   } {
     return none
   }
+}
+
+// The releases in /r, and the public links at or below the `starts`, which are separated by spaces.
+pub fn find_links(
+  edit view: View,
+  starts: Str = "/pub",
+  manifest: Str? = none,
+) -> (Releases, List<Link>) {
+  installed = releases.find(edit view, at("/r"), [], manifest.map(name => at(name)))
+  (installed, links.examine_all(edit view, installed, starts.words().map(path => at(path))))
 }

@@ -19,9 +19,9 @@ const halfway = """
   /pub/letter -> ../r/1.0/share/templates/letter
   """
 
-fn with_installation(layout: Str, scene: fn()) {
+fn with_installation(disk: Str, scene: fn()) {
   scenarios.run(main, autostart: false, () => {
-    lay_out(layout)
+    lay_out(disk)
     scene()
   })
 }
@@ -574,13 +574,13 @@ test "a linked folder doesn't hide that a component below it is split" with scen
 }
 
 test "releases that are behind links don't pass for one" with scenarios {
-  (layout, exit_code) = each(
+  (disk, exit_code) = each(
     ("/mnt/a\n/mnt/new/b\n/r/1 -> /mnt\n/r/2 -> /mnt/new", u8(2)),
     ("/r/store/1/a\n/r/store/2/b\n/r/1 -> store/1\n/r/2 -> store/2", u8(2)),
     ("/r/1/a\n/mnt/2/b\n/r/disk -> /mnt\n/r/2 -> disk/2", u8(3)),
   )
 
-  with_installation("{layout}\n/pub/a -> /r/1/a\n/pub/b -> /r/2/b", () => {
+  with_installation("{disk}\n/pub/a -> /r/1/a\n/pub/b -> /r/2/b", () => {
     expect run_command("--releases /r /pub").exit_code == exit_code
   })
 }
@@ -700,8 +700,8 @@ fn expect_unexplained(arguments: Str, folder: Str) {
 }
 
 test "releases with no digit have to be named" with scenarios {
-  layout = two_releases.replace("1.0", "blue").replace("2.0", "green")
-  with_installation(layout, () => {
+  disk = two_releases.replace("1.0", "blue").replace("2.0", "green")
+  with_installation(disk, () => {
     lay_out("/top/public/a -> ../releases/green/bin/a\n/top/public/b -> ../releases/blue/bin/b")
     expect_unexplained("--releases /top/releases --to green /top/public", "/top/releases/blue")
     result = survey_top("--from blue --to green")

@@ -1,15 +1,14 @@
 import io
 import system { FakeDisk }
-import ./fixtures { at, lay_out }
+import ./fixtures { find_links, lay_out }
 
 with Fs, Disk, FileInfo, FileControl = FakeDisk.new()
 
 // Whether release 2 is offered to the links in /pub.
-fn offer_for(layout: Str, manifest: Str? = none) -> Text {
-  lay_out("/r/1/bin/a\n/r/2/\n{layout}")
+fn offer_for(disk: Str, manifest: Str? = none) -> Text {
+  lay_out("/r/1/bin/a\n/r/2/\n{disk}")
   var view = View()
-  installed = releases.find(edit view, at("/r"), [], manifest.map(name => at(name)))
-  public = links.examine_all(edit view, installed, [at("/pub")])
+  (installed, public) = find_links(edit view, manifest: manifest)
   match make(edit view, installed, public, Calls {}, "2").offer {
     :ready(changes) => {
       removed = changes.keys().filter(place => changes[place] is :remove)

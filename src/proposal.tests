@@ -1,14 +1,13 @@
 import system { FakeDisk }
-import ./fixtures { at, lay_out }
+import ./fixtures { find_links, lay_out }
 
 with Fs, Disk, FileInfo, FileControl = FakeDisk.new()
 
 // The changes that would move the links in /pub from release 1 to release 2.
-fn changes_for(layout: Str) -> List<Text> {
-  lay_out("/r/1/bin/a\n/r/1/bin/b\n/r/2/bin/a\n/r/2/bin/b\n{layout}")
+fn changes_for(disk: Str) -> List<Text> {
+  lay_out("/r/1/bin/a\n/r/1/bin/b\n/r/2/bin/a\n/r/2/bin/b\n{disk}")
   var view = View()
-  installed = releases.find(edit view, at("/r"), [])
-  public = links.examine_all(edit view, installed, [at("/pub")])
+  (installed, public) = find_links(edit view)
   propose(edit view, installed, public, "2", needed: []).map((place, change) => match change {
     :point(target) => "{places.absolute(place)} -> {target}"
     :create(_) | :make_folder | :remove => panic("only links are pointed")

@@ -34,7 +34,7 @@ test "a new link changes a public folder, and a new log doesn't" {
 }
 
 // What may be at /d/x.
-table Occupant | layout: Str {
+table Occupant | disk: Str {
   nothing      | "/d/"
   file         | "/d/x"
   folder       | "/d/x/"
@@ -44,12 +44,12 @@ table Occupant | layout: Str {
 
 test "whatever a view saw, it notices anything else in its place" {
   (first, second) = (each(Occupant.all), each(Occupant.all))
-  lay_out(first.layout)
+  lay_out(first.disk)
   var view = View()
   seen = view.look(at("/d/x"))
   if second != first {
     remove("/d/x")
-    lay_out(second.layout)
+    lay_out(second.disk)
   }
 
   expect view.look(at("/d/x")) == seen
