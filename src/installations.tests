@@ -54,7 +54,7 @@ pub type Installation {
   wirings: [Wiring; 4],
   oddities: Oddities,  // Any other file is plain, unless it's `retired`, and then it's dropped.
   retired: File?,
-  has_manifests: Bool,
+  pub has_manifests: Bool,
   row: [Version?; 3],  // the table's one row, where none is *
 } where storage.any(it => it is :here | :other_disk)
 
@@ -150,7 +150,11 @@ fn Installation.shipment(self, version: Version, file: File) -> Shipment {
 
 // The release in which the disk says that a public link ends.
 pub fn Installation.release_of(self, link: Link) -> Version? {
-  path = try real_path("/pub/{link.name}")
+  @release_at(try real_path("/pub/{link.name}"))
+}
+
+// The release that has `path`, which is a real one.
+pub fn Installation.release_at(self, path: Str) -> Version? {
   Version.all.first_where(version => path.starts_with("{@home(version)}/"))
 }
 

@@ -1,6 +1,7 @@
 import io
 import system { FakeDisk }
 import ./fixtures { at, lay_out, point, real_path }
+import ./installations { Installation, Version }
 import ./links { Attribution }
 
 with Fs, Disk, FileInfo, FileControl = FakeDisk.new()
@@ -53,57 +54,17 @@ test "a named link that leads into a release is itself public" {
   expect attributions(["/doc"]) == [("/doc", :release("1"))]
 }
 
-type Version = v1 | v2 | v3
-type Item = a | b | c
-
-// How a public link reaches its file.
-type Wiring = direct(Version) | relative(Version) | current | alternative(Version) | alias(Item)
-
-data Installation { current: Version, wirings: [Wiring; 3], absent: Absences }
-type Absences = List<(Version, Item)> where it.size <= 2
-
-fn Installation.lay_out(self) {
-  for version in Version.all {
-    lay_out("/opt/r/{version.name}/bin/")
-    for item in Item.all {
-      if not @absent.has((version, item)) { lay_out("/opt/r/{version.name}/bin/{item.name}") }
-    }
-  }
-
-  lay_out("/opt/current -> r/{@current.name}\n/pub/other -> /tmp")
-  for item in Item.all {
-    name = item.name
-    lay_out(
-      "/pub/{name} -> " + match @wirings[Int(item)] {
-        :direct(version) => "/opt/r/{version.name}/bin/{name}"
-        :relative(version) => "../opt/r/{version.name}/bin/{name}"
-        :current => "/opt/current/bin/{name}"
-        :alternative(version) => "/alt/{name}\n/alt/{name} -> /opt/r/{version.name}/bin/{name}"
-        :alias(other) => "{other.name}"
-      }
-    )
-  }
-}
-
-// The file that an item's link stands for, or none if its aliases go around in a circle.
-fn Installation.file_of(self, link: Item) -> Item? {
-  var item = link
-  for _ in Item.all {
-    :alias(other) = @wirings[Int(item)] else return item
-    item = other
-  }
-
-  none
-}
-
 test "a release is offered just if it's complete, and its changes make it live" (
   installation: Installation,
-  destination: Version,
+  chosen: Version,
 ) {
   installation.lay_out()
+  installed = installation.installed()
+  destination = if installed.has(chosen) { chosen } else { installed[0] }
   scope = Scope {
     releases: at("/opt/r"),
     public: [at("/pub")],
+    manifest: if installation.has_manifests { at("FILES") } else { none },
     switch: Switch { to: destination.name },
   }
 
@@ -111,30 +72,38 @@ test "a release is offered just if it's complete, and its changes make it live" 
   for link in before.links {
     expect link.attribution == match real_path(places.absolute(link.place)) {
       none => Attribution.broken
-      some("/tmp") => :outside
-      some(path) => :release(path.split('/').list()[3])
+      some(path) => match installation.release_at(path) {
+        some(version) => :release(version.name)
+        none => :outside
+      }
     }
   }
 
-  files = Item.all.filter_map(item => installation.file_of(item))
-  expect (before.finish is none) == files.is_empty()
+  asked = installations.Link.all.filter_map(link => installation.unaliased(link))
+  expect (before.finish is none) == asked.is_empty()
   plan = before.finish else return
-  is_complete = files.all(item => not installation.absent.has((destination, item)))
-  expect (plan.offer is :ready(_)) == is_complete
+  expect (plan.offer is :ready(_)) == installation.is_complete(destination)
 
   :ready(changes) = plan.offer else return
   for place, change in changes {
-    :point(target) = change else panic("nothing is removed without a manifest")
-    point(places.absolute(place), target)
+    match change {
+      :point(target) => point(places.absolute(place), target)
+      :remove if installation.has_manifests => fixtures.remove(places.absolute(place))
+      else => panic("nothing is removed without a manifest, or made without a layout")
+    }
   }
 
-  for link in Item.all {
-    expect real_path("/pub/{link.name}")
-      == installation.file_of(link).map(item => "/opt/r/{destination.name}/bin/{item.name}")
+  kept = asked.filter(link => not installation.drops(destination, link))
+  for link in installations.Link.all {
+    expect real_path("/pub/{link.name}") == match installation.unaliased(link) {
+      some(wanted) if kept.has(wanted) => some(installation.own_file(destination, wanted))
+      else => none
+    }
   }
 
   expect real_path("/pub/other") == "/tmp"
-  expect run(scope, attempts: 1).survey.finish is some(again) and again.is_done()
+  again = run(scope, attempts: 1).survey.finish
+  expect if kept.is_empty() { again is none } else { again is some(done) and done.is_done() }
 }
 
 // Where a link among the releases may lead.
