@@ -2,9 +2,9 @@
 import file_details
 import io
 import sim
-import system
 import server/scenarios { CommandResult, main_host, run_command, write_file }
 import ./detours { Detour }
+import ./end_to_end/reports { carry_out, commands_to, lines_under, offers_and_refusals, plans_in }
 import ./fixtures { lay_out, point, real_path }
 import ./installations { Installation, Link, Version }
 import ./sites { Site, Spot }
@@ -469,47 +469,6 @@ test "with all the links on one release, the verdict is the model's, whichever w
   })
 }
 
-// What a report says about one destination. `commands` is none if it isn't offered.
-data PrintedPlan { destination: Version, commands: List<Text>? }
-
-fn plans_in(report: Str) -> List<PrintedPlan> {
-  report.split_text("\n\n").filter_map(section => {
-    lines = section.lines()
-    heading = lines[0]
-    if not heading.contains("finish the switch to") and not heading.contains("retreat to") {
-      return none
-    }
-
-    destination = try Version.all.first_where(version => heading.contains(version.name))
-    commands: List<Text> = lines[1..].map(line => copy line)
-    PrintedPlan {
-      destination,
-      commands: if heading.starts_with("Can't") { none } else { commands },
-    }
-  })
-}
-
-// The generated names need no quotes. Of the links that aren't public, only current and the
-// alternatives are a plan's to change.
-fn carry_out(command: Str) {
-  words = command.words().list()
-  expect words.last() is some(path)
-    and (path == "/opt/current" or path.starts_with("/pub/") or path.starts_with("/alt/"))
-  match words {
-    ["ln", "-sfn", "--", target, link] => point(link, target)
-    ["ln", "-sT", "--", target, link] => {
-      expect file_details.metadata(system.any_path(link), follow: false) is none
-      point(link, target)
-    }
-    ["mkdir", "-p", "--", folder] => {
-      expect real_path(folder) is none
-      lay_out("{folder}/")
-    }
-    ["rm", "--", link] => fixtures.remove(link)
-    else => panic("{command} isn't a command")
-  }
-}
-
 fn expect_live(installation: Installation, version: Version, public: [Link] = Link.all) {
   expect real_path("/pub/other") == "/tmp"
   for link in public {
@@ -826,14 +785,6 @@ test "a live release's file that's deleted during the survey is noticed, with no
     )
   })
 }
-
-// The lines of the section whose heading begins with `heading`.
-fn lines_under(heading: Str, report: Str) -> List<Text> {
-  section = report.split_text("\n\n").first_where(it => it.starts_with(heading)) else return []
-  section.lines()[1..].map(line => copy line.trim())
-}
-
-fn commands_to(goal: Str, report: Str) -> List<Text> { lines_under("To {goal}", report) }
 
 const with_bookmark = [
   "current -> releases/2.0",
@@ -1795,13 +1746,6 @@ test "what dangles behind current isn't held against the release that it's not o
   })
 }
 
-// The report's lines about its plans, without their commands.
-fn offers_and_refusals(report: Str) -> List<Text> {
-  sections =
-    report.split_text("\n\n").filter(it => it.starts_with("To ") or it.starts_with("Can't"))
-  sections.map(it => if it.starts_with("To ") { copy it.cut(',').0 } else { copy it.trim() })
-}
-
 test "a release's links through a shared link get the offers and refusals of straight ones" (
   detour: Detour,
   is_downgrade: Bool,
@@ -1818,7 +1762,7 @@ test "a release's links through a shared link get the offers and refusals of str
 
     // A release that was offered isn't found to have missing files afterward.
     for command in commands_to("finish", report) { carry_out(command) }
-    expect (run_command(options).exit_code == 0) == expected[0].starts_with("To finish")
+    expect (run_command(options).exit_code == 0) == expected[0].heading.starts_with("To finish")
   })
 }
 
