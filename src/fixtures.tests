@@ -9,12 +9,12 @@ import ./view { View }
 
 pub fn at(path: Str) -> Place { places.route_of(path) }
 
-// Each line is an absolute path: "/a/" makes a folder, "/a -> b" a link, and "/a" a file.
+// Each line is a path: "a/" makes a folder, "a -> b" a link, and "a" a file.
 pub fn lay_out(lines: Str) {
   for line in lines.lines() {
     (path, target) = line.cut_text(" -> ")
-    (folder, some(name)) = path.cut_last('/') else panic("a path has no slash")
-    io.make_folders(system.any_path("{folder}/"), durable: false)
+    (folder, name) = folder_and_name(path)
+    io.make_folders(folder, durable: false)
     if target is some(text) {
       point(path, text)
     } else if not name.is_empty() {
@@ -25,10 +25,15 @@ pub fn lay_out(lines: Str) {
 
 // Makes or replaces a link.
 pub fn point(path: Str, target: Str) {
-  (parent, some(name)) = path.cut_last('/') else panic("a path has no slash")
+  (parent, name) = folder_and_name(path)
   remove(path)
-  folder = io.Folder.open_to_edit(system.any_path("{parent}/"))
+  folder = io.Folder.open_to_edit(parent)
   expect FileControl.any_link_in(target, folder.handle, name) is :done
+}
+
+fn folder_and_name(path: Str) -> (Path, Str) {
+  (folder, some(name)) = path.cut_last('/') else return (".", path)
+  (system.any_path("{folder}/"), name)
 }
 
 pub fn remove(path: Str) { io.remove(system.any_path(path), durable: false) }

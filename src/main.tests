@@ -5,6 +5,7 @@ import sim
 import server/scenarios { CommandResult, main_host, run_command, write_file }
 import ./detours { Detour }
 import ./end_to_end/reports { carry_out, commands_to, lines_under, offers_and_refusals, plans_in }
+import ./end_to_end/scenes { survey, with_disk, with_layout }
 import ./fixtures { lay_out, point, real_path }
 import ./installations { Installation, Link, Version }
 import ./sites { Site, Spot }
@@ -435,7 +436,7 @@ test "a refusal has to hold still too" with scenarios {
 
 test "the verdict on a generated installation is the model's" (installation: Installation)
     with scenarios {
-  with_installation("", () => {
+  with_disk([], () => {
     installation.lay_out()
     result = run_command("{installation.options()} --links")
     expect result.exit_code == installation.exit_code()
@@ -453,7 +454,7 @@ test "with all the links on one release, the verdict is the model's, whichever w
   from: Version?,
   to: Version?,
 ) with scenarios {
-  with_installation("", () => {
+  with_disk([], () => {
     installation = generated.switched_to(live)
     installation.lay_out()
     var options = installation.options()
@@ -486,7 +487,7 @@ test "each way out of a generated installation is offered just if it's complete,
   installation: Installation,
   to: Version,
 ) with scenarios {
-  with_installation("", () => {
+  with_disk([], () => {
     installation.lay_out()
     direction = if installation.installed().has(to) { "--to {to.name}" } else { "" }
     printed = plans_in(run_command("{installation.options()} {direction}").stdout)
@@ -905,21 +906,6 @@ test "the column ./bin means bin" with scenarios {
   })
 }
 
-// Lays out paths that begin at the working folder, and the file `layout` there.
-fn with_layout(text: Str, paths: [Str], scene: fn()) {
-  with_installation("", () => {
-    for path in paths { lay_out(in_top("TOP/{path}")) }
-    write_file("layout", text)
-    scene()
-  })
-}
-
-// Puts the working folder in the place of TOP.
-fn in_top(text: Str) -> Text {
-  top = real_path(".") else panic("there's a working folder")
-  text.replace("TOP", top.trim_suffix("/"))
-}
-
 const no_links: [Str] = ["releases/1.0/bin/a", "releases/2.0/bin/a", "public/README"]
 
 test "a layout is refused by the line that's wrong" with scenarios {
@@ -954,10 +940,6 @@ test "a layout that's mended during the survey is read again" with scenarios {
   })
 }
 
-fn survey_layout(options: Str = "") -> CommandResult {
-  run_command("--releases releases --layout layout public {options}")
-}
-
 const usual_layout = "bin/*      public/bin\nshare/tpl  public/share/tpl\n"
 
 const usual_releases: [Str] = [
@@ -975,9 +957,7 @@ fn with_usual_layout(paths: [Str], scene: fn()) {
 
 // Gives each item, such as bin/a, a link at the same path below public.
 fn link_to(release: Str, items: Str) {
-  for item in items.words() {
-    lay_out(in_top("TOP/public/{item} -> ../../releases/{release}/{item}"))
-  }
+  for item in items.words() { lay_out("public/{item} -> ../../releases/{release}/{item}") }
 }
 
 test "a missing link spoils a mixture that the table allows, unless only one release has it"
@@ -986,10 +966,10 @@ test "a missing link spoils a mixture that the table allows, unless only one rel
     link_to("2.0", "bin/a bin/b")
     link_to("1.0", "share/tpl")
     write_file("table", "bin share/tpl\n2.0 1.0\n")
-    expect survey_layout("--table table").exit_code == 1
+    expect survey("--layout layout --table table").exit_code == 1
 
     fixtures.remove("public/bin/b")
-    result = survey_layout("--table table")
+    result = survey("--layout layout --table table")
     expect result.exit_code == 3
     expect result.stdout.starts_with(
       "1 public link is missing. Releases are mixed, as line 2 of the table allows.\n"
@@ -1000,20 +980,20 @@ test "a missing link spoils a mixture that the table allows, unless only one rel
 test "missing links are counted and listed after broken ones" with scenarios {
   with_usual_layout(["public/bin/b -> gone"], () => {
     link_to("2.0", "bin/a")
-    expect survey_layout().stdout.starts_with(in_top("""
+    expect survey("--layout layout").stdout.starts_with("""
       1 public link is broken. 2 public links are missing. Release 2.0 is live.
 
       Components:
         bin  1 link  on 2.0
 
       Broken links:
-        TOP/public/bin/b dangles, as there's no TOP/public/bin/gone (no plan covers it)
+        /here/public/bin/b dangles, as there's no /here/public/bin/gone (no plan covers it)
 
       Missing links:
-        TOP/public/bin/b, for bin/b (the place is taken)
-        TOP/public/share/tpl, for share/tpl
+        /here/public/bin/b, for bin/b (the place is taken)
+        /here/public/share/tpl, for share/tpl
 
-      """))
+      """)
   })
 }
 
@@ -1028,7 +1008,7 @@ test "a path that's called for has to be there, and so does all that it has in a
     with scenarios {
   with_layout("{usual_layout}doc public/doc", usual_releases + ["releases/1.0/share/tpl/u"], () => {
     link_to("1.0", "bin/a bin/b")
-    expect survey_layout("--to 2.0").stdout.contains("""
+    expect survey("--layout layout --to 2.0").stdout.contains("""
       Can't finish the switch to 2.0, which has missing files:
         doc
         share/tpl/u
@@ -1051,10 +1031,10 @@ test "a release may lack a path that the layout names only if the manifests show
   with_layout("{usual_layout}old public/old", paths, () => {
     link_to("2.0", "bin/a bin/b share/tpl")
     write_manifests(paths)
-    expect survey_layout("--manifest FILES").exit_code == 0
+    expect survey("--layout layout --manifest FILES").exit_code == 0
 
     write_manifests(each(usual_releases[..], paths + ["releases/2.0/old"]))
-    result = survey_layout("--manifest FILES")
+    result = survey("--layout layout --manifest FILES")
     expect result.exit_code == 3
     expect result.stdout.contains("finish the switch to 2.0, which has missing files:\n  old\n")
   })
@@ -1063,7 +1043,7 @@ test "a release may lack a path that the layout names only if the manifests show
 test "with a layout, there's no guess about files whose neighbors have links" with scenarios {
   with_layout(each("", "{usual_layout}bin/b -"), usual_releases, () => {
     link_to("2.0", "bin/a share/tpl")
-    expect survey_layout() == CommandResult {
+    expect survey("--layout layout") == CommandResult {
       exit_code: 0,
       stdout: """
         Release 2.0 is live.
@@ -1079,30 +1059,30 @@ test "with a layout, there's no guess about files whose neighbors have links" wi
 
 test "links that weren't remade are made through current, whichever way I go" with scenarios {
   with_usual_layout(["current -> releases/2.0", "public/bin/a -> ../../current/bin/a"], () => {
-    expect survey_layout() == CommandResult {
+    expect survey("--layout layout") == CommandResult {
       exit_code: 3,
-      stdout: in_top("""
+      stdout: """
         2 public links are missing. Release 2.0 is live.
 
         Components:
           bin  1 link  on 2.0
 
         Missing links:
-          TOP/public/bin/b, for bin/b
-          TOP/public/share/tpl, for share/tpl
+          /here/public/bin/b, for bin/b
+          /here/public/share/tpl, for share/tpl
 
         To finish the switch to 2.0, change 2 links:
-          mkdir -p -- TOP/public/share
-          ln -sT -- ../../current/bin/b TOP/public/bin/b
-          ln -sT -- ../../current/share/tpl TOP/public/share/tpl
+          mkdir -p -- /here/public/share
+          ln -sT -- ../../current/bin/b /here/public/bin/b
+          ln -sT -- ../../current/share/tpl /here/public/share/tpl
 
         To retreat to 1.0, change 3 links:
-          mkdir -p -- TOP/public/share
-          ln -sfn -- releases/1.0 TOP/current
-          ln -sT -- ../../current/bin/b TOP/public/bin/b
-          ln -sT -- ../../current/share/tpl TOP/public/share/tpl
+          mkdir -p -- /here/public/share
+          ln -sfn -- releases/1.0 /here/current
+          ln -sT -- ../../current/bin/b /here/public/bin/b
+          ln -sT -- ../../current/share/tpl /here/public/share/tpl
 
-        """),
+        """,
     }
   })
 }
@@ -1121,18 +1101,16 @@ test "a new link goes through a current that will lead to the destination, or el
 
   with_usual_layout(currents.split(',').list(), () => {
     link_to("2.0", "bin/a share/tpl")
-    expect commands_to("finish", survey_layout().stdout)
-      .has(in_top("ln -sT -- ../../{way}/bin/b TOP/public/bin/b"))
+    expect commands_to("finish", survey("--layout layout").stdout)
+      .has("ln -sT -- ../../{way}/bin/b /here/public/bin/b")
   })
 }
 
 test "the layout may call for current itself" with scenarios {
   with_layout("bin/b public/b\n. current", usual_releases + ["public/"], () => {
     link_to("2.0", "bin/a")
-    expect commands_to("finish", survey_layout(".").stdout) == [
-      in_top("ln -sT -- releases/2.0 TOP/current"),
-      in_top("ln -sT -- ../current/bin/b TOP/public/b"),
-    ]
+    expect commands_to("finish", survey("--layout layout .").stdout)
+      == ["ln -sT -- releases/2.0 /here/current", "ln -sT -- ../current/bin/b /here/public/b"]
   })
 }
 
@@ -1142,8 +1120,9 @@ test "only the absent folders that get a link are named, each once" with scenari
     usual_releases,
     () => {
       link_to("2.0", "bin/a")
-      expect commands_to("finish", survey_layout().stdout).filter(it => it.starts_with("mkdir"))
-        == ["y/x", "z", "z/deep"].map(folder => in_top("mkdir -p -- TOP/public/{folder}"))
+      expect commands_to("finish", survey("--layout layout").stdout)
+          .filter(it => it.starts_with("mkdir"))
+        == ["y/x", "z", "z/deep"].map(folder => "mkdir -p -- /here/public/{folder}")
     },
   )
 }
@@ -1152,36 +1131,34 @@ test "a place that's taken blocks both plans, until the layout leaves it out" wi
   holder = each("", "/", " -> ../../layout", " -> ../../releases/2.0/bin/a")
   with_usual_layout(["public/bin/b{holder}"], () => {
     link_to("2.0", "bin/a share/tpl")
-    result = survey_layout()
+    result = survey("--layout layout")
     expect result.exit_code == 3
     expect result.stdout.starts_with("1 public link is missing. Release 2.0 is live.\n")
-    expect result.stdout.ends_with(in_top("""
+    expect result.stdout.ends_with("""
       Missing links:
-        TOP/public/bin/b, for bin/b (the place is taken)
+        /here/public/bin/b, for bin/b (the place is taken)
 
       Can't finish the switch to 2.0, as these places are taken:
-        TOP/public/bin/b
+        /here/public/bin/b
 
       Can't retreat to 1.0, as these places are taken:
-        TOP/public/bin/b
+        /here/public/bin/b
 
-      """))
+      """)
     write_file("layout", "{usual_layout}bin/b -\n")
-    expect survey_layout().exit_code == 0
+    expect survey("--layout layout").exit_code == 0
   })
 }
 
 test "a file on the way takes a place, and a link into a release has it refused" with scenarios {
   with_usual_layout(["public/share"], () => {
     link_to("2.0", "bin/a bin/b")
-    result = survey_layout()
+    result = survey("--layout layout")
     expect result.exit_code == 3
-    expect result.stdout.contains(
-      in_top("TOP/public/share/tpl, for share/tpl (the place is taken)")
-    )
+    expect result.stdout.contains("/here/public/share/tpl, for share/tpl (the place is taken)")
 
-    point(in_top("TOP/public/share"), "../releases/2.0/share")
-    refused = survey_layout()
+    point("public/share", "../releases/2.0/share")
+    refused = survey("--layout layout")
     expect refused.exit_code == 2 and refused.stderr.contains("line 2 of the layout")
   })
 }
@@ -1189,11 +1166,10 @@ test "a file on the way takes a place, and a link into a release has it refused"
 test "a plan isn't offered if it would move the way to a place" with scenarios {
   paths = ["public/etc/", "releases/1.0/etc -> ../../public/etc", "releases/2.0/etc/"]
   with_layout("bin/a public/way/a", usual_releases + paths, () => {
-    point(in_top("TOP/public/way"), "../releases/1.0/etc")
+    point("public/way", "../releases/1.0/etc")
     link_to("1.0", "bin/a")
-    expect survey_layout("--to 2.0").stdout.contains(
-      in_top("to 2.0, as these links would end in the wrong place:\n  TOP/public/etc/a\n")
-    )
+    expect survey("--layout layout --to 2.0").stdout
+      .contains("to 2.0, as these links would end in the wrong place:\n  /here/public/etc/a\n")
   })
 }
 
@@ -1205,20 +1181,20 @@ test "a finish links the files that were added, and unlinks those that were drop
     write_manifests(paths)
     link_to("2.0", "bin/a")
     link_to("1.0", "bin/b share/tpl lib/libx.so.1.0")
-    result = survey_layout("--manifest FILES")
+    result = survey("--layout layout --manifest FILES")
     expect result.exit_code == 3 and not result.stdout.contains("missing")
-    expect result.stdout.ends_with(in_top("""
+    expect result.stdout.ends_with("""
       To finish the switch to 2.0, change 5 links:
-        ln -sfn -- ../../releases/2.0/bin/b TOP/public/bin/b
-        ln -sT -- ../../releases/2.0/bin/new TOP/public/bin/new
-        rm -- TOP/public/lib/libx.so.1.0
-        ln -sT -- ../../releases/2.0/lib/libx.so.2.0 TOP/public/lib/libx.so.2.0
-        ln -sfn -- ../../releases/2.0/share/tpl TOP/public/share/tpl
+        ln -sfn -- ../../releases/2.0/bin/b /here/public/bin/b
+        ln -sT -- ../../releases/2.0/bin/new /here/public/bin/new
+        rm -- /here/public/lib/libx.so.1.0
+        ln -sT -- ../../releases/2.0/lib/libx.so.2.0 /here/public/lib/libx.so.2.0
+        ln -sfn -- ../../releases/2.0/share/tpl /here/public/share/tpl
 
       To retreat to 1.0, change 1 link:
-        ln -sfn -- ../../releases/1.0/bin/a TOP/public/bin/a
+        ln -sfn -- ../../releases/1.0/bin/a /here/public/bin/a
 
-      """))
+      """)
   })
 }
 
@@ -1227,15 +1203,16 @@ test "the link to a file that has moved is repointed, if the manifests show that
   with_layout("{usual_layout}sbin/* public/bin", paths, () => {
     write_manifests(paths)
     link_to("1.0", "bin/a bin/b share/tpl")
-    result = survey_layout("--manifest FILES --to 2.0")
+    result = survey("--layout layout --manifest FILES --to 2.0")
     expect result.exit_code == 0
-    expect result.stdout.contains(in_top("""
+    expect result.stdout.contains("""
       To finish the switch to 2.0, change 3 links:
-        ln -sfn -- ../../releases/2.0/bin/a TOP/public/bin/a
-        ln -sfn -- ../../releases/2.0/sbin/b TOP/public/bin/b
+        ln -sfn -- ../../releases/2.0/bin/a /here/public/bin/a
+        ln -sfn -- ../../releases/2.0/sbin/b /here/public/bin/b
 
-      """))
-    expect survey_layout("--to 2.0").stdout.contains("2.0, which has missing files:\n  bin/b\n")
+      """)
+    expect survey("--layout layout --to 2.0").stdout
+      .contains("2.0, which has missing files:\n  bin/b\n")
   })
 }
 
@@ -1244,11 +1221,11 @@ test "the empty place of a file that has moved is one missing link, for its newe
   paths = usual_releases.map(path => path.replace("2.0/bin/b", "2.0/sbin/b"))
   with_layout("bin/* public/bin\nsbin/* public/bin\nshare/tpl public/tpl\n", paths, () => {
     link_to("2.0", "bin/a")
-    point(in_top("TOP/public/tpl"), "../releases/1.0/share/tpl")
+    point("public/tpl", "../releases/1.0/share/tpl")
     write_file("table", "bin share/tpl\n2.0 1.0\n")
-    expect survey_layout("--table table") == CommandResult {
+    expect survey("--layout layout --table table") == CommandResult {
       exit_code: 3,
-      stdout: in_top("""
+      stdout: """
         1 public link is missing. Releases are mixed, as line 2 of the table allows.
 
         Components:
@@ -1256,40 +1233,40 @@ test "the empty place of a file that has moved is one missing link, for its newe
           share/tpl  1 link  stranded on 1.0
 
         Missing links:
-          TOP/public/bin/b, for sbin/b
+          /here/public/bin/b, for sbin/b
 
         To finish the switch to 2.0, change 2 links:
-          ln -sT -- ../../releases/2.0/sbin/b TOP/public/bin/b
-          ln -sfn -- ../releases/2.0/share/tpl TOP/public/tpl
+          ln -sT -- ../../releases/2.0/sbin/b /here/public/bin/b
+          ln -sfn -- ../releases/2.0/share/tpl /here/public/tpl
 
         To retreat to 1.0, change 2 links:
-          ln -sfn -- ../../releases/1.0/bin/a TOP/public/bin/a
-          ln -sT -- ../../releases/1.0/bin/b TOP/public/bin/b
+          ln -sfn -- ../../releases/1.0/bin/a /here/public/bin/a
+          ln -sT -- ../../releases/1.0/bin/b /here/public/bin/b
 
-        """),
+        """,
     }
 
-    expect lines_under("Missing links:", survey_layout("--to 1.0").stdout)
-      == [in_top("TOP/public/bin/b, for sbin/b")]
+    expect lines_under("Missing links:", survey("--layout layout --to 1.0").stdout)
+      == ["/here/public/bin/b, for sbin/b"]
   })
 }
 
 test "with no links left, the newest release is the finish, and the one before it the retreat"
     with scenarios {
   with_usual_layout(["public/"], () => {
-    result = survey_layout()
+    result = survey("--layout layout")
     expect result.exit_code == 3
     expect result.stdout.starts_with("No public link ends in a release.\n\nTo finish")
     for (goal, release) in [("finish the switch to", "2.0"), ("retreat to", "1.0")] {
-      expect result.stdout.contains(in_top("""
+      expect result.stdout.contains("""
         To {goal} {release}, change 3 links:
-          mkdir -p -- TOP/public/bin
-          mkdir -p -- TOP/public/share
-          ln -sT -- ../../releases/{release}/bin/a TOP/public/bin/a
-          ln -sT -- ../../releases/{release}/bin/b TOP/public/bin/b
-          ln -sT -- ../../releases/{release}/share/tpl TOP/public/share/tpl
+          mkdir -p -- /here/public/bin
+          mkdir -p -- /here/public/share
+          ln -sT -- ../../releases/{release}/bin/a /here/public/bin/a
+          ln -sT -- ../../releases/{release}/bin/b /here/public/bin/b
+          ln -sT -- ../../releases/{release}/share/tpl /here/public/share/tpl
 
-        """))
+        """)
     }
   })
 }
@@ -1297,7 +1274,7 @@ test "with no links left, the newest release is the finish, and the one before i
 test "a refusal for missing files or the manifest comes before one for a taken place"
     with scenarios {
   with_layout("bin/a public/README  # This place is taken.\n./bin/c public/c\n", no_links, () => {
-    expect survey_layout() == CommandResult {
+    expect survey("--layout layout") == CommandResult {
       exit_code: 3,
       stdout: """
         No public link ends in a release.
@@ -1311,14 +1288,15 @@ test "a refusal for missing files or the manifest comes before one for a taken p
         """,
     }
 
-    expect survey_layout("--manifest FILES").stdout.contains("to 2.0, whose manifest is missing")
+    expect survey("--layout layout --manifest FILES").stdout
+      .contains("to 2.0, whose manifest is missing")
   })
 }
 
 test "the links that a generated site is missing are the model's, and only they change the verdict" (
   site: Site,
 ) with scenarios {
-  with_installation("", () => {
+  with_disk([], () => {
     site.lay_out()
     result = run_command("{site.options()} --layout /layout")
     expect lines_under("Missing links:", result.stdout) == site.missing()
@@ -1331,7 +1309,7 @@ test "a generated site's plan is offered just if nothing is missing or taken, an
   site: Site,
   to: Version,
 ) with scenarios {
-  with_installation("", () => {
+  with_disk([], () => {
     site.lay_out()
     options = "{site.options()} --layout /layout --to {to.name}"
     report = run_command(options).stdout
@@ -1362,54 +1340,50 @@ test "a generated site's plan is offered just if nothing is missing or taken, an
   })
 }
 
-// Lays out two releases and other paths that begin at the working folder. Both links are on 2.0.
-fn with_shared_folder(paths: [Str], scene: fn()) {
-  with_installation("", () => {
-    lay_out(in_top(two_releases.replace("/top", "TOP")))
-    link_to("2.0", "bin/a bin/b")
-    for path in paths { lay_out(in_top("TOP/{path}")) }
-    scene()
-  })
-}
-
-fn survey_public(options: Str) -> CommandResult {
-  run_command(in_top("--releases releases public {options}"))
-}
+// The switch to 2.0 is finished.
+const switched: [Str] = [
+  "releases/1.0/bin/a",
+  "releases/1.0/bin/b",
+  "releases/2.0/bin/a",
+  "releases/2.0/bin/b",
+  "public/bin/a -> ../../releases/2.0/bin/a",
+  "public/bin/b -> ../../releases/2.0/bin/b",
+]
 
 const clean_report = "Release 2.0 is live.\n\nComponents:\n  bin  2 links  on 2.0\n"
 
 fn expect_clean(options: Str) {
-  expect survey_public(options) == CommandResult { exit_code: 0, stdout: clean_report }
+  expect survey(options) == CommandResult { exit_code: 0, stdout: clean_report }
 }
 
 const foreign_link: [Str] = ["public/bin/node -> /nowhere/node", "shortcut -> public/bin"]
 
 test "another program's link can be skipped, however its place is spelled" with scenarios {
-  place = each("public/bin/node", "TOP/public/bin/node", "shortcut/node", "public/bin/node/")
-  with_shared_folder(foreign_link, () => {
-    expect survey_public("").exit_code == 3
+  place = each("public/bin/node", "/here/public/bin/node", "shortcut/node", "public/bin/node/")
+  with_disk(switched + foreign_link, () => {
+    expect survey().exit_code == 3
     expect_clean("--skip {place}")
-    expect lines_under("Public links:", survey_public("--skip {place} --links").stdout)
+    expect lines_under("Public links:", survey("--skip {place} --links").stdout)
       == ["a", "b"].map(it => {
-        in_top("TOP/public/bin/{it} ends in 2.0, at TOP/releases/2.0/bin/{it}")
+        "/here/public/bin/{it} ends in 2.0, at /here/releases/2.0/bin/{it}"
       })
   })
 }
 
 test "skipping a link to its folder, or a shorter name, doesn't skip a link" with scenarios {
-  with_shared_folder(foreign_link, () => {
-    result = survey_public("--skip {each("shortcut", "shortcut/", "public/bin/no")}")
-    expect result.exit_code == 3 and result == survey_public("")
+  with_disk(switched + foreign_link, () => {
+    result = survey("--skip {each("shortcut", "shortcut/", "public/bin/no")}")
+    expect result.exit_code == 3 and result == survey()
   })
 }
 
 test "a link that's kept on an old release puts none in use, and no plan moves it" with scenarios {
-  with_shared_folder(["public/bin/a-1.0 -> ../../releases/1.0/bin/a"], () => {
+  with_disk(switched + ["public/bin/a-1.0 -> ../../releases/1.0/bin/a"], () => {
     expect_clean("--skip public/bin/a-1.0")
     link_to("1.0", "bin/b")
-    expect survey_public("--skip public/bin/a-1.0") == CommandResult {
+    expect survey("--skip public/bin/a-1.0") == CommandResult {
       exit_code: 3,
-      stdout: in_top("""
+      stdout: """
         Releases are mixed, and the component bin is split between them.
 
         Components:
@@ -1417,12 +1391,12 @@ test "a link that's kept on an old release puts none in use, and no plan moves i
           bin  1 link  on 2.0
 
         To finish the switch to 2.0, change 1 link:
-          ln -sfn -- ../../releases/2.0/bin/b TOP/public/bin/b
+          ln -sfn -- ../../releases/2.0/bin/b /here/public/bin/b
 
         To retreat to 1.0, change 1 link:
-          ln -sfn -- ../../releases/1.0/bin/a TOP/public/bin/a
+          ln -sfn -- ../../releases/1.0/bin/a /here/public/bin/a
 
-        """),
+        """,
     }
   })
 }
@@ -1434,10 +1408,10 @@ const foreign_folders: [Str] = [
 ]
 
 test "the search doesn't go into a skipped folder" with scenarios {
-  with_shared_folder(foreign_folders, () => {
+  with_disk(switched + foreign_folders, () => {
     file_details.chmod("public/other/private", 0)
-    expect survey_public("").exit_code == 2
-    result = survey_public("--skip public/other")
+    expect survey().exit_code == 2
+    result = survey("--skip public/other")
     expect result.exit_code == 3
     expect result.stdout.starts_with("1 public link is broken. Release 2.0 is live.\n")
     expect_clean("--skip public/other --skip public/other2{each("", "/", "/.")}")
@@ -1448,9 +1422,9 @@ const only_files: [Str] = no_links + ["public/bin/README"]
 
 test "it's no error to skip a file, a place where there's nothing, or one place twice"
     with scenarios {
-  with_layout("", only_files, () => {
+  with_disk(only_files, () => {
     skipped: List<Text> = ["public/README", "public/no/such/place", "public/bin", "public/bin"]
-    expect survey_public(skip_options(skipped))
+    expect survey(skip_options(skipped))
       == CommandResult { exit_code: 3, stdout: "No public link ends in a release.\n" }
   })
 }
@@ -1467,10 +1441,10 @@ test "an operand that's at or below a skipped place is refused" with scenarios {
     ("--skip / public", "public"),
   )
 
-  with_layout("", only_files + foreign_link, () => {
+  with_disk(only_files + foreign_link, () => {
     expect_refusal(
       "--releases releases {arguments}",
-      in_top("TOP/{operand} is skipped, so it can't be surveyed"),
+      "/here/{operand} is skipped, so it can't be surveyed",
     )
   })
 }
@@ -1488,28 +1462,28 @@ test "a place inside a release can't be skipped" with scenarios {
   )
 
   links: [Str] = ["current -> releases/2.0", "releases/3.0 -> ../disk", "disk/"]
-  with_layout("", only_files + links, () => {
+  with_disk(only_files + links, () => {
     expect_refusal(
       "--releases releases --skip {spelled} public",
-      in_top("TOP/{place} is inside a release, so --skip can't name it"),
+      "/here/{place} is inside a release, so --skip can't name it",
     )
   })
 }
 
 test "a link into a release, and the folder that holds the releases, can be skipped"
     with scenarios {
-  with_shared_folder(["current -> releases/1.0", "releases/own/x -> gone"], () => {
+  with_disk(switched + ["current -> releases/1.0", "releases/own/x -> gone"], () => {
     expect_clean(". --skip current{each("", "/")} --skip releases")
   })
 }
 
 test "a way to a skipped place that can't be read is only let off in a skipped folder"
     with scenarios {
-  with_shared_folder(["private/way -> ../public/bin"], () => {
+  with_disk(switched + ["private/way -> ../public/bin"], () => {
     file_details.chmod("private", 0)
     expect_refusal(
       "--releases releases --skip private/way/a public",
-      in_top(`"TOP/private/way": access is denied`),
+      `"/here/private/way": access is denied`,
     )
     expect_clean("--skip private/way/a --skip private")
   })
@@ -1526,46 +1500,44 @@ test "a link that leads through a skipped one is judged, and is moved without it
     ("no-current", "current", "../../current/bin/b"),
   )
 
-  with_shared_folder([way, "public/bin/b -> {target}"], () => {
-    mend = in_top("ln -sfn -- ../../releases/2.0/bin/b TOP/public/bin/b")
-    expect not commands_to("finish", survey_public("").stdout).has(mend)
-    result = survey_public("--skip {skipped}")
+  with_disk(switched + [way, "public/bin/b -> {target}"], () => {
+    mend = "ln -sfn -- ../../releases/2.0/bin/b /here/public/bin/b"
+    expect not commands_to("finish", survey().stdout).has(mend)
+    result = survey("--skip {skipped}")
     expect result.exit_code == 3 and commands_to("finish", result.stdout) == [mend]
   })
 }
 
 test "a shared link before a skipped one is flipped, and one after it isn't" with scenarios {
   links = ["current -> kept", "kept -> old", "old -> releases/1.0"]
-  with_shared_folder(links, () => {
-    point(in_top("TOP/public/bin/b"), "../../current/bin/b")
-    expect commands_to("finish", survey_public("--skip kept").stdout)
-      == [in_top("ln -sfn -- releases/2.0 TOP/current")]
-    expect commands_to("finish", survey_public("--skip current").stdout)
-      == [in_top("ln -sfn -- ../../releases/2.0/bin/b TOP/public/bin/b")]
+  with_disk(switched + links, () => {
+    point("public/bin/b", "../../current/bin/b")
+    expect commands_to("finish", survey("--skip kept").stdout)
+      == ["ln -sfn -- releases/2.0 /here/current"]
+    expect commands_to("finish", survey("--skip current").stdout)
+      == ["ln -sfn -- ../../releases/2.0/bin/b /here/public/bin/b"]
   })
 }
 
 test "a release whose own file needs a skipped current to move isn't offered" with scenarios {
-  with_shared_folder(["releases/1.0/real", "releases/2.0/real"], () => {
-    lay_out(in_top(each("", "TOP/current -> releases/1.0")))
-    point(in_top("TOP/releases/2.0/bin/b"), "../../../current/real")
-    expect commands_to("finish", survey_public("").stdout)
-      == [in_top("ln -sfn -- releases/2.0 TOP/current")]
-    expect survey_public("--skip current").stdout
+  with_disk(switched + ["releases/1.0/real", "releases/2.0/real"], () => {
+    lay_out(each("", "current -> releases/1.0"))
+    point("releases/2.0/bin/b", "../../../current/real")
+    expect commands_to("finish", survey().stdout) == ["ln -sfn -- releases/2.0 /here/current"]
+    expect survey("--skip current").stdout
       .contains("Can't finish the switch to 2.0, which has missing files:\n  bin/b")
   })
 }
 
 test "a skipped link to a dropped file isn't removed" with scenarios {
-  with_shared_folder(["releases/1.0/bin/old"], () => {
+  with_disk(switched + ["releases/1.0/bin/old"], () => {
     link_to("1.0", "bin/b bin/old")
     write_file("releases/1.0/FILES", "bin/old\n")
     write_file("releases/2.0/FILES", "bin/a\n")
-    mend = in_top("ln -sfn -- ../../releases/2.0/bin/b TOP/public/bin/b")
-    expect commands_to("finish", survey_public("--manifest FILES").stdout)
-      == [mend, in_top("rm -- TOP/public/bin/old")]
-    expect commands_to("finish", survey_public("--manifest FILES --skip public/bin/old").stdout)
-      == [mend]
+    mend = "ln -sfn -- ../../releases/2.0/bin/b /here/public/bin/b"
+    expect commands_to("finish", survey("--manifest FILES").stdout)
+      == [mend, "rm -- /here/public/bin/old"]
+    expect commands_to("finish", survey("--manifest FILES --skip public/bin/old").stdout) == [mend]
   })
 }
 
@@ -1595,10 +1567,10 @@ test "a skipped link may be beside the layout's places, or on the way to one" wi
     link_to("2.0", "bin/a")
     link_to("1.0", "bin/b")
     write_file("layout", "{usual_layout}bin/b -\n")
-    report = survey_layout("--skip public/bin/b --skip public/share").stdout
+    report = survey("--layout layout --skip public/bin/b --skip public/share").stdout
     expect report.starts_with("1 public link is missing. Release 2.0 is live.\n")
     expect commands_to("finish", report)
-      == [in_top("ln -sT -- ../../releases/2.0/share/tpl TOP/public/real/tpl")]
+      == ["ln -sT -- ../../releases/2.0/share/tpl /here/public/real/tpl"]
   })
 }
 
@@ -1645,7 +1617,7 @@ test "to skip links that no other leads through is as good as removing them" (
   installation: Installation,
   is_chosen: [Bool; 4],
 ) with scenarios {
-  with_installation("", () => {
+  with_disk([], () => {
     installation.lay_out()
     skipped = Link.all.filter(link => is_chosen[Int(link)] and not installation.has_alias(link))
     paths = skipped.map(link => "/pub/{link.name}")
@@ -1661,7 +1633,7 @@ test "a generated installation's plans work, and have no command for what's skip
   skips_current: Bool,
   skips_alternatives: Bool,
 ) with scenarios {
-  with_installation("", () => {
+  with_disk([], () => {
     installation.lay_out()
     var paths = Link.all.filter(link => is_skipped[Int(link)]).map(link => "/pub/{link.name}")
     if skips_current { paths.push("/opt/current") }
@@ -1700,10 +1672,10 @@ const folder_through_current: [Str] = [
 ]
 
 test "a file that dangles in a folder that's linked through current is missing" with scenarios {
-  with_layout("", folder_through_current + ["releases/2.0/lib/b.so -> b.so.2"], () => {
-    expect survey_public("") == CommandResult {
+  with_disk(folder_through_current + ["releases/2.0/lib/b.so -> b.so.2"], () => {
+    expect survey() == CommandResult {
       exit_code: 3,
-      stdout: in_top("""
+      stdout: """
         Releases are mixed, and there's no table to say that they're compatible.
 
         Components:
@@ -1714,34 +1686,32 @@ test "a file that dangles in a folder that's linked through current is missing" 
           lib64/b.so
 
         To retreat to 1.0, change 1 link:
-          ln -sfn -- ../releases/1.0/bin/a TOP/public/a
+          ln -sfn -- ../releases/1.0/bin/a /here/public/a
 
-        """),
+        """,
     }
   })
 }
 
 test "a folder that's linked through current is offered, unless it borrows a file" with scenarios {
-  with_layout("", folder_through_current, () => {
-    report = survey_public("").stdout
-    expect commands_to("finish", report) == [in_top("ln -sfn -- releases/2.0 TOP/current")]
-    expect commands_to("retreat", report)
-      == [in_top("ln -sfn -- ../releases/1.0/bin/a TOP/public/a")]
+  with_disk(folder_through_current, () => {
+    report = survey().stdout
+    expect commands_to("finish", report) == ["ln -sfn -- releases/2.0 /here/current"]
+    expect commands_to("retreat", report) == ["ln -sfn -- ../releases/1.0/bin/a /here/public/a"]
 
-    point(in_top("TOP/releases/2.0/lib/b.so"), "../../1.0/lib/a.so")
-    expect lines_under("Can't finish", survey_public("").stdout)
-      == ["lib64/b.so (it leads into 1.0)"]
+    point("releases/2.0/lib/b.so", "../../1.0/lib/a.so")
+    expect lines_under("Can't finish", survey().stdout) == ["lib64/b.so (it leads into 1.0)"]
   })
 }
 
 test "what dangles behind current isn't held against the release that it's not on" with scenarios {
-  with_layout("", folder_through_current + ["releases/2.0/lib/b.so -> b.so.2"], () => {
-    point(in_top("TOP/current"), "releases/2.0")
-    report = survey_public("").stdout
+  with_disk(folder_through_current + ["releases/2.0/lib/b.so -> b.so.2"], () => {
+    point("current", "releases/2.0")
+    report = survey().stdout
     expect report.starts_with("Release 2.0 is live, but it has missing files.\n")
     expect commands_to("retreat to 1.0", report) == [
-      in_top("ln -sfn -- releases/1.0 TOP/current"),
-      in_top("ln -sfn -- ../releases/1.0/bin/a TOP/public/a"),
+      "ln -sfn -- releases/1.0 /here/current",
+      "ln -sfn -- ../releases/1.0/bin/a /here/public/a",
     ]
   })
 }
@@ -1750,7 +1720,7 @@ test "a release's links through a shared link get the offers and refusals of str
   detour: Detour,
   is_downgrade: Bool,
 ) with scenarios {
-  with_installation("", () => {
+  with_disk([], () => {
     options = detour.options() + if is_downgrade { " --to v1" } else { "" }
     detour.lay_out(is_straight: true)
     expected = offers_and_refusals(run_command(options).stdout)
@@ -1778,10 +1748,10 @@ const public_among_releases: [Str] = [
 ]
 
 test "the releases' folder is refused as an operand, and a folder in it isn't" with scenarios {
-  with_layout("", public_among_releases, () => {
+  with_disk(public_among_releases, () => {
     expect_refusal(
       "--releases acme {each("acme bin", "shortcut bin", "bin/../acme/. bin", "bin ./acme/")}",
-      in_top("TOP/acme is the releases' folder, so give the links or folders in it instead"),
+      "/here/acme is the releases' folder, so give the links or folders in it instead",
     )
 
     result = run_command("--releases acme acme/pub bin")
@@ -1821,8 +1791,8 @@ test "the finish is the newest release, however the vendor spells it" with scena
   )
 
   with_layout("bin/c public/c\n", ["public/README"], () => {
-    for name in names.words() { lay_out(in_top("TOP/releases/{name}/bin/a")) }
-    expect survey_layout() == CommandResult {
+    for name in names.words() { lay_out("releases/{name}/bin/a") }
+    expect survey("--layout layout") == CommandResult {
       exit_code: 3,
       stdout: """
         No public link ends in a release.
@@ -1840,39 +1810,39 @@ test "the finish is the newest release, however the vendor spells it" with scena
 
 // 1.0 has been deleted, and 2.0 has no bin/old.
 fn with_stale_link(paths: [Str], scene: fn()) {
-  with_layout("", ["releases/2.0/bin/a", "releases/2.0/bin/b"], () => {
+  with_disk(["releases/2.0/bin/a", "releases/2.0/bin/b"], () => {
     write_file("releases/2.0/FILES", "bin/a\nbin/b\n")
     for (name, release) in [("a", "1.0"), ("b", "2.0"), ("old", "1.0")] {
-      lay_out(in_top("TOP/public/{name} -> ../releases/{release}/bin/{name}"))
+      lay_out("public/{name} -> ../releases/{release}/bin/{name}")
     }
 
-    for path in paths { lay_out(in_top("TOP/{path}")) }
+    for path in paths { lay_out(path) }
     scene()
   })
 }
 
 test "a link into a deleted release is removed if no release lists or has its file" with scenarios {
   with_stale_link([], () => {
-    expect survey_public("--manifest FILES") == CommandResult {
+    expect survey("--manifest FILES") == CommandResult {
       exit_code: 3,
-      stdout: in_top("""
+      stdout: """
         2 public links are broken. Release 2.0 is live.
 
         Components:
           bin  1 link  on 2.0
 
         Broken links:
-          TOP/public/a dangles, as there's no TOP/releases/1.0
-          TOP/public/old dangles, as there's no TOP/releases/1.0
+          /here/public/a dangles, as there's no /here/releases/1.0
+          /here/public/old dangles, as there's no /here/releases/1.0
 
         To finish the switch to 2.0, change 2 links:
-          ln -sfn -- ../releases/2.0/bin/a TOP/public/a
-          rm -- TOP/public/old
+          ln -sfn -- ../releases/2.0/bin/a /here/public/a
+          rm -- /here/public/old
 
-        """),
+        """,
     }
 
-    point(in_top("TOP/public/a"), "../releases/2.0/bin/a")
+    point("public/a", "../releases/2.0/bin/a")
     fixtures.remove("public/old")
     expect_clean("--manifest FILES")
   })
@@ -1890,7 +1860,7 @@ test "any other link to a file that no release lists still blocks the finish" wi
 
   with_stale_link([path, "releases/1.5/bin/a", "releases/1.5/bin/b"], () => {
     write_file("releases/1.5/FILES", each("bin/a\nbin/b\n", ""))
-    expect lines_under("Can't finish the switch to 2.0, which has", survey_public(options).stdout)
+    expect lines_under("Can't finish the switch to 2.0, which has", survey(options).stdout)
       == ["bin/old"]
   })
 }
@@ -1898,21 +1868,21 @@ test "any other link to a file that no release lists still blocks the finish" wi
 test "a path of the layout is needed even if its link leads into a deleted release" with scenarios {
   with_stale_link([], () => {
     write_file("layout", "bin/old public/{each("old", "other")}\n")
-    report = survey_layout("--manifest FILES").stdout
+    report = survey("--layout layout --manifest FILES").stdout
     expect lines_under("Can't finish the switch to 2.0, which has", report) == ["bin/old"]
   })
 }
 
 test "a stale link that the layout doesn't name is removed, or gives up its place" with scenarios {
   (line, command) = each(
-    ("bin/* public", "rm -- TOP/public/old"),
-    ("bin/b public/old", "ln -sfn -- ../releases/2.0/bin/b TOP/public/old"),
+    ("bin/* public", "rm -- /here/public/old"),
+    ("bin/b public/old", "ln -sfn -- ../releases/2.0/bin/b /here/public/old"),
   )
 
   with_stale_link([], () => {
     write_file("layout", "{line}\n")
-    expect commands_to("finish", survey_layout("--manifest FILES").stdout)
-      == [in_top("ln -sfn -- ../releases/2.0/bin/a TOP/public/a"), in_top(command)]
+    expect commands_to("finish", survey("--layout layout --manifest FILES").stdout)
+      == ["ln -sfn -- ../releases/2.0/bin/a /here/public/a", command]
   })
 }
 
@@ -1929,28 +1899,28 @@ const linked_releases: [Str] = [
 
 test "a missing current beside a link to the releases' folder is made again, unless it's skipped"
     with scenarios {
-  with_layout("", linked_releases, () => {
+  with_disk(linked_releases, () => {
     arguments = "--releases acme/releases{each("", "/")} public"
     expect run_command(arguments) == CommandResult {
       exit_code: 3,
-      stdout: in_top("""
+      stdout: """
         2 public links are broken. No public link ends in a release.
 
         Broken links:
-          TOP/public/a dangles, as there's no TOP/acme/current
-          TOP/public/b dangles, as there's no TOP/acme/current
+          /here/public/a dangles, as there's no /here/acme/current
+          /here/public/b dangles, as there's no /here/acme/current
 
         To finish the switch to 2.0, change 1 link:
-          ln -sfn -- ../disk/releases/2.0 TOP/acme/current
+          ln -sfn -- ../disk/releases/2.0 /here/acme/current
 
         To retreat to 1.0, change 1 link:
-          ln -sfn -- ../disk/releases/1.0 TOP/acme/current
+          ln -sfn -- ../disk/releases/1.0 /here/acme/current
 
-        """),
+        """,
     }
 
     expect commands_to("finish", run_command("{arguments} --skip acme/current").stdout)
-      == ["a", "b"].map(it => in_top("ln -sfn -- ../disk/releases/2.0/bin/{it} TOP/public/{it}"))
+      == ["a", "b"].map(it => "ln -sfn -- ../disk/releases/2.0/bin/{it} /here/public/{it}")
   })
 }
 
@@ -1968,14 +1938,14 @@ test "a new link goes through the current beside a link to the releases' folder,
     expect commands_to(
       "finish",
       run_command("--releases acme/releases --layout layout public").stdout,
-    ) == [in_top("ln -sT -- ../{way}/bin/c TOP/public/c")]
+    ) == ["ln -sT -- ../{way}/bin/c /here/public/c"]
   })
 }
 
 test "no current is made inside a release, even if the link to the releases' folder is there"
     with scenarios {
   paths: [Str] = ["releases/2.0/all -> ..", "public/c -> ../releases/2.0/current/bin/a"]
-  with_shared_folder(paths, () => {
-    expect run_command("--releases releases/2.0/all public") == survey_public("")
+  with_disk(switched + paths, () => {
+    expect run_command("--releases releases/2.0/all public") == survey()
   })
 }
