@@ -615,25 +615,20 @@ test "current is moved if its release has been deleted, even as the only public 
   })
 }
 
-const two_releases = """
-  /top/releases/1.0/bin/a
-  /top/releases/1.0/bin/b
-  /top/releases/2.0/bin/a
-  /top/releases/2.0/bin/b
-  """
+const two_releases: [Str] = [
+  "releases/1.0/bin/a",
+  "releases/1.0/bin/b",
+  "releases/2.0/bin/a",
+  "releases/2.0/bin/b",
+]
 
-// Lays out the two releases, and links whose paths begin at /top.
-fn with_links(links: [Str], scene: fn()) {
-  with_installation(two_releases + links.map(link => "\n/top/{link}").join(""), scene)
-}
-
-fn survey_top(options: Str = "") -> CommandResult {
-  run_command("--releases /top/releases /top/public {options}")
-}
+// The switch to 2.0 is finished.
+const switched: [Str] = two_releases
+  + ["public/bin/a -> ../../releases/2.0/bin/a", "public/bin/b -> ../../releases/2.0/bin/b"]
 
 test "the releases' own folder doesn't pass for a release" with scenarios {
-  with_links(["public/a -> ../releases/2.0/bin/a", "public/b -> ../releases/1.0/bin/b"], () => {
-    expect_refusal("--releases /top /top/public", "/top isn't a folder with releases in it")
+  with_disk(switched + ["public/bin/b -> ../../releases/1.0/bin/b"], () => {
+    expect_refusal("--releases /here public", "/here isn't a folder with releases in it")
   })
 }
 
@@ -644,9 +639,9 @@ test "a public folder among the releases doesn't pass for one when it's named by
     "releases/bin/b -> ../1.0/bin/b",
     "way -> releases/bin",
   ]
-  with_links(split, () => {
-    result = run_command("--releases /top/releases /top/way")
-    expect result == run_command("--releases /top/releases /top/releases/bin")
+  with_disk(two_releases + split, () => {
+    result = run_command("--releases releases way")
+    expect result == run_command("--releases releases releases/bin")
     expect result.exit_code == 3
   })
 }
@@ -660,18 +655,18 @@ fn expect_unexplained(arguments: Str, folder: Str) {
 }
 
 test "releases with no digit have to be named" with scenarios {
-  disk = two_releases.replace("1.0", "blue").replace("2.0", "green")
-  with_installation(disk, () => {
-    lay_out("/top/public/a -> ../releases/green/bin/a\n/top/public/b -> ../releases/blue/bin/b")
-    expect_unexplained("--releases /top/releases --to green /top/public", "/top/releases/blue")
-    result = survey_top("--from blue --to green")
+  named = two_releases.map(path => path.replace("1.0", "blue").replace("2.0", "green"))
+  with_disk(named, () => {
+    lay_out("public/a -> ../releases/green/bin/a\npublic/b -> ../releases/blue/bin/b")
+    expect_unexplained("--releases releases --to green public", "/here/releases/blue")
+    result = survey("--from blue --to green")
     expect result.exit_code == 3
     expect result.stdout.ends_with("""
       To finish the switch to green, change 1 link:
-        ln -sfn -- ../releases/green/bin/b /top/public/b
+        ln -sfn -- ../releases/green/bin/b /here/public/b
 
       To retreat to blue, change 1 link:
-        ln -sfn -- ../releases/blue/bin/a /top/public/a
+        ln -sfn -- ../releases/blue/bin/a /here/public/a
 
       """)
   })
@@ -687,42 +682,41 @@ test "a shared folder among the releases has to be named just if a link ends in 
     "releases/shared/conf",
   ]
 
-  with_links(links, () => {
-    expect_unexplained("--releases /top/releases /top/public", "/top/releases/shared")
-    expect survey_top("/top/releases/shared").exit_code == 0
-    fixtures.remove("/top/public/conf")
-    expect survey_top().exit_code == 0
+  with_disk(two_releases + links, () => {
+    expect_unexplained("--releases releases public", "/here/releases/shared")
+    expect survey("releases/shared").exit_code == 0
+    fixtures.remove("public/conf")
+    expect survey().exit_code == 0
   })
 }
 
 test "with no public links, there still has to be a release" with scenarios {
-  with_links(["public/README", "releases/shared/conf", "named/blue/a", "named/green/a"], () => {
+  paths = ["public/README", "releases/shared/conf", "named/blue/a", "named/green/a"]
+  with_disk(two_releases + paths, () => {
     unused = CommandResult { exit_code: 3, stdout: "No public link ends in a release.\n" }
-    expect survey_top() == unused
-    expect run_command("--releases /top/named --from blue --to green /top/public") == unused
-    expect_refusal("--releases /top /top/public", "/top isn't a folder with releases in it")
+    expect survey() == unused
+    expect run_command("--releases named --from blue --to green public") == unused
+    expect_refusal("--releases /here public", "/here isn't a folder with releases in it")
   })
 }
 
 test "a release inside a folder with no digit is refused, however that's named" with scenarios {
-  with_links(["public/", "releases/store/3.0/", "releases/3.0 -> store/3.0"], () => {
+  with_disk(two_releases + ["public/", "releases/store/3.0/", "releases/3.0 -> store/3.0"], () => {
     expect_refusal(
-      "--releases /top/releases /top/public {each("", "/top/releases/store", "--to store")}",
+      "--releases releases public {each("", "releases/store", "--to store")}",
       "can't tell 3.0 from store, as one is inside the other",
     )
   })
 }
 
-const on_new = ["public/a -> ../releases/2.0/bin/a", "public/b -> ../releases/2.0/bin/b"]
-
 test "all isn't well while the live release lacks a file that its manifest lists" with scenarios {
-  with_links(on_new, () => {
-    lay_out("/top/releases/1.0/lib/core.so")
+  with_disk(switched, () => {
+    lay_out("releases/1.0/lib/core.so")
     for release in ["1.0", "2.0"] {
-      write_file("/top/releases/{release}/FILES", "bin/a\nbin/b\nlib/core.so\n")
+      write_file("releases/{release}/FILES", "bin/a\nbin/b\nlib/core.so\n")
     }
 
-    expect survey_top("--manifest FILES") == CommandResult {
+    expect survey("--manifest FILES") == CommandResult {
       exit_code: 3,
       stdout: """
         Release 2.0 is live, but it has missing files.
@@ -737,13 +731,13 @@ test "all isn't well while the live release lacks a file that its manifest lists
           lib/core.so
 
         To retreat to 1.0, change 2 links:
-          ln -sfn -- ../releases/1.0/bin/a /top/public/a
-          ln -sfn -- ../releases/1.0/bin/b /top/public/b
+          ln -sfn -- ../../releases/1.0/bin/a /here/public/bin/a
+          ln -sfn -- ../../releases/1.0/bin/b /here/public/bin/b
 
         """,
     }
 
-    mistyped = survey_top("--manifest FILE")
+    mistyped = survey("--manifest FILE")
     expect mistyped.exit_code == 3
     expect mistyped.stdout.starts_with(
       "Release 2.0 is live, but its manifest is missing or cut short.\n"
@@ -752,14 +746,14 @@ test "all isn't well while the live release lacks a file that its manifest lists
 }
 
 test "all isn't well while a linked folder of the live release leads into another" with scenarios {
-  with_links(on_new, () => {
-    lay_out("/top/current -> releases/1.0\n/top/public/tpl -> ../releases/2.0/share/tpl")
+  with_disk(switched, () => {
+    lay_out("current -> releases/1.0\npublic/tpl -> ../releases/2.0/share/tpl")
     for release in ["1.0", "2.0"] {
-      lay_out("/top/releases/{release}/data/t")
-      lay_out("/top/releases/{release}/share/tpl/t -> ../../../../current/data/t")
+      lay_out("releases/{release}/data/t")
+      lay_out("releases/{release}/share/tpl/t -> ../../../../current/data/t")
     }
 
-    result = survey_top()
+    result = survey()
     expect result.exit_code == 3
     expect result.stdout.starts_with("Release 2.0 is live, but it has missing files.\n")
     expect result.stdout.ends_with("""
@@ -767,11 +761,11 @@ test "all isn't well while a linked folder of the live release leads into anothe
         share/tpl/t (it leads into 1.0)
 
       To finish the switch to 2.0, change 1 link:
-        ln -sfn -- releases/2.0 /top/current
+        ln -sfn -- releases/2.0 /here/current
 
       """)
-    point("/top/current", "releases/2.0")
-    expect survey_top().exit_code == 0
+    point("current", "releases/2.0")
+    expect survey().exit_code == 0
   })
 }
 
@@ -795,13 +789,13 @@ const with_bookmark = [
 ]
 
 test "a bookmark isn't a stranded link, and a link through it is moved without it" with scenarios {
-  with_links(with_bookmark, () => {
-    expect run_command("--releases /top/releases /top").exit_code == 0
-    point("/top/public/b", "../previous/bin/b")
-    result = run_command("--releases /top/releases /top")
+  with_disk(two_releases + with_bookmark, () => {
+    expect run_command("--releases releases .").exit_code == 0
+    point("public/b", "../previous/bin/b")
+    result = run_command("--releases releases .")
     expect result.exit_code == 3
     expect commands_to("finish", result.stdout)
-      == ["ln -sfn -- ../releases/2.0/bin/b /top/public/b"]
+      == ["ln -sfn -- ../releases/2.0/bin/b /here/public/b"]
   })
 }
 
@@ -813,62 +807,58 @@ test "a numbered alias isn't pointed at a release with other numbers" with scena
     "public/b -> ../releases/v1/bin/b",
   ]
 
-  with_links(links, () => {
-    report = survey_top().stdout
-    expect commands_to("finish", report) == ["ln -sfn -- ../releases/2.0/bin/b /top/public/b"]
-    expect commands_to("retreat", report) == ["ln -sfn -- ../releases/1.0/bin/a /top/public/a"]
+  with_disk(two_releases + links, () => {
+    report = survey().stdout
+    expect commands_to("finish", report) == ["ln -sfn -- ../releases/2.0/bin/b /here/public/b"]
+    expect commands_to("retreat", report) == ["ln -sfn -- ../releases/1.0/bin/a /here/public/a"]
   })
 }
 
 test "a numbered alias moves within its own series" with scenarios {
-  with_installation(two_releases.replace("1.0", "1.4").replace("2.0", "1.5"), () => {
-    lay_out("/top/releases/v1 -> 1.4")
-    lay_out("/top/public/a -> ../releases/1.5/bin/a\n/top/public/b -> ../releases/v1/bin/b")
-    expect commands_to("finish", survey_top().stdout) == ["ln -sfn -- 1.5 /top/releases/v1"]
+  series = two_releases.map(path => path.replace("1.0", "1.4").replace("2.0", "1.5"))
+  with_disk(series, () => {
+    lay_out("releases/v1 -> 1.4")
+    lay_out("public/a -> ../releases/1.5/bin/a\npublic/b -> ../releases/v1/bin/b")
+    expect commands_to("finish", survey().stdout) == ["ln -sfn -- 1.5 /here/releases/v1"]
   })
 }
 
 test "a bookmark or an alias that's an operand is moved like any public link" with scenarios {
   (name, prefix) = each(("previous", "releases/"), ("releases/previous", ""), ("releases/v1", ""))
-  with_links(on_new, () => {
-    lay_out("/top/{name} -> {prefix}1.0\n/top/public/b -> ../{name}/bin/b")
-    result = survey_top("/top/{name}")
+  with_disk(switched, () => {
+    lay_out("{name} -> {prefix}1.0\npublic/bin/b -> ../../{name}/bin/b")
+    result = survey(name)
     expect result.exit_code == 3
-    expect commands_to("finish", result.stdout) == ["ln -sfn -- {prefix}2.0 /top/{name}"]
+    expect commands_to("finish", result.stdout) == ["ln -sfn -- {prefix}2.0 /here/{name}"]
   })
 }
 
 test "previous is only a bookmark if it's a link, in or beside the releases' folder"
     with scenarios {
   name = each("public/previous", "previous/root", "stable")
-  with_links(on_new, () => {
-    lay_out("/top/{name} -> /top/releases/1.0")
-    expect commands_to("finish", run_command("--releases /top/releases /top").stdout)
-      == ["ln -sfn -- /top/releases/2.0 /top/{name}"]
+  with_disk(switched, () => {
+    lay_out("{name} -> /here/releases/1.0")
+    expect commands_to("finish", run_command("--releases releases .").stdout)
+      == ["ln -sfn -- /here/releases/2.0 /here/{name}"]
   })
 }
 
 test "previous is a bookmark beside a link to the releases' folder too" with scenarios {
-  with_links(["public/a -> ../releases/2.0/bin/a"], () => {
-    lay_out("/opt/releases -> /top/releases\n/opt/previous -> releases/1.0")
-    expect run_command("--releases /opt/releases{each("", "/")} /opt /top").exit_code == 0
+  with_disk(two_releases + ["public/a -> ../releases/2.0/bin/a"], () => {
+    lay_out("/opt/releases -> /here/releases\n/opt/previous -> releases/1.0")
+    expect run_command("--releases /opt/releases{each("", "/")} /opt .").exit_code == 0
   })
 }
 
-fn with_unmounted(links: [Str], scene: fn()) {
-  with_installation("/top/releases/1.0/bin/a\n/top/releases/1.0/bin/b", () => {
-    lay_out("/top/releases/2.0 -> ../mnt/2.0")
-    for link in links { lay_out("/top/{link}") }
-    scene()
-  })
-}
+const unmounted: [Str] = ["releases/1.0/bin/a", "releases/1.0/bin/b", "releases/2.0 -> ../mnt/2.0"]
 
 test "a link into a release whose disk isn't mounted can retreat" with scenarios {
-  with_unmounted(["public/a -> ../releases/2.0/bin/a", "public/b -> ../releases/1.0/bin/b"], () => {
-    result = survey_top("--from 1.0")
+  links = ["public/a -> ../releases/2.0/bin/a", "public/b -> ../releases/1.0/bin/b"]
+  with_disk(unmounted + links, () => {
+    result = survey("--from 1.0")
     expect result.exit_code == 3 and not result.stdout.contains("no plan covers it")
     expect commands_to("retreat", result.stdout)
-      == ["ln -sfn -- ../releases/1.0/bin/a /top/public/a"]
+      == ["ln -sfn -- ../releases/1.0/bin/a /here/public/a"]
   })
 }
 
@@ -878,19 +868,19 @@ test "current is moved off a release whose disk isn't mounted" with scenarios {
     "public/a -> ../current/bin/a",
     "public/b -> ../current/bin/b",
   ]
-  with_unmounted(links, () => {
-    result = survey_top()
+  with_disk(unmounted + links, () => {
+    result = survey()
     expect result.exit_code == 3 and not result.stdout.contains("no plan covers it")
     expect commands_to("finish the switch to 1.0", result.stdout)
-      == ["ln -sfn -- releases/1.0 /top/current"]
+      == ["ln -sfn -- releases/1.0 /here/current"]
   })
 }
 
 test "an unmounted release's own link isn't changed even as an operand" with scenarios {
-  with_unmounted(["public/a -> ../releases/2.0/bin/a", "releases/2.0.1/bin/a"], () => {
-    point("/top/releases/2.0", "../mnt/2.0{each("", "/")}")
-    expect commands_to("finish", survey_top(each("", "/top/releases/2.0")).stdout)
-      == ["ln -sfn -- ../releases/2.0.1/bin/a /top/public/a"]
+  with_disk(unmounted + ["public/a -> ../releases/2.0/bin/a", "releases/2.0.1/bin/a"], () => {
+    point("releases/2.0", "../mnt/2.0{each("", "/")}")
+    expect commands_to("finish", survey(each("", "releases/2.0")).stdout)
+      == ["ln -sfn -- ../releases/2.0.1/bin/a /here/public/a"]
   })
 }
 
@@ -1339,16 +1329,6 @@ test "a generated site's plan is offered just if nothing is missing or taken, an
     expect (after.exit_code == 0) == Spot.all.any(spot => site.item_after(to, spot) is not none)
   })
 }
-
-// The switch to 2.0 is finished.
-const switched: [Str] = [
-  "releases/1.0/bin/a",
-  "releases/1.0/bin/b",
-  "releases/2.0/bin/a",
-  "releases/2.0/bin/b",
-  "public/bin/a -> ../../releases/2.0/bin/a",
-  "public/bin/b -> ../../releases/2.0/bin/b",
-]
 
 const clean_report = "Release 2.0 is live.\n\nComponents:\n  bin  2 links  on 2.0\n"
 
