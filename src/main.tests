@@ -11,36 +11,29 @@ import ./installations { Installation, Link, Version }
 import ./sites { Site, Spot }
 
 // The programs have been switched to 2.0, and their templates haven't.
-const halfway = """
-  /r/1.0/bin/tool
-  /r/1.0/share/templates/letter
-  /r/2.0/bin/tool
-  /r/2.0/share/templates/letter
-  /pub/tool -> /r/2.0/bin/tool
-  /pub/letter -> ../r/1.0/share/templates/letter
-  """
-
-fn with_installation(disk: Str, scene: fn()) {
-  scenarios.run(main, autostart: false, () => {
-    lay_out(disk)
-    scene()
-  })
-}
+const halfway: [Str] = [
+  "releases/1.0/bin/tool",
+  "releases/1.0/share/templates/letter",
+  "releases/2.0/bin/tool",
+  "releases/2.0/share/templates/letter",
+  "public/tool -> /here/releases/2.0/bin/tool",
+  "public/letter -> ../releases/1.0/share/templates/letter",
+]
 
 test "each link is listed with its release" with scenarios {
-  with_installation(halfway, () => {
-    expect run_command("--releases /r /pub --links").stdout.contains("""
+  with_disk(halfway, () => {
+    expect survey("--links").stdout.contains("""
       Public links:
-        /pub/letter ends in 1.0, at /r/1.0/share/templates/letter
-        /pub/tool ends in 2.0, at /r/2.0/bin/tool
+        /here/public/letter ends in 1.0, at /here/releases/1.0/share/templates/letter
+        /here/public/tool ends in 2.0, at /here/releases/2.0/bin/tool
 
       """)
   })
 }
 
 test "a switch that stopped halfway can be finished or undone" with scenarios {
-  with_installation(halfway, () => {
-    expect run_command("--releases /r /pub").stdout == """
+  with_disk(halfway, () => {
+    expect survey().stdout == """
       Releases are mixed, and there's no table to say that they're compatible.
 
       Components:
@@ -48,52 +41,52 @@ test "a switch that stopped halfway can be finished or undone" with scenarios {
         share/templates  1 link  stranded on 1.0
 
       To finish the switch to 2.0, change 1 link:
-        ln -sfn -- ../r/2.0/share/templates/letter /pub/letter
+        ln -sfn -- ../releases/2.0/share/templates/letter /here/public/letter
 
       To retreat to 1.0, change 1 link:
-        ln -sfn -- /r/1.0/bin/tool /pub/tool
+        ln -sfn -- /here/releases/1.0/bin/tool /here/public/tool
 
       """
-    downgrade = run_command("--releases /r /pub {each("--to 1.0", "--from 2.0")}").stdout
+    downgrade = survey(each("--to 1.0", "--from 2.0")).stdout
     expect downgrade.contains("To finish the switch to 1.0")
       and downgrade.contains("To retreat to 2.0")
   })
 }
 
 test "a switch that outran the unpacking can only be undone" with scenarios {
-  with_installation(through_current, () => {
-    point("/current", "r/2.0")
-    point("/pub/other", "/tmp/gone")
-    fixtures.remove("/r/2.0/bin/b")
-    expect run_command("--releases /r /pub").stdout == """
+  with_disk(through_current, () => {
+    point("current", "releases/2.0")
+    point("public/other", "/tmp/gone")
+    fixtures.remove("releases/2.0/bin/b")
+    expect survey().stdout == """
       2 public links are broken. Release 2.0 is live.
 
       Components:
         bin  1 link  on 2.0
 
       Broken links:
-        /pub/b dangles, as there's no /r/2.0/bin/b
-        /pub/other dangles, as there's no /tmp/gone (no plan covers it)
+        /here/public/b dangles, as there's no /here/releases/2.0/bin/b
+        /here/public/other dangles, as there's no /tmp/gone (no plan covers it)
 
       Can't finish the switch to 2.0, which has missing files:
         bin/b
 
       To retreat to 1.0, change 1 link:
-        ln -sfn -- r/1.0 /current
+        ln -sfn -- releases/1.0 /here/current
 
       """
   })
 }
 
 test "each missing file is listed once, with what's in its place" with scenarios {
-  with_installation(halfway, () => {
+  with_disk(halfway, () => {
     for name in ["absent", "borrowed", "folder"] {
-      lay_out("/r/1.0/bin/{name}\n/pub/{name} -> /r/1.0/bin/{name}")
+      lay_out("releases/1.0/bin/{name}\npublic/{name} -> /here/releases/1.0/bin/{name}")
     }
 
-    lay_out("/r/2.0/bin/borrowed -> /r/1.0/bin/tool\n/r/2.0/bin/folder/")
-    point("/pub/early", "/r/2.0/bin/absent")
-    expect run_command("--releases /r /pub").stdout.contains("""
+    lay_out("releases/2.0/bin/borrowed -> /here/releases/1.0/bin/tool\nreleases/2.0/bin/folder/")
+    point("public/early", "/here/releases/2.0/bin/absent")
+    expect survey().stdout.contains("""
       Can't finish the switch to 2.0, which has missing files:
         bin/absent
         bin/borrowed (it leads into 1.0)
@@ -105,37 +98,38 @@ test "each missing file is listed once, with what's in its place" with scenarios
 }
 
 test "with manifests, a retreat removes the link to a new program" with scenarios {
-  with_installation("{halfway}\n/r/2.0/bin/new\n/pub/new -> /r/2.0/bin/new", () => {
-    write_file("/r/1.0/FILES", "bin/tool\nshare/templates/letter\n")
-    write_file("/r/2.0/FILES", "bin/new\nbin/tool\nshare/templates/letter\n")
-    expect run_command("--releases /r --manifest FILES /pub").stdout.ends_with("""
+  with_disk(halfway + ["releases/2.0/bin/new", "public/new -> /here/releases/2.0/bin/new"], () => {
+    write_file("releases/1.0/FILES", "bin/tool\nshare/templates/letter\n")
+    write_file("releases/2.0/FILES", "bin/new\nbin/tool\nshare/templates/letter\n")
+    expect survey("--manifest FILES").stdout.ends_with("""
       To retreat to 1.0, change 2 links:
-        rm -- /pub/new
-        ln -sfn -- /r/1.0/bin/tool /pub/tool
+        rm -- /here/public/new
+        ln -sfn -- /here/releases/1.0/bin/tool /here/public/tool
 
       """)
   })
 }
 
 test "a release that isn't offered is named, with the reason" with scenarios {
-  with_installation(halfway, () => {
-    write_file("/r/1.0/FILES", "bin/tool\n")
-    lay_out("/r/2.0/doc/\n/data\n/pub/doc -> /r/2.0/doc\n/pub/data -> doc/../../../data")
-    expect run_command("--releases /r --manifest FILES /pub").stdout
+  with_disk(halfway, () => {
+    write_file("releases/1.0/FILES", "bin/tool\n")
+    lay_out("releases/2.0/doc/\npublic/doc -> /here/releases/2.0/doc")
+    lay_out("mine\npublic/mine -> doc/../../../mine")
+    expect survey("--manifest FILES").stdout
       .contains("Can't finish the switch to 2.0, whose manifest is missing or cut short.\n")
 
-    write_file("/r/2.0/FILES", "doc\n")
-    expect run_command("--releases /r --manifest FILES /pub").stdout.ends_with("""
+    write_file("releases/2.0/FILES", "doc\n")
+    expect survey("--manifest FILES").stdout.ends_with("""
       Can't retreat to 1.0, as these links would end in the wrong place:
-        /pub/data
+        /here/public/mine
 
       """)
   })
 }
 
 test "a new program that never got its link is pointed out" with scenarios {
-  with_installation("{through_current}\n/r/1.0/bin/new", () => {
-    expect run_command("--releases /r /pub").stdout == """
+  with_disk(through_current + ["releases/1.0/bin/new"], () => {
+    expect survey().stdout == """
       Release 1.0 is live.
 
       Components:
@@ -149,13 +143,13 @@ test "a new program that never got its link is pointed out" with scenarios {
 }
 
 fn expect_verdict(options: Str, exit_code: u8, headline: Str) {
-  result = run_command("--releases /r /pub {options}")
+  result = survey(options)
   expect result.stdout.lines()[0] == headline
   expect result.exit_code == exit_code
 }
 
 test "the first line and the exit code give the verdict" with scenarios {
-  with_installation(halfway, () => {
+  with_disk(halfway, () => {
     expect_verdict(
       "",
       3,
@@ -169,25 +163,27 @@ test "the first line and the exit code give the verdict" with scenarios {
     )
     write_file("table", "bin share/templates\n2.0 1.0\n")
     expect_verdict("--table table", 1, "Releases are mixed, as line 2 of the table allows.")
-    point("/pub/other", "gone")
+    point("public/other", "gone")
     expect_verdict(
       "--table table",
       3,
       "1 public link is broken. Releases are mixed, as line 2 of the table allows.",
     )
-    fixtures.remove("/pub/other")
-    point("/pub/tool", "/r/1.0/bin/tool")
+    fixtures.remove("public/other")
+    point("public/tool", "/here/releases/1.0/bin/tool")
     expect_verdict("", 0, "Release 1.0 is live.")
-    point("/pub/tool", "tool")
+    point("public/tool", "tool")
     expect_verdict("", 3, "1 public link is broken. Release 1.0 is live.")
   })
 }
 
 test "a stranded link is found under whichever operand it is" with scenarios {
-  with_installation(through_current, () => {
-    lay_out("/first/\n/second/\n/third/\n/{each("first", "second", "third")}/a -> /r/2.0/bin/a")
+  with_disk(through_current, () => {
+    lay_out(
+      "first/\nsecond/\nthird/\n{each("first", "second", "third")}/a -> /here/releases/2.0/bin/a"
+    )
     expect_verdict(
-      "/first /second /third",
+      "first second third",
       3,
       "Releases are mixed, and the component bin is split between them.",
     )
@@ -200,40 +196,49 @@ fn expect_refusal(arguments: Str, message: Str) {
 }
 
 test "a command line that doesn't fit the disk is refused" with scenarios {
-  with_installation(halfway, () => {
+  with_disk(halfway, () => {
     write_file("table", "bin lib\n1.0\n")
     expect_refusal(
-      "--releases /r --table table /pub",
+      "--releases releases --table table public",
       "line 2 of the table: a row needs one cell for each column",
     )
-    expect_refusal("--releases /r --table /gone /pub", "there's no table at /gone")
-    expect_refusal("--releases /r --to 3.0 /pub", "there's no release named 3.0")
-    expect run_command("--releases /r --from 1.0 --to 1.0 /pub").exit_code == 2
-    expect_refusal("--releases /r /pub /r/1.0", "/r/1.0 is inside a release, so it isn't public")
-    expect_refusal("--releases /x /pub", "/x isn't a folder with releases in it")
-    expect_refusal("--releases /pub /pub", "/pub isn't a folder with releases in it")
-    expect_refusal("--releases /r /x", "/x is neither a folder nor a link")
-    expect_refusal("--releases /r /r/1.0/bin", "/r/1.0/bin is inside a release, so it isn't public")
-    lay_out("/r/store/3.0/\n/r/3.0 -> store/3.0")
-    expect_refusal("--releases /r /pub", "can't tell 3.0 from store, as one is inside the other")
+    expect_refusal("--releases releases --table gone public", "there's no table at /here/gone")
+    expect_refusal("--releases releases --to 3.0 public", "there's no release named 3.0")
+    expect run_command("--releases releases --from 1.0 --to 1.0 public").exit_code == 2
+    expect_refusal(
+      "--releases releases public releases/1.0",
+      "/here/releases/1.0 is inside a release, so it isn't public",
+    )
+    expect_refusal("--releases x public", "/here/x isn't a folder with releases in it")
+    expect_refusal("--releases public public", "/here/public isn't a folder with releases in it")
+    expect_refusal("--releases releases x", "/here/x is neither a folder nor a link")
+    expect_refusal(
+      "--releases releases releases/1.0/bin",
+      "/here/releases/1.0/bin is inside a release, so it isn't public",
+    )
+    lay_out("releases/store/3.0/\nreleases/3.0 -> store/3.0")
+    expect_refusal(
+      "--releases releases public",
+      "can't tell 3.0 from store, as one is inside the other",
+    )
   })
 }
 
 test "what can't be read isn't taken to be missing" with scenarios {
-  with_installation(halfway, () => {
-    main_host().edit_disk(disk => { disk.denied = ["/r/2.0/bin/tool"] })
-    expect_refusal("--releases /r /pub", `"/r/2.0/bin/tool": access is denied`)
+  with_disk(halfway, () => {
+    main_host().edit_disk(disk => { disk.denied = ["releases/2.0/bin/tool"] })
+    expect_refusal("--releases releases public", `"/here/releases/2.0/bin/tool": access is denied`)
   })
 }
 
 test "a disk error at any step stops the survey, and never changes its answer" with scenarios {
   with_manifests(() => {
-    lay_out("/etc/other\n/pub/other -> /etc/other")
-    expected = run_command("--releases /r --manifest FILES /pub")
+    lay_out("/etc/other\npublic/other -> /etc/other")
+    expected = survey("--manifest FILES")
     var calls_before = 0
     loop {
       main_host().edit_disk(disk => { disk.failing_calls = [calls_before] })
-      result = run_command("--releases /r --manifest FILES /pub")
+      result = survey("--manifest FILES")
       expect result == expected or (result.exit_code == 2 and result.stdout.is_empty())
       if not main_host().edit_disk(disk => disk.failing_calls.is_empty()) { break }
       calls_before += 1
@@ -245,66 +250,68 @@ test "a disk error at any step stops the survey, and never changes its answer" w
 
 test "someone else's link into a private folder is reported, and the survey goes on"
     with scenarios {
-  with_installation("{halfway}\n/private/tool\n/pub/other -> /private/tool", () => {
+  with_disk(halfway + ["/private/tool", "public/other -> /private/tool"], () => {
     main_host().edit_disk(disk => { disk.denied = ["/private/tool"] })
-    report = run_command("--releases /r /pub").stdout
+    report = survey().stdout
     expect report.starts_with("1 public link is broken.")
-    expect report.contains("/pub/other can't be followed, as access to /private/tool is denied")
+    expect report.contains(
+      "/here/public/other can't be followed, as access to /private/tool is denied"
+    )
     expect report.contains("To finish the switch to 2.0")
   })
 }
 
 test "a release's file that leads somewhere private breaks its link, and doesn't pass for supplied"
     with scenarios {
-  with_installation("{halfway}\n/private/key\n/r/2.0/bin/key\n/pub/key -> /r/1.0/bin/key", () => {
-    point("/r/1.0/bin/key", "/private/key")
-    main_host().edit_disk(disk => { disk.denied = ["/private/key"] })
-    result = run_command("--releases /r /pub")
-    expect result.exit_code == 3
-    expect result.stdout.ends_with("""
-      Broken links:
-        /pub/key can't be followed, as access to /private/key is denied
+  with_disk(
+    halfway + ["/private/key", "releases/2.0/bin/key", "public/key -> /here/releases/1.0/bin/key"],
+    () => {
+      point("releases/1.0/bin/key", "/private/key")
+      main_host().edit_disk(disk => { disk.denied = ["/private/key"] })
+      result = survey()
+      expect result.exit_code == 3
+      expect result.stdout.ends_with("""
+        Broken links:
+          /here/public/key can't be followed, as access to /private/key is denied
 
-      To finish the switch to 2.0, change 2 links:
-        ln -sfn -- /r/2.0/bin/key /pub/key
-        ln -sfn -- ../r/2.0/share/templates/letter /pub/letter
+        To finish the switch to 2.0, change 2 links:
+          ln -sfn -- /here/releases/2.0/bin/key /here/public/key
+          ln -sfn -- ../releases/2.0/share/templates/letter /here/public/letter
 
-      Can't retreat to 1.0, which has missing files:
-        bin/key (access to /private/key is denied)
+        Can't retreat to 1.0, which has missing files:
+          bin/key (access to /private/key is denied)
 
-      """)
-  })
+        """)
+    },
+  )
 }
 
-const through_current = """
-  /r/1.0/bin/a
-  /r/1.0/bin/b
-  /r/2.0/bin/a
-  /r/2.0/bin/b
-  /current -> r/1.0
-  /pub/a -> /current/bin/a
-  /pub/b -> /current/bin/b
-  """
+const through_current: [Str] = [
+  "releases/1.0/bin/a",
+  "releases/1.0/bin/b",
+  "releases/2.0/bin/a",
+  "releases/2.0/bin/b",
+  "current -> releases/1.0",
+  "public/a -> /here/current/bin/a",
+  "public/b -> /here/current/bin/b",
+]
 
-// Surveys /pub, and calls `meddle` just before the given file operation. Returns none if the
+// Runs a survey, and calls `meddle` just before the given file operation. Returns none if the
 // survey had ended by then.
 fn survey_during(operation: Int, options: Str, meddle: concurrent fn()) -> CommandResult? {
-  (result, meddled) = sim.pause_at_file_operation(
-    operation,
-    1m,
-    () => run_command("--releases /r /pub {options}"),
-    _ => meddle(),
-  )
+  (result, meddled) =
+    sim.pause_at_file_operation(operation, 1m, () => survey(options), _ => meddle())
 
   if meddled is none { none } else { result }
 }
 
-// The different results of flipping /current before each file operation in turn.
+// The different results of flipping current before each file operation in turn.
 fn results_of_flips(options: Str) -> List<CommandResult> {
   var results = List<CommandResult>()
-  while survey_during(results.size + 1, options, () => point("/current", "r/2.0")) is some(result) {
+  while survey_during(results.size + 1, options, () => point("current", "releases/2.0"))
+      is some(result) {
     results.push(result)
-    point("/current", "r/1.0")
+    point("current", "releases/1.0")
   }
 
   results.dedup()
@@ -312,39 +319,41 @@ fn results_of_flips(options: Str) -> List<CommandResult> {
 }
 
 test "what's reached through a link that flips is examined again" with scenarios {
-  with_installation(through_current, () => {
+  with_disk(through_current, () => {
     [early, midway, late] = results_of_flips("") else panic("expected three different results")
-    expect late == run_command("--releases /r /pub")
-    point("/current", "r/2.0")
-    expect early == run_command("--releases /r /pub")
+    expect late == survey()
+    point("current", "releases/2.0")
+    expect early == survey()
     expect midway.stdout == early.stdout + """
 
       Changed during the survey, which was then repeated:
-        /current, in the chain of 2 public links
+        /here/current, in the chain of 2 public links
 
       """
   })
 }
 
 test "a survey that runs out of attempts reports nothing" with scenarios {
-  with_installation(through_current, () => {
+  with_disk(through_current, () => {
     expect results_of_flips("--attempts 1")[1] == CommandResult {
       exit_code: 4,
-      stderr: "which-release: the installation keeps changing, most recently at /current\n",
+      stderr: "which-release: the installation keeps changing, most recently at /here/current\n",
     }
   })
 }
 
 fn point_directly(release: Str) {
-  for name in ["a", "b"] { point("/pub/{name}", "/r/{release}/bin/{name}") }
+  for name in ["a", "b"] {
+    point("public/{name}", "/here/releases/{release}/bin/{name}")
+  }
 }
 
 test "links that are all switched at once are never reported as a mixture" with scenarios {
-  with_installation(through_current, () => {
+  with_disk(through_current, () => {
     point_directly("2.0")
-    after = run_command("--releases /r /pub")
+    after = survey()
     point_directly("1.0")
-    before = run_command("--releases /r /pub")
+    before = survey()
 
     var operation = 1
     while survey_during(operation, "", () => point_directly("2.0")) is some(result) {
@@ -359,9 +368,9 @@ test "links that are all switched at once are never reported as a mixture" with 
 // as it was before the change or after it, and at least one has to have started again.
 fn expect_no_blend(options: Str, change: concurrent fn(), undo: fn()) {
   change()
-  after = run_command("--releases /r /pub {options}")
+  after = survey(options)
   undo()
-  before = run_command("--releases /r /pub {options}")
+  before = survey(options)
   expect before != after
 
   var operation = 1, was_repeated = false
@@ -377,9 +386,9 @@ fn expect_no_blend(options: Str, change: concurrent fn(), undo: fn()) {
 }
 
 fn with_manifests(scene: fn()) {
-  with_installation("{halfway}\n/r/2.0/lib/first", () => {
-    write_file("/r/1.0/FILES", "bin/tool\n")
-    write_file("/r/2.0/FILES", "lib/first\n")
+  with_disk(halfway + ["releases/2.0/lib/first"], () => {
+    write_file("releases/1.0/FILES", "bin/tool\n")
+    write_file("releases/2.0/FILES", "lib/first\n")
     scene()
   })
 }
@@ -388,8 +397,8 @@ test "a destination's file that's deleted during the survey is noticed" with sce
   with_manifests(
     () => expect_no_blend(
       "--manifest FILES",
-      () => fixtures.remove("/r/2.0/lib/first"),
-      () => lay_out("/r/2.0/lib/first"),
+      () => fixtures.remove("releases/2.0/lib/first"),
+      () => lay_out("releases/2.0/lib/first"),
     )
   )
 }
@@ -397,11 +406,11 @@ test "a destination's file that's deleted during the survey is noticed" with sce
 test "a release that's never whole isn't offered, though each file is there at some time"
     with scenarios {
   with_manifests(() => {
-    write_file("/r/2.0/FILES", "lib/first\nlib/other\n")
+    write_file("releases/2.0/FILES", "lib/first\nlib/other\n")
     expect_no_blend(
       "--manifest FILES",
-      () => io.rename("/r/2.0/lib/first", "/r/2.0/lib/other"),
-      () => io.rename("/r/2.0/lib/other", "/r/2.0/lib/first"),
+      () => io.rename("releases/2.0/lib/first", "releases/2.0/lib/other"),
+      () => io.rename("releases/2.0/lib/other", "releases/2.0/lib/first"),
     )
   })
 }
@@ -410,27 +419,38 @@ test "a manifest that's rewritten during the survey is read again" with scenario
   with_manifests(
     () => expect_no_blend(
       "--manifest FILES",
-      () => write_file("/r/2.0/FILES", "lib/other\n"),
-      () => write_file("/r/2.0/FILES", "lib/first\n"),
+      () => write_file("releases/2.0/FILES", "lib/other\n"),
+      () => write_file("releases/2.0/FILES", "lib/first\n"),
     )
   )
 }
 
 test "a file that appears in a linked folder during the survey is asked for" with scenarios {
-  with_installation("{halfway}\n/r/1.0/doc/\n/r/2.0/doc/\n/pub/doc -> /r/1.0/doc", () => {
-    expect_no_blend("", () => lay_out("/r/1.0/doc/new"), () => fixtures.remove("/r/1.0/doc/new"))
-  })
+  with_disk(
+    halfway + ["releases/1.0/doc/", "releases/2.0/doc/", "public/doc -> /here/releases/1.0/doc"],
+    () => {
+      expect_no_blend(
+        "",
+        () => lay_out("releases/1.0/doc/new"),
+        () => fixtures.remove("releases/1.0/doc/new"),
+      )
+    },
+  )
 }
 
 test "a shared link that's made again during the survey isn't reported as missing" with scenarios {
-  with_installation(through_current, () => {
-    expect_no_blend("", () => point("/current", "r/2.0"), () => fixtures.remove("/current"))
+  with_disk(through_current, () => {
+    expect_no_blend("", () => point("current", "releases/2.0"), () => fixtures.remove("current"))
   })
 }
 
 test "a refusal has to hold still too" with scenarios {
-  with_installation(through_current, () => {
-    expect_no_blend("--to 3.0", () => lay_out("/r/3.0/"), () => fixtures.remove("/r/3.0"))
+  with_disk(through_current, () => {
+    expect_no_blend(
+      "--to 3.0",
+      () => lay_out("releases/3.0/"),
+      () => fixtures.remove("releases/3.0"),
+    )
   })
 }
 
@@ -511,8 +531,8 @@ test "each way out of a generated installation is offered just if it's complete,
 }
 
 test "two dots in a target don't hide that a component is split" with scenarios {
-  with_installation("{halfway}\n/mnt/bin/helper\n/mnt/lib/x\n/r/3.0 -> /mnt", () => {
-    point("/pub/helper", "/r/3.0/lib/../bin/helper")
+  with_disk(halfway + ["/mnt/bin/helper", "/mnt/lib/x", "releases/3.0 -> /mnt"], () => {
+    point("public/helper", "/here/releases/3.0/lib/../bin/helper")
     write_file("table", "bin lib share\n2.0 3.0 1.0\n")
     expect_verdict(
       "--table table",
@@ -523,7 +543,7 @@ test "two dots in a target don't hide that a component is split" with scenarios 
 }
 
 test "a linked folder doesn't hide that a component below it is split" with scenarios {
-  with_installation("{halfway}\n/pub/share -> /r/2.0/share", () => {
+  with_disk(halfway + ["public/share -> /here/releases/2.0/share"], () => {
     write_file("table", "bin share\n2.0 1.0,2.0\n")
     expect_verdict(
       "--table table",
@@ -535,22 +555,22 @@ test "a linked folder doesn't hide that a component below it is split" with scen
 
 test "releases that are behind links don't pass for one" with scenarios {
   (disk, exit_code) = each(
-    ("/mnt/a\n/mnt/new/b\n/r/1 -> /mnt\n/r/2 -> /mnt/new", u8(2)),
-    ("/r/store/1/a\n/r/store/2/b\n/r/1 -> store/1\n/r/2 -> store/2", u8(2)),
-    ("/r/1/a\n/mnt/2/b\n/r/disk -> /mnt\n/r/2 -> disk/2", u8(3)),
+    ("/mnt/a\n/mnt/new/b\nreleases/1 -> /mnt\nreleases/2 -> /mnt/new", u8(2)),
+    ("releases/store/1/a\nreleases/store/2/b\nreleases/1 -> store/1\nreleases/2 -> store/2", u8(2)),
+    ("releases/1/a\n/mnt/2/b\nreleases/disk -> /mnt\nreleases/2 -> disk/2", u8(3)),
   )
 
-  with_installation("{disk}\n/pub/a -> /r/1/a\n/pub/b -> /r/2/b", () => {
-    expect run_command("--releases /r /pub").exit_code == exit_code
+  with_disk([disk, "public/a -> /here/releases/1/a", "public/b -> /here/releases/2/b"], () => {
+    expect survey().exit_code == exit_code
   })
 }
 
-// The programs are behind /current, and so is the table, which each release ships.
+// The programs are behind current, and so is the table, which each release ships.
 fn with_shipped_tables(scene: fn()) {
-  with_installation("{halfway}\n/current -> r/1.0", () => {
-    point("/pub/tool", "/current/bin/tool")
-    write_file("/r/1.0/table", "bin share\n* *\n")
-    write_file("/r/2.0/table", "bin share\n2.0 2.0\n")
+  with_disk(halfway + ["current -> releases/1.0"], () => {
+    point("public/tool", "/here/current/bin/tool")
+    write_file("releases/1.0/table", "bin share\n* *\n")
+    write_file("releases/2.0/table", "bin share\n2.0 2.0\n")
     scene()
   })
 }
@@ -558,9 +578,9 @@ fn with_shipped_tables(scene: fn()) {
 test "a table that's reached through a link that flips is read again" with scenarios {
   with_shipped_tables(
     () => expect_no_blend(
-      "--table /current/table",
-      () => point("/current", "r/2.0"),
-      () => point("/current", "r/1.0"),
+      "--table current/table",
+      () => point("current", "releases/2.0"),
+      () => point("current", "releases/1.0"),
     )
   )
 }
@@ -568,22 +588,22 @@ test "a table that's reached through a link that flips is read again" with scena
 test "a table that's rewritten during the survey is read again" with scenarios {
   with_shipped_tables(
     () => expect_no_blend(
-      "--table /current/table",
+      "--table current/table",
       () => {
-        point("/pub/tool", "/r/2.0/bin/tool")
-        write_file("/r/1.0/table", "bin share\n1.0 1.0\n")
+        point("public/tool", "/here/releases/2.0/bin/tool")
+        write_file("releases/1.0/table", "bin share\n1.0 1.0\n")
       },
       () => {
-        point("/pub/tool", "/r/1.0/bin/tool")
-        write_file("/r/1.0/table", "bin share\n* *\n")
+        point("public/tool", "/here/releases/1.0/bin/tool")
+        write_file("releases/1.0/table", "bin share\n* *\n")
       },
     )
   )
 }
 
 test "a private folder that's opened during the survey is looked at again" with scenarios {
-  with_installation(
-    "{through_current}\n/private/key\n/pub/_key -> /private/key\n/pub/z -> /private/key",
+  with_disk(
+    through_current + ["/private/key", "public/_key -> /private/key", "public/z -> /private/key"],
     () => {
       expect_no_blend(
         "",
@@ -595,21 +615,24 @@ test "a private folder that's opened during the survey is looked at again" with 
 }
 
 test "a link that climbs back out of a private folder is broken" with scenarios {
-  with_installation("{through_current}\n/private/\n/pub/c -> /private/../r/1.0/bin/a", () => {
-    file_details.chmod("/private", 0)
-    expect_verdict("", 3, "1 public link is broken. Release 1.0 is live.")
-  })
+  with_disk(
+    through_current + ["/private/", "public/c -> /private/../here/releases/1.0/bin/a"],
+    () => {
+      file_details.chmod("/private", 0)
+      expect_verdict("", 3, "1 public link is broken. Release 1.0 is live.")
+    },
+  )
 }
 
 test "current is moved if its release has been deleted, even as the only public link"
     with scenarios {
-  with_installation("/r/1.0/bin/a\n/current -> r/2.0", () => {
-    expect run_command("--releases /r /current").stdout.ends_with("""
+  with_disk(["releases/1.0/bin/a", "current -> releases/2.0"], () => {
+    expect run_command("--releases releases current").stdout.ends_with("""
       Broken links:
-        /current dangles, as there's no /r/2.0
+        /here/current dangles, as there's no /here/releases/2.0
 
       To finish the switch to 1.0, change 1 link:
-        ln -sfn -- r/1.0 /current
+        ln -sfn -- releases/1.0 /here/current
 
       """)
   })
@@ -771,12 +794,12 @@ test "all isn't well while a linked folder of the live release leads into anothe
 
 test "a live release's file that's deleted during the survey is noticed, with no plan to it"
     with scenarios {
-  with_installation("{through_current}\n/r/1.0/lib/x\n/r/3.0/", () => {
-    write_file("/r/1.0/FILES", "lib/x\n")
+  with_disk(through_current + ["releases/1.0/lib/x", "releases/3.0/"], () => {
+    write_file("releases/1.0/FILES", "lib/x\n")
     expect_no_blend(
       "--manifest FILES --from 2.0 --to 3.0",
-      () => fixtures.remove("/r/1.0/lib/x"),
-      () => lay_out("/r/1.0/lib/x"),
+      () => fixtures.remove("releases/1.0/lib/x"),
+      () => lay_out("releases/1.0/lib/x"),
     )
   })
 }
@@ -885,12 +908,12 @@ test "an unmounted release's own link isn't changed even as an operand" with sce
 }
 
 test "the column ./bin means bin" with scenarios {
-  with_installation(halfway, () => {
+  with_disk(halfway, () => {
     write_file("table", "./bin ./share/templates\n2.0 1.0\n")
     expect_verdict("--table table", 1, "Releases are mixed, as line 2 of the table allows.")
     write_file("table", "./bin bin\n1.0 1.0\n")
     expect_refusal(
-      "--releases /r --table table /pub",
+      "--releases releases --table table public",
       "line 1 of the table: two columns cover the same component",
     )
   })
@@ -921,11 +944,11 @@ test "a layout is refused by the line that's wrong" with scenarios {
 }
 
 test "a layout that's mended during the survey is read again" with scenarios {
-  with_installation(through_current, () => {
+  with_disk(through_current, () => {
     expect_no_blend(
-      "--layout /layout",
-      () => write_file("/layout", "bin/* /pub\n"),
-      () => write_file("/layout", "bin/*\n"),
+      "--layout layout",
+      () => write_file("layout", "bin/* public\n"),
+      () => write_file("layout", "bin/*\n"),
     )
   })
 }
@@ -988,9 +1011,9 @@ test "missing links are counted and listed after broken ones" with scenarios {
 }
 
 test "a file that takes a link's place during the survey is noticed" with scenarios {
-  with_installation(through_current, () => {
-    write_file("/layout", "bin/a /pub/c\n")
-    expect_no_blend("--layout /layout", () => lay_out("/pub/c"), () => fixtures.remove("/pub/c"))
+  with_disk(through_current, () => {
+    write_file("layout", "bin/a public/c\n")
+    expect_no_blend("--layout layout", () => lay_out("public/c"), () => fixtures.remove("public/c"))
   })
 }
 
@@ -1555,20 +1578,20 @@ test "a skipped link may be beside the layout's places, or on the way to one" wi
 }
 
 test "a skipped place that can't even be looked at doesn't stop the survey" with scenarios {
-  with_installation("{through_current}\n/pub/mount/", () => {
-    expected = run_command("--releases /r /pub")
-    main_host().edit_disk(disk => { disk.denied = ["/pub/mount"] })
-    expect run_command("--releases /r /pub").exit_code == 2
-    expect run_command("--releases /r /pub --skip /pub/mount") == expected
+  with_disk(through_current + ["public/mount/"], () => {
+    expected = survey()
+    main_host().edit_disk(disk => { disk.denied = ["public/mount"] })
+    expect survey().exit_code == 2
+    expect survey("--skip public/mount") == expected
   })
 }
 
 test "a skipped link that comes, flips or goes doesn't get the survey repeated" with scenarios {
   (first, second) = each(("", "one"), ("one", "two"), ("one", ""))
-  link = each("/pub/x", "/pub/other/x")
-  with_installation("{through_current}\n/pub/other/", () => {
-    expected = run_command("--releases /r /pub")
-    options = "--attempts 1 --skip /pub/x --skip /pub/other"
+  link = each("public/x", "public/other/x")
+  with_disk(through_current + ["public/other/"], () => {
+    expected = survey()
+    options = "--attempts 1 --skip public/x --skip public/other"
     var operation = 1
     loop {
       point_or_remove(link, first)
@@ -1586,8 +1609,12 @@ fn point_or_remove(link: Str, target: Str) {
 }
 
 test "a link on the way to a skipped place that flips is followed again" with scenarios {
-  with_installation("{through_current}\n/pub/one/x -> gone\n/pub/two/", () => {
-    expect_no_blend("--skip /way/x", () => point("/way", "pub/two"), () => point("/way", "pub/one"))
+  with_disk(through_current + ["public/one/x -> gone", "public/two/"], () => {
+    expect_no_blend(
+      "--skip way/x",
+      () => point("way", "public/two"),
+      () => point("way", "public/one"),
+    )
   })
 }
 
@@ -1743,7 +1770,7 @@ test "whatever folder an operand stands for, a stranded link in it never gets an
     with scenarios {
   folder =
     each("/", "/opt", "/opt/r", "/opt/r/pub", "/opt/r/pub/deep", "/opt/r/2.0", "/mnt", "/mnt/3")
-  with_installation("/opt/r/1.0/a\n/opt/r/2.0/a\n/opt/r/pub/deep/\n/pub/a -> /opt/r/2.0/a", () => {
+  with_disk(["/opt/r/1.0/a", "/opt/r/2.0/a", "/opt/r/pub/deep/", "/pub/a -> /opt/r/2.0/a"], () => {
     lay_out("/mnt/3/a\n/opt/r/3.0 -> /mnt/3\n/releases -> opt/r\n/way -> {folder}\n/far -> way")
     lay_out("{folder}/stranded -> /opt/r/1.0/a\n{folder}/sub/")
     operand = each(copy folder, "{folder}/", "{folder}/sub/..", "/way", "/way/.", "/far")
