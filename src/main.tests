@@ -5,20 +5,16 @@ import sim
 import server/scenarios { CommandResult, main_host, run_command, write_file }
 import ./detours { Detour }
 import ./end_to_end/reports { carry_out, commands_to, lines_under, offers_and_refusals, plans_in }
-import ./end_to_end/scenes { survey, with_disk, with_layout }
+import ./end_to_end/samples {
+  halfway, link_to, no_links, switched, through_current, two_releases, usual_layout, usual_releases,
+  with_manifests, with_usual_layout,
+}
+import ./end_to_end/scenes {
+  expect_clean, expect_refusal, expect_verdict, skip_options, survey, with_disk, with_layout,
+}
 import ./fixtures { lay_out, point, real_path }
 import ./installations { Installation, Link, Version }
 import ./sites { Site, Spot }
-
-// The programs have been switched to 2.0, and their templates haven't.
-const halfway: [Str] = [
-  "releases/1.0/bin/tool",
-  "releases/1.0/share/templates/letter",
-  "releases/2.0/bin/tool",
-  "releases/2.0/share/templates/letter",
-  "public/tool -> /here/releases/2.0/bin/tool",
-  "public/letter -> ../releases/1.0/share/templates/letter",
-]
 
 test "each link is listed with its release" with scenarios {
   with_disk(halfway, () => {
@@ -142,12 +138,6 @@ test "a new program that never got its link is pointed out" with scenarios {
   })
 }
 
-fn expect_verdict(options: Str, exit_code: u8, headline: Str) {
-  result = survey(options)
-  expect result.stdout.lines()[0] == headline
-  expect result.exit_code == exit_code
-}
-
 test "the first line and the exit code give the verdict" with scenarios {
   with_disk(halfway, () => {
     expect_verdict(
@@ -188,11 +178,6 @@ test "a stranded link is found under whichever operand it is" with scenarios {
       "Releases are mixed, and the component bin is split between them.",
     )
   })
-}
-
-fn expect_refusal(arguments: Str, message: Str) {
-  expect run_command(arguments)
-    == CommandResult { exit_code: 2, stderr: "which-release: {message}\n" }
 }
 
 test "a command line that doesn't fit the disk is refused" with scenarios {
@@ -286,16 +271,6 @@ test "a release's file that leads somewhere private breaks its link, and doesn't
   )
 }
 
-const through_current: [Str] = [
-  "releases/1.0/bin/a",
-  "releases/1.0/bin/b",
-  "releases/2.0/bin/a",
-  "releases/2.0/bin/b",
-  "current -> releases/1.0",
-  "public/a -> /here/current/bin/a",
-  "public/b -> /here/current/bin/b",
-]
-
 // Runs a survey, and calls `meddle` just before the given file operation. Returns none if the
 // survey had ended by then.
 fn survey_during(operation: Int, options: Str, meddle: concurrent fn()) -> CommandResult? {
@@ -383,14 +358,6 @@ fn expect_no_blend(options: Str, change: concurrent fn(), undo: fn()) {
   }
 
   expect was_repeated
-}
-
-fn with_manifests(scene: fn()) {
-  with_disk(halfway + ["releases/2.0/lib/first"], () => {
-    write_file("releases/1.0/FILES", "bin/tool\n")
-    write_file("releases/2.0/FILES", "lib/first\n")
-    scene()
-  })
 }
 
 test "a destination's file that's deleted during the survey is noticed" with scenarios {
@@ -637,17 +604,6 @@ test "current is moved if its release has been deleted, even as the only public 
       """)
   })
 }
-
-const two_releases: [Str] = [
-  "releases/1.0/bin/a",
-  "releases/1.0/bin/b",
-  "releases/2.0/bin/a",
-  "releases/2.0/bin/b",
-]
-
-// The switch to 2.0 is finished.
-const switched: [Str] = two_releases
-  + ["public/bin/a -> ../../releases/2.0/bin/a", "public/bin/b -> ../../releases/2.0/bin/b"]
 
 test "the releases' own folder doesn't pass for a release" with scenarios {
   with_disk(switched + ["public/bin/b -> ../../releases/1.0/bin/b"], () => {
@@ -919,8 +875,6 @@ test "the column ./bin means bin" with scenarios {
   })
 }
 
-const no_links: [Str] = ["releases/1.0/bin/a", "releases/2.0/bin/a", "public/README"]
-
 test "a layout is refused by the line that's wrong" with scenarios {
   (text, complaint) = each(
     (
@@ -951,26 +905,6 @@ test "a layout that's mended during the survey is read again" with scenarios {
       () => write_file("layout", "bin/*\n"),
     )
   })
-}
-
-const usual_layout = "bin/*      public/bin\nshare/tpl  public/share/tpl\n"
-
-const usual_releases: [Str] = [
-  "releases/1.0/bin/a",
-  "releases/1.0/bin/b",
-  "releases/1.0/share/tpl/t",
-  "releases/2.0/bin/a",
-  "releases/2.0/bin/b",
-  "releases/2.0/share/tpl/t",
-]
-
-fn with_usual_layout(paths: [Str], scene: fn()) {
-  with_layout(usual_layout, usual_releases + paths, scene)
-}
-
-// Gives each item, such as bin/a, a link at the same path below public.
-fn link_to(release: Str, items: Str) {
-  for item in items.words() { lay_out("public/{item} -> ../../releases/{release}/{item}") }
 }
 
 test "a missing link spoils a mixture that the table allows, unless only one release has it"
@@ -1353,12 +1287,6 @@ test "a generated site's plan is offered just if nothing is missing or taken, an
   })
 }
 
-const clean_report = "Release 2.0 is live.\n\nComponents:\n  bin  2 links  on 2.0\n"
-
-fn expect_clean(options: Str) {
-  expect survey(options) == CommandResult { exit_code: 0, stdout: clean_report }
-}
-
 const foreign_link: [Str] = ["public/bin/node -> /nowhere/node", "shortcut -> public/bin"]
 
 test "another program's link can be skipped, however its place is spelled" with scenarios {
@@ -1617,8 +1545,6 @@ test "a link on the way to a skipped place that flips is followed again" with sc
     )
   })
 }
-
-fn skip_options(paths: [Text]) -> Text { paths.map(path => "--skip {path}").join(" ") }
 
 test "to skip links that no other leads through is as good as removing them" (
   installation: Installation,

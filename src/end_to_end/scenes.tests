@@ -23,3 +23,22 @@ pub fn with_layout(text: Str, paths: [Str], scene: fn()) {
 pub fn survey(options: Str = "") -> CommandResult {
   run_command("--releases releases public {options}")
 }
+
+pub fn skip_options(paths: [Text]) -> Text { paths.map(path => "--skip {path}").join(" ") }
+
+pub fn expect_verdict(options: Str, exit_code: u8, headline: Str) {
+  result = survey(options)
+  expect result.stdout.lines()[0] == headline
+  expect result.exit_code == exit_code
+}
+
+pub fn expect_refusal(arguments: Str, message: Str) {
+  expect run_command(arguments)
+    == CommandResult { exit_code: 2, stderr: "which-release: {message}\n" }
+}
+
+const clean_report = "Release 2.0 is live.\n\nComponents:\n  bin  2 links  on 2.0\n"
+
+pub fn expect_clean(options: Str) {
+  expect survey(options) == CommandResult { exit_code: 0, stdout: clean_report }
+}
