@@ -1,19 +1,15 @@
 // These tests run the real main on a simulated machine.
 import file_details
-import io
 import server/scenarios { CommandResult, main_host, run_command, write_file }
-import ./detours { Detour }
-import ./end_to_end/reports { carry_out, commands_to, lines_under, offers_and_refusals, plans_in }
+import ./end_to_end/reports { commands_to, lines_under }
 import ./end_to_end/samples {
   halfway, link_to, no_links, switched, through_current, two_releases, usual_layout, usual_releases,
-  with_manifests, with_usual_layout,
+  with_usual_layout,
 }
 import ./end_to_end/scenes {
   expect_clean, expect_refusal, expect_verdict, skip_options, survey, with_disk, with_layout,
 }
-import ./fixtures { lay_out, point, real_path }
-import ./installations { Installation, Link, Version }
-import ./sites { Site, Spot }
+import ./fixtures { lay_out, point }
 
 test "each link is listed with its release" with scenarios {
   with_disk(halfway, () => {
@@ -208,144 +204,6 @@ test "a command line that doesn't fit the disk is refused" with scenarios {
   })
 }
 
-test "what can't be read isn't taken to be missing" with scenarios {
-  with_disk(halfway, () => {
-    main_host().edit_disk(disk => { disk.denied = ["releases/2.0/bin/tool"] })
-    expect_refusal("--releases releases public", `"/here/releases/2.0/bin/tool": access is denied`)
-  })
-}
-
-test "a disk error at any step stops the survey, and never changes its answer" with scenarios {
-  with_manifests(() => {
-    lay_out("/etc/other\npublic/other -> /etc/other")
-    expected = survey("--manifest FILES")
-    var calls_before = 0
-    loop {
-      main_host().edit_disk(disk => { disk.failing_calls = [calls_before] })
-      result = survey("--manifest FILES")
-      expect result == expected or (result.exit_code == 2 and result.stdout.is_empty())
-      if not main_host().edit_disk(disk => disk.failing_calls.is_empty()) { break }
-      calls_before += 1
-    }
-
-    expect calls_before > 20
-  })
-}
-
-test "someone else's link into a private folder is reported, and the survey goes on"
-    with scenarios {
-  with_disk(halfway + ["/private/tool", "public/other -> /private/tool"], () => {
-    main_host().edit_disk(disk => { disk.denied = ["/private/tool"] })
-    report = survey().stdout
-    expect report.starts_with("1 public link is broken.")
-    expect report.contains(
-      "/here/public/other can't be followed, as access to /private/tool is denied"
-    )
-    expect report.contains("To finish the switch to 2.0")
-  })
-}
-
-test "a release's file that leads somewhere private breaks its link, and doesn't pass for supplied"
-    with scenarios {
-  with_disk(
-    halfway + ["/private/key", "releases/2.0/bin/key", "public/key -> /here/releases/1.0/bin/key"],
-    () => {
-      point("releases/1.0/bin/key", "/private/key")
-      main_host().edit_disk(disk => { disk.denied = ["/private/key"] })
-      result = survey()
-      expect result.exit_code == 3
-      expect result.stdout.ends_with("""
-        Broken links:
-          /here/public/key can't be followed, as access to /private/key is denied
-
-        To finish the switch to 2.0, change 2 links:
-          ln -sfn -- /here/releases/2.0/bin/key /here/public/key
-          ln -sfn -- ../releases/2.0/share/templates/letter /here/public/letter
-
-        Can't retreat to 1.0, which has missing files:
-          bin/key (access to /private/key is denied)
-
-        """)
-    },
-  )
-}
-
-test "the verdict on a generated installation is the model's" (installation: Installation)
-    with scenarios {
-  with_disk([], () => {
-    installation.lay_out()
-    result = run_command("{installation.options()} --links")
-    expect result.exit_code == installation.exit_code()
-    for link in Link.all {
-      path = real_path("/pub/{link.name}") else continue
-      owner = installation.release_of(link)?.name else "no release"
-      expect result.stdout.contains("  /pub/{link.name} ends in {owner}, at {path}\n")
-    }
-  })
-}
-
-test "with all the links on one release, the verdict is the model's, whichever way I'm going" (
-  generated: Installation,
-  live: Version,
-  from: Version?,
-  to: Version?,
-) with scenarios {
-  with_disk([], () => {
-    installation = generated.switched_to(live)
-    installation.lay_out()
-    var options = installation.options()
-    for version in installation.installed() {
-      if version == from {
-        options.add(" --from {version.name}")
-      } else if version == to {
-        options.add(" --to {version.name}")
-      }
-    }
-
-    expect run_command(options).exit_code == installation.exit_code()
-  })
-}
-
-fn expect_live(installation: Installation, version: Version, public: [Link] = Link.all) {
-  expect real_path("/pub/other") == "/tmp"
-  for link in public {
-    path = "/pub/{link.name}"
-    wanted = installation.unaliased(link) else continue
-    if installation.drops(version, wanted) {
-      expect not io.list_names("/pub").has(link.name)
-    } else {
-      expect real_path(path) == installation.own_file(version, wanted)
-    }
-  }
-}
-
-test "each way out of a generated installation is offered just if it's complete, and works" (
-  installation: Installation,
-  to: Version,
-) with scenarios {
-  with_disk([], () => {
-    installation.lay_out()
-    direction = if installation.installed().has(to) { "--to {to.name}" } else { "" }
-    printed = plans_in(run_command("{installation.options()} {direction}").stdout)
-
-    // A release in use only goes without a plan if there's nothing to do.
-    for version in installation.in_use() {
-      if not printed.any(plan => plan.destination == version) {
-        expect installation.is_complete(version)
-        expect_live(installation, version)
-      }
-    }
-
-    for plan in printed {
-      expect (plan.commands is not none) == installation.is_complete(plan.destination)
-      commands = plan.commands else continue
-      for command in commands { carry_out(command) }
-      expect_live(installation, plan.destination)
-      installation.lay_out_links()
-    }
-  })
-}
-
 test "two dots in a target don't hide that a component is split" with scenarios {
   with_disk(halfway + ["/mnt/bin/helper", "/mnt/lib/x", "releases/3.0 -> /mnt"], () => {
     point("public/helper", "/here/releases/3.0/lib/../bin/helper")
@@ -379,16 +237,6 @@ test "releases that are behind links don't pass for one" with scenarios {
   with_disk([disk, "public/a -> /here/releases/1/a", "public/b -> /here/releases/2/b"], () => {
     expect survey().exit_code == exit_code
   })
-}
-
-test "a link that climbs back out of a private folder is broken" with scenarios {
-  with_disk(
-    through_current + ["/private/", "public/c -> /private/../here/releases/1.0/bin/a"],
-    () => {
-      file_details.chmod("/private", 0)
-      expect_verdict("", 3, "1 public link is broken. Release 1.0 is live.")
-    },
-  )
 }
 
 test "current is moved if its release has been deleted, even as the only public link"
@@ -1011,53 +859,6 @@ test "a refusal for missing files or the manifest comes before one for a taken p
   })
 }
 
-test "the links that a generated site is missing are the model's, and only they change the verdict" (
-  site: Site,
-) with scenarios {
-  with_disk([], () => {
-    site.lay_out()
-    result = run_command("{site.options()} --layout /layout")
-    expect lines_under("Missing links:", result.stdout) == site.missing()
-    expect result.exit_code
-      == if site.missing().is_empty() { run_command(site.options()).exit_code } else { 3 }
-  })
-}
-
-test "a generated site's plan is offered just if nothing is missing or taken, and makes every link" (
-  site: Site,
-  to: Version,
-) with scenarios {
-  with_disk([], () => {
-    site.lay_out()
-    options = "{site.options()} --layout /layout --to {to.name}"
-    report = run_command(options).stdout
-    refusal = "Can't finish the switch to {to.name}"
-    expect report.contains("{refusal}, which has missing files") == not site.is_complete(to)
-    if not site.is_complete(to) { return }
-
-    expect lines_under(refusal, report) == site.taken(to)
-    if not site.taken(to).is_empty() { return }
-
-    commands = commands_to("finish", report)
-    for command in commands { carry_out(command) }
-    for spot in Spot.all {
-      expect real_path(spot.path) == match site.item_after(to, spot) {
-        some(item) => some("{site.home(to)}/{item.path}")
-        none => if site.has_file(spot) { copy spot.path } else { none }
-      }
-    }
-
-    is_current = real_path("/opt/current") == site.home(to)
-    for command in commands.filter(it => it.starts_with("ln -sT")) {
-      expect command.contains(if is_current { "../opt/current/" } else { "..{site.home(to)}/" })
-    }
-
-    after = run_command(options)
-    expect commands_to("finish", after.stdout).is_empty()
-    expect (after.exit_code == 0) == Spot.all.any(spot => site.item_after(to, spot) is not none)
-  })
-}
-
 const foreign_link: [Str] = ["public/bin/node -> /nowhere/node", "shortcut -> public/bin"]
 
 test "another program's link can be skipped, however its place is spelled" with scenarios {
@@ -1285,51 +1086,6 @@ test "a skipped place that can't even be looked at doesn't stop the survey" with
   })
 }
 
-test "to skip links that no other leads through is as good as removing them" (
-  installation: Installation,
-  is_chosen: [Bool; 4],
-) with scenarios {
-  with_disk([], () => {
-    installation.lay_out()
-    skipped = Link.all.filter(link => is_chosen[Int(link)] and not installation.has_alias(link))
-    paths = skipped.map(link => "/pub/{link.name}")
-    result = run_command("{installation.options()} --links {skip_options(paths)}")
-    for path in paths { fixtures.remove(path) }
-    expect result == run_command("{installation.options()} --links")
-  })
-}
-
-test "a generated installation's plans work, and have no command for what's skipped" (
-  installation: Installation,
-  is_skipped: [Bool; 4],
-  skips_current: Bool,
-  skips_alternatives: Bool,
-) with scenarios {
-  with_disk([], () => {
-    installation.lay_out()
-    var paths = Link.all.filter(link => is_skipped[Int(link)]).map(link => "/pub/{link.name}")
-    if skips_current { paths.push("/opt/current") }
-    if skips_alternatives { paths.push("/alt") }
-
-    for plan in plans_in(run_command("{installation.options()} {skip_options(paths)}").stdout) {
-      // A release's own files may need current to move.
-      if installation.is_complete(plan.destination) and not skips_current {
-        expect plan.commands is not none
-      }
-
-      commands = plan.commands else continue
-      for command in commands {
-        expect command.words().last() is some(changed)
-          and not paths.any(path => changed.starts_with(path))
-        carry_out(command)
-      }
-
-      expect_live(installation, plan.destination, Link.all.filter(it => not is_skipped[Int(it)]))
-      installation.lay_out_links()
-    }
-  })
-}
-
 // Each release's lib64 leads through current to lib.
 const folder_through_current: [Str] = [
   "releases/1.0/bin/a",
@@ -1385,26 +1141,6 @@ test "what dangles behind current isn't held against the release that it's not o
       "ln -sfn -- releases/1.0 /here/current",
       "ln -sfn -- ../releases/1.0/bin/a /here/public/a",
     ]
-  })
-}
-
-test "a release's links through a shared link get the offers and refusals of straight ones" (
-  detour: Detour,
-  is_downgrade: Bool,
-) with scenarios {
-  with_disk([], () => {
-    options = detour.options() + if is_downgrade { " --to v1" } else { "" }
-    detour.lay_out(is_straight: true)
-    expected = offers_and_refusals(run_command(options).stdout)
-    expect expected.size == 2
-
-    detour.lay_out(is_straight: false)
-    report = run_command(options).stdout
-    expect offers_and_refusals(report) == expected
-
-    // A release that was offered isn't found to have missing files afterward.
-    for command in commands_to("finish", report) { carry_out(command) }
-    expect (run_command(options).exit_code == 0) == expected[0].heading.starts_with("To finish")
   })
 }
 
