@@ -1,7 +1,7 @@
 // Tests of the command line. The other tests that run the real main are in end_to_end/, by subject.
 import server/scenarios { run_command, write_file }
-import ./end_to_end/samples { halfway, through_current }
-import ./end_to_end/scenes { expect_refusal, expect_verdict, with_disk }
+import ./end_to_end/samples { halfway, no_links, through_current }
+import ./end_to_end/scenes { expect_refusal, expect_verdict, with_disk, with_layout }
 import ./fixtures { lay_out }
 
 // One of the public links is in the releases' folder.
@@ -41,6 +41,23 @@ test "a command line that doesn't fit the disk is refused" with scenarios {
       "--releases releases public",
       "can't tell 3.0 from store, as one is inside the other",
     )
+  })
+}
+
+test "a command line is refused even if there are no public links" with scenarios {
+  (arguments, message) = each(
+    (
+      "--layout layout .",
+      "line 2 of the layout: the search for public links wouldn't reach its place",
+    ),
+    ("--to 3.0 public", "there's no release named 3.0"),
+    ("public releases/2.0/bin", "/here/releases/2.0/bin is inside a release, so it isn't public"),
+    ("--table table public", "line 4 of the table: a row needs one cell for each column"),
+  )
+
+  with_layout("bin/a public/a\n. previous\n", no_links, () => {
+    write_file("table", "# From the vendor\nbin share\n2.0 1.0\n1.0\n")
+    expect_refusal("--releases releases {arguments}", message)
   })
 }
 

@@ -2,7 +2,7 @@
 import server/scenarios { CommandResult, write_file }
 import ../fixtures { lay_out, point }
 import ./reports { commands_to, lines_under }
-import ./samples { halfway, link_to, usual_layout, usual_releases }
+import ./samples { no_links, halfway, link_to, usual_layout, usual_releases }
 import ./scenes { expect_clean, survey, with_disk, with_layout }
 
 // Gives each release a manifest that lists all that `paths` has in it.
@@ -159,5 +159,51 @@ test "a stale link that the layout doesn't name is removed, or gives up its plac
     write_file("layout", "{line}\n")
     expect commands_to("finish", survey("--layout layout --manifest FILES").stdout)
       == ["ln -sfn -- ../releases/2.0/bin/a /here/public/a", command]
+  })
+}
+
+// With no public links, the survey has nothing to report but its plans.
+fn expect_plans(options: Str, finish: Str, retreat: Str) {
+  expect survey("--layout layout --manifest FILES {options}") == CommandResult {
+    exit_code: 3,
+    stdout: "No public link ends in a release.\n\n{finish}\n\n{retreat}\n",
+  }
+}
+
+test "all that a whole manifest lists is needed, and one that's cut short rules its release out"
+    with scenarios {
+  with_layout("bin/* public/bin\n", no_links, () => {
+    write_file("releases/1.0/FILES", "./bin/a\nshare/my notes\nlib/x.so\n")
+    write_file("releases/2.0/FILES", "bin/a\nlib/x")
+    expect_plans(
+      "",
+      "Can't finish the switch to 2.0, whose manifest is missing or cut short.",
+      "Can't retreat to 1.0, which has missing files:\n  'share/my notes'\n  lib/x.so",
+    )
+  })
+}
+
+test "a manifest shows that a file was dropped, even if its own release lacks that file"
+    with scenarios {
+  with_layout("bin/old public/old\n", no_links + ["releases/3.0/bin/a"], () => {
+    write_file("releases/2.0/FILES", "bin/a\nbin/old\n")
+    write_file("releases/3.0/FILES", "bin/a\n")
+    expect_plans(
+      "--from 2.0",
+      "No link has to change to finish the switch to 3.0.",
+      "Can't retreat to 2.0, which has missing files:\n  bin/old",
+    )
+  })
+}
+
+test "a manifest that's cut short doesn't show that a file was dropped" with scenarios {
+  with_layout("bin/old public/old\n", no_links + ["releases/1.0/bin/old"], () => {
+    write_file("releases/1.0/FILES", "bin/old\nbin/a")
+    write_file("releases/2.0/FILES", "bin/a\n")
+    expect_plans(
+      "",
+      "Can't finish the switch to 2.0, which has missing files:\n  bin/old",
+      "Can't retreat to 1.0, whose manifest is missing or cut short.",
+    )
   })
 }

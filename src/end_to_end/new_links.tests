@@ -162,3 +162,19 @@ test "a refusal for missing files or the manifest comes before one for a taken p
       .contains("to 2.0, whose manifest is missing")
   })
 }
+
+test "no link has to change if the layout keeps out its only match" with scenarios {
+  with_layout("bin/* public/bin\nbin/a -\n", no_links + ["releases/3.0/bin/a"], () => {
+    expect survey("--layout layout --from 3.0") == CommandResult {
+      exit_code: 3,
+      stdout: """
+        No public link ends in a release.
+
+        No link has to change to finish the switch to 2.0.
+
+        No link has to change to retreat to 3.0.
+
+        """,
+    }
+  })
+}
