@@ -1,8 +1,8 @@
 // Works out from the layout which links each release calls for, and what is in their places.
+import ./drops
 import ./layout { Layout, LayoutError, Line }
 import ./links { Link }
-import ./manifests { Manifest }
-import ./needs
+import ./manifests
 import ./places { Place, Route }
 import ./previews { SharedLinks }
 import ./releases { Releases }
@@ -18,6 +18,10 @@ pub data Call { place: Place, route: Route, item: Route, occupancy: Occupancy, l
 pub data Calls { has_layout: Bool = false, by_release: Map<Text, Map<Place, Call>> = Map() }
 
 pub fn Calls.of(self, release: Text) -> List<Call> { @by_release.get(release)?.values() else [] }
+
+pub fn Calls.items(self, release: Text) -> List<Route> {
+  @by_release.get(release)?.map((_, call) => call.item) else []
+}
 
 // The items that a release calls for, and whose places have no link that asks for them.
 pub fn Calls.unlinked_items(self, release: Text) -> List<Route> {
@@ -66,7 +70,7 @@ pub fn find(
 
   start_set = Set.of(starts)
   asked = items_by_place(public)
-  loaded = load_manifests(edit view, releases)
+  loaded = manifests.load_all(edit view, releases, releases.manifest)
   shared = previews.shared_links(releases, public)
   all_ways = laid_out.lines.map(line => ways.follow(edit view, releases, start_set, line.folder()))
   var by_release = Map<Text, Map<Place, Call>>(), errors = List<LayoutError>()
@@ -83,7 +87,10 @@ pub fn find(
       for item in items_of(edit view, releases, shared, release, laid_out, line) {
         invariant every _, call in called { is_sound(call, releases, public) }
 
-        if is_dropped(edit view, releases, release, item, loaded) { continue }
+        if loaded.by_release.get(release) is some(own)
+            and drops.is_dropped(edit view, releases, release, item, own, loaded) {
+          continue
+        }
 
         name = line.name_for(item)
         place = places.child(way.folder, name)
@@ -142,31 +149,6 @@ fn nested_in(called: Map<Place, Call>) -> List<LayoutError> {
 fn occupancy_of(edit view: View, way: Way, place: Place, is_asked_for: Bool) -> Occupancy {
   if is_asked_for { return :filled }
   if way.is_blocked or view.look(place) is not :absent { :taken } else { :empty }
-}
-
-// The manifests that can be used, and the release that each belongs to.
-data Manifests { owners: List<Text> = [], all: List<Manifest> = [] }
-
-fn load_manifests(edit view: View, releases: Releases) -> Manifests {
-  var loaded = Manifests {}
-  item = releases.manifest else return loaded
-  for release in releases.names {
-    loaded.all.push(manifests.load(edit view, releases, release, item) else continue)
-    loaded.owners.push(release)
-  }
-
-  loaded
-}
-
-fn is_dropped(
-  edit view: View,
-  releases: Releases,
-  release: Text,
-  item: Route,
-  loaded: Manifests,
-) -> Bool {
-  at = loaded.owners.find(release) else return false
-  needs.is_dropped(edit view, releases, release, item, loaded.all[at], loaded.all)
 }
 
 // What a line names in one release.

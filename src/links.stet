@@ -22,16 +22,6 @@ pub fn Link.is_lost(self) -> Bool {
   @attribution is :broken and @request is none
 }
 
-// The first release on its way has been deleted. One that's unmounted may come back, and so may
-// whichever one a missing `current` stood for.
-pub fn Link.is_stale(self, releases: Releases) -> Bool {
-  @request is some(request)
-    and request.release is none
-    and @chain.end is :missing(gap, _)
-    and releases.is_entrance(gap, is_wanted_as_folder: true)
-    and not releases.is_current(gap)
-}
-
 // Examines each link that's at or below one of the `public` places, in order of their paths.
 pub fn examine_all(edit view: View, releases: Releases, public: [Place]) -> List<Link> {
   // No link that's found is left out.

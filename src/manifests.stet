@@ -10,6 +10,9 @@ pub type Manifest { pub readonly listed: List<Route>, shipped: Set<Route> }
   // One that listed nothing would pass an empty folder for a release that has dropped every file.
   claim not @listed.is_empty()
 
+// The installed releases' manifests that can be used.
+pub data Manifests { by_release: Map<Text, Manifest> = Map() }
+
 // Returns none if the file is missing, blank or unfinished, or is really another release's.
 pub fn load(edit view: View, releases: Releases, release: Text, item: Route) -> Manifest? {
   end = chains.follow(edit view, releases.route_to(release, item)).end
@@ -18,12 +21,22 @@ pub fn load(edit view: View, releases: Releases, release: Text, item: Route) -> 
   parse(system.decode_file_name(view.read(place)))
 }
 
-// The installed releases' manifests that can be used.
-pub fn load_all(edit view: View, releases: Releases, item: Route) -> List<Manifest> {
-  releases.names.filter_map(name => load(edit view, releases, name, item))
+// `item` is none if the releases have no manifests.
+pub fn load_all(edit view: View, releases: Releases, item: Route?) -> Manifests {
+  var all = Manifests {}
+  route = item else return all
+  for release in releases.names {
+    all.by_release[release] = load(edit view, releases, release, route) else continue
+  }
+
+  all
 }
 
 pub fn Manifest.ships(self, item: Route) -> Bool { @shipped.has(item) }
+
+pub fn Manifests.any_ships(self, item: Route) -> Bool {
+  @by_release.any((_, manifest) => manifest.ships(item))
+}
 
 // One with no final newline was cut short as it was unpacked.
 fn parse(text: Str) -> Manifest? {

@@ -1,7 +1,8 @@
 // What a release has to supply before it can be a destination.
 import ./calls { Calls }
+import ./drops
 import ./links { Link }
-import ./manifests { Manifest }
+import ./manifests
 import ./places { Place, Route }
 import ./previews { SharedLinks }
 import ./releases { Releases }
@@ -99,97 +100,27 @@ fn from_manifests(
     }
   }
 
-  // Nor does anything that the release has.
+  // What's dropped was decided for this release and all the links, by the installed manifests.
   claim if succeeds and result is some(required) {
-    every item in required.dropped { is_absent(release: release, item: item) returned true }
+    last manifests.load_all returned loaded
+      and last drops.among_linked(_, _, name, judged, _, _, all) returned dropped
+      and name == release
+      and identical(judged, public)
+      and identical(all, loaded)
+      and identical(dropped, required.dropped)
   }
 
-  // A link that no manifest accounts for is only let go if it dangles already.
-  claim if succeeds and result is some(required) {
-    every link in public {
-      if link.request is some(request) and required.dropped.has(request.item) {
-        link.chain.end is :missing(_, _) or any manifests.load_all(_, _, _) returned loaded {
-          loaded.any(other => other.ships(request.item))
-        }
-      }
-    }
-  }
-
+  // This comes first, so that no other manifest is read for a release that's ruled out.
   own = try manifests.load(edit view, releases, release, manifest_item)
   all = manifests.load_all(edit view, releases, manifest_item)
+  dropped = drops.among_linked(edit view, releases, release, public, calls.items(release), own, all)
 
   // Two links may want different kinds of one item, so neither need replaces the other.
-  var needs = List<Need>(), dropped = Set<Route>()
-  asked = asked_by(public)
-  stale = stale_items(releases, public, calls, release)
-  for at, need in asked {
-    invariant every done in asked[..at] { dropped.has(done.item) or needs.has(done) }
-    invariant every item in dropped { not own.ships(item) }
-    invariant every item in dropped { stale.has(item) or all.any(other => other.ships(item)) }
-
-    if is_dropped(edit view, releases, release, need.item, own, all, stale.has(need.item)) {
-      dropped.add(need.item)
-    } else {
-      needs.push(need)
-    }
-  }
-
+  var needs = asked_by(public).filter(need => not dropped.has(need.item))
   needs.append(calls.unlinked_items(release).map(item => Need { item }))
   linked = Set.of(needs.map(need => need.item))
   needs.append(own.listed.filter(item => not linked.has(item)).map(item => Need { item }))
   Requirements { needs, dropped }
-}
-
-// The items that are only wanted by links into deleted releases, and not by the layout.
-fn stale_items(releases: Releases, public: [Link], calls: Calls, release: Text) -> Set<Route> {
-  claim every link in public {
-    if link.request is some(request) and result.has(request.item) { link.is_stale(releases) }
-  }
-
-  var stale =
-    Set.of(public.filter(link => link.is_stale(releases)).filter_map(link => link.request?.item))
-  if stale.is_empty() { return stale }
-
-  for link in public {
-    if link.request is some(request) and not link.is_stale(releases) {
-      _ = stale.swap_remove(request.item)
-    }
-  }
-
-  for call in calls.of(release) { _ = stale.swap_remove(call.item) }
-  stale
-}
-
-// `own` is the release's manifest, and `all` has every release's. An item that none lists may be
-// the site's own, so its link is kept. But the manifest that listed a stale item has been deleted,
-// so then it's enough that no release has it.
-pub fn is_dropped(
-  edit view: View,
-  releases: Releases,
-  release: Text,
-  item: Route,
-  own: Manifest,
-  all: [Manifest],
-  is_stale: Bool = false,
-) -> Bool {
-  not own.ships(item)
-    and (all.any(other => other.ships(item))
-      or (is_stale and releases.names.all(name => is_absent(edit view, releases, name, item))))
-    and is_absent(edit view, releases, release, item)
-}
-
-fn is_absent(edit view: View, releases: Releases, release: Text, item: Route) -> Bool {
-  // A gap anywhere else says nothing about this release, and may close when a shared link flips.
-  claim if succeeds and result {
-    last Releases.follow(route: releases.route_to(release, item)) returned chain
-      and chain.end is :missing(place, _)
-      and releases.holding(place) == release
-  }
-
-  // It's looked for in the release's own folder, even if the way there leads through `current`.
-  way = previews.follow(edit view, releases, previews.just_current(), release, places.parent(item))
-  end = releases.follow(edit view, releases.route_to(release, item), way.flips).end
-  end is :missing(place, _) and releases.holding(place) == release
 }
 
 // Whatever is asked or called for, and in such a folder, whatever the destination or any release
