@@ -1,5 +1,5 @@
 // Finds the public links, and attributes each to the release where its chain ends.
-import ./chains { Chain, End }
+import ./chains { Chain, Changes, End }
 import ./places { Place, Route }
 import ./releases { Releases }
 import ./view { View }
@@ -115,6 +115,18 @@ pub fn request_of(releases: Releases, chain: Chain) -> Request? {
   var requests = chain.hops.filter_map(hop => request_at(releases, hop.place, hop.rest))
   if request_at_end(releases, chain) is some(request) { requests.push(request) }
   requests.first_where(request => not request.item.has("..")) else requests.first()
+}
+
+// What the link at `place` asks for when it's used as a folder, as it is by a link that goes
+// through it. That's why "." is added: a missing name only passes for a deleted release if it's
+// wanted as a folder.
+pub fn request_behind(
+  edit view: View,
+  releases: Releases,
+  place: Place,
+  changes: Changes = Changes(),
+) -> Request? {
+  request_of(releases, releases.follow(edit view, places.child(place, "."), changes))
 }
 
 // What the end of a chain asks of the release that it's in, or of the one that's gone from there.

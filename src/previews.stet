@@ -59,8 +59,7 @@ fn next_flip(
   if chain.end is :missing(gap, _) { passed.push(gap) }
   for place in passed {
     if flips.has(place) or not shared.may_flip(releases, place, release) { continue }
-    behind = releases.follow(edit view, places.child(place, "."), flips)
-    request = links.request_of(releases, behind) else continue
+    request = links.request_behind(edit view, releases, place, flips) else continue
     if request.release != release { return (place, request.item) }
   }
 

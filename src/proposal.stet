@@ -56,8 +56,8 @@ pub fn propose(
       make_again(edit changes, place, releases.route_to(destination, []))
     } else if chain.hops.first_where(hop => releases.is_current(hop.place)) is some(current) {
       if releases.skipped.covers(current.place) { continue }
-      behind = releases.follow(edit view, places.child(current.place, "."), changes)
-      if links.request_of(releases, behind) is some(request) and request.release != destination {
+      behind = links.request_behind(edit view, releases, current.place, changes)
+      if behind is some(request) and request.release != destination {
         point(edit changes, current, releases.route_to(destination, request.item))
       }
     }
@@ -137,10 +137,8 @@ fn vacancy(releases: Releases, place: Place) -> Place {
 // A link through `current` is carried along by the next flip, so that's the way in if it will do.
 fn entrance(edit view: View, releases: Releases, destination: Text, changes: Changes) -> Route {
   for current in releases.currents() {
-    chain = releases.follow(edit view, places.child(current, "."), changes)
-    if links.request_of(releases, chain) == Request { release: destination, item: [] } {
-      return current
-    }
+    behind = links.request_behind(edit view, releases, current, changes)
+    if behind == Request { release: destination, item: [] } { return current }
   }
 
   releases.route_to(destination, [])
@@ -222,9 +220,14 @@ fn shared_lever(
     if releases.holding(hop.place) is not none { break }  // A release's own links are left alone.
     if hop.place == link.place and users[hop.place] == 1 { continue }
 
-    // A missing name only passes for a deleted release when it's wanted as a folder.
-    route = if release is none { places.child(hop.place, ".") } else { hop.place }
-    request = links.request_of(releases, releases.follow(edit view, route)) else continue
+    // An installed release is recognized without being wanted as a folder.
+    behind = if release is none {
+      links.request_behind(edit view, releases, hop.place)
+    } else {
+      links.request_of(releases, releases.follow(edit view, hop.place))
+    }
+
+    request = behind else continue
     if request.release != release { continue }
 
     // Flipping a later link would change where this one leads too.
