@@ -1,10 +1,11 @@
 // Works out from the layout which links each release calls for, and what is in their places.
 import ./drops
+import ./flips { ForPreview }
 import ./layout { Layout, LayoutError, Line }
 import ./links { Link }
 import ./manifests
 import ./places { Place, Route }
-import ./previews { SharedLinks }
+import ./previews
 import ./releases { Releases }
 import ./view { View }
 import ./ways { Way }
@@ -71,7 +72,7 @@ pub fn find(
   start_set = Set.of(starts)
   asked = items_by_place(public)
   loaded = manifests.load_all(edit view, releases, releases.manifest)
-  shared = previews.shared_links(releases, public)
+  flippable = flips.for_preview(releases, public)
   all_ways = laid_out.lines.map(line => ways.follow(edit view, releases, start_set, line.folder()))
   var by_release = Map<Text, Map<Place, Call>>(), errors = List<LayoutError>()
   for release in releases.names {
@@ -84,7 +85,7 @@ pub fn find(
       invariant every _, call in called { is_sound(call, releases, public) }
 
       way = all_ways[at]
-      for item in items_of(edit view, releases, shared, release, laid_out, line) {
+      for item in items_of(edit view, releases, flippable, release, laid_out, line) {
         invariant every _, call in called { is_sound(call, releases, public) }
 
         if loaded.by_release.get(release) is some(own)
@@ -155,7 +156,7 @@ fn occupancy_of(edit view: View, way: Way, place: Place, is_asked_for: Bool) -> 
 fn items_of(
   edit view: View,
   releases: Releases,
-  shared: SharedLinks,
+  flippable: ForPreview,
   release: Text,
   laid_out: Layout,
   line: Line,
@@ -163,7 +164,7 @@ fn items_of(
   if not layout.is_pattern(line.path) { return [line.path] }
 
   parent = places.parent(line.path)
-  folder = own_folder(edit view, releases, shared, release, parent) else return []
+  folder = own_folder(edit view, releases, flippable, release, parent) else return []
   items = view.list(folder, :everything).map(name => places.child(parent, name))
   items.filter(item => laid_out.selects(line.path, item))
 }
@@ -173,11 +174,11 @@ fn items_of(
 fn own_folder(
   edit view: View,
   releases: Releases,
-  shared: SharedLinks,
+  flippable: ForPreview,
   release: Text,
   item: [Text],
 ) -> Place? {
-  chain = previews.follow(edit view, releases, shared, release, item).chain
+  chain = previews.follow(edit view, releases, flippable, release, item).chain
   if links.request_at_end(releases, chain) is some(request)
       and request.release != release
       and releases.follow(edit view, releases.route_to(release, request.item)).end

@@ -1,5 +1,6 @@
 // Decides which files a release has dropped on purpose. A file is dropped if another release
 // shipped it, and this one neither lists it nor has it. Any other file that it lacks is missing.
+import ./flips
 import ./links { Link }
 import ./manifests { Manifest, Manifests }
 import ./places { Route }
@@ -84,8 +85,8 @@ fn is_absent(edit view: View, releases: Releases, release: Text, item: Route) ->
   // The folder is followed as if `current` had flipped, so that it's the release's own. The file
   // isn't, because a link through `current` is something that the release did ship. With the flip,
   // one whose target was never unpacked would pass for a dropped file.
-  way = previews.follow(edit view, releases, previews.just_current(), release, places.parent(item))
-  end = releases.follow(edit view, releases.route_to(release, item), way.flips).end
+  way = previews.follow(edit view, releases, flips.just_current(), release, places.parent(item))
+  end = releases.follow(edit view, releases.route_to(release, item), way.flipped).end
   end is :missing(place, _) and releases.holding(place) == release
 }
 

@@ -1,10 +1,11 @@
 // What a release has to supply before it can be a destination.
 import ./calls { Calls }
 import ./drops
+import ./flips { ForPreview }
 import ./links { Link }
 import ./manifests
 import ./places { Place, Route }
-import ./previews { SharedLinks }
+import ./previews
 import ./releases { Releases }
 import ./view { Kind, View }
 
@@ -142,11 +143,11 @@ fn infer(
   var needs = Set.of(asked)
   var sources = links.releases_in_use(releases, public)
   sources.push_unique(destination)
-  shared = previews.shared_links(releases, public)
+  flippable = flips.for_preview(releases, public)
   for release in sources {
     for need in asked {
       if need.kind is not some(:file) {
-        needs.extend(contents(edit view, releases, shared, release, need.item, destination))
+        needs.extend(contents(edit view, releases, flippable, release, need.item, destination))
       }
     }
   }
@@ -175,14 +176,14 @@ fn asked_by(public: [Link]) -> List<Need> {
 fn contents(
   edit view: View,
   releases: Releases,
-  shared: SharedLinks,
+  flippable: ForPreview,
   release: Text,
   top: Route,
   destination: Text,
 ) -> List<Need> {
   var found = List<Need>(), entered = Set<(Place, Place?)>(), pending: List<Route> = [top]
   while pending.pop() is some(item) {
-    source = previews.follow(edit view, releases, shared, release, item).chain.end
+    source = previews.follow(edit view, releases, flippable, release, item).chain.end
     :found(place, kind) = source else {
       if release == destination or source is :denied(_) { found.push(Need { item }) }
       continue
@@ -192,7 +193,7 @@ fn contents(
     if kind is :file or releases.holding(place) is none { continue }
 
     // Two names for one folder may be two folders in the destination, and each has to be complete.
-    end = previews.follow(edit view, releases, shared, destination, item).chain.end
+    end = previews.follow(edit view, releases, flippable, destination, item).chain.end
     counterpart: Place? = if end is :found(there, _) { there } else { none }
     if entered.has((place, counterpart)) { continue }
 

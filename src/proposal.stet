@@ -2,6 +2,7 @@
 // for the plans module to decide.
 import ./calls { Call }
 import ./chains { Chain, Changes, Hop }
+import ./flips
 import ./links { Link, Request }
 import ./places { Place, Route }
 import ./releases { Releases }
@@ -26,8 +27,7 @@ pub fn propose(
 
   var changes = Changes()
   users = links.count_users(public)
-  surveyed = Set.of(public.map(link => link.place))
-  way_back = links_behind_bookmarks(edit view, releases, surveyed)
+  flippable = flips.for_plan(edit view, releases, public)
   for link in public {
     invariant spares_bookmarks_and_skips(changes, releases, public)
 
@@ -39,9 +39,7 @@ pub fn propose(
     request = link.request else continue
     if request.release == destination { continue }
     lever = shared_lever(edit view, releases, link, request.release, users, place => {
-      if releases.is_unmounted(place) { return false }  // Its disk may come back.
-      if releases.skipped.covers(place) { return false }
-      surveyed.has(place) or (releases.may_point(place, destination) and not way_back.has(place))
+      flippable.allows(releases, place, destination)
     }) else continue
 
     point(edit changes, lever.hop, releases.route_to(destination, lever.item))
@@ -188,18 +186,6 @@ pub spec fn spares_bookmarks_and_skips(
       any link in public { link.place == place }
     }
   }
-}
-
-// To flip one of these would lose the way back as surely as to change the bookmark itself. But
-// `current` is there to be flipped.
-fn links_behind_bookmarks(
-  edit view: View,
-  releases: Releases,
-  surveyed: Set<Place>,
-) -> List<Place> {
-  spared = releases.bookmarks.filter(place => not surveyed.has(place))
-  hops = spared.flat_map(place => releases.follow(edit view, place).hops)
-  hops.map(hop => hop.place).filter(place => not releases.is_current(place))
 }
 
 // The link that the vendor would have flipped to move this one, if that isn't the public link

@@ -1,0 +1,70 @@
+// Which shared links may flip to a release. A plan asks so that it can change them, and a preview
+// asks so that it can tell what the release would have if it were live.
+//
+// Both begin with the rule in `may_flip`. A plan then spares three kinds of link for the user's
+// sake, which a preview takes to flip all the same:
+// - a skipped `current`
+// - a link that a bookmark goes through
+// - an unmounted release's own link
+// None of those changes what a release has, which is all that a preview is after. If a file needs
+// a flip that the plan won't make, the plan's rehearsal finds that file missing.
+import ./links { Link }
+import ./places { Place }
+import ./releases { Releases }
+import ./view { View }
+
+pub type ForPlan { public: Set<Place>, behind_bookmarks: List<Place> }
+
+// `on_the_way` has the links that public ones go through before they reach a release.
+pub type ForPreview { public: Set<Place> = Set(), on_the_way: Set<Place> = Set() }
+
+// A public link has to move anyway. Any other has to be still what its name says afterward.
+fn may_flip(releases: Releases, place: Place, release: Text, is_public: Bool) -> Bool {
+  is_public or releases.may_point(place, release)
+}
+
+pub fn for_plan(edit view: View, releases: Releases, public: [Link]) -> ForPlan {
+  surveyed = Set.of(public.map(link => link.place))
+  spared = releases.bookmarks.filter(place => not surveyed.has(place))
+  hops = spared.flat_map(place => releases.follow(edit view, place).hops)
+
+  // `current` is there to be flipped, even if a bookmark goes through it.
+  behind_bookmarks = hops.map(hop => hop.place).filter(place => not releases.is_current(place))
+  ForPlan { public: surveyed, behind_bookmarks }
+}
+
+// `place` is `current`, or is on a public link's way into a release.
+pub fn ForPlan.allows(self, releases: Releases, place: Place, release: Text) -> Bool {
+  if releases.skipped.covers(place) { return false }
+  if releases.is_unmounted(place) { return false }  // Its disk may come back.
+
+  // To flip it would lose the way back as surely as to change the bookmark itself.
+  is_public = @public.has(place)
+  if not is_public and @behind_bookmarks.has(place) { return false }
+  may_flip(releases, place, release, is_public)
+}
+
+// A plan picks its links from the public ones' chains as it goes, while a preview may meet any
+// link. So it collects them here, and goes no further along a chain than its first skipped link.
+pub fn for_preview(releases: Releases, public: [Link]) -> ForPreview {
+  var found = ForPreview {}
+  for link in public {
+    if link.request is none { continue }
+    found.public.add(link.place)
+    for hop in link.chain.hops[1..] {
+      if releases.holding(hop.place) is not none or releases.skipped.covers(hop.place) { break }
+      found.on_the_way.add(hop.place)
+    }
+  }
+
+  found
+}
+
+// For deciding what's dropped. The other flips depend on which links are kept, and so on that.
+pub fn just_current() -> ForPreview { ForPreview {} }
+
+pub fn ForPreview.allows(self, releases: Releases, place: Place, release: Text) -> Bool {
+  if releases.is_current(place) { return true }
+  is_public = @public.has(place)
+  (is_public or @on_the_way.has(place)) and may_flip(releases, place, release, is_public)
+}
