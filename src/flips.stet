@@ -24,6 +24,12 @@ fn may_flip(releases: Releases, place: Place, release: Text, is_public: Bool) ->
 }
 
 pub fn for_plan(edit view: View, releases: Releases, public: [Link]) -> ForPlan {
+  claim if succeeds {
+    every place in result.public {
+      any link in public { link.place == place }
+    }
+  }
+
   surveyed = Set.of(public.map(link => link.place))
   spared = releases.bookmarks.filter(place => not surveyed.has(place))
   hops = spared.flat_map(place => releases.follow(edit view, place).hops)

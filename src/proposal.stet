@@ -25,6 +25,19 @@ pub fn propose(
 
   claim if succeeds { spares_bookmarks_and_skips(result, releases, public) }
 
+  var changes = flip_shared_links(edit view, releases, public, destination)
+  flip_current_for_needs(edit view, edit changes, releases, needed, destination)
+  repoint_the_rest(edit view, edit changes, releases, public, destination)
+  changes
+}
+
+// Flips the links that carry several public ones along, and makes a missing `current` again.
+fn flip_shared_links(
+  edit view: View,
+  releases: Releases,
+  public: [Link],
+  destination: Text,
+) -> Changes {
   var changes = Changes()
   users = links.count_users(public)
   flippable = flips.for_plan(edit view, releases, public)
@@ -45,10 +58,18 @@ pub fn propose(
     point(edit changes, lever.hop, releases.route_to(destination, lever.item))
   }
 
-  // The destination's own links may lead through `current`, even if no public link does.
-  for item in needed {
-    invariant spares_bookmarks_and_skips(changes, releases, public)
+  changes
+}
 
+// The destination's own links may lead through `current`, even if no public link does.
+fn flip_current_for_needs(
+  edit view: View,
+  edit changes: Changes,
+  releases: Releases,
+  needed: [Route],
+  destination: Text,
+) {
+  for item in needed {
     chain = releases.follow(edit view, releases.route_to(destination, item), changes)
     if missing_current(releases, chain) is some(place) {
       make_again(edit changes, place, releases.route_to(destination, []))
@@ -60,11 +81,17 @@ pub fn propose(
       }
     }
   }
+}
 
-  // Whatever the shared links don't carry along is repointed by itself.
+// Whatever the shared links don't carry along is repointed by itself.
+fn repoint_the_rest(
+  edit view: View,
+  edit changes: Changes,
+  releases: Releases,
+  public: [Link],
+  destination: Text,
+) {
   for link in public {
-    invariant spares_bookmarks_and_skips(changes, releases, public)
-
     request = link.request else continue
     chain = releases.follow(edit view, link.place, changes)
     if links.request_of(releases, chain) != Request { release: destination, item: request.item } {
@@ -72,8 +99,6 @@ pub fn propose(
       point(edit changes, own, releases.route_to(destination, request.item))
     }
   }
-
-  changes
 }
 
 // Adds the links that the destination calls for, wherever the place is empty or `changes`
