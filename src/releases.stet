@@ -10,7 +10,7 @@ pub type Releases {
   pub readonly names: List<Text>,  // in `folder`, oldest first
   named_as: Place? = none,         // where the user sees `folder`, which may be a link to it
   relocated: List<Relocated> = [],
-  unmounted: List<Relocated> = [],           // Their links dangle, so they aren't in `names`.
+  unmounted: List<Unmounted> = [],
   others: List<Place> = [],                  // the folders in `folder` that aren't releases
   pub readonly bookmarks: List<Place> = [],  // where a link named `previous` is the user's way back
   pub readonly skipped: Skips = Skips {},    // what the user has left out of the survey
@@ -30,6 +30,10 @@ pub type Releases {
 // A release that's kept elsewhere, as on another disk, and has a link in the place of its folder.
 data Relocated { name: Text, home: Place }
 
+// A release whose link dangles, as when its disk isn't mounted, so it isn't among the installed
+// ones. `home` is where it would be.
+data Unmounted { name: Text, home: Place }
+
 // One would-be release is inside the other, so a mixture of the two would pass for one release.
 pub data Nested { one: Text, other: Text }
 
@@ -44,14 +48,9 @@ pub fn find(
   named_as: Place? = none,
   skipped: Skips = Skips {},
 ) -> Releases {
-  bookmarks: List<Place> = [
-    places.child(folder, "previous"),
-    places.child(places.parent(folder), "previous"),
-    places.child(places.parent(named_as else folder), "previous"),
-  ]
-
-  var found = Releases { folder, names: [], named_as, bookmarks, skipped, manifest }
-  var overlapping = List<Relocated>(), dangling = List<(Place, Relocated)>()
+  var found = Releases { folder, names: [], named_as, skipped, manifest }
+  found.bookmarks = found.bookmark_places()
+  var overlapping = List<Relocated>(), dangling = List<(Place, Unmounted)>()
   for name in view.list(folder, :links_and_folders(except: []))
       .sorted_by(name => versions.sort_key(name)) {
     place = places.child(folder, name)
@@ -66,7 +65,7 @@ pub fn find(
           found.relocated.push(Relocated { name, home })
         }
         :missing(gap, rest) =>
-          dangling.push((gap, Relocated { name, home: places.without_dots(gap + rest) }))
+          dangling.push((gap, Unmounted { name, home: places.without_dots(gap + rest) }))
         :found(_, :file) | :looped | :denied(_) => {}
       }
     }
@@ -211,21 +210,33 @@ fn Releases.name_in_folder(self, place: Place) -> Text? {
   if places.parent(place) == @folder { place.last() } else { none }
 }
 
-// The customary places for the link to the live release: beside their folder, then in it, and then
-// beside the link that names it. A link inside a release is that release's own.
-pub fn Releases.currents(self) -> List<Place> {
-  var found: List<Place> = [
-    places.child(places.parent(@folder), "current"),
-    places.child(@folder, "current"),
-  ]
-  if @named_as is some(link) and link != @folder and @holding(link) is none {
-    found.push(places.child(places.parent(link), "current"))
-  }
-
-  found
+// The customary places for a link with this name: beside the releases' folder, in it, and beside
+// the link that names it. The last is the same as the first if there's no such link.
+fn Releases.customary_places(self, name: Str) -> (Place, Place, Place) {
+  (
+    places.child(places.parent(@folder), name),
+    places.child(@folder, name),
+    places.child(places.parent(@named_as else @folder), name),
+  )
 }
 
-pub fn Releases.is_current(self, place: Place) -> Bool { @currents().has(place) }
+// Where a link named `previous` is the user's way back.
+pub fn Releases.bookmark_places(self) -> List<Place> {
+  (beside, inside, beside_link) = @customary_places("previous")
+  [inside, beside, beside_link]
+}
+
+// Where the link to the live release may be, in the order that a new link prefers them. A plan may
+// write there, so a place inside a release doesn't count.
+pub fn Releases.currents(self) -> List<Place> {
+  (beside, inside, beside_link) = @customary_places("current")
+  if @named_as is some(link) and @holding(link) is not none { return [beside, inside] }
+  [beside, inside, beside_link]
+}
+
+pub fn Releases.is_current(self, place: Place) -> Bool {
+  place.last() == "current" and @currents().has(place)
+}
 
 // Whether the link at `place` would still be what its name says if it led into `release`. A
 // bookmark wouldn't, and among the releases, nor would v1 if it led to 2.0 or 10.0.
