@@ -1,6 +1,7 @@
 // Works out from the layout which links each release calls for, and what is in their places.
 import ./drops
 import ./flips { ForPreview }
+import ./inventories { Inventory }
 import ./layout { Layout, LayoutError, Line }
 import ./links { Link }
 import ./manifests
@@ -54,39 +55,32 @@ fn Calls.lacks_link(self, release: Text, place: Place) -> Bool {
   called.get(place) is some(call) and call.occupancy is not :filled
 }
 
-// `starts` has the places where the search for public links begins. If the layout gives any release
-// a place that it can't have, this fails with the first such line.
-pub fn find(
-  edit view: View,
-  releases: Releases,
-  starts: [Place],
-  public: [Link],
-  laid_out: Layout,
-) -> Calls {
+// If the layout gives any release a place that it can't have, this fails with the first such line.
+pub fn find(edit view: View, inventory: Inventory, laid_out: Layout) -> Calls {
   claim if succeeds {
     every release: Text {
-      every call in result.of(release) { is_sound(call, releases, public) }
+      every call in result.of(release) { is_sound(call, inventory) }
     }
   }
 
-  start_set = Set.of(starts)
-  asked = items_by_place(public)
-  loaded = manifests.load_all(edit view, releases, releases.manifest)
-  flippable = flips.for_preview(releases, public)
-  all_ways = laid_out.lines.map(line => ways.follow(edit view, releases, start_set, line.folder()))
+  releases = inventory.releases
+  asked = items_by_place(inventory.links)
+  loaded = manifests.load_all(edit view, releases, inventory.manifest)
+  flippable = flips.for_preview(inventory)
+  all_ways = laid_out.lines.map(line => ways.follow(edit view, inventory, line.folder()))
   var by_release = Map<Text, Map<Place, Call>>(), errors = List<LayoutError>()
   for release in releases.names {
     invariant every _, done in by_release {
-      every _, call in done { is_sound(call, releases, public) }
+      every _, call in done { is_sound(call, inventory) }
     }
 
     var called = Map<Place, Call>()
     for at, line in laid_out.lines {
-      invariant every _, call in called { is_sound(call, releases, public) }
+      invariant every _, call in called { is_sound(call, inventory) }
 
       way = all_ways[at]
       for item in items_of(edit view, releases, flippable, release, laid_out, line) {
-        invariant every _, call in called { is_sound(call, releases, public) }
+        invariant every _, call in called { is_sound(call, inventory) }
 
         if loaded.by_release.get(release) is some(own)
             and drops.is_dropped(edit view, releases, release, item, own, loaded) {
@@ -95,7 +89,7 @@ pub fn find(
 
         name = line.name_for(item)
         place = places.child(way.folder, name)
-        if not way.is_reached(releases, start_set, place) {
+        if not way.is_reached(inventory, place) {
           errors.push(LayoutError { line_number: line.number, mistake: :unreached })
         } else if not called.has(place) {
           route = places.child(line.folder(), name)
@@ -115,11 +109,11 @@ pub fn find(
 
 // Its place isn't skipped or in a release, and is only filled by a public link that asks for its
 // item, and only empty if nothing was seen there.
-pub spec fn is_sound(call: Call, releases: Releases, public: [Link]) -> Bool {
-  not releases.skipped.covers(call.place)
-    and releases.holding(call.place) is none
+pub spec fn is_sound(call: Call, inventory: Inventory) -> Bool {
+  not inventory.releases.skipped.covers(call.place)
+    and inventory.releases.holding(call.place) is none
     and match call.occupancy {
-      :filled => is_asked_at(call.place, call.item, public)
+      :filled => is_asked_at(call.place, call.item, inventory.links)
       :empty => View.look(place: call.place) returned :absent
       :taken => true
     }

@@ -1,6 +1,6 @@
 import io
 import system { FakeDisk }
-import ./fixtures { at, find_links, lay_out }
+import ./fixtures { at, inventory_of, lay_out }
 
 with Fs, Disk, FileInfo, FileControl = FakeDisk.new()
 
@@ -10,9 +10,8 @@ fn calls_for(text: Str, disk: Str, starts: Str = "/pub", manifest: Str? = none) 
   lay_out(two_releases)
   lay_out(disk)
   var view = View()
-  (installed, public) = find_links(edit view, starts, manifest)
-  start_places = starts.words().map(path => at(path))
-  find(edit view, installed, start_places, public, layout.parse(text, []))
+  inventory = inventory_of(edit view, starts, manifest)
+  find(edit view, inventory, layout.parse(text, []))
 }
 
 // What release 2 calls for, as in "/pub/a=bin/a", or why the layout is refused.

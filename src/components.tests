@@ -1,13 +1,14 @@
 import system { FakeDisk }
-import ./fixtures { find_links, lay_out }
+import ./fixtures { inventory_of, lay_out }
 
 with Fs, Disk, FileInfo, FileControl = FakeDisk.new()
 
 fn components_of(disk: Str) -> List<Text> {
   lay_out(disk)
   var view = View()
-  (installed, public) = find_links(edit view)
-  infer(edit view, installed, public).map(it => "{it.name.join("/")}: {it.live.join(" ")}")
+  inventory = inventory_of(edit view)
+  infer(edit view, inventory.releases, inventory.links)
+    .map(it => "{it.name.join("/")}: {it.live.join(" ")}")
 }
 
 test "links are grouped by the folder that supplies them, wherever they are themselves" {

@@ -2,9 +2,9 @@
 import io
 import system
 import unix { FileControl }
-import ./links { Link }
+import ./inventories { Inventory }
 import ./places { Place }
-import ./releases { Releases }
+import ./releases
 import ./view { View }
 
 pub fn at(path: Str) -> Place { places.route_of(path) }
@@ -49,11 +49,8 @@ pub fn real_path(path: Str) -> Text? {
 }
 
 // The releases in /r, and the public links at or below the `starts`, which are separated by spaces.
-pub fn find_links(
-  edit view: View,
-  starts: Str = "/pub",
-  manifest: Str? = none,
-) -> (Releases, List<Link>) {
-  installed = releases.find(edit view, at("/r"), [], manifest.map(name => at(name)))
-  (installed, links.examine_all(edit view, installed, starts.words().map(path => at(path))))
+pub fn inventory_of(edit view: View, starts: Str = "/pub", manifest: Str? = none) -> Inventory {
+  installed = releases.find(edit view, at("/r"), [])
+  start_places = starts.words().map(path => at(path))
+  inventories.gather(edit view, installed, start_places, manifest.map(name => at(name)))
 }

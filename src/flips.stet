@@ -8,6 +8,7 @@
 // - an unmounted release's own link
 // None of those changes what a release has, which is all that a preview is after. If a file needs
 // a flip that the plan won't make, the plan's rehearsal finds that file missing.
+import ./inventories { Inventory }
 import ./links { Link }
 import ./places { Place }
 import ./releases { Releases }
@@ -52,9 +53,10 @@ pub fn ForPlan.allows(self, releases: Releases, place: Place, release: Text) -> 
 
 // A plan picks its links from the public ones' chains as it goes, while a preview may meet any
 // link. So it collects them here, and goes no further along a chain than its first skipped link.
-pub fn for_preview(releases: Releases, public: [Link]) -> ForPreview {
+pub fn for_preview(inventory: Inventory) -> ForPreview {
+  releases = inventory.releases
   var found = ForPreview {}
-  for link in public {
+  for link in inventory.links {
     if link.request is none { continue }
     found.public.add(link.place)
     for hop in link.chain.hops[1..] {

@@ -76,8 +76,8 @@ fn run(options: Options) -> u8 {
       and text == settled.survey.table
       and result
         == verdict.judge(
-          settled.survey.links, settled.survey.components, compatible, settled.survey.missing,
-          settled.survey.shortfall,
+          settled.survey.inventory.links, settled.survey.components, compatible,
+          settled.survey.missing, settled.survey.shortfall,
         ).exit_code()
   }
 
@@ -96,7 +96,9 @@ fn run(options: Options) -> u8 {
   settled = survey.run(scope, options.attempts)
   found = settled.survey
   compatible = compatibility.parse(found.table)
-  judged = verdict.judge(found.links, found.components, compatible, found.missing, found.shortfall)
+  judged = verdict.judge(
+    found.inventory.links, found.components, compatible, found.missing, found.shortfall,
+  )
   io.with_stdout(print => print(report.render(settled, judged, lists_all: options.links)))
   judged.exit_code()
 }

@@ -2,6 +2,7 @@
 import ./calls { Calls }
 import ./drops
 import ./flips { ForPreview }
+import ./inventories { Inventory }
 import ./links { Link }
 import ./manifests
 import ./places { Place, Route }
@@ -41,13 +42,12 @@ pub spec fn include(needs: [Need], items: [Route]) -> Bool {
 // Returns none if the release should have a manifest, and has no whole one.
 pub fn of_release(
   edit view: View,
-  releases: Releases,
-  public: [Link],
+  inventory: Inventory,
   calls: Calls,
   release: Text,
 ) -> Requirements? {
   claim if succeeds and result is some(required) {
-    every link in public { required.drops(link) or cover(required.needs, link) }
+    every link in inventory.links { required.drops(link) or cover(required.needs, link) }
   }
 
   claim if succeeds and result is some(required) {
@@ -55,20 +55,19 @@ pub fn of_release(
   }
 
   // Without manifests, nothing counts as dropped.
-  claim if succeeds and releases.manifest is none {
+  claim if succeeds and inventory.manifest is none {
     result is some(required) and required.dropped.is_empty()
   }
 
-  claim if succeeds and releases.manifest is some(item) {
+  claim if succeeds and inventory.manifest is some(item) {
     last from_manifests(release: release, manifest_item: item) returned required
       and identical(result, required)
   }
 
-  match releases.manifest {
-    some(manifest_item) =>
-      from_manifests(edit view, releases, public, calls, release, manifest_item)
+  match inventory.manifest {
+    some(manifest_item) => from_manifests(edit view, inventory, calls, release, manifest_item)
     none => Requirements {
-      needs: infer(edit view, releases, public, calls.unlinked_items(release), release),
+      needs: infer(edit view, inventory, calls.unlinked_items(release), release),
     }
   }
 }
@@ -76,14 +75,13 @@ pub fn of_release(
 // All that the release lists, and whatever else is asked or called for, unless it was dropped.
 fn from_manifests(
   edit view: View,
-  releases: Releases,
-  public: [Link],
+  inventory: Inventory,
   calls: Calls,
   release: Text,
   manifest_item: Route,
 ) -> Requirements? {
   claim if succeeds and result is some(required) {
-    every link in public { required.drops(link) or cover(required.needs, link) }
+    every link in inventory.links { required.drops(link) or cover(required.needs, link) }
   }
 
   claim if succeeds and result is some(required) {
@@ -106,10 +104,13 @@ fn from_manifests(
     last manifests.load_all returned loaded
       and last drops.among_linked(_, _, name, judged, _, _, all) returned dropped
       and name == release
-      and identical(judged, public)
+      and identical(judged, inventory.links)
       and identical(all, loaded)
       and identical(dropped, required.dropped)
   }
+
+  releases = inventory.releases
+  public = inventory.links
 
   // This comes first, so that no other manifest is read for a release that's ruled out.
   own = try manifests.load(edit view, releases, release, manifest_item)
@@ -128,22 +129,22 @@ fn from_manifests(
 // in use has there.
 fn infer(
   edit view: View,
-  releases: Releases,
-  public: [Link],
+  inventory: Inventory,
   called_for: [Route],
   destination: Text,
 ) -> List<Need> {
   claim if succeeds {
-    every link in public { cover(result, link) }
+    every link in inventory.links { cover(result, link) }
   }
 
   claim if succeeds { include(result, called_for) }
 
-  asked = asked_by(public) + called_for.map(item => Need { item })
+  releases = inventory.releases
+  asked = asked_by(inventory.links) + called_for.map(item => Need { item })
   var needs = Set.of(asked)
-  var sources = links.releases_in_use(releases, public)
+  var sources = inventory.releases_in_use()
   sources.push_unique(destination)
-  flippable = flips.for_preview(releases, public)
+  flippable = flips.for_preview(inventory)
   for release in sources {
     for need in asked {
       if need.kind is not some(:file) {

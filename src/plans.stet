@@ -2,6 +2,7 @@
 // release's files are held to the same standard as a destination's.
 import ./calls { Call, Calls }
 import ./chains { Changes, End }
+import ./inventories { Inventory }
 import ./links { Link }
 import ./needs { Need, Requirements }
 import ./places { Place, Route }
@@ -39,66 +40,70 @@ data Rehearsal {
   outcomes: List<Outcome>,
 }
 
-pub fn make(
-  edit view: View,
-  releases: Releases,
-  public: [Link],
-  calls: Calls,
-  destination: Text,
-) -> Plan {
+pub fn make(edit view: View, inventory: Inventory, calls: Calls, destination: Text) -> Plan {
   claim if succeeds { result.destination == destination }
 
   // With the very changes that are offered, the destination has each file that it needs, and each
   // link reaches its own. Only a link to a dropped file is removed.
   claim if succeeds and result.offer is :ready(changes) {
-    last needs.of_release(public: public, release: destination) returned some(required)
-      and (every need in required.needs { is_supplied(need, releases, destination, changes) })
-      and (every link in public {
-        required.drops(link) or link.is_lost() or arrives(link, releases, destination, changes)
+    last needs.of_release(inventory: inventory, release: destination) returned some(required)
+      and (every need in required.needs {
+        is_supplied(need, inventory.releases, destination, changes)
       })
-      and removes_just_dropped(changes, public, calls.of(destination), required)
-      and takes_just_dropped(public, calls.of(destination), required)
+      and (every link in inventory.links {
+        required.drops(link)
+          or link.is_lost()
+          or arrives(link, inventory.releases, destination, changes)
+      })
+      and removes_just_dropped(changes, inventory.links, calls.of(destination), required)
+      and takes_just_dropped(inventory.links, calls.of(destination), required)
       and needs.include(required.needs, calls.unlinked_items(destination))
   }
 
   // So does each link that the destination calls for, and none is made where anything is.
   claim if succeeds and result.offer is :ready(changes) {
-    (every call in calls.of(destination) { is_answered(call, releases, destination, changes) })
-      and proposal.fills_just_empty(changes, calls.of(destination))
+    (every call in calls.of(destination) {
+      is_answered(call, inventory.releases, destination, changes)
+    }) and proposal.fills_just_empty(changes, calls.of(destination))
   }
 
   claim if succeeds and result.offer is :ready(changes) {
-    proposal.spares_bookmarks_and_skips(changes, releases, public)
+    proposal.spares_bookmarks_and_skips(changes, inventory.releases, inventory.links)
   }
 
-  required = needs.of_release(edit view, releases, public, calls, destination)
+  required = needs.of_release(edit view, inventory, calls, destination)
     else return Plan { destination, offer: :no_manifest }
-  rehearsal = rehearse(edit view, releases, public, calls.of(destination), destination, required)
-  offer = decide(releases, destination, rehearsal)
+  rehearsal = rehearse(
+    edit view,
+    inventory.releases,
+    inventory.links,
+    calls.of(destination),
+    destination,
+    required,
+  )
+  offer = decide(inventory.releases, destination, rehearsal)
 
   // With a layout, there's no need to guess which files should have links.
   if offer is not :ready(_) or calls.has_layout { return Plan { destination, offer } }
-  Plan { destination, offer, unlinked: unlinked.find(edit view, releases, public, destination) }
+  Plan {
+    destination,
+    offer,
+    unlinked: unlinked.find(edit view, inventory.releases, inventory.links, destination),
+  }
 }
 
 pub fn Plan.is_done(self) -> Bool { @offer is :ready(changes) and changes.is_empty() }
 
 // Judges a release's files as a destination's, but with no link changed.
-pub fn shortfall(
-  edit view: View,
-  releases: Releases,
-  public: [Link],
-  calls: Calls,
-  release: Text,
-) -> Shortfall? {
+pub fn shortfall(edit view: View, inventory: Inventory, calls: Calls, release: Text) -> Shortfall? {
   claim if succeeds and result is none {
-    last needs.of_release(public: public, release: release) returned some(required)
-      and every need in required.needs { is_supplied(need, releases, release, Changes()) }
+    last needs.of_release(inventory: inventory, release: release) returned some(required)
+      and every need in required.needs { is_supplied(need, inventory.releases, release, Changes()) }
   }
 
-  required = needs.of_release(edit view, releases, public, calls, release) else return :manifest
-  supplies = follow_needs(edit view, releases, release, required.needs, Changes())
-  missing = supplies.filter(supply => not supply.is_met(releases, release))
+  required = needs.of_release(edit view, inventory, calls, release) else return :manifest
+  supplies = follow_needs(edit view, inventory.releases, release, required.needs, Changes())
+  missing = supplies.filter(supply => not supply.is_met(inventory.releases, release))
   if missing.is_empty() { none } else { :files(missing) }
 }
 

@@ -1,6 +1,6 @@
 import io
 import system { FakeDisk }
-import ./fixtures { find_links, lay_out }
+import ./fixtures { inventory_of, lay_out }
 
 with Fs, Disk, FileInfo, FileControl = FakeDisk.new()
 
@@ -8,8 +8,8 @@ with Fs, Disk, FileInfo, FileControl = FakeDisk.new()
 fn offer_for(disk: Str, manifest: Str? = none) -> Text {
   lay_out("/r/1/bin/a\n/r/2/\n{disk}")
   var view = View()
-  (installed, public) = find_links(edit view, manifest: manifest)
-  match make(edit view, installed, public, Calls {}, "2").offer {
+  inventory = inventory_of(edit view, manifest: manifest)
+  match make(edit view, inventory, Calls {}, "2").offer {
     :ready(changes) => {
       removed = changes.keys().filter(place => changes[place] is :remove)
       "ready" + removed.map(place => " without {places.absolute(place)}").join("")

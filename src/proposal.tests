@@ -1,5 +1,5 @@
 import system { FakeDisk }
-import ./fixtures { find_links, lay_out }
+import ./fixtures { inventory_of, lay_out }
 
 with Fs, Disk, FileInfo, FileControl = FakeDisk.new()
 
@@ -7,11 +7,12 @@ with Fs, Disk, FileInfo, FileControl = FakeDisk.new()
 fn changes_for(disk: Str) -> List<Text> {
   lay_out("/r/1/bin/a\n/r/1/bin/b\n/r/2/bin/a\n/r/2/bin/b\n{disk}")
   var view = View()
-  (installed, public) = find_links(edit view)
-  propose(edit view, installed, public, "2", needed: []).map((place, change) => match change {
-    :point(target) => "{places.absolute(place)} -> {target}"
-    :create(_) | :make_folder | :remove => panic("only links are pointed")
-  })
+  inventory = inventory_of(edit view)
+  propose(edit view, inventory.releases, inventory.links, "2", needed: [])
+    .map((place, change) => match change {
+      :point(target) => "{places.absolute(place)} -> {target}"
+      :create(_) | :make_folder | :remove => panic("only links are pointed")
+    })
 }
 
 test "only stranded links change, and each stays absolute or relative" {

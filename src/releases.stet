@@ -14,7 +14,6 @@ pub type Releases {
   others: List<Place> = [],                  // the folders in `folder` that aren't releases
   pub readonly bookmarks: List<Place> = [],  // where a link named `previous` is the user's way back
   pub readonly skipped: Skips = Skips {},    // what the user has left out of the survey
-  pub readonly manifest: Route? = none,      // where each release lists its files, if they do
 }
   // No release is inside another, so no place is in two.
   claim every release in @relocated { are_apart(release.home, @folder) }
@@ -44,11 +43,10 @@ pub fn find(
   edit view: View,
   folder: Place,
   chosen: [Text],
-  manifest: Route? = none,
   named_as: Place? = none,
   skipped: Skips = Skips {},
 ) -> Releases {
-  var found = Releases { folder, names: [], named_as, skipped, manifest }
+  var found = Releases { folder, names: [], named_as, skipped }
   found.bookmarks = found.bookmark_places()
   var overlapping = List<Relocated>(), dangling = List<(Place, Unmounted)>()
   for name in view.list(folder, :links_and_folders(except: []))

@@ -12,7 +12,7 @@ import ./verdict { Objection, Verdict }
 // Only broken links are listed one by one, unless `lists_all` is set.
 pub fn render(settled: Settled, verdict: Verdict, lists_all: Bool) -> Text {
   survey = settled.survey
-  listed = survey.links.filter(link => lists_all or link.attribution is :broken)
+  listed = survey.inventory.links.filter(link => lists_all or link.attribution is :broken)
   var sections: List<Text> = [
     "{headline(verdict)}\n",
     section("Components:", describe_components(survey)),
@@ -93,7 +93,7 @@ fn describe_objection(objection: Objection) -> Text {
 fn describe_components(survey: Survey) -> List<Text> {
   var rows = List<List<Text>>()
   for component in survey.components {
-    for release in survey.releases.names {
+    for release in survey.inventory.releases.names {
       count = component.live.count(live => live == release)
       if count == 0 { continue }
       is_stranded = survey.finish is some(plan) and plan.destination != release
@@ -186,7 +186,7 @@ fn describe_missing(survey: Survey, release: Text, supply: Supply) -> Text {
   item = shell.item(supply.need.item)
   if supply.end is :denied(place) { return "{item} (access to {shell.path(place)} is denied)" }
   :found(place, kind) = supply.end else return item
-  if survey.releases.holding(place) is some(owner) and owner != release {
+  if survey.inventory.releases.holding(place) is some(owner) and owner != release {
     "{item} (it leads into {shell.word(owner)})"
   } else {
     "{item} (a {kind.name} is in its place)"
@@ -194,7 +194,7 @@ fn describe_missing(survey: Survey, release: Text, supply: Supply) -> Text {
 }
 
 fn describe_changed(settled: Settled) -> List<Text> {
-  users = links.count_users(settled.survey.links)
+  users = links.count_users(settled.survey.inventory.links)
   settled.changed.map(place => {
     count = users.get(place) else return shell.path(place)
     "{shell.path(place)}, in the chain of {count.with_noun("public link", "public links")}"

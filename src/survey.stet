@@ -5,6 +5,7 @@ import ./calls { Call, Calls }
 import ./chains
 import ./components { Component }
 import ./directions { Evidence, Switch }
+import ./inventories { Inventory }
 import ./layout { LayoutError }
 import ./links { Link }
 import ./places { Place, Route }
@@ -48,8 +49,7 @@ pub type ScopeError =
   | nested(Nested)
 
 pub type Survey {
-  pub readonly releases: Releases,
-  pub readonly links: List<Link>,
+  pub readonly inventory: Inventory,
   pub readonly components: List<Component>,
   pub readonly missing: List<Call>,
   pub readonly shortfall: Shortfall?,  // of the live release, if the links are otherwise in order
@@ -57,13 +57,11 @@ pub type Survey {
   pub readonly retreats: List<Plan>,
   pub readonly table: Text,
 }
-  claim links.are_attributed(@links, @releases)
-  claim components.accounts_for(@components, @links)
+  claim components.accounts_for(@components, @inventory.links)
 
-  // A skipped link isn't public, and no plan has a command for it.
-  claim every link in @links { not @releases.skipped.covers(link.place) }
-  claim if @finish is some(plan) { leaves_alone(plan, @releases.skipped) }
-  claim every plan in @retreats { leaves_alone(plan, @releases.skipped) }
+  // No plan has a command for a skipped link.
+  claim if @finish is some(plan) { leaves_alone(plan, @inventory.releases.skipped) }
+  claim every plan in @retreats { leaves_alone(plan, @inventory.releases.skipped) }
 
 spec fn leaves_alone(plan: Plan, skipped: Skips) -> Bool {
   if plan.offer is :ready(changes) {
@@ -126,7 +124,7 @@ fn examine(edit view: View, scope: Scope) -> Survey {
 
   // Only the user can say that a name with no digit is a release's.
   claim if succeeds {
-    every name in result.releases.names {
+    every name in result.inventory.releases.names {
       releases.is_versioned(name) or scope.switch.from == name or scope.switch.to == name
     }
   }
@@ -135,20 +133,19 @@ fn examine(edit view: View, scope: Scope) -> Survey {
   claim if succeeds {
     last skips.find(_, routes) returned left_out
       and routes == scope.skipped
-      and identical(left_out, result.releases.skipped)
+      and identical(left_out, result.inventory.releases.skipped)
   }
 
-  claim if succeeds { holds_no_skip(result.releases) }
+  claim if succeeds { holds_no_skip(result.inventory.releases) }
 
   // If the links give no cause for alarm, the live release's files have been judged.
   claim if succeeds
       and result.missing.is_empty()
-      and every link in result.links { link.attribution is not :broken } {
+      and every link in result.inventory.links { link.attribution is not :broken } {
     every live: Text {
-      if links.is_only_release(result.links, live) {
-        last plans.shortfall(_, installed, public, _, release) returned (result.shortfall)
-          and identical(installed, result.releases)
-          and identical(public, result.links)
+      if links.is_only_release(result.inventory.links, live) {
+        last plans.shortfall(_, judged, _, release) returned (result.shortfall)
+          and identical(judged, result.inventory)
           and release == live
       }
     }
@@ -156,20 +153,18 @@ fn examine(edit view: View, scope: Scope) -> Survey {
 
   // Each plan, to finish or to retreat, is made for all the links.
   claim if succeeds {
-    every plans.make(_, installed, planned_for, _, _) returned _ {
-      identical(planned_for, result.links) and identical(installed, result.releases)
-    }
+    every plans.make(_, planned_for, _, _) returned _ { identical(planned_for, result.inventory) }
   }
 
   // The missing links, the live release's files and each plan all go by the same calls.
   claim if succeeds {
     last find_calls returned called
       and (every release: Text {
-        every call in called.of(release) { calls.is_sound(call, result.releases, result.links) }
+        every call in called.of(release) { calls.is_sound(call, result.inventory) }
       })
-      and result.missing == called.missing(links.releases_in_use(result.releases, result.links))
-      and (every plans.shortfall(_, _, _, judged, _) returned _ { identical(judged, called) })
-      and every plans.make(_, _, _, planned, _) returned _ { identical(planned, called) }
+      and result.missing == called.missing(result.inventory.releases_in_use())
+      and (every plans.shortfall(_, _, judged, _) returned _ { identical(judged, called) })
+      and every plans.make(_, _, planned, _) returned _ { identical(planned, called) }
   }
 
   table = read_source(edit view, scope.table, route => :no_table(route))
@@ -184,23 +179,14 @@ fn examine(edit view: View, scope: Scope) -> Survey {
   public = named.map(place => starting_point(edit view, installed, place))
   for place in public { refuse_skipped(skipped, place) }
   if public.has(installed.folder) { fail ScopeError.releases_operand(installed.folder) }
-  found = links.examine_all(edit view, installed, public)
-  refuse_unexplained(installed, found, public)
-  called = find_calls(edit view, installed, public, found, scope.layout)
-  missing = called.missing(links.releases_in_use(installed, found))
-  grouped = components.infer(edit view, installed, found)
-  shortfall = live_shortfall(edit view, installed, found, called, missing)
-  (finish, retreats) = plan_both_ways(edit view, installed, found, called, missing, scope.switch)
-  Survey {
-    releases: installed,
-    links: found,
-    components: grouped,
-    missing,
-    shortfall,
-    finish,
-    retreats,
-    table,
-  }
+  inventory = inventories.gather(edit view, installed, public, scope.manifest)
+  refuse_unexplained(inventory)
+  called = find_calls(edit view, inventory, scope.layout)
+  missing = called.missing(inventory.releases_in_use())
+  grouped = components.infer(edit view, inventory.releases, inventory.links)
+  shortfall = live_shortfall(edit view, inventory, called, missing)
+  (finish, retreats) = plan_both_ways(edit view, inventory, called, missing, scope.switch)
+  Survey { inventory, components: grouped, missing, shortfall, finish, retreats, table }
 }
 
 fn read_source(edit view: View, source: Source, if_absent: fn(Route) -> ScopeError) -> Text {
@@ -215,73 +201,63 @@ fn read_source(edit view: View, source: Source, if_absent: fn(Route) -> ScopeErr
   }
 }
 
-fn find_calls(
-  edit view: View,
-  installed: Releases,
-  public: [Place],
-  found: [Link],
-  named: LayoutSource?,
-) -> Calls {
+fn find_calls(edit view: View, inventory: Inventory, named: LayoutSource?) -> Calls {
   claim if succeeds {
     every release: Text {
-      every call in result.of(release) { calls.is_sound(call, installed, found) }
+      every call in result.of(release) { calls.is_sound(call, inventory) }
     }
   }
 
   given = named else return Calls {}
   text = read_source(edit view, given.source, route => :no_layout(route))
-  calls.find(
-    edit view,
-    installed,
-    public,
-    found,
-    layout.parse(text, given.working_folder),
-  ) catch LayoutError(e) {
+  calls.find(edit view, inventory, layout.parse(text, given.working_folder)) catch LayoutError(e) {
     fail ScopeError.bad_layout(e)
   }
 }
 
 fn live_shortfall(
   edit view: View,
-  installed: Releases,
-  found: [Link],
+  inventory: Inventory,
   called: Calls,
   missing: [Call],
 ) -> Shortfall? {
-  if found.any(link => link.attribution is :broken) or not missing.is_empty() { return none }
-  plans.shortfall(edit view, installed, found, called, try links.live_release(found))
+  if inventory.links.any(link => link.attribution is :broken) or not missing.is_empty() {
+    return none
+  }
+
+  plans.shortfall(edit view, inventory, called, try links.live_release(inventory.links))
 }
 
 fn plan_both_ways(
   edit view: View,
-  installed: Releases,
-  found: [Link],
+  inventory: Inventory,
   called: Calls,
   missing: [Call],
   switch: Switch,
 ) -> (Plan?, List<Plan>) {
-  claim every plans.make(_, those, planned_for, planned, _) returned _ {
-    identical(those, installed) and identical(planned_for, found) and identical(planned, called)
+  claim every plans.make(_, planned_for, planned, _) returned _ {
+    identical(planned_for, inventory) and identical(planned, called)
   }
 
-  claim if succeeds and every link in found { not installed.skipped.covers(link.place) } {
-    (if result.0 is some(plan) { leaves_alone(plan, installed.skipped) })
-      and every plan in result.1 { leaves_alone(plan, installed.skipped) }
+  claim if succeeds {
+    (if result.0 is some(plan) { leaves_alone(plan, inventory.releases.skipped) })
+      and every plan in result.1 { leaves_alone(plan, inventory.releases.skipped) }
   }
 
-  if not called.has_layout and found.all(link => link.request is none) { return (none, []) }
+  if not called.has_layout and inventory.links.all(link => link.request is none) {
+    return (none, [])
+  }
 
   // A switch that removed all the links has lost its release just as surely.
-  in_use = links.releases_in_use(installed, found)
+  in_use = inventory.releases_in_use()
   is_adrift = in_use.is_empty()
-    or found.any(link => link.request is some(request) and request.release is none)
-  evidence = Evidence { installed: installed.names, in_use, is_adrift }
+    or inventory.links.any(link => link.request is some(request) and request.release is none)
+  evidence = Evidence { installed: inventory.releases.names, in_use, is_adrift }
 
-  finish =
-    switch.finish(evidence).map(name => plans.make(edit view, installed, found, called, name))
+  finish = switch.finish(evidence).map(name => plans.make(edit view, inventory, called, name))
   is_blocked = not missing.is_empty() or (finish is some(plan) and plan.offer is not :ready(_))
   origins = switch.retreats(evidence, is_blocked)
-  (finish, origins.map(name => plans.make(edit view, installed, found, called, name)))
+  (finish, origins.map(name => plans.make(edit view, inventory, called, name)))
 }
 
 fn find_releases(edit view: View, scope: Scope, skipped: Skips) -> Releases {
@@ -290,14 +266,7 @@ fn find_releases(edit view: View, scope: Scope, skipped: Skips) -> Releases {
     chains.follow(edit view, route).end else fail ScopeError.no_releases(route)
   chosen = [scope.switch.from, scope.switch.to][..].filter_map(name => name)
   named_as = chains.locate(edit view, places.without_dots(route))
-  installed = releases.find(
-    edit view,
-    folder,
-    chosen,
-    scope.manifest,
-    named_as,
-    skipped,
-  ) catch Nested(pair) {
+  installed = releases.find(edit view, folder, chosen, named_as, skipped) catch Nested(pair) {
     fail ScopeError.nested(pair)
   }
 
@@ -327,10 +296,11 @@ fn refuse_skipped(skipped: Skips, operand: Place) {
 
 // A folder with no digit in its name may be a release, hold several, or be shared by all. Any guess
 // could pass a mixture for one release, so the user has to say.
-fn refuse_unexplained(installed: Releases, found: [Link], public: [Place]) {
-  for link in found {
+fn refuse_unexplained(inventory: Inventory) {
+  for link in inventory.links {
     :found(place, _) = link.chain.end else continue
-    if installed.other_holding(place) is some(folder) and not public.has(folder) {
+    if inventory.releases.other_holding(place) is some(folder)
+        and not inventory.starts.has(folder) {
       fail ScopeError.unexplained(folder)
     }
   }

@@ -8,7 +8,8 @@ with Fs, Disk, FileInfo, FileControl = FakeDisk.new()
 
 fn attributions(public: [Str]) -> List<(Text, Attribution)> {
   scope = Scope { releases: at("/opt/r"), public: public.map(path => at(path)) }
-  run(scope, attempts: 1).survey.links.map(link => (places.absolute(link.place), link.attribution))
+  run(scope, attempts: 1).survey.inventory.links
+    .map(link => (places.absolute(link.place), link.attribution))
 }
 
 test "a link is attributed to where its chain ends, and not to what it passes through" {
@@ -69,7 +70,7 @@ test "a release is offered just if it's complete, and its changes make it live" 
   }
 
   before = run(scope, attempts: 1).survey
-  for link in before.links {
+  for link in before.inventory.links {
     expect link.attribution == match real_path(places.absolute(link.place)) {
       none => Attribution.broken
       some(path) => match installation.release_at(path) {
@@ -174,8 +175,8 @@ test "a link into a folder with no digit counts as the command line says, or is 
 
   surveyed = run(scope, attempts: 1).survey
   is_release = naming is :from | :to
-  expect surveyed.releases.names.has("odd") == is_release
-  expect surveyed.links.map(link => link.attribution)
+  expect surveyed.inventory.releases.names.has("odd") == is_release
+  expect surveyed.inventory.links.map(link => link.attribution)
     == [:release("1"), if is_release { :release("odd") } else { :outside }]
 }
 
@@ -195,7 +196,8 @@ test "a folder that --to names is a release, even if an operand links to it" {
     switch: Switch { to: "green" },
   }
 
-  expect run(scope, attempts: 1).survey.links.map(link => link.attribution) == [:release("green")]
+  expect run(scope, attempts: 1).survey.inventory.links.map(link => link.attribution)
+    == [:release("green")]
 }
 
 test "a public folder may be deep in a folder with no digit" {

@@ -1,14 +1,14 @@
 // The way to a folder that's to hold public links, and may not exist yet.
+import ./inventories { Inventory }
 import ./places { Place }
-import ./releases { Releases }
 import ./view { View }
 
 // `folder` is where it really is, or would be once it was made. If something that's no folder
 // blocks the way, the names go on from there as they were spelled.
 pub data Way { folder: Place, is_searched: Bool, is_blocked: Bool = false }
 
-// `starts` has the places where the search for public links begins.
-pub fn follow(edit view: View, releases: Releases, starts: Set<Place>, route: [Text]) -> Way {
+pub fn follow(edit view: View, inventory: Inventory, route: [Text]) -> Way {
+  releases = inventory.releases
   var here = Place()
   for at, name in route {
     next = places.child(here, name)
@@ -20,11 +20,11 @@ pub fn follow(edit view: View, releases: Releases, starts: Set<Place>, route: [T
 
     // No folder may be made where a release, `current` or a bookmark belongs.
     is_open = match end {
-      :found(file, _) => is_searched(releases, starts, file)
-      :missing(gap, _) => is_searched(releases, starts, gap)
+      :found(file, _) => is_searched(inventory, file)
+      :missing(gap, _) => is_searched(inventory, gap)
         and not releases.is_entrance(gap, is_wanted_as_folder: true)
         and not releases.bookmarks.has(gap)
-      :looped => is_searched(releases, starts, next)
+      :looped => is_searched(inventory, next)
       :denied(_) => false
     }
 
@@ -36,25 +36,27 @@ pub fn follow(edit view: View, releases: Releases, starts: Set<Place>, route: [T
     }
   }
 
-  Way { folder: here, is_searched: is_searched(releases, starts, here) }
+  Way { folder: here, is_searched: is_searched(inventory, here) }
 }
 
 // Whether the search would find a link at `place`, which is directly in this way's folder.
-pub fn Way.is_reached(self, releases: Releases, starts: Set<Place>, place: Place) -> Bool {
+pub fn Way.is_reached(self, inventory: Inventory, place: Place) -> Bool {
+  releases = inventory.releases
   if releases.holding(place) is not none or releases.unmounted_item(place) is not none {
     return false
   }
 
   if releases.skipped.covers(place) { return false }
-  starts.has(place) or (@is_searched and not releases.bookmarks.has(place))
+  inventory.starts.has(place) or (@is_searched and not releases.bookmarks.has(place))
 }
 
 // Whether the search would go into a folder at `place`.
-fn is_searched(releases: Releases, starts: Set<Place>, place: Place) -> Bool {
+fn is_searched(inventory: Inventory, place: Place) -> Bool {
+  releases = inventory.releases
   if releases.holding(place) is not none or releases.skipped.covers(place) { return false }
   for depth in reverse 0..=place.size {
     if place[..depth] == releases.folder { return false }
-    if starts.has(place[..depth]) { return true }
+    if inventory.starts.has(place[..depth]) { return true }
   }
 
   false
