@@ -110,7 +110,7 @@ pub fn find(edit view: View, inventory: Inventory, laid_out: Layout) -> Calls {
 // Its place isn't skipped or in a release, and is only filled by a public link that asks for its
 // item, and only empty if nothing was seen there.
 pub spec fn is_sound(call: Call, inventory: Inventory) -> Bool {
-  not inventory.releases.skipped.covers(call.place)
+  not inventory.spared.skipped.covers(call.place)
     and inventory.releases.holding(call.place) is none
     and match call.occupancy {
       :filled => is_asked_at(call.place, call.item, inventory.links)

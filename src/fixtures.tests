@@ -5,6 +5,7 @@ import unix { FileControl }
 import ./inventories { Inventory }
 import ./places { Place }
 import ./releases
+import ./skips { Skips }
 import ./view { View }
 
 pub fn at(path: Str) -> Place { places.route_of(path) }
@@ -52,5 +53,5 @@ pub fn real_path(path: Str) -> Text? {
 pub fn inventory_of(edit view: View, starts: Str = "/pub", manifest: Str? = none) -> Inventory {
   installed = releases.find(edit view, at("/r"), [])
   start_places = starts.words().map(path => at(path))
-  inventories.gather(edit view, installed, start_places, manifest.map(name => at(name)))
+  inventories.gather(edit view, installed, Skips {}, start_places, manifest.map(name => at(name)))
 }

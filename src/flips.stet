@@ -12,19 +12,33 @@ import ./inventories { Inventory }
 import ./links { Link }
 import ./places { Place }
 import ./releases { Releases }
+import ./sparing { Spared }
 import ./view { View }
 
-pub type ForPlan { public: Set<Place>, behind_bookmarks: List<Place> }
+pub type ForPlan { spared: read Spared, public: Set<Place>, behind_bookmarks: List<Place> }
 
 // `on_the_way` has the links that public ones go through before they reach a release.
-pub type ForPreview { public: Set<Place> = Set(), on_the_way: Set<Place> = Set() }
-
-// A public link has to move anyway. Any other has to be still what its name says afterward.
-fn may_flip(releases: Releases, place: Place, release: Text, is_public: Bool) -> Bool {
-  is_public or releases.may_point(place, release)
+pub type ForPreview {
+  bookmarks: List<Place> = [],
+  public: Set<Place> = Set(),
+  on_the_way: Set<Place> = Set(),
 }
 
-pub fn for_plan(edit view: View, releases: Releases, public: [Link]) -> ForPlan {
+// A public link has to move anyway. Any other has to be what its name says afterward, which rules
+// out a bookmark, and a numbered alias of another series.
+fn may_flip(
+  releases: Releases,
+  bookmarks: [Place],
+  place: Place,
+  release: Text,
+  is_public: Bool,
+) -> Bool {
+  claim if bookmarks.has(place) and not is_public { not result }
+
+  is_public or (not bookmarks.has(place) and releases.may_point(place, release))
+}
+
+pub fn for_plan(edit view: View, releases: Releases, spared: Spared, public: [Link]) -> ForPlan {
   claim if succeeds {
     every place in result.public {
       any link in public { link.place == place }
@@ -32,35 +46,36 @@ pub fn for_plan(edit view: View, releases: Releases, public: [Link]) -> ForPlan 
   }
 
   surveyed = Set.of(public.map(link => link.place))
-  spared = releases.bookmarks.filter(place => not surveyed.has(place))
-  hops = spared.flat_map(place => releases.follow(edit view, place).hops)
+  ways_back = spared.bookmarks.filter(place => not surveyed.has(place))
+  hops = ways_back.flat_map(place => releases.follow(edit view, place).hops)
 
   // `current` is there to be flipped, even if a bookmark goes through it.
   behind_bookmarks = hops.map(hop => hop.place).filter(place => not releases.is_current(place))
-  ForPlan { public: surveyed, behind_bookmarks }
+  ForPlan { spared, public: surveyed, behind_bookmarks }
 }
 
 // `place` is `current`, or is on a public link's way into a release.
 pub fn ForPlan.allows(self, releases: Releases, place: Place, release: Text) -> Bool {
-  if releases.skipped.covers(place) { return false }
+  if @spared.skipped.covers(place) { return false }
   if releases.is_unmounted(place) { return false }  // Its disk may come back.
 
   // To flip it would lose the way back as surely as to change the bookmark itself.
   is_public = @public.has(place)
   if not is_public and @behind_bookmarks.has(place) { return false }
-  may_flip(releases, place, release, is_public)
+  may_flip(releases, @spared.bookmarks, place, release, is_public)
 }
 
 // A plan picks its links from the public ones' chains as it goes, while a preview may meet any
 // link. So it collects them here, and goes no further along a chain than its first skipped link.
 pub fn for_preview(inventory: Inventory) -> ForPreview {
   releases = inventory.releases
-  var found = ForPreview {}
+  spared = inventory.spared
+  var found = ForPreview { bookmarks: spared.bookmarks }
   for link in inventory.links {
     if link.request is none { continue }
     found.public.add(link.place)
     for hop in link.chain.hops[1..] {
-      if releases.holding(hop.place) is not none or releases.skipped.covers(hop.place) { break }
+      if releases.holding(hop.place) is not none or spared.skipped.covers(hop.place) { break }
       found.on_the_way.add(hop.place)
     }
   }
@@ -74,5 +89,6 @@ pub fn just_current() -> ForPreview { ForPreview {} }
 pub fn ForPreview.allows(self, releases: Releases, place: Place, release: Text) -> Bool {
   if releases.is_current(place) { return true }
   is_public = @public.has(place)
-  (is_public or @on_the_way.has(place)) and may_flip(releases, place, release, is_public)
+  (is_public or @on_the_way.has(place))
+    and may_flip(releases, @bookmarks, place, release, is_public)
 }

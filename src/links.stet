@@ -2,6 +2,7 @@
 import ./chains { Chain, Changes, End }
 import ./places { Place, Route }
 import ./releases { Releases }
+import ./sparing { Spared }
 import ./view { View }
 
 pub type Attribution = release(Text) | outside | broken
@@ -22,8 +23,13 @@ pub fn Link.is_lost(self) -> Bool {
   @attribution is :broken and @request is none
 }
 
-// Examines each link that's at or below one of the `public` places, in order of their paths.
-pub fn examine_all(edit view: View, releases: Releases, public: [Place]) -> List<Link> {
+// Examines each link that's at or below one of the `starts`, in order of their paths.
+pub fn examine_all(
+  edit view: View,
+  releases: Releases,
+  spared: Spared,
+  starts: [Place],
+) -> List<Link> {
   // No link that's found is left out.
   claim if succeeds {
     last find_public returned found and result.map(link => link.place) == found
@@ -31,18 +37,11 @@ pub fn examine_all(edit view: View, releases: Releases, public: [Place]) -> List
 
   claim if succeeds { are_attributed(result, releases) }
 
-  // A bookmark is only public if the user named it.
   claim if succeeds {
-    every link in result {
-      if releases.bookmarks.has(link.place) { public.has(link.place) }
-    }
+    every link in result { not spared.hides(link.place, Set.of(starts)) }
   }
 
-  claim if succeeds {
-    every link in result { not releases.skipped.covers(link.place) }
-  }
-
-  find_public(edit view, releases, public).map(place => examine(edit view, releases, place))
+  find_public(edit view, releases, spared, starts).map(place => examine(edit view, releases, place))
 }
 
 pub fn attribute(releases: Releases, end: End) -> Attribution {
@@ -158,24 +157,25 @@ fn request_at(releases: Releases, place: Place, rest: [Text]) -> Request? {
 
 // The search follows no link, and stays out of the releases, whose own links aren't public. It
 // skips a bookmark, which is meant to be on another release, and doesn't look at a skipped place.
-fn find_public(edit view: View, releases: Releases, public: [Place]) -> List<Place> {
+fn find_public(
+  edit view: View,
+  releases: Releases,
+  spared: Spared,
+  starts: [Place],
+) -> List<Place> {
   claim if succeeds {
-    every place in result {
-      not releases.skipped.covers(place) and if releases.bookmarks.has(place) { public.has(place) }
-    }
+    every place in result { not spared.hides(place, Set.of(starts)) }
   }
 
-  var found = Set<Place>(), pending = copy public
-  skipped_names = releases.skipped.names_by_folder()
+  var found = Set<Place>(), pending = copy starts
+  start_set = Set.of(starts)
+  skipped_names = spared.skipped.names_by_folder()
   while pending.pop() is some(place) {
-    invariant every link in found { not releases.skipped.covers(link) }
-    invariant every link in found {
-      if releases.bookmarks.has(link) { public.has(link) }
-    }
+    invariant every link in found { not spared.hides(link, start_set) }
 
-    if releases.skipped.covers(place) { continue }
+    if spared.skipped.covers(place) { continue }
     match view.look(place) {
-      :link(_) => if not releases.bookmarks.has(place) or public.has(place) { found.add(place) }
+      :link(_) => if not spared.hides(place, start_set) { found.add(place) }
       :present(:folder) => if place != releases.folder and releases.holding(place) is none {
         names = view.list(place, :links_and_folders(except: skipped_names.get(place) else []))
         for name in names { pending.push(places.child(place, name)) }

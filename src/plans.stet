@@ -8,6 +8,7 @@ import ./needs { Need, Requirements }
 import ./places { Place, Route }
 import ./proposal
 import ./releases { Releases }
+import ./sparing { Spared }
 import ./unlinked
 import ./view { View }
 
@@ -68,7 +69,7 @@ pub fn make(edit view: View, inventory: Inventory, calls: Calls, destination: Te
   }
 
   claim if succeeds and result.offer is :ready(changes) {
-    proposal.spares_bookmarks_and_skips(changes, inventory.releases, inventory.links)
+    proposal.spares_bookmarks_and_skips(changes, inventory.spared, inventory.links)
   }
 
   required = needs.of_release(edit view, inventory, calls, destination)
@@ -76,6 +77,7 @@ pub fn make(edit view: View, inventory: Inventory, calls: Calls, destination: Te
   rehearsal = rehearse(
     edit view,
     inventory.releases,
+    inventory.spared,
     inventory.links,
     calls.of(destination),
     destination,
@@ -110,6 +112,7 @@ pub fn shortfall(edit view: View, inventory: Inventory, calls: Calls, release: T
 fn rehearse(
   edit view: View,
   releases: Releases,
+  spared: Spared,
   public: [Link],
   called: [Call],
   destination: Text,
@@ -142,10 +145,10 @@ fn rehearse(
   claim if succeeds and result.taken.is_empty() { takes_just_dropped(public, called, required) }
   claim if succeeds { proposal.fills_just_empty(result.changes, called) }
   claim if succeeds {
-    proposal.spares_bookmarks_and_skips(result.changes, releases, public)
+    proposal.spares_bookmarks_and_skips(result.changes, spared, public)
   }
 
-  (changes, taken) = draft(edit view, releases, public, called, destination, required)
+  (changes, taken) = draft(edit view, releases, spared, public, called, destination, required)
 
   // A release's own links may lead through a shared link, so they're judged after the changes too.
   supplies = follow_needs(edit view, releases, destination, required.needs, changes)
@@ -177,6 +180,7 @@ fn rehearse(
 fn draft(
   edit view: View,
   releases: Releases,
+  spared: Spared,
   public: [Link],
   called: [Call],
   destination: Text,
@@ -186,15 +190,15 @@ fn draft(
   claim if succeeds and result.1.is_empty() { takes_just_dropped(public, called, required) }
   claim if succeeds { proposal.fills_just_empty(result.0, called) }
   claim if succeeds {
-    proposal.spares_bookmarks_and_skips(result.0, releases, public)
+    proposal.spares_bookmarks_and_skips(result.0, spared, public)
   }
 
-  var changes = move_links(edit view, releases, public, destination, required)
+  var changes = move_links(edit view, releases, spared, public, destination, required)
 
   // A dropped file's link gives up its place to a link that's called for.
   taken =
     called.filter(call => call.occupancy is :taken and changes.get(call.place) is not some(:remove))
-  proposal.add_links(edit view, edit changes, releases, called, destination)
+  proposal.add_links(edit view, edit changes, releases, spared, called, destination)
   (changes, taken.map(call => call.place))
 }
 
@@ -202,6 +206,7 @@ fn draft(
 fn move_links(
   edit view: View,
   releases: Releases,
+  spared: Spared,
   public: [Link],
   destination: Text,
   required: Requirements,
@@ -211,13 +216,11 @@ fn move_links(
     every _, change in result { change is :point(_) | :remove }
   }
 
-  claim if succeeds {
-    proposal.spares_bookmarks_and_skips(result, releases, public)
-  }
+  claim if succeeds { proposal.spares_bookmarks_and_skips(result, spared, public) }
 
   kept = public.filter(link => not required.drops(link))
   needed = required.needs.map(need => need.item)
-  var changes = proposal.propose(edit view, releases, kept, destination, needed)
+  var changes = proposal.propose(edit view, releases, spared, kept, destination, needed)
   for link in public {
     if required.drops(link) { changes[link.place] = :remove }
   }

@@ -6,6 +6,7 @@ import ./flips
 import ./links { Link, Request }
 import ./places { Place, Route }
 import ./releases { Releases }
+import ./sparing { Spared }
 import ./view { View }
 
 // A link in a chain that leads into the release by itself, and the item that it leads to.
@@ -15,6 +16,7 @@ data Lever { hop: Hop, item: Route }
 pub fn propose(
   edit view: View,
   releases: Releases,
+  spared: Spared,
   public: [Link],
   destination: Text,
   needed: [Route],
@@ -23,10 +25,10 @@ pub fn propose(
     every _, change in result { change is :point(_) }
   }
 
-  claim if succeeds { spares_bookmarks_and_skips(result, releases, public) }
+  claim if succeeds { spares_bookmarks_and_skips(result, spared, public) }
 
-  var changes = flip_shared_links(edit view, releases, public, destination)
-  flip_current_for_needs(edit view, edit changes, releases, needed, destination)
+  var changes = flip_shared_links(edit view, releases, spared, public, destination)
+  flip_current_for_needs(edit view, edit changes, releases, spared, needed, destination)
   repoint_the_rest(edit view, edit changes, releases, public, destination)
   changes
 }
@@ -35,16 +37,17 @@ pub fn propose(
 fn flip_shared_links(
   edit view: View,
   releases: Releases,
+  spared: Spared,
   public: [Link],
   destination: Text,
 ) -> Changes {
   var changes = Changes()
   users = links.count_users(public)
-  flippable = flips.for_plan(edit view, releases, public)
+  flippable = flips.for_plan(edit view, releases, spared, public)
   for link in public {
-    invariant spares_bookmarks_and_skips(changes, releases, public)
+    invariant spares_bookmarks_and_skips(changes, spared, public)
 
-    if missing_current(releases, link.chain) is some(place) {
+    if missing_current(releases, spared, link.chain) is some(place) {
       make_again(edit changes, place, releases.route_to(destination, []))
       continue
     }
@@ -66,15 +69,16 @@ fn flip_current_for_needs(
   edit view: View,
   edit changes: Changes,
   releases: Releases,
+  spared: Spared,
   needed: [Route],
   destination: Text,
 ) {
   for item in needed {
     chain = releases.follow(edit view, releases.route_to(destination, item), changes)
-    if missing_current(releases, chain) is some(place) {
+    if missing_current(releases, spared, chain) is some(place) {
       make_again(edit changes, place, releases.route_to(destination, []))
     } else if chain.hops.first_where(hop => releases.is_current(hop.place)) is some(current) {
-      if releases.skipped.covers(current.place) { continue }
+      if spared.skipped.covers(current.place) { continue }
       behind = links.request_behind(edit view, releases, current.place, changes)
       if behind is some(request) and request.release != destination {
         point(edit changes, current, releases.route_to(destination, request.item))
@@ -107,31 +111,32 @@ pub fn add_links(
   edit view: View,
   edit changes: Changes,
   releases: Releases,
+  spared: Spared,
   called: [Call],
   destination: Text,
 ) {
-  claim if succeeds { adds_just_called(changes, old changes, releases, called) }
+  claim if succeeds { adds_just_called(changes, old changes, spared, called) }
 
   // `current` may be one of them, and then the others can go through it.
   for call in called {
-    invariant adds_just_called(changes, old changes, releases, called)
+    invariant adds_just_called(changes, old changes, spared, called)
 
     if not releases.is_current(call.place) { continue }
-    add_link(edit view, edit changes, releases, call, releases.route_to(destination, []))
+    add_link(edit view, edit changes, spared, call, releases.route_to(destination, []))
   }
 
   top = entrance(edit view, releases, destination, changes)
   for call in called {
-    invariant adds_just_called(changes, old changes, releases, called)
+    invariant adds_just_called(changes, old changes, spared, called)
 
     if releases.is_current(call.place) { continue }
-    add_link(edit view, edit changes, releases, call, top)
+    add_link(edit view, edit changes, spared, call, top)
   }
 }
 
 // `top` is the way into the destination.
-fn add_link(edit view: View, edit changes: Changes, releases: Releases, call: Call, top: Route) {
-  claim if succeeds { adds_just_called(changes, old changes, releases, [call]) }
+fn add_link(edit view: View, edit changes: Changes, spared: Spared, call: Call, top: Route) {
+  claim if succeeds { adds_just_called(changes, old changes, spared, [call]) }
 
   if call.occupancy is :filled { return }
 
@@ -141,20 +146,22 @@ fn add_link(edit view: View, edit changes: Changes, releases: Releases, call: Ca
     return
   }
 
-  changes[vacancy(releases, call.place)] = :create(target)
+  assert_not_spared(spared, call.place)
+  changes[call.place] = :create(target)
   for depth in reverse 0..call.place.size {
     folder = copy call.place[..depth]
     if changes.has(folder) or view.look(folder) is not :absent { break }
-    changes[vacancy(releases, folder)] = :make_folder
+    assert_not_spared(spared, folder)
+    changes[folder] = :make_folder
   }
 }
 
-fn vacancy(releases: Releases, place: Place) -> Place {
-  if releases.bookmarks.has(place) or releases.skipped.covers(place) {
+// calls.find has refused any layout that would put a link or a folder at a spared place. For a
+// folder, that's only tested, so this checks it again before a command could be printed.
+fn assert_not_spared(spared: Spared, place: Place) {
+  if spared.has(place) {
     panic("a layout that would fill a bookmark's place or a skipped one is refused")
   }
-
-  place
 }
 
 // A link through `current` is carried along by the next flip, so that's the way in if it will do.
@@ -181,16 +188,14 @@ pub spec fn fills_just_empty(changes: Changes, called: [Call]) -> Bool {
 pub spec fn adds_just_called(
   changes: Changes,
   earlier: Changes,
-  releases: Releases,
+  spared: Spared,
   called: [Call],
 ) -> Bool {
   (every place, _ in earlier { changes.has(place) }) and every place, change in changes {
     earlier.get(place) == change or match change {
-      :create(_) => not releases.bookmarks.has(place)
-        and not releases.skipped.covers(place)
+      :create(_) => not spared.has(place)
         and any call in called { call.place == place and call.occupancy is :empty }
-      :make_folder => not releases.bookmarks.has(place)
-        and not releases.skipped.covers(place)
+      :make_folder => not spared.has(place)
         and not earlier.has(place)
         and View.look(place: place) returned :absent
       :point(_) => earlier.has(place)
@@ -201,13 +206,9 @@ pub spec fn adds_just_called(
 }
 
 // No bookmark or skipped place is changed, unless it's a public link.
-pub spec fn spares_bookmarks_and_skips(
-  changes: Changes,
-  releases: Releases,
-  public: [Link],
-) -> Bool {
+pub spec fn spares_bookmarks_and_skips(changes: Changes, spared: Spared, public: [Link]) -> Bool {
   every place, _ in changes {
-    if releases.bookmarks.has(place) or releases.skipped.covers(place) {
+    if spared.bookmarks.has(place) or spared.skipped.covers(place) {
       any link in public { link.place == place }
     }
   }
@@ -251,9 +252,9 @@ fn shared_lever(
 
 // A switch that removes `current` before it makes the new one can stop in between. If its place is
 // skipped, it's not for a plan to fill.
-fn missing_current(releases: Releases, chain: Chain) -> Place? {
+fn missing_current(releases: Releases, spared: Spared, chain: Chain) -> Place? {
   :missing(place, _) = chain.end else return none
-  if releases.is_current(place) and not releases.skipped.covers(place) { place } else { none }
+  if releases.is_current(place) and not spared.skipped.covers(place) { place } else { none }
 }
 
 fn make_again(edit changes: Changes, link: Place, to: Route) {

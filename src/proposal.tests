@@ -8,7 +8,7 @@ fn changes_for(disk: Str) -> List<Text> {
   lay_out("/r/1/bin/a\n/r/1/bin/b\n/r/2/bin/a\n/r/2/bin/b\n{disk}")
   var view = View()
   inventory = inventory_of(edit view)
-  propose(edit view, inventory.releases, inventory.links, "2", needed: [])
+  propose(edit view, inventory.releases, inventory.spared, inventory.links, "2", needed: [])
     .map((place, change) => match change {
       :point(target) => "{places.absolute(place)} -> {target}"
       :create(_) | :make_folder | :remove => panic("only links are pointed")

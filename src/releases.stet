@@ -1,7 +1,7 @@
-// The installed releases, and which of them a place belongs to.
+// The installed releases, which of them a place belongs to, and the customary places around their
+// folder, where links such as `current` are kept.
 import ./chains { Chain, Changes, End, Hop }
 import ./places { Place, Route }
-import ./skips { Skips }
 import ./versions
 import ./view { View }
 
@@ -11,9 +11,7 @@ pub type Releases {
   named_as: Place? = none,         // where the user sees `folder`, which may be a link to it
   relocated: List<Relocated> = [],
   unmounted: List<Unmounted> = [],
-  others: List<Place> = [],                  // the folders in `folder` that aren't releases
-  pub readonly bookmarks: List<Place> = [],  // where a link named `previous` is the user's way back
-  pub readonly skipped: Skips = Skips {},    // what the user has left out of the survey
+  others: List<Place> = [],  // the folders in `folder` that aren't releases
 }
   // No release is inside another, so no place is in two.
   claim every release in @relocated { are_apart(release.home, @folder) }
@@ -22,9 +20,6 @@ pub type Releases {
   }
 
   claim every release in @relocated { @names.has(release.name) }
-
-  // So `current` is never a bookmark.
-  claim every place in @bookmarks { place.last() == "previous" }
 
 // A release that's kept elsewhere, as on another disk, and has a link in the place of its folder.
 data Relocated { name: Text, home: Place }
@@ -39,15 +34,8 @@ pub data Nested { one: Text, other: Text }
 // A folder is a release if it's named like a version, or the user has `chosen` it. A link is one
 // only if it's named like a version and leads to a folder of its own, unlike `current`, `logs` or
 // `v2 -> 2.0`. `named_as` is where the user sees the folder, which may be a link to it.
-pub fn find(
-  edit view: View,
-  folder: Place,
-  chosen: [Text],
-  named_as: Place? = none,
-  skipped: Skips = Skips {},
-) -> Releases {
-  var found = Releases { folder, names: [], named_as, skipped }
-  found.bookmarks = found.bookmark_places()
+pub fn find(edit view: View, folder: Place, chosen: [Text], named_as: Place? = none) -> Releases {
+  var found = Releases { folder, names: [], named_as }
   var overlapping = List<Relocated>(), dangling = List<(Place, Unmounted)>()
   for name in view.list(folder, :links_and_folders(except: []))
       .sorted_by(name => versions.sort_key(name)) {
@@ -236,12 +224,9 @@ pub fn Releases.is_current(self, place: Place) -> Bool {
   place.last() == "current" and @currents().has(place)
 }
 
-// Whether the link at `place` would still be what its name says if it led into `release`. A
-// bookmark wouldn't, and among the releases, nor would v1 if it led to 2.0 or 10.0.
+// Whether the link at `place` would still be what its name says if it led into `release`. Among the
+// releases, v1 wouldn't if it led to 2.0 or 10.0.
 pub fn Releases.may_point(self, place: Place, release: Text) -> Bool {
-  claim if @bookmarks.has(place) { not result }
-
-  if @bookmarks.has(place) { return false }
   series = versions.numbers_in(@name_in_folder(place) else return true)
   versions.numbers_in(release).first_items(series.size) == series
 }

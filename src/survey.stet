@@ -60,8 +60,8 @@ pub type Survey {
   claim components.accounts_for(@components, @inventory.links)
 
   // No plan has a command for a skipped link.
-  claim if @finish is some(plan) { leaves_alone(plan, @inventory.releases.skipped) }
-  claim every plan in @retreats { leaves_alone(plan, @inventory.releases.skipped) }
+  claim if @finish is some(plan) { leaves_alone(plan, @inventory.spared.skipped) }
+  claim every plan in @retreats { leaves_alone(plan, @inventory.spared.skipped) }
 
 spec fn leaves_alone(plan: Plan, skipped: Skips) -> Bool {
   if plan.offer is :ready(changes) {
@@ -133,10 +133,12 @@ fn examine(edit view: View, scope: Scope) -> Survey {
   claim if succeeds {
     last skips.find(_, routes) returned left_out
       and routes == scope.skipped
-      and identical(left_out, result.inventory.releases.skipped)
+      and identical(left_out, result.inventory.spared.skipped)
   }
 
-  claim if succeeds { holds_no_skip(result.inventory.releases) }
+  claim if succeeds {
+    holds_no_skip(result.inventory.releases, result.inventory.spared.skipped)
+  }
 
   // If the links give no cause for alarm, the live release's files have been judged.
   claim if succeeds
@@ -174,12 +176,12 @@ fn examine(edit view: View, scope: Scope) -> Survey {
     chains.locate(edit view, route) else fail ScopeError.not_public(route)
   })
 
-  installed = find_releases(edit view, scope, skipped)
-  refuse_skips_in_releases(installed)
+  installed = find_releases(edit view, scope)
+  refuse_skips_in_releases(installed, skipped)
   public = named.map(place => starting_point(edit view, installed, place))
   for place in public { refuse_skipped(skipped, place) }
   if public.has(installed.folder) { fail ScopeError.releases_operand(installed.folder) }
-  inventory = inventories.gather(edit view, installed, public, scope.manifest)
+  inventory = inventories.gather(edit view, installed, skipped, public, scope.manifest)
   refuse_unexplained(inventory)
   called = find_calls(edit view, inventory, scope.layout)
   missing = called.missing(inventory.releases_in_use())
@@ -240,8 +242,8 @@ fn plan_both_ways(
   }
 
   claim if succeeds {
-    (if result.0 is some(plan) { leaves_alone(plan, inventory.releases.skipped) })
-      and every plan in result.1 { leaves_alone(plan, inventory.releases.skipped) }
+    (if result.0 is some(plan) { leaves_alone(plan, inventory.spared.skipped) })
+      and every plan in result.1 { leaves_alone(plan, inventory.spared.skipped) }
   }
 
   if not called.has_layout and inventory.links.all(link => link.request is none) {
@@ -260,13 +262,13 @@ fn plan_both_ways(
   (finish, origins.map(name => plans.make(edit view, inventory, called, name)))
 }
 
-fn find_releases(edit view: View, scope: Scope, skipped: Skips) -> Releases {
+fn find_releases(edit view: View, scope: Scope) -> Releases {
   route = scope.releases
   :found(folder, :folder) =
     chains.follow(edit view, route).end else fail ScopeError.no_releases(route)
   chosen = [scope.switch.from, scope.switch.to][..].filter_map(name => name)
   named_as = chains.locate(edit view, places.without_dots(route))
-  installed = releases.find(edit view, folder, chosen, named_as, skipped) catch Nested(pair) {
+  installed = releases.find(edit view, folder, chosen, named_as) catch Nested(pair) {
     fail ScopeError.nested(pair)
   }
 
@@ -278,16 +280,16 @@ fn find_releases(edit view: View, scope: Scope, skipped: Skips) -> Releases {
   installed
 }
 
-fn refuse_skips_in_releases(installed: Releases) {
-  claim if succeeds { holds_no_skip(installed) }
+fn refuse_skips_in_releases(installed: Releases, skipped: Skips) {
+  claim if succeeds { holds_no_skip(installed, skipped) }
 
-  for place in installed.skipped.named {
+  for place in skipped.named {
     if installed.holding(place) is not none { fail ScopeError.skip_in_release(place) }
   }
 }
 
-spec fn holds_no_skip(installed: Releases) -> Bool {
-  every place in installed.skipped.named { installed.holding(place) is none }
+spec fn holds_no_skip(installed: Releases, skipped: Skips) -> Bool {
+  every place in skipped.named { installed.holding(place) is none }
 }
 
 fn refuse_skipped(skipped: Skips, operand: Place) {

@@ -23,7 +23,7 @@ pub fn follow(edit view: View, inventory: Inventory, route: [Text]) -> Way {
       :found(file, _) => is_searched(inventory, file)
       :missing(gap, _) => is_searched(inventory, gap)
         and not releases.is_entrance(gap, is_wanted_as_folder: true)
-        and not releases.bookmarks.has(gap)
+        and not inventory.spared.has(gap)
       :looped => is_searched(inventory, next)
       :denied(_) => false
     }
@@ -46,14 +46,14 @@ pub fn Way.is_reached(self, inventory: Inventory, place: Place) -> Bool {
     return false
   }
 
-  if releases.skipped.covers(place) { return false }
-  inventory.starts.has(place) or (@is_searched and not releases.bookmarks.has(place))
+  (@is_searched or inventory.starts.has(place))
+    and not inventory.spared.hides(place, inventory.starts)
 }
 
 // Whether the search would go into a folder at `place`.
 fn is_searched(inventory: Inventory, place: Place) -> Bool {
   releases = inventory.releases
-  if releases.holding(place) is not none or releases.skipped.covers(place) { return false }
+  if releases.holding(place) is not none or inventory.spared.skipped.covers(place) { return false }
   for depth in reverse 0..=place.size {
     if place[..depth] == releases.folder { return false }
     if inventory.starts.has(place[..depth]) { return true }
