@@ -6,8 +6,9 @@ import ./compatibility { TableError }
 import ./directions { Switch }
 import ./places { Route }
 import ./report
+import ./settling { Attempts, Unsettled }
 import ./shell
-import ./survey { Attempts, LayoutSource, Scope, ScopeError, Source, Unsettled }
+import ./survey { LayoutSource, Scope, ScopeError, Source }
 import ./verdict
 
 // The survey changes nothing on the disk.
@@ -67,11 +68,11 @@ fn main() -> u8 {
 
 fn run(options: Options) -> u8 {
   // What's read outside the survey isn't checked for changes.
-  claim never uses files except [survey.run, route_to, source_of, working_folder]
+  claim never uses files except [settling.run, route_to, source_of, working_folder]
 
   // The exit code is the verdict on all that the survey found, by the user's table.
   claim if succeeds {
-    last survey.run returned settled
+    last settling.run returned settled
       and last compatibility.parse(text) returned compatible
       and text == settled.survey.table
       and result
@@ -93,7 +94,7 @@ fn run(options: Options) -> u8 {
     switch: Switch { from: options.from, to: options.to },
   }
 
-  settled = survey.run(scope, options.attempts)
+  settled = settling.run(scope, options.attempts)
   found = settled.survey
   compatible = compatibility.parse(found.table)
   judged = verdict.judge(

@@ -5,8 +5,9 @@ import ./chains { Change, Changes }
 import ./links { Link }
 import ./places { Place }
 import ./plans { Plan, Supply }
+import ./settling { Settled }
 import ./shell
-import ./survey { Settled, Survey }
+import ./survey { Survey }
 import ./verdict { Objection, Verdict }
 
 // Only broken links are listed one by one, unless `lists_all` is set.

@@ -1,6 +1,5 @@
-// Puts the parts of a survey together, and repeats it until the installation has held still.
+// Puts the parts of a survey together.
 import system
-import tasks
 import ./calls { Call, Calls }
 import ./chains
 import ./components { Component }
@@ -13,10 +12,6 @@ import ./plans { Plan, Shortfall }
 import ./releases { Nested, Releases }
 import ./skips { Skips }
 import ./view { View }
-
-const pause_between_attempts = 100ms
-
-pub type Attempts = Int where it >= 1
 
 // What the user asked for. The routes begin at the root.
 pub data Scope {
@@ -69,55 +64,7 @@ spec fn leaves_alone(plan: Plan, skipped: Skips) -> Bool {
   }
 }
 
-// A survey during which nothing changed, and the places whose changes spoiled the earlier ones.
-pub data Settled { survey: Survey, changed: List<Place> }
-
-// The installation changed during every attempt. `changed` is from the last one.
-pub data Unsettled { changed: List<Place> }
-
-type Attempt = surveyed(Survey) | misfit(ScopeError)
-
-// After a change, everything is examined again, and not just what was reached through it. Telling
-// that the rest still holds would take the same reads.
-pub fn run(scope: Scope, attempts: Attempts) -> Settled {
-  // A survey is only returned if the latest check for changes found none.
-  claim if succeeds { last View.changes returned changes and changes.is_empty() }
-
-  // It's the latest survey, and the check was of the view that it left.
-  claim if succeeds {
-    last examine returned survey and identical(survey, result.survey)
-  }
-
-  claim if succeeds {
-    last examine(used, _) returned _
-      and last View.changes(checked) returned _
-      and identical(checked, used)
-  }
-
-  var changed = Set<Place>(), attempts_made = 0
-  loop {
-    var view = View()
-
-    // A flip can make the scope seem wrong for an instant, so that finding has to hold still too.
-    attempt = Attempt.surveyed(examine(edit view, scope)) catch ScopeError(e) { Attempt.misfit(e) }
-    latest = view.changes()
-    if latest.is_empty() {
-      match take attempt {
-        :surveyed(survey) => return Settled { survey, changed: changed.keys().sorted() }
-        :misfit(error) => fail error
-      }
-    }
-
-    attempts_made += 1
-    if attempts_made == attempts or tasks.sleep(pause_between_attempts) is not :woke {
-      fail Unsettled { changed: latest.keys().sorted() }
-    }
-
-    changed.add_all(latest)
-  }
-}
-
-fn examine(edit view: View, scope: Scope) -> Survey {
+pub fn examine(edit view: View, scope: Scope) -> Survey {
   // All that a survey reads goes through the one view, so that it's all checked for changes.
   claim never uses files except [View.look, View.list, View.read]
   claim never uses View.new

@@ -3,13 +3,15 @@ import system { FakeDisk }
 import ./fixtures { at, lay_out, point, real_path }
 import ./installations { Installation, Version }
 import ./links { Attribution }
+import ./settling
 
 with Fs, Disk, FileInfo, FileControl = FakeDisk.new()
 
+fn survey_of(scope: Scope) -> Survey { settling.run(scope, attempts: 1).survey }
+
 fn attributions(public: [Str]) -> List<(Text, Attribution)> {
   scope = Scope { releases: at("/opt/r"), public: public.map(path => at(path)) }
-  run(scope, attempts: 1).survey.inventory.links
-    .map(link => (places.absolute(link.place), link.attribution))
+  survey_of(scope).inventory.links.map(link => (places.absolute(link.place), link.attribution))
 }
 
 test "a link is attributed to where its chain ends, and not to what it passes through" {
@@ -69,7 +71,7 @@ test "a release is offered just if it's complete, and its changes make it live" 
     switch: Switch { to: destination.name },
   }
 
-  before = run(scope, attempts: 1).survey
+  before = survey_of(scope)
   for link in before.inventory.links {
     expect link.attribution == match real_path(places.absolute(link.place)) {
       none => Attribution.broken
@@ -103,7 +105,7 @@ test "a release is offered just if it's complete, and its changes make it live" 
   }
 
   expect real_path("/pub/other") == "/tmp"
-  again = run(scope, attempts: 1).survey.finish
+  again = survey_of(scope).finish
   expect if kept.is_empty() { again is none } else { again is some(done) and done.is_done() }
 }
 
@@ -169,11 +171,11 @@ test "a link into a folder with no digit counts as the command line says, or is 
 
   scope = Scope { releases: at("/opt/r"), public, switch }
   if naming is :unnamed {
-    expect run(scope, attempts: 1) fails ScopeError(_)
+    expect survey_of(scope) fails ScopeError(_)
     return
   }
 
-  surveyed = run(scope, attempts: 1).survey
+  surveyed = survey_of(scope)
   is_release = naming is :from | :to
   expect surveyed.inventory.releases.names.has("odd") == is_release
   expect surveyed.inventory.links.map(link => link.attribution)
@@ -184,7 +186,7 @@ test "a folder with no digit that nothing names is never a destination" {
   lay_out(
     "/opt/r/{each("odd", "zed")}/tool\n/opt/r/v1/\n/pub/tool -> /opt/r/{each("v0", "v1")}/tool"
   )
-  surveyed = run(Scope { releases: at("/opt/r"), public: [at("/pub")] }, attempts: 1).survey
+  surveyed = survey_of(Scope { releases: at("/opt/r"), public: [at("/pub")] })
   expect surveyed.finish?.destination == "v1" and surveyed.retreats.is_empty()
 }
 
@@ -196,8 +198,7 @@ test "a folder that --to names is a release, even if an operand links to it" {
     switch: Switch { to: "green" },
   }
 
-  expect run(scope, attempts: 1).survey.inventory.links.map(link => link.attribution)
-    == [:release("green")]
+  expect survey_of(scope).inventory.links.map(link => link.attribution) == [:release("green")]
 }
 
 test "a public folder may be deep in a folder with no digit" {
@@ -214,7 +215,7 @@ test "after any plan, previous and a numbered alias still lead where they did" {
   if name.ends_with("previous") and each(false, true) { point("/pub/b", "/opt/stable/b") }
 
   scope = Scope { releases: at("/opt/r"), public: [at("/pub")], switch: Switch { to: "2.0" } }
-  some(:ready(changes)) = run(scope, attempts: 1).survey.finish?.offer else panic("2.0 is complete")
+  some(:ready(changes)) = survey_of(scope).finish?.offer else panic("2.0 is complete")
   for place, change in changes {
     :point(target) = change else panic("nothing is removed without a manifest")
     point(places.absolute(place), target)
