@@ -6,9 +6,9 @@ import ./compatibility { TableError }
 import ./directions { Switch }
 import ./places { Route }
 import ./report
+import ./scopes { LayoutSource, Scope, ScopeError, Source }
 import ./settling { Attempts, Unsettled }
 import ./shell
-import ./survey { LayoutSource, Scope, ScopeError, Source }
 import ./verdict
 
 // The survey changes nothing on the disk.
@@ -16,7 +16,7 @@ claim never uses files except [files.read]
 
 // Says which release is live behind each PUBLIC link, or each link below a PUBLIC folder.
 data Options {
-  public: Operands,
+  operands: Operands,
   releases: cli.File,       // the folder that has a folder for each release
   compatible: cli.File?,    // the table of compatible versions
   layout: cli.File?,        // the links that each release calls for
@@ -31,7 +31,7 @@ data Options {
 type Operands = List<cli.File> where it.size > 0
 
 Options is cli.Cli {
-  public as "PUBLIC",
+  operands as "PUBLIC",
   releases as "--releases DIR",
   compatible as "--table FILE",
   layout as "--layout FILE",
@@ -84,7 +84,7 @@ fn run(options: Options) -> u8 {
 
   scope = Scope {
     releases: route_to(options.releases),
-    public: options.public.map(file => route_to(file)),
+    operands: options.operands.map(file => route_to(file)),
     skipped: options.skipped.map(file => route_to_skip(file)),
     table: options.compatible.map(file => source_of(file)) else :given(""),
     layout: options.layout.map(file => {

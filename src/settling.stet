@@ -1,7 +1,8 @@
 // Repeats a survey until the installation has held still.
 import tasks
 import ./places { Place }
-import ./survey { Scope, ScopeError, Survey }
+import ./scopes { Scope, ScopeError }
+import ./survey { Survey }
 import ./view { View }
 
 const pause_between_attempts = 100ms

@@ -3,14 +3,16 @@ import system { FakeDisk }
 import ./fixtures { at, lay_out, point, real_path }
 import ./installations { Installation, Version }
 import ./links { Attribution }
+import ./places
+import ./scopes { ScopeError }
 import ./settling
 
 with Fs, Disk, FileInfo, FileControl = FakeDisk.new()
 
 fn survey_of(scope: Scope) -> Survey { settling.run(scope, attempts: 1).survey }
 
-fn attributions(public: [Str]) -> List<(Text, Attribution)> {
-  scope = Scope { releases: at("/opt/r"), public: public.map(path => at(path)) }
+fn attributions(operands: [Str]) -> List<(Text, Attribution)> {
+  scope = Scope { releases: at("/opt/r"), operands: operands.map(path => at(path)) }
   survey_of(scope).inventory.links.map(link => (places.absolute(link.place), link.attribution))
 }
 
@@ -66,7 +68,7 @@ test "a release is offered just if it's complete, and its changes make it live" 
   destination = if installed.has(chosen) { chosen } else { installed[0] }
   scope = Scope {
     releases: at("/opt/r"),
-    public: [at("/pub")],
+    operands: [at("/pub")],
     manifest: if installation.has_manifests { at("FILES") } else { none },
     switch: Switch { to: destination.name },
   }
@@ -159,17 +161,17 @@ test "a link into a folder with no digit counts as the command line says, or is 
   lay_out("/opt/r/1/passed -> ../odd/{item}\n/opt/current -> r/odd")
   lay_out("/pub/x -> /opt/{each("r/odd/{item}", "current/{item}", "r/1/passed")}")
 
-  var public = each("/pub", "/pub/tool /pub/x").words().map(path => at(path))
+  var operands = each("/pub", "/pub/tool /pub/x").words().map(path => at(path))
   var switch = Switch {}
   match naming {
     :unnamed => {}
     :from => switch.from = "odd"
     :to => switch.to = "odd"
-    :operand => public.push(at("/opt/r/odd"))
-    :linked_operand => public.push(at("/way"))
+    :operand => operands.push(at("/opt/r/odd"))
+    :linked_operand => operands.push(at("/way"))
   }
 
-  scope = Scope { releases: at("/opt/r"), public, switch }
+  scope = Scope { releases: at("/opt/r"), operands, switch }
   if naming is :unnamed {
     expect survey_of(scope) fails ScopeError(_)
     return
@@ -186,7 +188,7 @@ test "a folder with no digit that nothing names is never a destination" {
   lay_out(
     "/opt/r/{each("odd", "zed")}/tool\n/opt/r/v1/\n/pub/tool -> /opt/r/{each("v0", "v1")}/tool"
   )
-  surveyed = survey_of(Scope { releases: at("/opt/r"), public: [at("/pub")] })
+  surveyed = survey_of(Scope { releases: at("/opt/r"), operands: [at("/pub")] })
   expect surveyed.finish?.destination == "v1" and surveyed.retreats.is_empty()
 }
 
@@ -194,7 +196,7 @@ test "a folder that --to names is a release, even if an operand links to it" {
   lay_out("/opt/r/green/tool\n/opt/current -> r/green")
   scope = Scope {
     releases: at("/opt/r"),
-    public: [at("/opt/current")],
+    operands: [at("/opt/current")],
     switch: Switch { to: "green" },
   }
 
@@ -214,7 +216,7 @@ test "after any plan, previous and a numbered alias still lead where they did" {
   lay_out("/pub/a -> {ways[each(0..3)]}/a\n/pub/b -> {ways[each(0..3)]}/b")
   if name.ends_with("previous") and each(false, true) { point("/pub/b", "/opt/stable/b") }
 
-  scope = Scope { releases: at("/opt/r"), public: [at("/pub")], switch: Switch { to: "2.0" } }
+  scope = Scope { releases: at("/opt/r"), operands: [at("/pub")], switch: Switch { to: "2.0" } }
   some(:ready(changes)) = survey_of(scope).finish?.offer else panic("2.0 is complete")
   for place, change in changes {
     :point(target) = change else panic("nothing is removed without a manifest")
