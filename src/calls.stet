@@ -38,8 +38,8 @@ pub fn Calls.missing(self, in_use: [Text]) -> List<Call> {
     every call: Call {
       result.has(call)
         == (@of(newest).has(call) and every release in in_use {
-          @by_release.get(release) is some(called)
-            and called.get(call.place) is some(own)
+          @by_release.get(release) is some(by_place)
+            and by_place.get(call.place) is some(own)
             and own.occupancy is not :filled
         })
     }
@@ -51,8 +51,8 @@ pub fn Calls.missing(self, in_use: [Text]) -> List<Call> {
 }
 
 fn Calls.lacks_link(self, release: Text, place: Place) -> Bool {
-  called = @by_release.get(release) else return false
-  called.get(place) is some(call) and call.occupancy is not :filled
+  by_place = @by_release.get(release) else return false
+  by_place.get(place) is some(call) and call.occupancy is not :filled
 }
 
 // If the layout gives any release a place that it can't have, this fails with the first such line.
@@ -74,13 +74,13 @@ pub fn find(edit view: View, inventory: Inventory, laid_out: Layout) -> Calls {
       every _, call in done { is_sound(call, inventory) }
     }
 
-    var called = Map<Place, Call>()
+    var by_place = Map<Place, Call>()
     for at, line in laid_out.lines {
-      invariant every _, call in called { is_sound(call, inventory) }
+      invariant every _, call in by_place { is_sound(call, inventory) }
 
       way = all_ways[at]
       for item in items_of(edit view, releases, flippable, release, laid_out, line) {
-        invariant every _, call in called { is_sound(call, inventory) }
+        invariant every _, call in by_place { is_sound(call, inventory) }
 
         if loaded.by_release.get(release) is some(own)
             and drops.is_dropped(edit view, releases, release, item, own, loaded) {
@@ -91,16 +91,16 @@ pub fn find(edit view: View, inventory: Inventory, laid_out: Layout) -> Calls {
         place = places.child(way.folder, name)
         if not way.is_reached(inventory, place) {
           errors.push(LayoutError { line_number: line.number, mistake: :unreached })
-        } else if not called.has(place) {
+        } else if not by_place.has(place) {
           route = places.child(line.folder(), name)
           occupancy = occupancy_of(edit view, way, place, is_asked_for: asked.get(place) == item)
-          called[place] = Call { place, route, item, occupancy, line_number: line.number }
+          by_place[place] = Call { place, route, item, occupancy, line_number: line.number }
         }
       }
     }
 
-    errors.append(nested_in(called))
-    by_release[release] = called
+    errors.append(nested_in(by_place))
+    by_release[release] = by_place
   }
 
   if errors.min_by(error => error.line_number) is some(error) { fail error }
@@ -136,8 +136,9 @@ fn items_by_place(public: [Link]) -> Map<Place, Route> {
   items
 }
 
-fn nested_in(called: Map<Place, Call>) -> List<LayoutError> {
-  nested = called.filter((place, _) => any depth in 0..place.size { called.has(place[..depth]) })
+fn nested_in(by_place: Map<Place, Call>) -> List<LayoutError> {
+  nested =
+    by_place.filter((place, _) => any depth in 0..place.size { by_place.has(place[..depth]) })
   nested.map((_, call) => LayoutError { line_number: call.line_number, mistake: :nested })
 }
 

@@ -8,7 +8,6 @@ import ./needs { Need, Requirements }
 import ./places { Place, Route }
 import ./proposal
 import ./releases { Releases }
-import ./sparing { Spared }
 import ./unlinked
 import ./view { View }
 
@@ -34,38 +33,54 @@ pub type Shortfall = files(List<Supply>) | manifest
 // Where a public link should end once the changes are made, and where it would.
 data Outcome { link: Place, expected: End, actual: End }
 
-data Rehearsal {
-  changes: Changes,
-  supplies: List<Supply>,
-  taken: List<Place>,
-  outcomes: List<Outcome>,
+// A move of the whole installation to one release. `called` has the links that release calls for.
+data Move {
+  inventory: read Inventory,
+  destination: Text,
+  called: List<Call>,
+  required: Requirements,
 }
+
+// The changes to rehearse, and the places that are called for and can't be had.
+data Draft { changes: Changes, taken: List<Place> }
+
+// Where everything would lead once a draft's changes were made.
+data Rehearsal { draft: Draft, supplies: List<Supply>, outcomes: List<Outcome> }
 
 pub fn make(edit view: View, inventory: Inventory, calls: Calls, destination: Text) -> Plan {
   claim if succeeds { result.destination == destination }
 
-  // With the very changes that are offered, the destination has each file that it needs, and each
-  // link reaches its own. Only a link to a dropped file is removed.
+  // With the very changes that are offered, the destination has each file that it needs.
   claim if succeeds and result.offer is :ready(changes) {
     last needs.of_release(inventory: inventory, release: destination) returned some(required)
-      and (every need in required.needs {
+      and needs.include(required.needs, calls.unlinked_items(destination))
+      and every need in required.needs {
         is_supplied(need, inventory.releases, destination, changes)
-      })
-      and (every link in inventory.links {
+      }
+  }
+
+  // Each link that's kept reaches its own file, and so does each that the destination calls for.
+  claim if succeeds and result.offer is :ready(changes) {
+    last needs.of_release(inventory: inventory, release: destination) returned some(required)
+      and every link in inventory.links {
         required.drops(link)
           or link.is_lost()
           or arrives(link, inventory.releases, destination, changes)
-      })
-      and removes_just_dropped(changes, inventory.links, calls.of(destination), required)
-      and takes_just_dropped(inventory.links, calls.of(destination), required)
-      and needs.include(required.needs, calls.unlinked_items(destination))
+      }
   }
 
-  // So does each link that the destination calls for, and none is made where anything is.
   claim if succeeds and result.offer is :ready(changes) {
-    (every call in calls.of(destination) {
+    every call in calls.of(destination) {
       is_answered(call, inventory.releases, destination, changes)
-    }) and proposal.fills_just_empty(changes, calls.of(destination))
+    }
+  }
+
+  // Only a dropped file's link is removed or replaced, and nothing is made where anything is.
+  claim if succeeds and result.offer is :ready(changes) {
+    last needs.of_release(inventory: inventory, release: destination) returned some(required)
+      and removes_just_dropped(changes, inventory.links, calls.of(destination), required)
+      and takes_just_dropped(inventory.links, calls.of(destination), required)
+      and proposal.fills_just_empty(changes, calls.of(destination))
   }
 
   claim if succeeds and result.offer is :ready(changes) {
@@ -74,24 +89,14 @@ pub fn make(edit view: View, inventory: Inventory, calls: Calls, destination: Te
 
   required = needs.of_release(edit view, inventory, calls, destination)
     else return Plan { destination, offer: :no_manifest }
-  rehearsal = rehearse(
-    edit view,
-    inventory.releases,
-    inventory.spared,
-    inventory.links,
-    calls.of(destination),
-    destination,
-    required,
-  )
-  offer = decide(inventory.releases, destination, rehearsal)
+  move = Move { inventory, destination, called: calls.of(destination), required }
+  draft = move.draft(edit view)
+  offer = decide(inventory.releases, destination, move.rehearse(edit view, draft))
 
   // With a layout, there's no need to guess which files should have links.
   if offer is not :ready(_) or calls.has_layout { return Plan { destination, offer } }
-  Plan {
-    destination,
-    offer,
-    unlinked: unlinked.find(edit view, inventory.releases, inventory.links, destination),
-  }
+  left_out = unlinked.find(edit view, inventory.releases, inventory.links, destination)
+  Plan { destination, offer, unlinked: left_out }
 }
 
 pub fn Plan.is_done(self) -> Bool { @offer is :ready(changes) and changes.is_empty() }
@@ -109,61 +114,96 @@ pub fn shortfall(edit view: View, inventory: Inventory, calls: Calls, release: T
   if missing.is_empty() { none } else { :files(missing) }
 }
 
-fn rehearse(
-  edit view: View,
-  releases: Releases,
-  spared: Spared,
-  public: [Link],
-  called: [Call],
-  destination: Text,
-  required: Requirements,
-) -> Rehearsal {
-  // Each need has a supply, and each link that's kept or called for has an outcome.
+fn Move.draft(self, edit view: View) -> Draft {
   claim if succeeds {
-    result.supplies.map(supply => supply.need) == required.needs
-      and every supply in result.supplies {
-        ends_at(releases.route_to(destination, supply.need.item), result.changes, supply.end)
-      }
+    removes_just_dropped(result.changes, @inventory.links, @called, @required)
   }
 
   claim if succeeds {
-    every link in public {
-      required.drops(link) or link.is_lost() or any outcome in result.outcomes {
-        is_outcome_of(link, outcome, releases, destination, result.changes)
+    proposal.spares_bookmarks_and_skips(result.changes, @inventory.spared, @inventory.links)
+  }
+
+  claim if succeeds { proposal.fills_just_empty(result.changes, @called) }
+  claim if succeeds and result.taken.is_empty() {
+    takes_just_dropped(@inventory.links, @called, @required)
+  }
+
+  releases = @inventory.releases
+  var changes = @change_links(edit view)
+
+  // A dropped file's link gives up its place to a link that's called for.
+  taken = @called.filter(
+    call => call.occupancy is :taken and changes.get(call.place) is not some(:remove)
+  )
+  proposal.add_links(edit view, edit changes, releases, @inventory.spared, @called, @destination)
+  Draft { changes, taken: taken.map(call => call.place) }
+}
+
+// The changes to the links that are there already.
+fn Move.change_links(self, edit view: View) -> Changes {
+  // It removes just the dropped files' links, and makes nothing.
+  claim if succeeds {
+    removes_just_dropped(result, @inventory.links, [], @required)
+  }
+
+  claim if succeeds {
+    every _, change in result { change is :point(_) | :remove }
+  }
+
+  releases = @inventory.releases
+  needed = @required.needs.map(need => need.item)
+  var changes =
+    proposal.propose(edit view, releases, @inventory.spared, @kept(), @destination, needed)
+  for link in @inventory.links {
+    if @required.drops(link) { changes[link.place] = :remove }
+  }
+
+  changes
+}
+
+fn Move.kept(self) -> List<Link> { @inventory.links.filter(link => not @required.drops(link)) }
+
+fn Move.rehearse(self, edit view: View, take draft: Draft) -> Rehearsal {
+  claim if succeeds { identical(result.draft, old draft) }
+
+  // Each need has a supply, and each link that's kept or called for has an outcome.
+  claim if succeeds {
+    are_supplies_of(
+      @required.needs, result.supplies, @inventory.releases, @destination, result.draft.changes,
+    )
+  }
+
+  claim if succeeds {
+    every link in @inventory.links {
+      @required.drops(link) or link.is_lost() or any outcome in result.outcomes {
+        is_outcome_of(link, outcome, @inventory.releases, @destination, result.draft.changes)
       }
     }
   }
 
   claim if succeeds {
-    follow_all(result.outcomes, called, releases, destination, result.changes)
+    each_has_outcome(
+      @called, result.outcomes, @inventory.releases, @destination, result.draft.changes,
+    )
   }
-
-  claim if succeeds {
-    removes_just_dropped(result.changes, public, called, required)
-  }
-
-  claim if succeeds and result.taken.is_empty() { takes_just_dropped(public, called, required) }
-  claim if succeeds { proposal.fills_just_empty(result.changes, called) }
-  claim if succeeds {
-    proposal.spares_bookmarks_and_skips(result.changes, spared, public)
-  }
-
-  (changes, taken) = draft(edit view, releases, spared, public, called, destination, required)
 
   // A release's own links may lead through a shared link, so they're judged after the changes too.
-  supplies = follow_needs(edit view, releases, destination, required.needs, changes)
+  releases = @inventory.releases
+  changes = draft.changes
+  supplies = follow_needs(edit view, releases, @destination, @required.needs, changes)
 
   var outcomes = List<Outcome>()
-  kept = public.filter(link => not required.drops(link))
+  kept = @kept()
   for at, link in kept {
     invariant every done in kept[..at] {
-      done.is_lost()
-        or any outcome in outcomes { is_outcome_of(done, outcome, releases, destination, changes) }
+      done.is_lost() or any outcome in outcomes {
+        is_outcome_of(done, outcome, releases, @destination, changes)
+      }
     }
 
     if link.is_lost() { continue }
     expected = if link.request is some(request) {
-      releases.follow(edit view, releases.route_to(destination, request.item), changes).end
+      releases.follow(edit view, releases.route_to(@destination, request.item), changes).end
     } else {
       link.chain.end
     }
@@ -172,60 +212,8 @@ fn rehearse(
     outcomes.push(Outcome { link: link.place, expected, actual })
   }
 
-  outcomes.append(follow_calls(edit view, releases, called, destination, changes))
-  Rehearsal { changes, supplies, taken, outcomes }
-}
-
-// The changes to rehearse, and the places that are called for and can't be had.
-fn draft(
-  edit view: View,
-  releases: Releases,
-  spared: Spared,
-  public: [Link],
-  called: [Call],
-  destination: Text,
-  required: Requirements,
-) -> (Changes, List<Place>) {
-  claim if succeeds { removes_just_dropped(result.0, public, called, required) }
-  claim if succeeds and result.1.is_empty() { takes_just_dropped(public, called, required) }
-  claim if succeeds { proposal.fills_just_empty(result.0, called) }
-  claim if succeeds {
-    proposal.spares_bookmarks_and_skips(result.0, spared, public)
-  }
-
-  var changes = move_links(edit view, releases, spared, public, destination, required)
-
-  // A dropped file's link gives up its place to a link that's called for.
-  taken =
-    called.filter(call => call.occupancy is :taken and changes.get(call.place) is not some(:remove))
-  proposal.add_links(edit view, edit changes, releases, spared, called, destination)
-  (changes, taken.map(call => call.place))
-}
-
-// The changes to the links that are there already.
-fn move_links(
-  edit view: View,
-  releases: Releases,
-  spared: Spared,
-  public: [Link],
-  destination: Text,
-  required: Requirements,
-) -> Changes {
-  claim if succeeds { removes_just_dropped(result, public, [], required) }
-  claim if succeeds {
-    every _, change in result { change is :point(_) | :remove }
-  }
-
-  claim if succeeds { proposal.spares_bookmarks_and_skips(result, spared, public) }
-
-  kept = public.filter(link => not required.drops(link))
-  needed = required.needs.map(need => need.item)
-  var changes = proposal.propose(edit view, releases, spared, kept, destination, needed)
-  for link in public {
-    if required.drops(link) { changes[link.place] = :remove }
-  }
-
-  changes
+  outcomes.append(follow_calls(edit view, releases, @called, @destination, changes))
+  Rehearsal { draft, supplies, outcomes }
 }
 
 // Each place is followed as the layout spells it, since a change may move a link on the way.
@@ -236,7 +224,9 @@ fn follow_calls(
   destination: Text,
   changes: Changes,
 ) -> List<Outcome> {
-  claim if succeeds { follow_all(result, called, releases, destination, changes) }
+  claim if succeeds {
+    each_has_outcome(called, result, releases, destination, changes)
+  }
 
   var outcomes = List<Outcome>()
   for call in called {
@@ -255,11 +245,7 @@ fn follow_needs(
   needed: [Need],
   changes: Changes,
 ) -> List<Supply> {
-  claim if succeeds {
-    result.map(supply => supply.need) == needed and every supply in result {
-      ends_at(releases.route_to(release, supply.need.item), changes, supply.end)
-    }
-  }
+  claim if succeeds { are_supplies_of(needed, result, releases, release, changes) }
 
   needed.map(need => {
     route = releases.route_to(release, need.item)
@@ -270,13 +256,13 @@ fn follow_needs(
 fn decide(releases: Releases, destination: Text, rehearsal: Rehearsal) -> Offer {
   claim (result is :ready(_))
     == (rehearsal.supplies.all(supply => supply.is_met(releases, destination))
-      and rehearsal.taken.is_empty()
+      and rehearsal.draft.taken.is_empty()
       and rehearsal.outcomes.all(outcome => outcome.is_right(releases, destination)))
 
   // What's offered is what was rehearsed. With it, no needed file is missing, and no link is broken
   // or stranded on another release.
   claim if result is :ready(changes) {
-    identical(changes, rehearsal.changes)
+    identical(changes, rehearsal.draft.changes)
       and (every supply in rehearsal.supplies { supply.end is :found(_, _) })
       and every outcome in rehearsal.outcomes {
         outcome.actual is :found(place, _)
@@ -286,12 +272,12 @@ fn decide(releases: Releases, destination: Text, rehearsal: Rehearsal) -> Offer 
 
   missing = rehearsal.supplies.filter(supply => not supply.is_met(releases, destination))
   if not missing.is_empty() { return :incomplete(missing) }
-  if not rehearsal.taken.is_empty() { return :taken(rehearsal.taken) }
+  if not rehearsal.draft.taken.is_empty() { return :taken(rehearsal.draft.taken) }
 
   misled = rehearsal.outcomes.filter(outcome => not outcome.is_right(releases, destination))
   if not misled.is_empty() { return :unsafe(misled.map(outcome => outcome.link)) }
 
-  :ready(rehearsal.changes)
+  :ready(rehearsal.draft.changes)
 }
 
 fn Supply.is_met(self, releases: Releases, destination: Text) -> Bool {
@@ -321,14 +307,26 @@ spec fn ends_at(route: Route, changes: Changes, end: End) -> Bool {
 }
 
 // It's something that's there, and isn't in another release.
-spec fn is_sound(end: End, releases: Releases, destination: Text) -> Bool {
+spec fn is_there_for(end: End, releases: Releases, destination: Text) -> Bool {
   end is :found(place, _) and (releases.holding(place) else destination) == destination
+}
+
+spec fn are_supplies_of(
+  needed: [Need],
+  supplies: [Supply],
+  releases: Releases,
+  release: Text,
+  changes: Changes,
+) -> Bool {
+  supplies.map(supply => supply.need) == needed and every supply in supplies {
+    ends_at(releases.route_to(release, supply.need.item), changes, supply.end)
+  }
 }
 
 spec fn is_supplied(need: Need, releases: Releases, destination: Text, changes: Changes) -> Bool {
   any end: End {
     ends_at(releases.route_to(destination, need.item), changes, end)
-      and is_sound(end, releases, destination)
+      and is_there_for(end, releases, destination)
       and if need.kind is some(wanted) { end is :found(_, kind) and kind == wanted }
   }
 }
@@ -337,7 +335,7 @@ spec fn arrives(link: Link, releases: Releases, destination: Text, changes: Chan
   any end: End {
     ends_at(link.place, changes, end)
       and is_goal(link, end, releases, destination, changes)
-      and is_sound(end, releases, destination)
+      and is_there_for(end, releases, destination)
   }
 }
 
@@ -368,9 +366,9 @@ spec fn is_outcome_of(
     and is_goal(link, outcome.expected, releases, destination, changes)
 }
 
-spec fn follow_all(
-  outcomes: [Outcome],
+spec fn each_has_outcome(
   called: [Call],
+  outcomes: [Outcome],
   releases: Releases,
   destination: Text,
   changes: Changes,
@@ -387,7 +385,7 @@ spec fn is_answered(call: Call, releases: Releases, destination: Text, changes: 
   any end: End {
     ends_at(call.route, changes, end)
       and ends_at(releases.route_to(destination, call.item), changes, end)
-      and is_sound(end, releases, destination)
+      and is_there_for(end, releases, destination)
   }
 }
 
