@@ -43,7 +43,7 @@ pub fn judge(
 ) -> Verdict {
   proved require accounts_for(components, links)
 
-  // The exit codes are just those in README.md.
+  // These two say exactly when the exit code is 0 or 1, as README.md does. Otherwise it's 3.
   claim (result.exit_code() == 0)
     == (is_unbroken(links)
       and missing.is_empty()
@@ -56,24 +56,7 @@ pub fn judge(
       and is_mixed(links)
       and any row in compatible.rows { vouches(row, components) })
 
-  claim if is_mixed(links) and every row in compatible.rows { not vouches(row, components) } {
-    result.exit_code() == 3
-  }
-
-  // Nothing hides a broken or missing link, and no mixture passes for a clean installation.
-  claim if any link in links { link.attribution is :broken } { result.exit_code() == 3 }
-  claim if not missing.is_empty() { result.exit_code() == 3 }
-  claim if result.exit_code() == 0 {
-    every one in links {
-      every other in links {
-        one.attribution is :outside
-          or other.attribution is :outside
-          or one.attribution == other.attribution
-      }
-    }
-  }
-
-  // Nor does a mixture pass because some link was left out of the comparison with the table.
+  // They compare components with the table. This adds that no link is left out of that comparison.
   claim if is_mixed(links) and result.exit_code() != 3 {
     any row in compatible.rows { allows_every_link(row, links, components) }
   }
@@ -92,6 +75,39 @@ pub fn judge(
     broken_count,
     missing_count: missing.size,
     shortfall,
+  }
+}
+
+// The harm that an exit code must never do. It all follows from the exact claims on `judge`, and is
+// said again here so that a slip in those, or in their spec functions, can't go unnoticed.
+pub proof fn no_false_all_clear(
+  links: [Link],
+  components: [Component],
+  compatible: Table,
+  missing: [Call],
+  shortfall: Shortfall?,
+) {
+  require accounts_for(components, links)
+
+  spec exit_code = judge(links, components, compatible, missing, shortfall).exit_code()
+
+  // Nothing hides a broken or missing link.
+  claim if any link in links { link.attribution is :broken } { exit_code == 3 }
+  claim if not missing.is_empty() { exit_code == 3 }
+
+  // No mixture passes for a clean installation, or for one that the table allows if no row does.
+  claim if exit_code == 0 {
+    every one in links {
+      every other in links {
+        one.attribution is :outside
+          or other.attribution is :outside
+          or one.attribution == other.attribution
+      }
+    }
+  }
+
+  claim if is_mixed(links) and every row in compatible.rows { not vouches(row, components) } {
+    exit_code == 3
   }
 }
 
