@@ -51,7 +51,7 @@ pub fn among_linked(
 
   var dropped = Set<Route>()
   stale = stale_items(releases, public, called_for)
-  for item in Set.of(public.filter_map(link => link.request?.item)) {
+  for item in unlisted_items(public, own) {
     invariant every done in dropped { not own.ships(done) }
     invariant every done in dropped { all.any_ships(done) or stale.has(done) }
 
@@ -62,6 +62,15 @@ pub fn among_linked(
   }
 
   dropped
+}
+
+fn unlisted_items(public: [Link], own: Manifest) -> Set<Route> {
+  var items = Set<Route>()
+  for link in public {
+    if link.request is some(request) and not own.ships(request.item) { items.add(request.item) }
+  }
+
+  items
 }
 
 fn is_left_out(

@@ -118,7 +118,8 @@ fn from_manifests(
   dropped = drops.among_linked(edit view, releases, release, public, calls.items(release), own, all)
 
   // Two links may want different kinds of one item, so neither need replaces the other.
-  var needs = asked_by(public).filter(need => not dropped.has(need.item))
+  var needs = asked_by(public)
+  needs.retain(need => not dropped.has(need.item))
   needs.append(calls.unlinked_items(release).map(item => Need { item }))
   linked = Set.of(needs.map(need => need.item))
   needs.append(own.listed.filter(item => not linked.has(item)).map(item => Need { item }))

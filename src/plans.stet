@@ -151,17 +151,15 @@ fn Move.change_links(self, edit view: View) -> Changes {
   }
 
   releases = @inventory.releases
+  kept = @inventory.links.filter(link => not @required.drops(link))
   needed = @required.needs.map(need => need.item)
-  var changes =
-    proposal.propose(edit view, releases, @inventory.spared, @kept(), @destination, needed)
+  var changes = proposal.propose(edit view, releases, @inventory.spared, kept, @destination, needed)
   for link in @inventory.links {
     if @required.drops(link) { changes[link.place] = :remove }
   }
 
   changes
 }
-
-fn Move.kept(self) -> List<Link> { @inventory.links.filter(link => not @required.drops(link)) }
 
 fn Move.rehearse(self, edit view: View, take draft: Draft) -> Rehearsal {
   claim if succeeds { identical(result.draft, old draft) }
@@ -193,15 +191,14 @@ fn Move.rehearse(self, edit view: View, take draft: Draft) -> Rehearsal {
   supplies = follow_needs(edit view, releases, @destination, @required.needs, changes)
 
   var outcomes = List<Outcome>()
-  kept = @kept()
-  for at, link in kept {
-    invariant every done in kept[..at] {
-      done.is_lost() or any outcome in outcomes {
+  for at, link in @inventory.links {
+    invariant every done in @inventory.links[..at] {
+      @required.drops(done) or done.is_lost() or any outcome in outcomes {
         is_outcome_of(done, outcome, releases, @destination, changes)
       }
     }
 
-    if link.is_lost() { continue }
+    if @required.drops(link) or link.is_lost() { continue }
     expected = if link.request is some(request) {
       releases.follow(edit view, releases.route_to(@destination, request.item), changes).end
     } else {
