@@ -24,8 +24,8 @@ pub type ForPreview {
   on_the_way: Set<Place> = Set(),
 }
 
-// A public link has to move anyway. Any other has to be what its name says afterward, which rules
-// out a bookmark, and a numbered alias of another series.
+// A public link has to move anyway. Any other must still be what its name says after the flip,
+// which rules out a bookmark, and a numbered alias of another series.
 fn may_flip(
   releases: Releases,
   bookmarks: [Place],
@@ -65,8 +65,9 @@ pub fn ForPlan.allows(self, releases: Releases, place: Place, release: Text) -> 
   may_flip(releases, @spared.bookmarks, place, release, is_public)
 }
 
-// A plan picks its links from the public ones' chains as it goes, while a preview may meet any
-// link. So it collects them here, and goes no further along a chain than its first skipped link.
+// A plan only asks about links that it meets on a public link's way, while a preview may meet any
+// link, so those ways are collected here. Each ends at its first skipped link. A plan's goes on
+// past a skipped link that doesn't choose the release.
 pub fn for_preview(inventory: Inventory) -> ForPreview {
   releases = inventory.releases
   spared = inventory.spared
@@ -83,7 +84,8 @@ pub fn for_preview(inventory: Inventory) -> ForPreview {
   found
 }
 
-// For deciding what's dropped. The other flips depend on which links are kept, and so on that.
+// This is for deciding what's dropped, which has to be known before a plan can pick its other
+// flips.
 pub fn just_current() -> ForPreview { ForPreview {} }
 
 pub fn ForPreview.allows(self, releases: Releases, place: Place, release: Text) -> Bool {

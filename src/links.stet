@@ -37,6 +37,7 @@ pub fn examine_all(
 
   claim if succeeds { are_attributed(result, releases) }
 
+  // No skipped link is public, and a bookmark only is if the user named it.
   claim if succeeds {
     every link in result { not spared.hides(link.place, Set.of(starts)) }
   }

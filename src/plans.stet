@@ -33,7 +33,7 @@ pub type Shortfall = files(List<Supply>) | manifest
 // Where a public link should end once the changes are made, and where it would.
 data Outcome { link: Place, expected: End, actual: End }
 
-// A move of the whole installation to one release. `called` has the links that release calls for.
+// A move of the whole installation to one release. `called` has the links that it calls for.
 data Move {
   inventory: read Inventory,
   destination: Text,

@@ -156,8 +156,8 @@ fn add_link(edit view: View, edit changes: Changes, spared: Spared, call: Call, 
   }
 }
 
-// calls.find has refused any layout that would put a link or a folder at a spared place. For a
-// folder, that's only tested, so this checks it again before a command could be printed.
+// calls.find refuses a layout that would put a link or a folder at a spared place. Most of that is
+// only tested, so it's checked again here, and the claims on a plan rely on this check.
 fn assert_not_spared(spared: Spared, place: Place) {
   if spared.has(place) {
     panic("a layout that would fill a bookmark's place or a skipped one is refused")
