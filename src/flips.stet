@@ -39,6 +39,7 @@ fn may_flip(
 }
 
 pub fn for_plan(edit view: View, releases: Releases, spared: Spared, public: [Link]) -> ForPlan {
+  claim if succeeds { identical(result.spared, spared) }
   claim if succeeds {
     every place in result.public {
       any link in public { link.place == place }
@@ -56,6 +57,10 @@ pub fn for_plan(edit view: View, releases: Releases, spared: Spared, public: [Li
 
 // `place` is `current`, or is on a public link's way into a release.
 pub fn ForPlan.allows(self, releases: Releases, place: Place, release: Text) -> Bool {
+  claim if result {
+    not @spared.skipped.covers(place) and if @spared.bookmarks.has(place) { @public.has(place) }
+  }
+
   if @spared.skipped.covers(place) { return false }
   if releases.is_unmounted(place) { return false }  // Its disk may come back.
 
